@@ -1,0 +1,80 @@
+// Measures a span of dates as a part of a standard year of pay.
+//
+// A standard year is 52 weeks, 24 half months or 12 months, whatever the calendar year holds. Each
+// of those periods is shared equally among its working days, Monday to Friday.
+import time { Date, Year }
+
+// A run of days that includes both of its ends.
+pub data Span { first: Date, last: Date } where first <= last
+
+pub fn Span.of_year(year: Year) -> Span {
+  Span { first: Date { year, month: 1, day: 1 }, last: Date { year, month: 12, day: 31 } }
+}
+
+pub fn Span.overlap(self, other: Span) -> Span? {
+  first = if @first < other.first { other.first } else { @first }
+  last = if @last < other.last { @last } else { other.last }
+  if first <= last { Span { first, last } } else { none }
+}
+
+pub fn Span.working_days(self) -> Int {
+  working_days_before(@last.day_number() + 1) - working_days_before(@first.day_number())
+}
+
+// Counts from Monday 29 December 1969, which is day number -3.
+fn working_days_before(day_number: Int) -> Int {
+  days = day_number + 3
+  days.floor_div(7) * 5 + min(days.floor_mod(7), 5)
+}
+
+// Time is counted in ticks. This is the fewest to a year that give every working day a whole
+// number: a year has 260 of them, a month 20 to 23, and a half month 9 to 12.
+pub const ticks_per_year = 99_459_360
+
+pub type Calendar = weeks | half_months | months
+
+pub fn Calendar.ticks(self, span: Span) -> Int {
+  // Any run of whole weeks is that many 52nds of a year, wherever it falls in the calendar.
+  spec days = span.last.day_number() - span.first.day_number() + 1
+  claim if self is :weeks and days % 7 == 0 { result * 52 == days / 7 * ticks_per_year }
+
+  match self {
+    :weeks => span.working_days() * (ticks_per_year / 260)
+    :half_months => ticks_between(half_month_of(span.first), half_month_of(span.last), span, 24)
+    :months => ticks_between(month_of(span.first), month_of(span.last), span, 12)
+  }
+}
+
+// A month or a half month. Their numbers run on from one year to the next.
+data Period { number: Int, span: Span }
+
+fn month_of(date: Date) -> Period {
+  month = date.year_month()
+  Period {
+    number: date.year * 12 + date.month,
+    span: Span { first: month.first_day(), last: month.last_day() },
+  }
+}
+
+fn half_month_of(date: Date) -> Period {
+  month = month_of(date)
+  if date.day <= 15 {
+    Period { number: month.number * 2, span: Span { ..month.span, last: date.with_day(15) } }
+  } else {
+    Period { number: month.number * 2 + 1, span: Span { ..month.span, first: date.with_day(16) } }
+  }
+}
+
+// The span starts in the period `first` and ends in `last`.
+fn ticks_between(first: Period, last: Period, span: Span, periods_per_year: Int) -> Int {
+  period_ticks = ticks_per_year / periods_per_year
+  if first.number == last.number { return first.part(span, period_ticks) }
+
+  whole_periods = last.number - first.number - 1
+  first.part(span, period_ticks) + whole_periods * period_ticks + last.part(span, period_ticks)
+}
+
+fn Period.part(self, span: Span, period_ticks: Int) -> Int {
+  inside = @span.overlap(span) else return 0
+  period_ticks / @span.working_days() * inside.working_days()
+}
