@@ -1,6 +1,7 @@
 // Short ways to write values in tests.
 import time { Date }
 import ./calendar { Span }
+import ./timeline { Basis, Contract, Timeline, WeeklyHours }
 
 pub fn date(text: Str) -> Date { Date.parse(text) else panic("a test's date is valid") }
 
@@ -8,4 +9,17 @@ pub fn span(first: Str, last: Str) -> Span { Span { first: date(first), last: da
 
 pub fn after(start: Date, days: Int) -> Date {
   start.plus_days(days) else panic("a test's date is in range")
+}
+
+// An employee with one contract, from 2020 on, at an office with a 40-hour week.
+pub fn employed(basis: Basis, weekly_hours: WeeklyHours = 40) -> Timeline {
+  var timeline = Timeline.new()
+  timeline.add_contract(Contract {
+    span: span("2020-01-01", "9999-12-31"),
+    basis,
+    weekly_hours,
+    full_time_week: 40,
+  })
+
+  timeline
 }

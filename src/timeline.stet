@@ -1,0 +1,163 @@
+// How much one employee worked on each day: their contracts, less unpaid leave, and corrected by
+// the hours that hourly pay was for.
+import time { Date }
+import ./calendar { Calendar, Span, ticks_per_year }
+
+pub table Basis  | calendar: Calendar {
+  hourly         | :weeks
+  weekly         | :weeks
+  biweekly       | :weeks
+  four_weekly    | :weeks
+  semimonthly    | :half_months
+  monthly        | :months
+  thirteen_month | :months
+}
+
+pub type Hours = Decimal(2)
+pub type WeeklyHours = Hours where 0 < it <= 168, "must be above 0 and at most 168"
+pub type FullTimeWeek = Hours where 1 <= it <= 168, "must be from 1 to 168"
+
+pub data Contract {
+  span: Span,
+  basis: Basis,
+  weekly_hours: WeeklyHours,
+  full_time_week: FullTimeWeek,
+}
+
+// A load is a fraction of the office's full-time week, in trillionths.
+pub const full_time_load = 1_000_000_000_000
+
+// Work is ticks times load, so it compares across offices and ways of being paid.
+pub type Work = i128
+pub const full_time_year: Work = i128(ticks_per_year) * full_time_load
+
+// A run of days under one contract, which all have the same load.
+data Stretch { span: Span, contract: Contract, is_leave: Bool = false, worked_load: Int }
+
+// The stretches are in order and don't overlap. Days with no contract have none.
+pub type Timeline { stretches: List<Stretch> = [] }
+
+pub table Conflict | message: Str {
+  two_contracts    | "the employee already has a contract for some of these days"
+  too_many_hours   | "the hours come to more than 168 for each week worked in the period"
+}
+
+pub fn Timeline.new() -> Timeline { Timeline {} }
+
+fn Contract.load(self) -> Int { @weekly_hours.units * full_time_load / @full_time_week.units }
+
+pub fn Timeline.add_contract(edit self, contract: Contract) {
+  (from, to) = @positions(contract.span)
+  if from < to { fail Conflict.two_contracts }
+  @stretches.insert(from, Stretch { span: contract.span, contract, worked_load: contract.load() })
+}
+
+// Days that are already leave, or have no contract, stay as they are.
+pub fn Timeline.add_leave(edit self, span: Span) {
+  (from, to) = @isolate(span)
+  for edit stretch in @stretches[from..to] {
+    stretch.is_leave = true
+    stretch.worked_load = 0
+  }
+}
+
+// Spreads the hours that a period's pay was for over its days, in proportion to their contracted
+// hours, so add any leave first. This does nothing unless the period's contracts are all hourly.
+pub fn Timeline.set_hours(edit self, period: Span, hours: Hours) {
+  require hours >= 0
+
+  if @within(period).any(stretch => stretch.contract.basis is not :hourly) { return }
+  (from, to) = @isolate(period)
+
+  // A day has a fifth of the weekly hours, so both of these are five times the hours.
+  paid = i128(hours.units) * 5
+  contracted = @stretches[from..to].sum(stretch => {
+    if stretch.is_leave {
+      0
+    } else {
+      stretch.span.working_days() * stretch.contract.weekly_hours.units
+    }
+  })
+
+  for edit stretch in @stretches[from..to] {
+    if stretch.is_leave or stretch.span.working_days() == 0 { continue }
+    week = paid * stretch.contract.weekly_hours.units
+    if week > i128(Hours(168).units) * contracted { fail Conflict.too_many_hours }
+    stretch.worked_load =
+      Int(week * full_time_load / (i128(contracted) * stretch.contract.full_time_week.units))
+  }
+}
+
+// The first contract that has a day in the span.
+pub fn Timeline.contract_in(self, span: Span) -> Contract? { @within(span).first()?.contract }
+
+pub fn Timeline.is_employed_throughout(self, span: Span) -> Bool {
+  days = @within(span).sum(stretch => stretch.span.overlap(span)?.working_days() else 0)
+  days == span.working_days()
+}
+
+// The work that the days under contract would hold if they were full time, with no leave.
+pub fn Timeline.employed(self, span: Span) -> Work { @measure(span, _ => full_time_load) }
+
+// The work that the contracts call for, before any leave.
+pub fn Timeline.contracted(self, span: Span) -> Work {
+  @measure(span, stretch => stretch.contract.load())
+}
+
+pub fn Timeline.on_leave(self, span: Span) -> Work {
+  @measure(span, stretch => if stretch.is_leave { stretch.contract.load() } else { 0 })
+}
+
+pub fn Timeline.worked(self, span: Span) -> Work { @measure(span, stretch => stretch.worked_load) }
+
+// The part of the work that a thirteenth installment pays for. A month's days have a number of
+// ticks that 13 divides, so this is exact.
+pub fn Timeline.worked_for_thirteenth(self, span: Span) -> Work {
+  @measure(span, stretch => {
+    if stretch.contract.basis is :thirteen_month { stretch.worked_load } else { 0 }
+  }) / 13
+}
+
+// The work times the full-time week that it was done under, for averaging those weeks.
+pub fn Timeline.worked_times_week(self, span: Span) -> i128 {
+  @measure(span, stretch => i128(stretch.worked_load) * stretch.contract.full_time_week.units)
+}
+
+fn Timeline.measure(self, span: Span, load: fn(Stretch) -> i128) -> Work {
+  var total: Work = 0
+  for stretch in @within(span) {
+    inside = stretch.span.overlap(span) else panic("these stretches overlap the span")
+    total += load(stretch) * stretch.contract.basis.calendar.ticks(inside)
+  }
+
+  total
+}
+
+fn Timeline.within(self, span: Span) -> [Stretch] {
+  (from, to) = @positions(span)
+  @stretches[from..to]
+}
+
+// Returns the range of the stretches that have a day in the span.
+fn Timeline.positions(self, span: Span) -> (Int, Int) {
+  from = @stretches.partition_point(stretch => stretch.span.last < span.first)
+  (from, from + @stretches[from..].partition_point(stretch => stretch.span.first <= span.last))
+}
+
+// Like `positions`, but first cuts any stretch that's only partly in the span.
+fn Timeline.isolate(edit self, span: Span) -> (Int, Int) {
+  @cut_before(span.first)
+  if span.last.plus_days(1) is some(next) { @cut_before(next) }
+  @positions(span)
+}
+
+fn Timeline.cut_before(edit self, day: Date) {
+  at = @stretches.partition_point(stretch => stretch.span.last < day)
+  whole = @stretches.get(at) else return
+  if whole.span.first >= day { return }
+
+  eve = day.plus_days(-1) else panic("the stretch has an earlier day")
+  before = Stretch { ..whole, span: Span { first: whole.span.first, last: eve } }
+  @stretches[at] = Stretch { ..whole, span: Span { first: day, last: whole.span.last } }
+  @stretches.insert(at, before)
+}

@@ -1,0 +1,72 @@
+import ./fixtures { after, date, employed, span }
+
+const week: Work = full_time_year / 52
+
+fn contract(span: Span, weekly_hours: WeeklyHours, full_time_week: FullTimeWeek) -> Contract {
+  Contract { span, basis: :hourly, weekly_hours, full_time_week }
+}
+
+test "hours are measured against the office's own week" {
+  var timeline = Timeline.new()
+  timeline.add_contract(contract(span("2026-03-09", "2026-03-15"), 20, 40))
+  timeline.add_contract(contract(span("2026-03-02", "2026-03-08"), 35, 35))
+  expect timeline.employed(Span.of_year(2026)) == week * 2
+  expect timeline.worked(Span.of_year(2026)) == week + week / 2
+  expect timeline.is_employed_throughout(span("2026-02-28", "2026-03-15"))
+  expect not timeline.is_employed_throughout(span("2026-03-02", "2026-03-16"))
+}
+
+test "contracts can't share a day" {
+  var timeline = employed(:monthly)
+  expect timeline.add_contract(
+    contract(span("2019-01-01", "2020-01-01"), 40, 40)
+  ) fails :two_contracts
+  timeline.add_contract(contract(span("2019-01-01", "2019-12-31"), 40, 40))
+}
+
+test "a day of leave counts once, however many entries cover it" (leaves: List<(u8, u8)>) {
+  start = date("2019-12-01")  // The contract starts a month later.
+  spans = leaves.map(((from, days)) => {
+    Span { first: after(start, from), last: after(start, Int(from) + days % 30) }
+  })
+
+  var timeline = employed(:weekly, 20)
+  for leave in spans { timeline.add_leave(leave) }
+
+  year = Span.of_year(2020)
+  days_off = year.first.through(year.last).count(day => {
+    day.weekday() <= 5 and spans.any(leave => leave.first <= day <= leave.last)
+  })
+
+  expect timeline.on_leave(year) == week / 10 * days_off
+  expect timeline.worked(year) == week / 10 * (262 - days_off)
+  expect timeline.contracted(year) == week / 10 * 262
+}
+
+test "the hours that were paid replace an hourly contract's, outside of leave" {
+  var timeline = employed(:hourly, 20)
+  timeline.add_leave(span("2026-03-09", "2026-03-13"))
+  timeline.set_hours(span("2026-03-02", "2026-03-15"), 30)
+  expect timeline.worked(span("2026-03-02", "2026-03-08")) == week * 3 / 4
+  expect timeline.worked(span("2026-03-09", "2026-03-15")) == 0
+  expect timeline.worked(span("2026-03-16", "2026-03-22")) == week / 2
+}
+
+test "hours don't change a salaried contract" {
+  var timeline = employed(:weekly)
+  timeline.set_hours(span("2026-03-02", "2026-03-08"), 50)
+  expect timeline.worked(span("2026-03-02", "2026-03-08")) == week
+}
+
+test "a week can't hold more than 168 hours" {
+  var timeline = employed(:hourly)
+  timeline.set_hours(span("2026-03-02", "2026-03-08"), 168)
+  expect timeline.set_hours(span("2026-03-09", "2026-03-15"), 168.01) fails :too_many_hours
+}
+
+test "a thirteenth installment pays for a 13th of the work" {
+  day = span("2026-03-02", "2026-03-02")
+  timeline = employed(:thirteen_month, 33.33)
+  expect timeline.worked_for_thirteenth(day) * 13 == timeline.worked(day)
+  expect employed(:monthly).worked_for_thirteenth(day) == 0
+}
