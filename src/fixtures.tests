@@ -1,6 +1,7 @@
 // Short ways to write values in tests.
 import time { Date }
 import ./calendar { Span }
+import ./payments { Kind, Money, Payment }
 import ./timeline { Basis, Contract, Timeline, WeeklyHours }
 
 pub fn date(text: Str) -> Date { Date.parse(text) else panic("a test's date is valid") }
@@ -22,4 +23,8 @@ pub fn employed(basis: Basis, weekly_hours: WeeklyHours = 40) -> Timeline {
   })
 
   timeline
+}
+
+pub fn payment(paid_on: Str, kind: Kind, amount: Money, first: Str, last: Str) -> Payment {
+  Payment { paid_on: date(paid_on), kind, amount, period: span(first, last) }
 }

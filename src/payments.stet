@@ -1,0 +1,82 @@
+// Assigns payments to the time in which they were earned.
+import time { Date, Year }
+import ./calendar { Span }
+import ./timeline { Timeline, Work, full_time_year }
+
+pub type Money = Decimal(2)
+
+// Only base pay counts toward the annual rate. A paycheck is the usual pay for its period, while
+// back pay adds to that or takes some of it back.
+pub table Kind | is_base: Bool | is_paycheck: Bool {
+  regular      | true          | true
+  thirteenth   | true          | true
+  back_pay     | true          | false
+  overtime     | false         | false
+  bonus        | false         | false
+}
+
+pub data Payment { paid_on: Date, kind: Kind, amount: Money, period: Span? }
+
+// A payment that's matched to the work that it was for. It has no pay date, so nothing that's
+// worked out from earnings can depend on when payday fell.
+pub data Earning { kind: Kind, amount: Money, period: Span, work: Work } where work > 0
+
+// Returns none if the payment has no period, or there was no work in it.
+pub fn Payment.earning(self, timeline: Timeline) -> Earning? {
+  claim if result is some(earning) {
+    earning.kind == @kind and earning.amount == @amount and earning.period == @period
+  }
+
+  period = try @period
+  work = @kind.work_in(period, timeline)
+  if work > 0 { Earning { kind: @kind, amount: @amount, period, work } } else { none }
+}
+
+// The work in the span that this kind of payment is for.
+pub fn Kind.work_in(self, span: Span, timeline: Timeline) -> Work {
+  match self {
+    :regular => timeline.worked(span) - timeline.worked_for_thirteenth(span)
+    :thirteenth => timeline.worked_for_thirteenth(span)
+    :back_pay | :overtime | :bonus => timeline.worked(span)
+  }
+}
+
+// What a full-time year would pay at this earning's rate, in cents.
+pub fn Earning.annual_cents(self) -> i128 {
+  i128(@amount.units).mul_div(full_time_year, @work, :half_even)
+    else panic("amounts are checked as they're read")
+}
+
+// The part of the amount that was earned in the year, going by the work done in each year.
+pub fn Earning.share_in(self, year: Year, timeline: Timeline) -> Money {
+  // Nothing counts toward a year outside of the period.
+  claim if year < @period.first.year or year > @period.last.year { result == 0 }
+  claim if @period.first.year == year == @period.last.year { result == @amount }
+
+  @earned_through(year, timeline) - @earned_through(year - 1, timeline)
+}
+
+// Rounding this running total, and not each year's share, keeps every cent.
+fn Earning.earned_through(self, year: Int, timeline: Timeline) -> Money {
+  if year < @period.first.year { return 0 }
+  if year >= @period.last.year { return @amount }
+
+  so_far = Span { first: @period.first, last: Span.of_year(year).last }
+  cents = i128(@amount.units).mul_div(@kind.work_in(so_far, timeline), @work, :half_even)
+    else panic("a part of the amount is no larger than the amount")
+  Money.units(Int(cents))
+}
+
+// No cent is lost or counted twice. This is here to be proved, and the program doesn't call it.
+pub fn total_of_shares(earning: Earning, timeline: Timeline) -> Money {
+  claim result == earning.amount
+
+  var total: Money = 0
+  for year in 0..10_000 {
+    invariant total == earning.earned_through(year - 1, timeline)
+
+    total += earning.share_in(year, timeline)
+  }
+
+  total
+}
