@@ -28,3 +28,27 @@ pub fn employed(basis: Basis, weekly_hours: WeeklyHours = 40) -> Timeline {
 pub fn payment(paid_on: Str, kind: Kind, amount: Money, first: Str, last: Str) -> Payment {
   Payment { paid_on: date(paid_on), kind, amount, period: span(first, last) }
 }
+
+// Paychecks for periods of `days` days from `start`, each paid `lag` days after its period ends.
+pub fn every_few_days(
+  days: Int,
+  start: Date,
+  count: Int,
+  amount: Money,
+  lag: Int = 0,
+) -> List<Payment> {
+  List.filled_by(count, index => {
+    first = after(start, index * days)
+    last = after(first, days - 1)
+    Payment { paid_on: after(last, lag), kind: :regular, amount, period: Span { first, last } }
+  })
+}
+
+// Paychecks for whole months from the one that `start` is in, each paid on its last day.
+pub fn every_month(start: Str, count: Int, amount: Money) -> List<Payment> {
+  List.filled_by(count, index => {
+    month = date(start).year_month().plus_months(index) else panic("a test's date is in range")
+    period = Span { first: month.first_day(), last: month.last_day() }
+    Payment { paid_on: period.last, kind: :regular, amount, period }
+  })
+}
