@@ -1,0 +1,97 @@
+import ./fixtures { payment }
+import ./timeline { full_time_year }
+
+const valid = Files {
+  offices: "office,full_time_hours\nLeeds,35\n",
+  contracts: "employee,office,from,to,basis,weekly_hours\nann,Leeds,2026-01-01,,hourly,35\n",
+  leave: "employee,from,to\nann,2026-02-02,2026-02-06\n",
+  payments: "employee,paid_on,kind,amount,earned_from,earned_to,hours\n"
+    + "ann,2026-01-16,regular,350.00,2026-01-05,2026-01-11,17.5\n",
+}
+
+fn complaint(files: Files) -> Text {
+  _ = read_employees(files) catch e { return "{e.file}:{e.line}: {e.message}" }
+  "accepted"
+}
+
+test "the files are read into each employee's time and payments" {
+  earlier = "ann,2026-01-09,bonus,50,2026-01-06,2026-01-06,\n"
+  employees = read_employees(Files { ..valid, payments: valid.payments + earlier })
+  ann = employees.get("ann") else panic("she has a contract")
+  expect ann.payments == [
+    payment("2026-01-09", :bonus, 50, "2026-01-06", "2026-01-06"),
+    payment("2026-01-16", :regular, 350, "2026-01-05", "2026-01-11"),
+  ]
+
+  // Of 261 days, five are leave, and five more are at half the hours.
+  expect ann.timeline.worked(Span.of_year(2026)) * 520 == full_time_year * 507
+}
+
+test "columns are found by name, as a spreadsheet might write them" {
+  offices = "\u{feff}City, Full_Time_Hours ,Office\r\nx, 35 , Leeds\r\n"
+  expect read_employees(Files { ..valid, offices }) == read_employees(valid)
+}
+
+test "a missing column is refused, even in a file with no rows" {
+  expect complaint(Files { ..valid, leave: "employee,from\n" })
+    == "leave.csv:1: there's no column to"
+  expect complaint(Files { ..valid, leave: "" }) == "leave.csv:1: there's no column employee"
+}
+
+test "a bad office is refused" {
+  (row, message) = each(
+    ("Leeds,40", "the office Leeds is listed twice"),
+    ("York,0", "full_time_hours: must be from 1 to 168"),
+    ("York", "a row has a different number of cells than the header"),
+  )
+  expect complaint(Files { ..valid, offices: valid.offices + row }) == "offices.csv:3: {message}"
+}
+
+test "a bad contract is refused" {
+  (row, message) = each(
+    ("bo,York,2026-01-01,,monthly,35", "the office York isn't in offices.csv"),
+    ("bo,Leeds,2026-01-02,2026-01-01,monthly,35", "the period ends before it starts"),
+    ("bo,Leeds,2026-01-01,,monthly,0", "weekly_hours: must be above 0 and at most 168"),
+    (" ,Leeds,2026-01-01,,monthly,35", "employee: can't be blank"),
+    (
+      "ann,Leeds,2030-01-01,,monthly,35",
+      "the employee already has a contract for some of these days",
+    ),
+  )
+  expect complaint(Files { ..valid, contracts: valid.contracts + row })
+    == "contracts.csv:3: {message}"
+}
+
+test "bad leave is refused" {
+  (row, message) = each(
+    ("bo,2026-01-01,2026-01-02", "bo isn't in contracts.csv"),
+    ("ann,2026-01-02,2026-01-01", "the period ends before it starts"),
+    ("ann,2026-02-30,2026-03-01", "from: must be a date, such as 2026-01-02"),
+  )
+  expect complaint(Files { ..valid, leave: valid.leave + row }) == "leave.csv:3: {message}"
+}
+
+test "a bad payment is refused" {
+  too_much = "the employee's amounts and their annual rates add up to over 10 trillion"
+  (row, message) = each(
+    ("bo,2026-01-23,bonus,1,,,", "bo isn't in contracts.csv"),
+    (
+      "ann,2026-01-23,gift,1,,,",
+      "kind: must be one of the allowed values (regular, thirteenth, back_pay, overtime, bonus)",
+    ),
+    ("ann,2026-01-23,bonus,1.005,,,", "amount: must be a number with at most 2 decimal places"),
+    ("ann,2026-01-23,regular,1,2026-01-12,,", "give both earned_from and earned_to, or neither"),
+    ("ann,2026-01-23,regular,1,2026-01-12,2026-01-18,-1", "hours: can't be negative"),
+    (
+      "ann,2026-01-23,regular,1,2026-01-12,2026-01-18,92233720368547758.07",
+      "the hours come to more than 168 for each week worked in the period",
+    ),
+    (
+      "ann,2026-01-23,regular,1,2026-01-11,2026-01-18,",
+      "line 2 already pays for some of these days; list a correction as back_pay",
+    ),
+    ("ann,2026-01-23,back_pay,-92233720368547758.08,2026-01-12,2026-01-12,", too_much),
+    ("ann,2026-01-23,regular,1000000000,2026-01-12,2026-01-18,0.01", too_much),
+  )
+  expect complaint(Files { ..valid, payments: valid.payments + row }) == "payments.csv:3: {message}"
+}
