@@ -11,6 +11,8 @@ pub fn Span.of_year(year: Year) -> Span {
   Span { first: Date { year, month: 1, day: 1 }, last: Date { year, month: 12, day: 31 } }
 }
 
+pub fn Span.touches(self, year: Year) -> Bool { @first.year <= year <= @last.year }
+
 pub fn Span.overlap(self, other: Span) -> Span? {
   first = if @first < other.first { other.first } else { @first }
   last = if @last < other.last { @last } else { other.last }

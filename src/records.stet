@@ -1,0 +1,70 @@
+// A record is one employee's pay in one calendar year.
+import time { Year }
+import ./calendar { Span }
+import ./payments { Earning, Money, Payment }
+import ./payroll { Employee }
+import ./rates
+import ./timeline { Hours }
+
+pub type Record {
+  pub readonly name: Text,
+  pub readonly year: Year,
+  pub readonly employee: read Employee,
+  // The earnings whose periods reach into the year, whenever they were paid.
+  pub readonly earnings: List<Earning>,
+  pub readonly rate: Money?,
+}
+
+pub fn Record.of(name: Str, employee: read Employee, year: Year) -> Record {
+  earnings = employee.payments.filter_map(payment => {
+    period = try payment.period
+    if period.touches(year) { payment.earning(employee.timeline) } else { none }
+  })
+
+  rate = rates.annual_rate(earnings, employee.timeline, year)
+  Record { name, year, employee, earnings, rate }
+}
+
+// Whether the employee had neither a contract nor a payment in the year.
+pub fn Record.is_empty(self) -> Bool {
+  @employee.timeline.contract_in(Span.of_year(@year)) is none and @payments().is_empty()
+}
+
+pub fn Record.label(self) -> Text { "{@name}:{@year}" }
+
+// The payments that were made in the year, whenever they were earned.
+pub fn Record.payments(self) -> List<Payment> {
+  @employee.payments.filter(payment => payment.paid_on.year == @year)
+}
+
+pub fn Record.cash(self) -> Money {
+  claim result.units == @employee.payments.sum(paid => if paid.paid_on.year == @year {
+    paid.amount.units
+  } else {
+    0
+  })
+
+  var total: Money = 0
+  for payment in @employee.payments {
+    if payment.paid_on.year == @year { total += payment.amount }
+  }
+
+  total
+}
+
+// The number of days on which regular pay was paid.
+pub fn Record.paydays(self) -> Int {
+  regular = @payments().filter(payment => payment.kind is :regular)
+  Set.of(regular.map(payment => payment.paid_on)).size
+}
+
+// For someone who moved office, this is the average over the year's work.
+pub fn Record.full_time_week(self) -> Hours? {
+  whole_year = Span.of_year(@year)
+  weeks = @employee.timeline.worked_times_week(whole_year)
+  Hours.units(Int(try weeks.div_round(@employee.timeline.worked(whole_year), :half_even)))
+}
+
+pub fn Record.hourly_rate(self) -> Money? {
+  (try @rate).mul_div(Hours(1).units, 52 * (try @full_time_week()).units, :half_even)
+}
