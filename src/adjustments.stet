@@ -1,0 +1,183 @@
+// Lists what lies between a record's annual rate and the cash that was paid in its year.
+import ./calendar { Span, ticks_per_year }
+import ./payments { Money }
+import ./rates
+import ./records { Record }
+import ./timeline { Work, full_time_year }
+
+pub table Reason | label: Str                                | is_unexplained: Bool = false {
+  partial_year   | "Partial year"
+  contract_hours | "Contracted hours"
+  unpaid_leave   | "Unpaid leave"
+  paid_hours     | "Hours paid above or below contract"
+  extra_payday   | "Extra payday"
+  year_end       | "Pay that crosses New Year"
+  late_back_pay  | "Back pay paid in another year"
+  overtime       | "Overtime"
+  bonus          | "Bonus"
+  late_extras    | "Overtime or bonus paid in another year"
+  rounding       | "Rounding"
+  unmatched_pay  | "Unexplained: pay with no matching work"  | true
+  missing_pay    | "Unexplained: work with no pay on record" | true
+}
+
+pub data Adjustment { reason: Reason, amount: Money }
+
+// Returns an adjustment for every reason, in order. Time is valued at `rate`, which has to be the
+// record's own if it has one.
+pub fn from_rate_to_cash(record: Record, rate: Money) -> List<Adjustment> {
+  require record.rate is none or record.rate == rate
+  claim rate + result.sum(adjustment => adjustment.amount) == record.cash()
+  claim result.size == Reason.all.size
+  claim every at, adjustment in result { adjustment.reason == Reason.all[at] }
+
+  time = value_time(record, rate)
+  cash = sort_cash(record)
+  extra_payday = extra_payday(record)
+
+  timeline = record.employee.timeline
+  missing_pay = rates.back_pay_for_unpaid_work(record.earnings, timeline, record.year)
+    - rates.value_of(rates.unpaid_work(record.earnings, timeline, record.year), rate.units)
+
+  // A calendar year of weekly pay earns for a day or two more than 52 weeks, and that pay waits for
+  // the extra payday. So for steady pay, these parts cancel out.
+  year_end = cash.late_paychecks - extra_payday + time.worked - time.with_paid_hours
+
+  [
+    Adjustment { reason: :partial_year, amount: time.employed - rate },
+    Adjustment { reason: :contract_hours, amount: time.contracted - time.employed },
+    Adjustment { reason: :unpaid_leave, amount: time.after_leave - time.contracted },
+    Adjustment { reason: :paid_hours, amount: time.with_paid_hours - time.after_leave },
+    Adjustment { reason: :extra_payday, amount: extra_payday },
+    Adjustment { reason: :year_end, amount: year_end },
+    Adjustment { reason: :late_back_pay, amount: cash.late_back_pay },
+    Adjustment { reason: :overtime, amount: cash.overtime },
+    Adjustment { reason: :bonus, amount: cash.bonus },
+    Adjustment { reason: :late_extras, amount: cash.late_extras },
+    Adjustment { reason: :rounding, amount: cash.base - (time.worked + missing_pay) },
+    Adjustment { reason: :unmatched_pay, amount: cash.unmatched },
+    Adjustment { reason: :missing_pay, amount: missing_pay },
+  ]
+}
+
+// What the year's time is worth, as each thing is taken into account in turn. All but `worked` are
+// within a standard year.
+data TimeValues {
+  employed: Money,
+  contracted: Money,
+  after_leave: Money,
+  with_paid_hours: Money,
+  worked: Money,
+}
+
+fn value_time(record: Record, rate: Money) -> TimeValues {
+  timeline = record.employee.timeline
+  year = Span.of_year(record.year)
+  (employed, contracted) = (timeline.employed(year), timeline.contracted(year))
+  (on_leave, worked) = (timeline.on_leave(year), timeline.worked(year))
+
+  standard_employed: Work = if timeline.is_employed_throughout(year) {
+    full_time_year
+  } else {
+    min(employed, full_time_year)
+  }
+
+  standard_contracted: Work = if standard_employed == employed {
+    contracted
+  } else {
+    contracted.mul_div(standard_employed, employed, :half_even)
+      else panic("the employee has working days in the year")
+  }
+
+  TimeValues {
+    employed: rates.value_of(standard_employed, rate.units),
+    contracted: rates.value_of(standard_contracted, rate.units),
+    after_leave: rates.value_of(standard_contracted - on_leave, rate.units),
+    with_paid_hours: rates.value_of(standard_contracted - contracted + worked, rate.units),
+    worked: rates.value_of(worked, rate.units),
+  }
+}
+
+// The year's cash by what it was for. `base`, `overtime` and `bonus` are what was earned in the
+// year, and each `late_` amount is what was paid in it less what was earned.
+data Cash {
+  base: Money = 0,
+  overtime: Money = 0,
+  bonus: Money = 0,
+  late_paychecks: Money = 0,
+  late_back_pay: Money = 0,
+  late_extras: Money = 0,
+  unmatched: Money = 0,
+}
+
+spec fn Cash.total_cents(self) -> Int {
+  @base.units
+    + @overtime.units
+    + @bonus.units
+    + @late_paychecks.units
+    + @late_back_pay.units
+    + @late_extras.units
+    + @unmatched.units
+}
+
+fn sort_cash(record: Record) -> Cash {
+  claim result.total_cents() == record.cash().units
+
+  timeline = record.employee.timeline
+  var cash = Cash {}
+  for at, payment in record.employee.payments {
+    invariant cash.total_cents()
+      == record.employee.payments[..at].sum(done => if done.paid_on.year == record.year {
+        done.amount.units
+      } else {
+        0
+      })
+
+    paid: Money = if payment.paid_on.year == record.year { payment.amount } else { 0 }
+    if paid == 0 and payment.period?.touches(record.year) != true { continue }
+
+    earning = payment.earning(timeline)
+    if earning is none and payment.kind.is_base {
+      cash.unmatched += paid
+      continue
+    }
+
+    earned = earning?.share_in(record.year, timeline) else paid
+    match payment.kind {
+      :regular | :thirteenth => {
+        cash.base += earned
+        cash.late_paychecks += paid - earned
+      }
+      :back_pay => {
+        cash.base += earned
+        cash.late_back_pay += paid - earned
+      }
+      :overtime => {
+        cash.overtime += earned
+        cash.late_extras += paid - earned
+      }
+      :bonus => {
+        cash.bonus += earned
+        cash.late_extras += paid - earned
+      }
+    }
+  }
+
+  cash
+}
+
+// The regular pay that came after the year's paychecks had already covered a standard year, such as
+// a 27th biweekly one. Going by their periods also works for hourly pay, which has no set schedule.
+fn extra_payday(record: Record) -> Money {
+  var ticks = 0, extra: Money = 0
+  for payment in record.payments() {
+    if payment.kind is not :regular { continue }
+    earning = payment.earning(record.employee.timeline) else continue
+    contract = record.employee.timeline.contract_in(earning.period)
+      else panic("an earning's work was under a contract")
+    if ticks >= ticks_per_year { extra += payment.amount }
+    ticks += contract.basis.calendar.ticks(earning.period)
+  }
+
+  extra
+}

@@ -1,0 +1,93 @@
+import time { Year }
+import ./fixtures { date, employed, every_few_days, every_month, payment, span }
+import ./payments { Payment }
+import ./payroll { Employee }
+import ./timeline { Basis, Contract, Timeline }
+
+// The adjustments that aren't zero.
+fn explained(timeline: Timeline, payments: [Payment], year: Year) -> Text {
+  employee = Employee { timeline, payments: payments.sorted_by(paid => paid.paid_on) }
+  record = Record.of("ann", employee, year)
+  from_rate_to_cash(record, record.rate else 0)
+    .filter(adjustment => adjustment.amount != 0)
+    .map(adjustment => "{adjustment.reason.name} {adjustment.amount}")
+    .join(", ")
+}
+
+test "with steady pay, an extra payday is the only adjustment" (offset: u8, lag: u8) {
+  (basis, days) =
+    each((Basis.hourly, 14), (Basis.weekly, 7), (Basis.biweekly, 14), (Basis.four_weekly, 28))
+  start = fixtures.after(date("2023-01-01"), offset)
+  paychecks = every_few_days(days, start, 5 * 364 / days, 2000, Int(lag) % 30)
+  for year in 2024..=2026 {
+    has_extra = paychecks.count(paid => paid.paid_on.year == year) > 364 / days
+    expect explained(employed(basis), paychecks, year)
+      == if has_extra { "extra_payday 2000.00" } else { "" }
+  }
+}
+
+test "a partial year, part-time hours and leave each have a line" {
+  var timeline = Timeline.new()
+  timeline.add_contract(Contract {
+    span: span("2026-07-01", "2030-12-31"),
+    basis: :monthly,
+    weekly_hours: 30,
+    full_time_week: 40,
+  })
+
+  timeline.add_leave(span("2026-12-01", "2026-12-31"))
+  expect explained(timeline, every_month("2026-07-01", 5, 3000), 2026)
+    == "partial_year -24000.00, contract_hours -6000.00, unpaid_leave -3000.00"
+}
+
+test "changing from weekly to monthly pay isn't a partial year" {
+  // These 129 working days and six months come to less than a standard year.
+  var timeline = Timeline.new()
+  weekly = Contract {
+    span: span("2026-01-01", "2026-06-30"),
+    basis: :weekly,
+    weekly_hours: 40,
+    full_time_week: 40,
+  }
+
+  timeline.add_contract(weekly)
+  timeline.add_contract(Contract {
+    ..weekly,
+    span: span("2026-07-01", "2026-12-31"),
+    basis: :monthly,
+  })
+
+  paid = [payment("2026-06-30", :regular, 30_960, "2026-01-01", "2026-06-30")]
+    + every_month("2026-07-01", 6, 5200)
+  expect explained(timeline, paid, 2026) == "year_end -240.00"
+}
+
+test "back pay and a bonus move from the year that paid them to the year that earned them" {
+  paid = every_month("2025-01-01", 24, 4000) + [
+    payment("2026-03-31", :back_pay, 600, "2025-07-01", "2025-12-31"),
+    payment("2026-03-31", :bonus, 900, "2025-01-01", "2025-12-31"),
+  ]
+  expect explained(employed(:monthly), paid, 2025)
+    == "late_back_pay -600.00, bonus 900.00, late_extras -900.00"
+  expect explained(employed(:monthly), paid, 2026) == "late_back_pay 600.00, late_extras 900.00"
+}
+
+test "a missing paycheck and an undated payment are unexplained, and don't cancel out" {
+  undated = Payment { paid_on: date("2026-05-05"), kind: :back_pay, amount: 4000, period: none }
+  expect explained(employed(:monthly), every_month("2026-01-01", 11, 4000) + [undated], 2026)
+    == "unmatched_pay 4000.00, missing_pay -4000.00"
+}
+
+test "back pay can stand in for a missing paycheck" {
+  late = payment("2027-01-15", :back_pay, 4000, "2026-12-01", "2026-12-31")
+  expect explained(employed(:monthly), every_month("2026-01-01", 11, 4000) + [late], 2026)
+    == "late_back_pay -4000.00"
+}
+
+test "overtime with no dates, or on a weekend, counts when it was paid" {
+  paid = every_month("2026-01-01", 12, 4000) + [
+    Payment { paid_on: date("2026-05-05"), kind: :overtime, amount: 100, period: none },
+    payment("2026-05-29", :overtime, 200, "2026-05-09", "2026-05-10"),
+  ]
+  expect explained(employed(:monthly), paid, 2026) == "overtime 300.00"
+}
