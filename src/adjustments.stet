@@ -123,26 +123,18 @@ spec fn Cash.total_cents(self) -> Int {
 fn sort_cash(record: Record) -> Cash {
   claim result.total_cents() == record.cash().units
 
-  timeline = record.employee.timeline
   var cash = Cash {}
   for at, payment in record.employee.payments {
     invariant cash.total_cents()
-      == record.employee.payments[..at].sum(done => if done.paid_on.year == record.year {
-        done.amount.units
-      } else {
-        0
-      })
+      == record.employee.payments[..at].sum(done => record.paid(done).units)
 
-    paid: Money = if payment.paid_on.year == record.year { payment.amount } else { 0 }
-    if paid == 0 and payment.period?.touches(record.year) != true { continue }
-
-    earning = payment.earning(timeline)
-    if earning is none and payment.kind.is_base {
+    if not record.involves(payment) { continue }
+    paid = record.paid(payment)
+    earned = record.earned(payment) else {
       cash.unmatched += paid
       continue
     }
 
-    earned = earning?.share_in(record.year, timeline) else paid
     match payment.kind {
       :regular | :thirteenth => {
         cash.base += earned

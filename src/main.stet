@@ -4,13 +4,14 @@ import io
 import system
 import time { Year }
 import ./payroll { Employee }
-import ./records { Record }
+import ./records { Record, RecordId }
 import ./reports
 
 // Puts hourly, weekly and monthly pay on one full-time yearly basis.
 // FOLDER holds offices.csv, contracts.csv, leave.csv and payments.csv.
 type Command =
   | rates(folder: cli.File, years: Years, RatesOptions)  // list everyone's annual rate
+  | show(folder: cli.File, record: RecordId)             // explain one record, such as ann:2026
 
 type Years = List<Year> where it.size > 0, "give at least one year"
 
@@ -19,6 +20,8 @@ data RatesOptions {
 }
 
 Command is cli.Cli
+
+data NoRecord { message: Text }
 
 fn load(folder: Path) -> Map<Text, Employee> {
   payroll.read_employees(payroll.Files {
@@ -41,9 +44,24 @@ fn list_rates(employees: Map<Text, Employee>, years: [Year], options: RatesOptio
   if options.csv { list.as_csv() } else { list.as_table() }
 }
 
+fn find(employees: Map<Text, Employee>, id: RecordId) -> Record {
+  employee = employees.get(id.employee)
+    else fail NoRecord { message: "{id.employee} isn't in contracts.csv" }
+  record = Record.of(id.employee, employee, id.year)
+  if record.is_empty() {
+    fail NoRecord { message: "{id.employee} has no contract or payment in {id.year}" }
+  }
+
+  record
+}
+
 fn run(command: Command) -> Text {
   match command {
     :rates(folder, years, options) => list_rates(load(folder.path()), years, options)
+    :show(folder, id) => {
+      employees = load(folder.path())
+      reports.statement(find(employees, id))
+    }
   }
 }
 
@@ -57,6 +75,7 @@ fn main() -> u8 {
   output = run(command) catch e {
     return match e {
       payroll.Invalid(bad) => report_error(1, "{bad.file}, line {bad.line}: {bad.message}")
+      NoRecord(missing) => report_error(1, missing.message)
       io.Error(reason) => report_error(2, "{reason}")
     }
   }

@@ -25,14 +25,14 @@ fn refused(exit_code: u8, message: Str) -> CommandResult {
 test "rates lists everyone who had a contract or a payment in each year" with scenarios {
   with_sample(() => {
     expect run_command("rates sample 2025 2026") == printed("""
-      Record     Cash paid  Paydays  Annual rate  Per hour
-      ann:2025   52,000.00       26    52,000.00     25.00
-      ann:2026   54,000.00       27    52,000.00     25.00
-      ben:2025   60,000.00       24    60,600.00     29.13
-      ben:2026   66,000.00       24    62,400.00     30.00
-      cara:2026  50,050.00       11    54,600.00     30.00
-      dev:2026   14,882.00       12    54,600.00     28.00
-      eli:2026   50,250.00       11    54,000.00     25.96
+      Record     Cash paid  Paydays  Annual rate  Per hour  Unmatched pay  Missing pay
+      ann:2025   52,000.00       26    52,000.00     25.00           0.00         0.00
+      ann:2026   54,000.00       27    52,000.00     25.00           0.00         0.00
+      ben:2025   60,000.00       24    60,600.00     29.13           0.00         0.00
+      ben:2026   66,000.00       24    62,400.00     30.00           0.00         0.00
+      cara:2026  50,050.00       11    54,600.00     30.00           0.00         0.00
+      dev:2026   14,882.00       12    54,600.00     28.00           0.00         0.00
+      eli:2026   50,250.00       11    54,000.00     25.96         750.00     4,500.00
       """)
   })
 }
@@ -40,10 +40,52 @@ test "rates lists everyone who had a contract or a payment in each year" with sc
 test "rates prints CSV, with an empty cell where there's no rate" with scenarios {
   with_sample(() => {
     expect run_command("rates sample 2024 --csv") == printed("""
-      employee,year,cash_paid,paydays,annual_rate,hourly_rate
-      ann,2024,0.00,0,52000.00,25.00
-      ben,2024,0.00,0,,
+      employee,year,cash_paid,paydays,annual_rate,hourly_rate,unmatched_pay,missing_pay
+      ann,2024,0.00,0,52000.00,25.00,0.00,50000.00
+      ben,2024,0.00,0,,,0.00,
       """)
+  })
+}
+
+test "show gives a record's steps, and the payments behind them" with scenarios {
+  with_sample(() => {
+    write_file(
+      "sample/payments.csv",
+      """
+        employee,paid_on,kind,amount,earned_from,earned_to,hours
+        dev,2026-07-24,regular,1400.00,2026-07-06,2026-07-19,50
+        dev,2026-09-18,back_pay,75.00,,,
+        dev,2027-01-08,regular,1260.00,2026-12-21,2027-01-03,45
+        dev,2027-01-22,regular,1260.00,2027-01-04,2027-01-17,45
+        """,
+    )
+    expect run_command("show sample dev:2026").stdout.lines() == [
+      "                                           dev:2026",
+      "Annual rate                               54,600.00",
+      "Partial year                             -27,510.00",
+      "Contracted hours                         -10,836.00",
+      "Unpaid leave                                -630.00",
+      "Hours paid above or below contract          +140.00",
+      "Pay that crosses New Year                 -1,134.00",
+      "Unexplained: pay with no matching work       +75.00",
+      "Unexplained: work with no pay on record  -13,230.00",
+      "Cash paid                                  1,475.00",
+      "",
+      "Paid on     Kind      Period                      Amount  Paid in 2026  Earned in 2026",
+      "2026-07-24  regular   2026-07-06 to 2026-07-19  1,400.00      1,400.00        1,400.00",
+      "2026-09-18  back_pay  not given                    75.00         75.00       unmatched",
+      "2027-01-08  regular   2026-12-21 to 2027-01-03  1,260.00          0.00        1,134.00",
+    ]
+  })
+}
+
+test "a record that doesn't exist is refused" with scenarios {
+  with_sample(() => {
+    expect run_command("show sample zoe:2026") == refused(1, "zoe isn't in contracts.csv")
+    expect run_command("show sample dev:2025")
+      == refused(1, "dev has no contract or payment in 2025")
+    expect run_command("show sample {each("dev", "dev:", "dev:10000")}")
+      == refused(2, "RECORD must be an employee and a year, such as ann:2026 (see --help)")
   })
 }
 

@@ -6,6 +6,20 @@ import ./payroll { Employee }
 import ./rates
 import ./timeline { Hours }
 
+// Names a record, as in ann:2026.
+pub data RecordId { employee: Text, year: Year }
+
+pub RecordId is Shown, FromText {
+  misfit = "must be an employee and a year, such as ann:2026"
+
+  fn text(self) -> Text { "{@employee}:{@year}" }
+
+  fn read(text: Str) -> RecordId? {
+    (employee, year) = text.cut_last(':')
+    RecordId { employee, year: try Year.of(try (try year).parse_digits(10)) }
+  }
+}
+
 pub type Record {
   pub readonly name: Text,
   pub readonly year: Year,
@@ -30,11 +44,30 @@ pub fn Record.is_empty(self) -> Bool {
   @employee.timeline.contract_in(Span.of_year(@year)) is none and @payments().is_empty()
 }
 
-pub fn Record.label(self) -> Text { "{@name}:{@year}" }
+pub fn Record.id(self) -> RecordId { RecordId { employee: @name, year: @year } }
 
 // The payments that were made in the year, whenever they were earned.
 pub fn Record.payments(self) -> List<Payment> {
   @employee.payments.filter(payment => payment.paid_on.year == @year)
+}
+
+// Whether any of the payment was paid or earned in the year.
+pub fn Record.involves(self, payment: Payment) -> Bool {
+  payment.paid_on.year == @year or (payment.period is some(period) and period.touches(@year))
+}
+
+pub fn Record.paid(self, payment: Payment) -> Money {
+  if payment.paid_on.year == @year { payment.amount } else { 0 }
+}
+
+// The part of the payment that was earned in the year, or none if it's base pay that can't be
+// matched to any work. Overtime or a bonus that can't be matched counts when it was paid.
+pub fn Record.earned(self, payment: Payment) -> Money? {
+  if payment.earning(@employee.timeline) is some(earning) {
+    return earning.share_in(@year, @employee.timeline)
+  }
+
+  if payment.kind.is_base { none } else { @paid(payment) }
 }
 
 pub fn Record.cash(self) -> Money {
@@ -44,12 +77,7 @@ pub fn Record.cash(self) -> Money {
     0
   })
 
-  var total: Money = 0
-  for payment in @employee.payments {
-    if payment.paid_on.year == @year { total += payment.amount }
-  }
-
-  total
+  @employee.payments.sum(payment => @paid(payment))
 }
 
 // The number of days on which regular pay was paid.

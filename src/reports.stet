@@ -1,19 +1,23 @@
 // Lays out the results as text.
 import csv
+import time { Year }
 import unicode
+import ./adjustments { Adjustment, Reason }
 import ./payments { Money }
-import ./records { Record }
+import ./records { Record, RecordId }
 
 // A table of records, with a row for each.
 pub type RateList { rows: List<Summary> = [] }
 
 data Summary {
   employee: Text,
-  year: Int,
+  year: Year,
   cash_paid: Money,
   paydays: Int,
   annual_rate: Money?,
   hourly_rate: Money?,
+  unmatched_pay: Money,
+  missing_pay: Money?,
 }
 
 Summary is csv.Csv
@@ -21,6 +25,7 @@ Summary is csv.Csv
 pub fn RateList.new() -> RateList { RateList {} }
 
 pub fn RateList.add(edit self, record: Record) {
+  steps = adjustments.from_rate_to_cash(record, record.rate else 0)
   @rows.push(Summary {
     employee: record.name,
     year: record.year,
@@ -28,22 +33,28 @@ pub fn RateList.add(edit self, record: Record) {
     paydays: record.paydays(),
     annual_rate: record.rate,
     hourly_rate: record.hourly_rate(),
+    unmatched_pay: amount_for(:unmatched_pay, steps),
+    missing_pay: record.rate.map(_ => -amount_for(:missing_pay, steps)),
   })
 }
 
 pub fn RateList.as_table(self) -> Text {
-  var rows: List<List<Text>> = [["Record", "Cash paid", "Paydays", "Annual rate", "Per hour"]]
+  var rows: List<List<Text>> = [
+    ["Record", "Cash paid", "Paydays", "Annual rate", "Per hour", "Unmatched pay", "Missing pay"],
+  ]
   for row in @rows {
     rows.push([
-      "{row.employee}:{row.year}",
+      "{RecordId { employee: row.employee, year: row.year }}",
       money(row.cash_paid),
       "{row.paydays}",
       money(row.annual_rate),
       money(row.hourly_rate),
+      money(row.unmatched_pay),
+      money(row.missing_pay),
     ])
   }
 
-  unicode.format_table(rows, [:left, :right, :right, :right, :right])
+  unicode.format_table(rows, [:left, :right, :right, :right, :right, :right, :right])
 }
 
 pub fn RateList.as_csv(self) -> Text {
@@ -54,6 +65,52 @@ pub fn RateList.as_csv(self) -> Text {
   }
 
   writer.take_text()
+}
+
+fn amount_for(reason: Reason, steps: [Adjustment]) -> Money { steps[Int(reason)].amount }
+
+// One record's steps from rate to cash, and the payments behind them.
+pub fn statement(record: Record) -> Text {
+  var rows: List<List<Text>> = [["", "{record.id()}"], ["Annual rate", money(record.rate)]]
+  for step in adjustments.from_rate_to_cash(record, record.rate else 0) {
+    if step.amount != 0 { rows.push([step.reason.label, signed(step.amount)]) }
+  }
+
+  rows.push(["Cash paid", money(record.cash())])
+  note = if record.rate is none {
+    "\n{no_rate(record)}, so its time has no value here.\n"
+  } else {
+    ""
+  }
+
+  "{unicode.format_table(rows, [:left, :right])}{note}\n{payment_table(record)}"
+}
+
+fn payment_table(record: Record) -> Text {
+  var rows: List<List<Text>> = [
+    ["Paid on", "Kind", "Period", "Amount", "Paid in {record.year}", "Earned in {record.year}"],
+  ]
+  for payment in record.employee.payments {
+    if not record.involves(payment) { continue }
+    rows.push([
+      "{payment.paid_on}",
+      payment.kind.name,
+      if payment.period is some(period) { "{period.first} to {period.last}" } else { "not given" },
+      money(payment.amount),
+      money(record.paid(payment)),
+      if record.earned(payment) is some(earned) { money(earned) } else { "unmatched" },
+    ])
+  }
+
+  unicode.format_table(rows, [:left, :left, :left, :right, :right, :right])
+}
+
+fn no_rate(record: Record) -> Text {
+  "There's no paycheck for work in {record.year} to give the record a rate"
+}
+
+fn signed(amount: Money) -> Text {
+  if amount > 0 { "+{money(amount)}" } else { money(amount) }
 }
 
 fn money(amount: Money?) -> Text {
