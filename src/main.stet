@@ -10,8 +10,9 @@ import ./reports
 // Puts hourly, weekly and monthly pay on one full-time yearly basis.
 // FOLDER holds offices.csv, contracts.csv, leave.csv and payments.csv.
 type Command =
-  | rates(folder: cli.File, years: Years, RatesOptions)  // list everyone's annual rate
-  | show(folder: cli.File, record: RecordId)             // explain one record, such as ann:2026
+  | rates(folder: cli.File, years: Years, RatesOptions)     // list everyone's annual rate
+  | show(folder: cli.File, record: RecordId)                // explain one record, such as ann:2026
+  | bridge(folder: cli.File, from: RecordId, to: RecordId)  // explain the gap between two records
 
 type Years = List<Year> where it.size > 0, "give at least one year"
 
@@ -61,6 +62,10 @@ fn run(command: Command) -> Text {
     :show(folder, id) => {
       employees = load(folder.path())
       reports.statement(find(employees, id))
+    }
+    :bridge(folder, from, to) => {
+      employees = load(folder.path())
+      reports.bridge(find(employees, from), find(employees, to))
     }
   }
 }

@@ -3,8 +3,10 @@ import csv
 import time { Year }
 import unicode
 import ./adjustments { Adjustment, Reason }
+import ./bridges { Line }
 import ./payments { Money }
 import ./records { Record, RecordId }
+import ./timeline { Hours }
 
 // A table of records, with a row for each.
 pub type RateList { rows: List<Summary> = [] }
@@ -78,7 +80,7 @@ pub fn statement(record: Record) -> Text {
 
   rows.push(["Cash paid", money(record.cash())])
   note = if record.rate is none {
-    "\n{no_rate(record)}, so its time has no value here.\n"
+    "\n{no_rate("record")}, so its time has no value here.\n"
   } else {
     ""
   }
@@ -105,9 +107,60 @@ fn payment_table(record: Record) -> Text {
   unicode.format_table(rows, [:left, :left, :left, :right, :right, :right])
 }
 
-fn no_rate(record: Record) -> Text {
-  "There's no paycheck for work in {record.year} to give the record a rate"
+pub fn bridge(from: Record, to: Record) -> Text {
+  var rows: List<List<Text>> = [["", "{from.id()}", "{to.id()}", "Difference"]]
+  for line in bridges.bridge(from, to) { rows.push(bridge_row(line)) }
+  rows.push(["Cash paid", money(from.cash()), money(to.cash()), signed(to.cash() - from.cash())])
+  "{unicode.format_table(rows, [:left, :right, :right, :right])}\n{verdict(from, to)}"
 }
+
+fn bridge_row(line: Line) -> List<Text> {
+  difference = signed(line.difference())
+  match line.cause {
+    :annual_rate => ["Annual rate", money(line.from), money(line.to), difference]
+    :adjustment(reason) => [reason.label, signed(line.from), signed(line.to), difference]
+  }
+}
+
+// Says in words what the real difference in pay is.
+fn verdict(from: Record, to: Record) -> Text {
+  borrowed = "so the other's is used.\nThe rates can't be compared.\n"
+  match (from.rate, to.rate) {
+    (some(before), some(after)) =>
+      rate_change(before, after) + week_change(from, to, before, after - before)
+    (none, some(_)) => "{no_rate("first record")}, {borrowed}"
+    (some(_), none) => "{no_rate("second record")}, {borrowed}"
+    (none, none) =>
+      "Neither record has a paycheck to give it a rate, so their time has no value here.\n"
+  }
+}
+
+fn rate_change(before: Money, after: Money) -> Text {
+  if before == after { return "The annual rate is the same.\n" }
+
+  gap = (after - before).abs()
+  percent = if before > 0 and gap.mul_div_decimal(Money(100), before, :half_even) is some(share) {
+    " ({share}%)"
+  } else {
+    ""
+  }
+
+  "The annual rate is {money(gap)}{percent} {if after > before { "higher" } else { "lower" }}.\n"
+}
+
+fn week_change(from: Record, to: Record, rate: Money, rate_gap: Money) -> Text {
+  (some(before), some(after)) = (from.full_time_week(), to.full_time_week()) else {
+    panic("a record with a rate has work in its year")
+  }
+
+  if before == after { return "" }
+  effect = bridges.effect_of_week(rate, before, after)
+  "A full-time week of {hours(after)} hours against {hours(before)} accounts for {signed(effect)}, and pay per hour for {signed(rate_gap - effect)}.\n"
+}
+
+fn hours(week: Hours) -> Text { week.text().without_trailing_zeros() }
+
+fn no_rate(record: Str) -> Text { "The {record} has no paycheck to give it a rate" }
 
 fn signed(amount: Money) -> Text {
   if amount > 0 { "+{money(amount)}" } else { money(amount) }

@@ -1,0 +1,48 @@
+// Explains the difference in cash paid between two records.
+import ./adjustments { Reason }
+import ./payments { Money }
+import ./records { Record }
+import ./timeline { Hours }
+
+pub type Cause = annual_rate | adjustment(Reason)
+
+// What one cause adds to each record's cash.
+pub data Line { cause: Cause, from: Money, to: Money }
+
+pub fn Line.difference(self) -> Money { @to - @from }
+
+// Leaves out the adjustments that neither record has, apart from the unexplained ones.
+pub fn bridge(from: Record, to: Record) -> List<Line> {
+  claim result.sum(line => line.from.units) == from.cash().units
+  claim result.sum(line => line.to.units) == to.cash().units
+  claim result.sum(line => line.to.units - line.from.units) == to.cash().units - from.cash().units
+
+  // The gap between the two rates is the only thing that's called a difference in pay.
+  claim result.size > 0 and result[0].cause is :annual_rate
+  claim every at in 1..result.size { result[at].cause is :adjustment(_) }
+  claim match (from.rate, to.rate) {
+    (some(before), some(after)) => result[0].from == before and result[0].to == after
+    else => result[0].from == result[0].to
+  }
+
+  // A record with no rate borrows the other's, since a rate of zero would look like a pay cut.
+  from_rate = from.rate else to.rate else 0
+  to_rate = to.rate else from_rate
+  from_steps = adjustments.from_rate_to_cash(from, from_rate)
+  to_steps = adjustments.from_rate_to_cash(to, to_rate)
+
+  var lines: List<Line> = [Line { cause: :annual_rate, from: from_rate, to: to_rate }]
+  for at, step in from_steps {
+    line = Line { cause: :adjustment(step.reason), from: step.amount, to: to_steps[at].amount }
+    if line.from != 0 or line.to != 0 or step.reason.is_unexplained { lines.push(line) }
+  }
+
+  lines
+}
+
+// How much the annual rate would differ if only the length of the full-time week did.
+pub fn effect_of_week(rate: Money, from_week: Hours, to_week: Hours) -> Money {
+  same_hourly_pay = rate.mul_div(to_week.units, from_week.units, :half_even)
+    else panic("amounts and weeks are checked as they're read")
+  same_hourly_pay - rate
+}
