@@ -41,7 +41,14 @@ pub fn from_rate_to_cash(record: Record, rate: Money) -> List<Adjustment> {
 
   // A calendar year of weekly pay earns for a day or two more than 52 weeks, and that pay waits for
   // the extra payday. So for steady pay, these parts cancel out.
-  year_end = cash.late_paychecks - extra_payday + time.worked - time.with_paid_hours
+  var year_end = cash.late_paychecks - extra_payday + time.worked - time.with_paid_hours
+  var rounding = cash.base - (time.worked + missing_pay)
+
+  // They're rounded separately, which can leave a cent on each line that only undoes the other.
+  if year_end == -rounding {
+    year_end = 0
+    rounding = 0
+  }
 
   [
     Adjustment { reason: :partial_year, amount: time.employed - rate },
@@ -54,7 +61,7 @@ pub fn from_rate_to_cash(record: Record, rate: Money) -> List<Adjustment> {
     Adjustment { reason: :overtime, amount: cash.overtime },
     Adjustment { reason: :bonus, amount: cash.bonus },
     Adjustment { reason: :late_extras, amount: cash.late_extras },
-    Adjustment { reason: :rounding, amount: cash.base - (time.worked + missing_pay) },
+    Adjustment { reason: :rounding, amount: rounding },
     Adjustment { reason: :unmatched_pay, amount: cash.unmatched },
     Adjustment { reason: :missing_pay, amount: missing_pay },
   ]
@@ -165,10 +172,9 @@ fn extra_payday(record: Record) -> Money {
   for payment in record.payments() {
     if payment.kind is not :regular { continue }
     earning = payment.earning(record.employee.timeline) else continue
-    contract = record.employee.timeline.contract_in(earning.period)
-      else panic("an earning's work was under a contract")
     if ticks >= ticks_per_year { extra += payment.amount }
-    ticks += contract.basis.calendar.ticks(earning.period)
+    ticks += record.employee.timeline.pay_period_ticks(earning.period)
+      else panic("an earning's work was under a contract")
   }
 
   extra

@@ -14,15 +14,42 @@ fn explained(timeline: Timeline, payments: [Payment], year: Year) -> Text {
     .join(", ")
 }
 
-test "with steady pay, an extra payday is the only adjustment" (offset: u8, lag: u8) {
+test "with steady pay, an extra payday is the only adjustment" (offset: u8, lag: u8, cents: u32) {
   (basis, days) =
     each((Basis.hourly, 14), (Basis.weekly, 7), (Basis.biweekly, 14), (Basis.four_weekly, 28))
   start = fixtures.after(date("2023-01-01"), offset)
-  paychecks = every_few_days(days, start, 5 * 364 / days, 2000, Int(lag) % 30)
+  amount = Money.units(Int(cents) + 1)
+  paychecks = every_few_days(days, start, 5 * 364 / days, amount, Int(lag) % 30)
   for year in 2024..=2026 {
     has_extra = paychecks.count(paid => paid.paid_on.year == year) > 364 / days
     expect explained(employed(basis), paychecks, year)
-      == if has_extra { "extra_payday 2000.00" } else { "" }
+      == if has_extra { "extra_payday {amount}" } else { "" }
+  }
+}
+
+test "months that don't start on the 1st give one rate, and need no adjustment" {
+  (basis, start_days, rate) = each(
+    (Basis.monthly, copy [21][..], 24_000),
+    (Basis.monthly, copy [31][..], 24_000),
+    (Basis.semimonthly, copy [10, 25][..], 48_000),
+  )
+  starts = date("2023-11-01")
+    .year_month()
+    .through(date("2027-02-01").year_month())
+    .flat_map(
+      month => start_days.map(day => month.first_day().with_day(min(day, month.last_day().day)))
+    )
+  var timeline = employed(basis), paychecks = List<Payment>()
+  for at in 1..starts.size {
+    period = Span { first: starts[at - 1], last: fixtures.after(starts[at], -1) }
+    timeline.add_pay_period(period)
+    paychecks.push(Payment { paid_on: period.last, kind: :regular, amount: 2000, period })
+  }
+
+  employee = Employee { timeline, payments: paychecks }
+  for year in 2024..=2026 {
+    expect Record.of("ann", employee, year).rate == Money(rate)
+    expect explained(timeline, paychecks, year) == ""
   }
 }
 

@@ -47,6 +47,22 @@ pub fn Calendar.ticks(self, span: Span) -> Int {
   }
 }
 
+// If the span is exactly one month or half month, starting on any day, returns the ticks that each
+// of its working days needs for it to be a 12th or a 24th of a year. By `ticks`, 21 January to
+// 20 February would be a little more or less than that.
+pub fn Calendar.day_ticks_if_one_period(self, span: Span) -> Int? {
+  first = span.first
+  next = try span.last.plus_days(1)
+  months_apart = first.year_month().months_until(next.year_month())
+  match self {
+    :months if first.plus_months(1) == next or next.plus_months(-1) == first =>
+      ticks_per_year / 12 / span.working_days()
+    :half_months if (months_apart, next.day - first.day) is (0, 15) | (1, -15) =>
+      ticks_per_year / 24 / span.working_days()
+    else => none
+  }
+}
+
 // A month or a half month. Their numbers run on from one year to the next.
 data Period { number: Int, span: Span }
 

@@ -125,7 +125,9 @@ fn Employee.set_payments(edit self, take entries: List<Entry>) {
 
   for entry in entries {
     if entry.payment.kind is not :regular { continue }
-    (some(period), some(hours)) = (entry.payment.period, entry.hours) else continue
+    period = entry.payment.period else continue
+    @timeline.add_pay_period(period)
+    hours = entry.hours else continue
     @timeline.set_hours(period, hours) catch conflict { fail entry.invalid(conflict.message) }
   }
 

@@ -27,6 +27,17 @@ test "the files are read into each employee's time and payments" {
   expect ann.timeline.worked(Span.of_year(2026)) * 520 == full_time_year * 507
 }
 
+test "a regular paycheck for a month from any day is for a 12th of a year" {
+  employees = read_employees(Files {
+    ..valid,
+    contracts: valid.contracts + "bo,Leeds,2026-01-01,,monthly,35",
+    payments: valid.payments + "bo,2026-02-20,regular,3000,2026-01-21,2026-02-20,",
+  })
+
+  bo = employees.get("bo") else panic("he has a contract")
+  expect bo.timeline.worked(fixtures.span("2026-01-21", "2026-02-20")) * 12 == full_time_year
+}
+
 test "columns are found by name, as a spreadsheet might write them" {
   offices = "\u{feff}City, Full_Time_Hours ,Office\r\nx, 35 , Leeds\r\n"
   expect read_employees(Files { ..valid, offices }) == read_employees(valid)

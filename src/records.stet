@@ -41,7 +41,7 @@ pub fn Record.of(name: Str, employee: read Employee, year: Year) -> Record {
 
 // Whether the employee had neither a contract nor a payment in the year.
 pub fn Record.is_empty(self) -> Bool {
-  @employee.timeline.contract_in(Span.of_year(@year)) is none and @payments().is_empty()
+  not @employee.timeline.has_contract_in(Span.of_year(@year)) and @payments().is_empty()
 }
 
 pub fn Record.id(self) -> RecordId { RecordId { employee: @name, year: @year } }

@@ -32,7 +32,13 @@ pub type Work = i128
 pub const full_time_year: Work = i128(ticks_per_year) * full_time_load
 
 // A run of days under one contract, which all have the same load.
-data Stretch { span: Span, contract: Contract, is_leave: Bool = false, worked_load: Int }
+data Stretch {
+  span: Span,
+  contract: Contract,
+  is_leave: Bool = false,
+  worked_load: Int,
+  day_ticks: Int? = none,  // Set if the days are measured by their pay period, not the calendar.
+}
 
 // The stretches are in order and don't overlap. Days with no contract have none.
 pub type Timeline { stretches: List<Stretch> = [] }
@@ -59,6 +65,24 @@ pub fn Timeline.add_leave(edit self, span: Span) {
     stretch.is_leave = true
     stretch.worked_load = 0
   }
+}
+
+// Makes a regular paycheck's period count as exactly one month or half month if it's that long,
+// even if the payroll's months don't start on the 1st.
+pub fn Timeline.add_pay_period(edit self, period: Span) {
+  calendar = @calendar_in(period) else return
+  day_ticks = calendar.day_ticks_if_one_period(period) else return
+  if @within(period).any(stretch => stretch.contract.basis.calendar != calendar) { return }
+
+  (from, to) = @isolate(period)
+  for edit stretch in @stretches[from..to] { stretch.day_ticks = day_ticks }
+}
+
+// The whole length of a pay period, even if the contract starts or ends within it.
+pub fn Timeline.pay_period_ticks(self, period: Span) -> Int? {
+  calendar = try @calendar_in(period)
+  day_ticks = calendar.day_ticks_if_one_period(period) else return calendar.ticks(period)
+  day_ticks * period.working_days()
 }
 
 // Spreads the hours that a period's pay was for over its days, in proportion to their contracted
@@ -88,8 +112,11 @@ pub fn Timeline.set_hours(edit self, period: Span, hours: Hours) {
   }
 }
 
-// The first contract that has a day in the span.
-pub fn Timeline.contract_in(self, span: Span) -> Contract? { @within(span).first()?.contract }
+fn Timeline.calendar_in(self, span: Span) -> Calendar? {
+  @within(span).first()?.contract.basis.calendar
+}
+
+pub fn Timeline.has_contract_in(self, span: Span) -> Bool { not @within(span).is_empty() }
 
 pub fn Timeline.is_employed_throughout(self, span: Span) -> Bool {
   days = @within(span).sum(stretch => stretch.span.overlap(span)?.working_days() else 0)
@@ -127,10 +154,15 @@ fn Timeline.measure(self, span: Span, load: fn(Stretch) -> i128) -> Work {
   var total: Work = 0
   for stretch in @within(span) {
     inside = stretch.span.overlap(span) else panic("these stretches overlap the span")
-    total += load(stretch) * stretch.contract.basis.calendar.ticks(inside)
+    total += load(stretch) * stretch.ticks(inside)
   }
 
   total
+}
+
+fn Stretch.ticks(self, part: Span) -> Int {
+  day_ticks = @day_ticks else return @contract.basis.calendar.ticks(part)
+  day_ticks * part.working_days()
 }
 
 fn Timeline.within(self, span: Span) -> [Stretch] {
