@@ -53,12 +53,15 @@ pub fn Calendar.ticks(self, span: Span) -> Int {
 pub fn Calendar.day_ticks_if_one_period(self, span: Span) -> Int? {
   first = span.first
   next = try span.last.plus_days(1)
-  months_apart = first.year_month().months_until(next.year_month())
+  is_month = first.plus_months(1) == next or next.plus_months(-1) == first
+
+  // The 16th to the 30th has 15 days too, but it's only part of a half month.
+  step = (first.year_month().months_until(next.year_month()), next.day - first.day)
+  is_half_month = step == if first.day <= 15 { (0, 15) } else { (1, -15) }
+
   match self {
-    :months if first.plus_months(1) == next or next.plus_months(-1) == first =>
-      ticks_per_year / 12 / span.working_days()
-    :half_months if (months_apart, next.day - first.day) is (0, 15) | (1, -15) =>
-      ticks_per_year / 24 / span.working_days()
+    :months if is_month => ticks_per_year / 12 / span.working_days()
+    :half_months if is_half_month => ticks_per_year / 24 / span.working_days()
     else => none
   }
 }
