@@ -173,6 +173,37 @@ test "a record that doesn't exist is refused" with scenarios {
   })
 }
 
+test "the most extreme hours, dates and amounts that are accepted don't overflow" with scenarios {
+  with_sample(() => {
+    write_file("sample/offices.csv", "office,full_time_hours\nshort,1\nlong,168\n")
+    write_file("sample/leave.csv", "employee,from,to\nmax,9999-12-31,9999-12-31\n")
+    write_file(
+      "sample/contracts.csv",
+      """
+        employee,office,from,to,basis,weekly_hours
+        max,short,0000-01-01,,hourly,168
+        min,long,0000-01-01,,thirteen_month,0.01
+        """,
+    )
+    write_file(
+      "sample/payments.csv",
+      """
+        employee,paid_on,kind,amount,earned_from,earned_to,hours
+        max,9999-12-31,regular,{each("", "-")}1900000000,9999-12-30,9999-12-30,0.01
+        max,0000-01-01,back_pay,1000,0000-01-01,9999-12-31,
+        min,0000-01-01,thirteenth,-160000,0000-01-03,0000-01-03,
+        """,
+    )
+    records = ["max:0", "max:9999", "min:0", "min:9999"]
+    for from in records {
+      expect run_command("show sample {from}").exit_code == 0
+      for to in records {
+        expect run_command("bridge sample {from} {to}").exit_code == 0
+      }
+    }
+  })
+}
+
 test "bad data, a missing file and a wrong command line are refused" with scenarios {
   with_sample(() => {
     write_file("sample/leave.csv", "employee,from,to\nzoe,2026-01-05,2026-01-06\n")

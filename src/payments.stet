@@ -32,6 +32,11 @@ pub fn Payment.earning(self, timeline: Timeline) -> Earning? {
   if work > 0 { Earning { kind: @kind, amount: @amount, period, work } } else { none }
 }
 
+// Moving a payday doesn't change what a payment earned, or when.
+pub proof fn pay_date_is_ignored(payment: Payment, paid_on: Date, timeline: Timeline) {
+  claim payment.earning(timeline) == Payment { ..payment, paid_on }.earning(timeline)
+}
+
 // The work in the span that this kind of payment is for.
 pub fn Kind.work_in(self, span: Span, timeline: Timeline) -> Work {
   match self {
