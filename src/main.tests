@@ -1,4 +1,5 @@
 // These tests run the real main on a simulated machine that has the sample's files.
+import csv
 import server/scenarios { CommandResult, run_command, start_command, write_file }
 
 const offices: [u8] = embed "../sample/offices.csv"
@@ -44,6 +45,20 @@ test "rates prints CSV, with an empty cell where there's no rate" with scenarios
       ann,2024,0.00,0,52000.00,25.00,0.00,50000.00
       ben,2024,0.00,0,,,0.00,
       """)
+  })
+}
+
+test "CSV keeps an id as it is, unless a spreadsheet would run it" with scenarios {
+  with_sample(() => {
+    write_file("sample/contracts.csv", concat([
+      contracts,
+      """
+        e1042,Harbor,2010-01-01,,monthly,30
+        =1+1,Harbor,2010-01-01,,monthly,30
+        """,
+    ]))
+    rows = csv.rows(run_command("rates sample 2010 --csv").stdout, ',')
+    expect rows.map(row => row[0]) == ["employee", "e1042", "'=1+1"]
   })
 }
 

@@ -60,7 +60,8 @@ pub fn RateList.as_table(self) -> Text {
 }
 
 pub fn RateList.as_csv(self) -> Text {
-  var writer = csv.Writer.for_people(',', line_ending: :lf)
+  // The default for text would put a ' before an id such as e1042, and spoil lookups by it.
+  var writer = csv.Writer.for_people(',', [:general], line_ending: :lf)
   writer.write_header<Summary>()
   for row in @rows {
     writer.write_record(row) catch _ { panic("a Summary fits its own header") }

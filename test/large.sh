@@ -1,0 +1,34 @@
+#!/bin/sh
+# Runs each command on a whole bank: STAFF people, each with 53 biweekly paychecks.
+set -eu
+staff=${STAFF:-20000}
+
+python3 - "$staff" <<'END'
+import sys
+from datetime import date, timedelta
+
+people = range(int(sys.argv[1]))
+paydays = [date(2026, 1, 1) + timedelta(14 * n) for n in range(-25, 28)]
+
+def write(name, header, rows):
+    with open(name, "w") as file:
+        file.write(header + "\n")
+        file.writelines(row + "\n" for row in rows)
+
+write("offices.csv", "office,full_time_hours", ["Midtown,40"])
+write("leave.csv", "employee,from,to", [])
+write("contracts.csv", "employee,office,from,to,basis,weekly_hours",
+      (f"e{n},Midtown,2020-01-01,,{'hourly' if n % 2 else 'biweekly'},40" for n in people))
+periods = [(f"{day}", f"{day - timedelta(17)},{day - timedelta(4)}") for day in paydays]
+write("payments.csv", "employee,paid_on,kind,amount,earned_from,earned_to,hours",
+      (f"e{n},{day},regular,1923.08,{period},80" for day, period in periods for n in people))
+END
+
+"$PROGRAM" rates . 2026 --csv > out
+[ "$(grep -c ',2026,51923.16,27,50000.08,24.04,0.00,0.00$' out)" = "$staff" ]
+
+"$PROGRAM" show . e1:2026 > out
+grep -q '^Extra payday  *+1,923.08$' out
+
+"$PROGRAM" bridge . e0:2025 e1:2026 > out
+grep -q '^The annual rate is the same.$' out
