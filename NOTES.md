@@ -17,3 +17,20 @@ The spec is a short brief, so these were decided without the owner.
 4. What the records can't explain is shown as unexplained, and never as a difference in pay.
 5. A partial year, part-time hours or unpaid leave never appears as a pay cut.
 6. No cent is lost or counted twice when a payment is shared between years.
+
+## Other rules
+- A record exists if the employee had a contract or a payment in that year.
+- A record with no paycheck for its year's work has no rate. In a bridge it borrows the other record's, and the bridge says so.
+- A rate comes from the work that has a paycheck on record, so a missing paycheck doesn't lower it. Back pay for such a gap doesn't raise it, and reduces what's unexplained.
+- A payment is spread over its period by the work on each day. Days of leave, weekends and days with no contract get none of it. Public holidays count as working days.
+- Overtime or a bonus with no period, or no work in it, counts in the year it was paid.
+- Under `thirteen_month`, regular pay is for 12/13 of the work, and the thirteenth installment for the rest. A `thirteenth` under any other basis is unexplained.
+- A month or half month of regular pay may start on any day, such as the 21st. Part of such a period is measured against the calendar's months.
+- `hours` is ignored unless the payment is regular and all of its period's contracts are hourly.
+- Leave entries may overlap, and each day counts once. For someone who works three days a week, a week off has to be listed as Monday to Friday. Leave for part of a day can't be listed.
+- The full-time week of someone who moved office is averaged over the year's work.
+- Amounts may be negative, as when an overpayment is taken back, and have at most two decimal places. Halves round to even.
+- Columns may come in any order or letter case, and extra ones are ignored. Employees and offices are matched exactly, apart from spaces around them.
+- All the data is refused if it has an unknown employee or office, an office listed twice, two contracts for one day, or two regular or two thirteenth payments for one day.
+- Contracted hours are above 0 and at most 168 a week, and a full-time week is 1 to 168 hours. Paid hours can't average more than 168 for each five working days. For a zero-hours contract, give nominal hours and each payment's `hours`.
+- One employee's amounts and their annual rates can't add up to more than 10 trillion, which keeps the arithmetic in range.
