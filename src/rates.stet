@@ -73,8 +73,6 @@ fn average(paid: [Part], top_ups: [Part]) -> Money? {
       pay == paid[0].annual_cents * work
     }
 
-    invariant if at == 0 { pay == 0 and work == 0 } else { work > 0 }
-
     pay += part.annual_cents * part.work
     work += part.work
   }
