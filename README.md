@@ -98,9 +98,9 @@ NOTES.md has the assumptions and the finer rules.
 These are proved for every calculation that finishes:
 - A bridge's lines add up exactly to each record's cash, and so to the difference. That cash is the sum of the payments made in the year.
 - A bridge's first line holds the two annual rates. If either record has none, it shows no difference.
-- Moving a payment's pay date doesn't change what it earned or when, and a rate is worked out from nothing else about it.
+- Moving a payment's pay date doesn't change what it earned or when.
 - If a year's base pay is all paychecks at one annual rate, any rate given for the year is exactly that, however many paychecks there are.
-- A payment's shares of the years add up to its amount, and none goes to a year outside of its period.
-- For pay by the hour or the week, any run of whole weeks counts as that many 52nds of a year.
+- Once a payment is matched to work, its shares of the years add up to its amount, and none goes to a year outside of its period.
+- In the calendar of weeks, any run of whole weeks counts as that many 52nds of a year.
 
-The rest is only tested. That includes scaling a paycheck for hours, leave and partial periods, how large each year's share is, how much back pay adds to a rate, which line an amount goes on, that Rounding stays within a few cents, and reading and printing. The tests use examples, generated pay calendars, and a day-by-day model of generated careers. A script runs 20,000 employees. By hand, 200,000 employees with 10.6 million payments took about 15 seconds and 3 GB.
+The rest is only tested. That includes picking out a year's earnings, choosing a contract's calendar, scaling a paycheck for hours, leave and partial periods, how large each year's share is, how much back pay adds to a rate, which line an amount goes on, that Rounding stays within a few cents, and reading and printing. The tests use examples, generated pay calendars, and a day-by-day model of generated careers. A script runs 20,000 employees. By hand, 200,000 employees with 10.6 million payments took about 15 seconds and 3 GB.
