@@ -29,8 +29,8 @@ data Job {
   lag: u8,
 }
 
-type ExtraKind = back_pay | undated_back_pay | bonus
-data Extra { kind: ExtraKind, cents: Cents, from: Days, days: Days, lag: Days }
+type ExtraKind = back_pay | overtime | bonus
+data Extra { kind: ExtraKind, is_undated: Bool, cents: Cents, from: Days, days: Days, lag: Days }
 data Career { jobs: (Job, Job), leaves: [(Days, u8); 2], extras: [Extra; 3] }
 
 data Term { first: Date, last: Date, job: Job }
@@ -99,9 +99,9 @@ fn Career.world(self) -> World {
     period = (plus(start, extra.from), plus(start, extra.from + extra.days))
     world.slips.push(Slip {
       paid_on: plus(period.1, extra.lag),
-      kind: if extra.kind is :bonus { :bonus } else { :back_pay },
+      kind: Kind.from_name(extra.kind.name) else panic("each extra is a kind of payment"),
       cents: extra.cents,
-      period: if extra.kind is :undated_back_pay { none } else { period },
+      period: if extra.is_undated { none } else { period },
     })
   }
 
@@ -127,8 +127,16 @@ fn World.files(self) -> payroll.Files {
   }
 }
 
-// A working day under contract. `contracted` and `worked` are parts of a full-time year.
-data Day { date: Date, contracted: F64, worked: F64, is_leave: Bool, is_thirteen: Bool }
+// A working day under contract. `length`, `contracted` and `worked` are parts of a full-time year.
+data Day {
+  date: Date,
+  length: F64,
+  contracted: F64,
+  worked: F64,
+  office_week: F64,
+  is_leave: Bool,
+  is_thirteen: Bool,
+}
 
 fn Slip.covers(self, date: Date) -> Bool {
   @period is some((first, last)) and first <= date <= last
@@ -158,8 +166,10 @@ fn World.days(self) -> List<Day> {
 
       days.push(Day {
         date,
+        length: 1.0 / F64(in_year),
         contracted,
         worked,
+        office_week: term.job.office.week,
         is_leave,
         is_thirteen: term.job.basis is :thirteen_month,
       })
@@ -188,101 +198,206 @@ fn total(days: [Day], value: fn(Day) -> F64) -> F64 {
   sum
 }
 
-// Amounts are in cents, and time is in full-time years.
-data Expected {
-  rate: F64?,
-  cash: Int,
-  unmatched: Int,
-  late_back_pay: F64,
-  unpaid_back_pay: F64,
-  unpaid: F64,
-  leave: F64,
-}
-
-fn World.expected(self, all_days: [Day], year: Int) -> Expected {
-  days = all_days.filter(day => day.date.year == year)
-  paychecks = @slips.filter(slip => slip.kind is :regular | :thirteenth)
-  var base = 0.0, cash = 0, unmatched = 0, late_back_pay = 0.0, unpaid_back_pay = 0.0
-  for slip in @slips {
-    paid = if slip.paid_on.year == year { slip.cents } else { 0 }
-    cash += paid
-    if slip.kind is :bonus { continue }
-    whole = total(all_days, day => slip.pays_for(day))
-    if whole == 0.0 {
-      unmatched += paid
-      continue
-    }
-
-    earned = F64(slip.cents) * total(days, day => slip.pays_for(day)) / whole
-    if slip.kind is :back_pay {
-      covered =
-        total(days, day => if slip.covers(day.date) { paid_part(day, paychecks) } else { 0.0 })
-      base += F64(slip.cents) * covered / whole
-      unpaid_back_pay += earned - F64(slip.cents) * covered / whole
-      late_back_pay += F64(paid) - earned
-    } else {
-      base += earned
-    }
-  }
-
-  paid_time = total(days, day => paid_part(day, paychecks))
-  Expected {
-    rate: if paid_time > 0.0 { base / paid_time } else { none },
-    cash,
-    unmatched,
-    late_back_pay,
-    unpaid_back_pay,
-    unpaid: total(days, day => day.worked) - paid_time,
-    leave: total(days, day => if day.is_leave { day.contracted } else { 0.0 }),
-  }
-}
-
 fn paid_part(day: Day, paychecks: [Slip]) -> F64 {
   var part = 0.0
   for slip in paychecks { part += slip.pays_for(day) }
   part
 }
 
-fn is_near(amount: Money, cents: F64, tolerance: F64) -> Bool {
-  (F64(amount.units) - cents).abs() <= tolerance
+// What the year's payments were for, in cents. Each `late_` amount is what was paid in the year
+// less what was earned in it.
+data Pay {
+  cash: Int = 0,
+  unmatched: Int = 0,
+  base_for_rate: F64 = 0.0,
+  unpaid_back_pay: F64 = 0.0,
+  overtime: F64 = 0.0,
+  bonus: F64 = 0.0,
+  late_paychecks: F64 = 0.0,
+  late_back_pay: F64 = 0.0,
+  late_extras: F64 = 0.0,
 }
 
-test "rates and bridges agree with a day-by-day model" (career: Career) {
+fn World.paychecks(self) -> List<Slip> {
+  @slips.filter(slip => slip.kind is :regular | :thirteenth)
+}
+
+fn World.pay(self, all_days: [Day], year: Int) -> Pay {
+  days = all_days.filter(day => day.date.year == year)
+  paychecks = @paychecks()
+  var pay = Pay {}
+  for slip in @slips {
+    paid = if slip.paid_on.year == year { slip.cents } else { 0 }
+    pay.cash += paid
+    whole = total(all_days, day => slip.pays_for(day))
+    if whole == 0.0 and slip.kind is not :overtime | :bonus {
+      pay.unmatched += paid
+      continue
+    }
+
+    earned = if whole == 0.0 {
+      F64(paid)
+    } else {
+      F64(slip.cents) * total(days, day => slip.pays_for(day)) / whole
+    }
+
+    match slip.kind {
+      :regular | :thirteenth => {
+        pay.base_for_rate += earned
+        pay.late_paychecks += F64(paid) - earned
+      }
+      :back_pay => {
+        covered =
+          total(days, day => if slip.covers(day.date) { paid_part(day, paychecks) } else { 0.0 })
+        pay.base_for_rate += F64(slip.cents) * covered / whole
+        pay.unpaid_back_pay += earned - F64(slip.cents) * covered / whole
+        pay.late_back_pay += F64(paid) - earned
+      }
+      :overtime => {
+        pay.overtime += earned
+        pay.late_extras += F64(paid) - earned
+      }
+      :bonus => {
+        pay.bonus += earned
+        pay.late_extras += F64(paid) - earned
+      }
+    }
+  }
+
+  pay
+}
+
+// The year's time, in full-time years. `standard` is the time under contract as a part of a
+// standard year, which a whole calendar year fills exactly.
+data Time { standard: F64, employed: F64, contracted: F64, leave: F64, worked: F64, paid: F64 }
+
+fn World.time(self, all_days: [Day], year: Int) -> Time {
+  days = all_days.filter(day => day.date.year == year)
+  paychecks = @paychecks()
+  calendar_year = Date { year, month: 1, day: 1 }.through(Date { year, month: 12, day: 31 })
+  is_whole_year = days.size == calendar_year.count(day => day.weekday() <= 5)
+  employed = total(days, day => day.length)
+  Time {
+    standard: if is_whole_year or employed > 1.0 { 1.0 } else { employed },
+    employed,
+    contracted: total(days, day => day.contracted),
+    leave: total(days, day => if day.is_leave { day.contracted } else { 0.0 }),
+    worked: total(days, day => day.worked),
+    paid: total(days, day => paid_part(day, paychecks)),
+  }
+}
+
+// The contracted time, scaled from the calendar year to a standard one.
+fn Time.standard_contracted(self) -> F64 {
+  if @employed == 0.0 { 0.0 } else { @contracted * @standard / @employed }
+}
+
+fn World.regular_slips(self, year: Int) -> List<Slip> {
+  @slips.filter(slip => slip.kind is :regular and slip.paid_on.year == year)
+}
+
+// The regular pay that came once earlier paychecks' periods had filled a standard year.
+fn World.extra_payday(self, days: [Day], year: Int) -> Int {
+  var filled = 0.0, extra = 0
+  for slip in @regular_slips(year).sorted_by(slip => slip.paid_on) {
+    if total(days, day => slip.pays_for(day)) == 0.0 { continue }
+    if filled > 0.999_999 { extra += slip.cents }
+    filled += total(days, day => if slip.covers(day.date) { day.length } else { 0.0 })
+  }
+
+  extra
+}
+
+// Two roundings of exactly half a cent can reach a tolerance, so allow for the model's own error.
+fn is_near(amount: Money, cents: F64, tolerance: F64) -> Bool {
+  (F64(amount.units) - cents).abs() <= tolerance + 0.000_1
+}
+
+// Returns what a line should hold at this rate, and how many cents of rounding it may have.
+fn expected_line(reason: Reason, rate: F64, time: Time, pay: Pay, extra_payday: F64) -> (F64, F64) {
+  beyond_standard = time.contracted - time.standard_contracted()
+  match reason {
+    :partial_year => (rate * (time.standard - 1.0), 1.0)
+    :contract_hours => (rate * (time.standard_contracted() - time.standard), 1.0)
+    :unpaid_leave => (-rate * time.leave, 1.0)
+    :paid_hours => (rate * (time.worked - (time.contracted - time.leave)), 1.0)
+    :extra_payday => (extra_payday, 0.0)
+    :year_end => (pay.late_paychecks + rate * beyond_standard - extra_payday, 4.0)
+    :late_back_pay => (pay.late_back_pay, 3.0)
+    :overtime => (pay.overtime, 3.0)
+    :bonus => (pay.bonus, 3.0)
+    :late_extras => (pay.late_extras, 3.0)
+    :rounding => (0.0, 10.0)
+    :unmatched_pay => (F64(pay.unmatched), 0.0)
+    :missing_pay => (pay.unpaid_back_pay - rate * (time.worked - time.paid), 4.0)
+  }
+}
+
+fn expect_hourly_rate(record: Record, all_days: [Day]) {
+  expect (record.hourly_rate() is none) == (record.rate is none)
+  (some(rate), some(hourly)) = (record.rate, record.hourly_rate()) else return
+
+  days = all_days.filter(day => day.date.year == record.year)
+  average_week = total(days, day => day.worked * day.office_week) / total(days, day => day.worked)
+  week = record.full_time_week() else panic("a record with a rate has work")
+
+  // The week is rounded to a hundredth of an hour, and then the pay to a cent.
+  expect (F64(week.units) - average_week * 100.0).abs() <= 0.501
+  expect is_near(hourly, F64(rate.units) / (52.0 * F64(week.units) / 100.0), 0.501)
+}
+
+fn expect_agreement(career: Career) {
   world = career.world()
   days = world.days()
   employees = payroll.read_employees(world.files())
   ann = employees.get("ann") else panic("she has a contract")
+  cash_in_2026 = world.pay(days, 2026).cash
 
   for year in 2025..=2027 {
-    expected = world.expected(days, year)
+    (time, pay) = (world.time(days, year), world.pay(days, year))
     record = Record.of("ann", ann, year)
-    expect record.cash().units == expected.cash
-    expect (record.rate is none) == (expected.rate is none)
+    expect record.cash().units == pay.cash
+    expect record.paydays() == Set.of(world.regular_slips(year).map(slip => slip.paid_on)).size
+    expect (record.rate is none) == (time.paid == 0.0)
 
     // Each rounding is worth half a cent: the paychecks' rates, three back payments and the result.
     rate = record.rate else 0
-    expect is_near(rate, expected.rate else 0.0, 2.5)
+    expect is_near(rate, if time.paid > 0.0 { pay.base_for_rate / time.paid } else { 0.0 }, 2.5)
+    expect_hourly_rate(record, days)
 
+    extra_payday = F64(world.extra_payday(days, year))
     for step in adjustments.from_rate_to_cash(record, rate) {
-      match step.reason {
-        :unmatched_pay => expect step.amount.units == expected.unmatched
-        :late_back_pay => expect is_near(step.amount, expected.late_back_pay, 3.0)
-        :unpaid_leave => expect is_near(step.amount, -F64(rate.units) * expected.leave, 1.0)
-        :missing_pay => {
-          expect is_near(
-            step.amount,
-            expected.unpaid_back_pay - F64(rate.units) * expected.unpaid,
-            4.0,
-          )
-        }
-        // A mistake anywhere else in base pay would end up on this line.
-        :rounding => expect step.amount.abs() <= 0.10
-        else => {}
+      (cents, tolerance) = expected_line(step.reason, F64(rate.units), time, pay, extra_payday)
+      if not is_near(step.amount, cents, tolerance) {
+        panic("in {year}, {step.reason.label} is {step.amount}, but should be {cents} cents")
       }
     }
 
     lines = bridges.bridge(Record.of("ann", ann, 2026), record)
-    expect lines.sum(line => line.difference()).units
-      == expected.cash - world.expected(days, 2026).cash
+    expect lines.sum(line => line.difference()).units == pay.cash - cash_in_2026
   }
+}
+
+test "rates and bridges agree with a day-by-day model" (career: Career) { expect_agreement(career) }
+
+// Drawn careers seldom have every paycheck of a year, so they seldom have an extra payday.
+test "the model agrees on years that have an extra payday, with and without leave" {
+  job = Job {
+    gap: 400,
+    days: 0,
+    basis: each(Basis.hourly, Basis.weekly, Basis.four_weekly),
+    office: :long,
+    hours: 30,
+    pay: 200_000,
+    missed: 255,
+    lag: 3,  // This makes 1 January and 31 December 2026 paydays.
+  }
+
+  // The leave is before the job, for five days in March, or for nine weeks in spring or autumn.
+  leave: (Days, u8) = each((0, 0), (275, 16), (275, 255), (500, 255))
+  extra = Extra { kind: :overtime, is_undated: false, cents: 9000, from: 200, days: 30, lag: 5 }
+  career = Career { jobs: (job, Job { ..job, days: 450 }), leaves: [leave; 2], extras: [extra; 3] }
+  world = career.world()
+  expect (world.extra_payday(world.days(), 2026) > 0) == (leave.1 < 255)
+  expect_agreement(career)
 }
