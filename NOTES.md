@@ -25,7 +25,7 @@ The spec is a short brief, so these were decided without the owner.
 - A payment is spread over its period by the work on each day. Days of leave, weekends and days with no contract get none of it. Public holidays count as working days.
 - Overtime or a bonus with no period, or no work in it, counts in the year it was paid.
 - Under `thirteen_month`, regular pay is for 12/13 of the work, and the thirteenth installment for the rest. A `thirteenth` under any other basis is unexplained.
-- A month or half month of regular pay may start on any day, such as the 21st. Part of such a period is measured against the calendar's months.
+- A month or half month of regular pay may start on any day, such as the 21st. A paycheck for more or less than that, such as a joiner's first, is measured against the months of the employee's nearest whole one, or the calendar's if they have none.
 - `hours` is ignored unless the payment is regular and all of its period's contracts are hourly.
 - Leave entries may overlap, and each day counts once. For someone who works three days a week, a week off has to be listed as Monday to Friday. Leave for part of a day can't be listed.
 - The full-time week of someone who moved office is averaged over the year's work.

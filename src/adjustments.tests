@@ -42,10 +42,10 @@ test "months that don't start on the 1st give one rate, and need no adjustment" 
   var timeline = employed(basis), paychecks = List<Payment>()
   for at in 1..starts.size {
     period = Span { first: starts[at - 1], last: fixtures.after(starts[at], -1) }
-    timeline.add_pay_period(period)
     paychecks.push(Payment { paid_on: period.last, kind: :regular, amount: 2000, period })
   }
 
+  timeline.add_pay_periods(paychecks.filter_map(paid => paid.period))
   employee = Employee { timeline, payments: paychecks }
   for year in 2024..=2026 {
     expect Record.of("ann", employee, year).rate == Money(rate)

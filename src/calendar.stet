@@ -19,6 +19,11 @@ pub fn Span.overlap(self, other: Span) -> Span? {
   if first <= last { Span { first, last } } else { none }
 }
 
+// For two spans that don't overlap, the days from the end of one to the start of the other.
+pub fn Span.days_apart(self, other: Span) -> Int {
+  max(other.first.day_number() - @last.day_number(), @first.day_number() - other.last.day_number())
+}
+
 pub fn Span.working_days(self) -> Int {
   working_days_before(@last.day_number() + 1) - working_days_before(@first.day_number())
 }
@@ -64,6 +69,25 @@ pub fn Calendar.day_ticks_if_one_period(self, span: Span) -> Int? {
     :half_months if is_half_month => ticks_per_year / 24 / span.working_days()
     else => none
   }
+}
+
+// Returns the month or half month that the day is in, on a payroll that starts one on `start_day`
+// of each month. A month that's too short for that starts on its last day.
+pub fn Calendar.pay_period_around(self, day: Date, start_day: Int) -> Span? {
+  start_days: List<Int> = match self {
+    :weeks => return none
+    :half_months => if start_day <= 15 {
+      [start_day, start_day + 15]
+    } else {
+      [start_day - 15, start_day]
+    }
+    :months => [start_day]
+  }
+
+  months = [-1, 0, 1].filter_map(step => day.plus_months(step))
+  starts = months.flat_map(month => start_days.map(start => month.with_day(start)))
+  next = try starts.first_where(start => start > day)
+  Span { first: try starts.last_where(start => start <= day), last: try next.plus_days(-1) }
 }
 
 // A month or a half month. Their numbers run on from one year to the next.

@@ -123,10 +123,10 @@ fn Employee.set_payments(edit self, take entries: List<Entry>) {
     if kind.is_paycheck { check_periods(entries, kind) }
   }
 
-  for entry in entries {
-    if entry.payment.kind is not :regular { continue }
+  regular = entries.filter(entry => entry.payment.kind is :regular)
+  @timeline.add_pay_periods(regular.filter_map(entry => entry.payment.period))
+  for entry in regular {
     period = entry.payment.period else continue
-    @timeline.add_pay_period(period)
     hours = entry.hours else continue
     @timeline.set_hours(period, hours) catch conflict { fail entry.invalid(conflict.message) }
   }

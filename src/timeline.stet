@@ -67,22 +67,80 @@ pub fn Timeline.add_leave(edit self, span: Span) {
   }
 }
 
-// Makes a regular paycheck's period count as exactly one month or half month if it's that long,
-// even if the payroll's months don't start on the 1st.
-pub fn Timeline.add_pay_period(edit self, period: Span) {
-  calendar = @calendar_in(period) else return
-  day_ticks = calendar.day_ticks_if_one_period(period) else return
-  if @within(period).any(stretch => stretch.contract.basis.calendar != calendar) { return }
+// The period of a regular paycheck for monthly or semimonthly work.
+data PayPeriod { span: Span, calendar: Calendar }
 
-  (from, to) = @isolate(period)
+fn PayPeriod.is_whole(self) -> Bool { @calendar.day_ticks_if_one_period(@span) is not none }
+
+// Whether it's one month or half month on any reading. 30 January to 27 February could also be most
+// of a month that started on the 28th, and 31 August to 15 September a half month and a day.
+fn PayPeriod.is_exact(self) -> Bool {
+  day = @span.first.day
+  @is_whole() and if @calendar is :months { @span.last.plus_days(1)?.day == day } else { day < 31 }
+}
+
+// Whether it starts or ends with one of the periods of a payroll that starts on this day.
+fn PayPeriod.lines_up_with(self, start_day: Int) -> Bool {
+  @calendar.pay_period_around(@span.first, start_day)?.first == @span.first
+    or @calendar.pay_period_around(@span.last, start_day)?.last == @span.last
+}
+
+// Measures the regular paychecks' periods by the payroll's own months or half months, even if those
+// don't start on the 1st. Any other period, such as a joiner's first, goes by the nearest exact
+// one.
+pub fn Timeline.add_pay_periods(edit self, spans: [Span]) {
+  periods = spans.filter_map(span => @pay_period(span))
+  exact = periods.filter(period => period.is_exact())
+  for period in periods {
+    @measure_as_part(period, period.span)
+    if period.is_exact() { continue }
+
+    nearest = exact
+        .filter(other => other.calendar == period.calendar)
+        .min_by(other => other.span.days_apart(period.span))
+      else continue
+    start_day = nearest.span.first.day
+    if period.lines_up_with(start_day) or not period.is_whole() { @measure_from(start_day, period) }
+  }
+}
+
+// Returns none unless the span's contracts are all by the month, or all by the half month.
+fn Timeline.pay_period(self, span: Span) -> PayPeriod? {
+  calendar = try @calendar_in(span)
+  if calendar is :weeks { return none }
+  if @within(span).any(stretch => stretch.contract.basis.calendar != calendar) { return none }
+  PayPeriod { span, calendar }
+}
+
+fn Timeline.measure_from(edit self, start_day: Int, period: PayPeriod) {
+  var day = period.span.first
+  while day <= period.span.last {
+    whole = period.calendar.pay_period_around(day, start_day) else return
+    @measure_as_part(period, whole)
+    day = whole.last.plus_days(1) else return
+  }
+}
+
+// If `whole` is one month or half month, gives the period's days in it their share of that.
+fn Timeline.measure_as_part(edit self, period: PayPeriod, whole: Span) {
+  day_ticks = period.calendar.day_ticks_if_one_period(whole) else return
+  (from, to) = @isolate(period.span.overlap(whole) else return)
   for edit stretch in @stretches[from..to] { stretch.day_ticks = day_ticks }
 }
 
 // The whole length of a pay period, even if the contract starts or ends within it.
 pub fn Timeline.pay_period_ticks(self, period: Span) -> Int? {
   calendar = try @calendar_in(period)
-  day_ticks = calendar.day_ticks_if_one_period(period) else return calendar.ticks(period)
-  day_ticks * period.working_days()
+  if calendar.day_ticks_if_one_period(period) is some(day_ticks) {
+    return day_ticks * period.working_days()
+  }
+
+  // The parts of a split month have to add up to one, so they go by the payroll's own months.
+  if calendar is not :weeks and @is_employed_throughout(period) {
+    return Int(@measure(period, _ => 1))
+  }
+
+  calendar.ticks(period)
 }
 
 // Spreads the hours that a period's pay was for over its days, in proportion to their contracted
