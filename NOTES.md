@@ -23,6 +23,7 @@ The spec is a short brief, so these were decided without the owner.
 - A record with no paycheck for its year's work has no rate. In a bridge it borrows the other record's, and the bridge says so.
 - A rate comes from the work that has a paycheck on record, so a missing paycheck doesn't lower it. Back pay for such a gap doesn't raise it, and reduces what's unexplained.
 - A payment is spread over its period by the work on each day. Days of leave, weekends and days with no contract get none of it. Public holidays count as working days.
+- "Extra payday" holds the regular paychecks that came once the year's earlier ones had filled a standard year, even if one of those was for leave. Someone with only 26 biweekly paychecks in a year of 27 paydays has none, and the difference is on "Pay that crosses New Year".
 - Overtime or a bonus with no period, or no work in it, counts in the year it was paid.
 - Under `thirteen_month`, regular pay is for 12/13 of the work, and the thirteenth installment for the rest. A `thirteenth` under any other basis is unexplained.
 - A month or half month of regular pay may start on any day, such as the 21st. A paycheck for more or less than that, such as a joiner's first, is measured against the months of the employee's nearest whole one, or the calendar's if they have none.

@@ -168,13 +168,15 @@ fn sort_cash(record: Record) -> Cash {
 // The regular pay that came after the year's paychecks had already covered a standard year, such as
 // a 27th biweekly one. Going by their periods also works for hourly pay, which has no set schedule.
 fn extra_payday(record: Record) -> Money {
+  timeline = record.employee.timeline
   var ticks = 0, extra: Money = 0
   for payment in record.payments() {
     if payment.kind is not :regular { continue }
-    earning = payment.earning(record.employee.timeline) else continue
-    if ticks >= ticks_per_year { extra += payment.amount }
-    ticks += record.employee.timeline.pay_period_ticks(earning.period)
-      else panic("an earning's work was under a contract")
+    period = payment.period else continue
+
+    // A paycheck for a period of leave is a payday too, but its amount is unexplained.
+    if ticks >= ticks_per_year and payment.earning(timeline) is not none { extra += payment.amount }
+    ticks += timeline.pay_period_ticks(period) else 0
   }
 
   extra

@@ -27,6 +27,61 @@ test "with steady pay, an extra payday is the only adjustment" (offset: u8, lag:
   }
 }
 
+// Biweekly paychecks of 2,000.00, of which 27 are paid in 2026, each cut by any leave in it.
+fn paychecks_with_leave(leave: Span) -> List<Payment> {
+  every_few_days(14, date("2025-12-15"), 28, 2000, 4).map(paid => {
+    days_off = paid.period?.overlap(leave)?.working_days() else 0
+    Payment { ..paid, amount: Money(200 * (10 - days_off)) }
+  })
+}
+
+test "leave doesn't hide an extra payday, or change the rate" {
+  (leave, lines) = each(
+    (span("2026-03-04", "2026-03-06"), "unpaid_leave -600.00, extra_payday 2000.00"),
+    (span("2026-03-02", "2026-03-13"), "unpaid_leave -2000.00, extra_payday 2000.00"),
+    // These fill a whole period, whose paycheck is for 0.00.
+    (span("2026-03-09", "2026-03-20"), "unpaid_leave -2000.00, extra_payday 2000.00"),
+    // The line holds the 27th paycheck as it was paid.
+    (
+      span("2026-12-14", "2026-12-15"),
+      "unpaid_leave -400.00, extra_payday 1600.00, year_end 400.00",
+    ),
+  )
+  var timeline = employed(:biweekly)
+  timeline.add_leave(leave)
+  paychecks = paychecks_with_leave(leave)
+  expect explained(timeline, paychecks, 2026) == lines
+  expect Record.of("ann", Employee { timeline, payments: paychecks }, 2026).rate == 52_000
+}
+
+test "26 paychecks have no extra payday, even in a year that could hold 27" {
+  leave = span("2026-03-09", "2026-03-20")
+  var on_leave = employed(:biweekly)
+  on_leave.add_leave(leave)
+  paychecks = paychecks_with_leave(leave).filter(paid => paid.amount != 0)
+  expect explained(on_leave, paychecks, 2026) == "unpaid_leave -2000.00, year_end 2000.00"
+  expect explained(employed(:biweekly), paychecks, 2026) == "year_end 2000.00, missing_pay -2000.00"
+}
+
+test "an extra payday is the paycheck itself, at part-time hours or after a raise" {
+  paychecks = every_few_days(14, date("2025-12-15"), 28, 1000, 4)
+  expect explained(employed(:biweekly, 20), paychecks, 2026)
+    == "contract_hours -26000.00, extra_payday 1000.00"
+
+  raised = paychecks[..14] + paychecks[14..].map(paid => Payment { ..paid, amount: 1100 })
+  expect explained(employed(:biweekly), raised, 2026).starts_with("extra_payday 1100.00, ")
+}
+
+test "a 13th monthly paycheck, brought forward from New Year's Day, is an extra payday" {
+  in_arrears = every_month("2025-12-01", 25, 4000).map(paid => {
+    payday = fixtures.after(paid.paid_on, 1)
+    Payment { ..paid, paid_on: if payday == date("2027-01-01") { paid.paid_on } else { payday } }
+  })
+
+  expect explained(employed(:monthly), in_arrears, 2026) == "extra_payday 4000.00"
+  expect explained(employed(:monthly), in_arrears, 2027) == "year_end -4000.00"
+}
+
 test "months that don't start on the 1st give one rate, and need no adjustment" {
   (basis, start_days, rate) = each(
     (Basis.monthly, copy [21][..], 24_000),

@@ -300,8 +300,7 @@ fn World.regular_slips(self, year: Int) -> List<Slip> {
 fn World.extra_payday(self, days: [Day], year: Int) -> Int {
   var filled = 0.0, extra = 0
   for slip in @regular_slips(year).sorted_by(slip => slip.paid_on) {
-    if total(days, day => slip.pays_for(day)) == 0.0 { continue }
-    if filled > 0.999_999 { extra += slip.cents }
+    if filled > 0.999_999 and total(days, day => slip.pays_for(day)) > 0.0 { extra += slip.cents }
     filled += total(days, day => if slip.covers(day.date) { day.length } else { 0.0 })
   }
 
@@ -398,6 +397,6 @@ test "the model agrees on years that have an extra payday, with and without leav
   extra = Extra { kind: :overtime, is_undated: false, cents: 9000, from: 200, days: 30, lag: 5 }
   career = Career { jobs: (job, Job { ..job, days: 450 }), leaves: [leave; 2], extras: [extra; 3] }
   world = career.world()
-  expect (world.extra_payday(world.days(), 2026) > 0) == (leave.1 < 255)
+  expect world.extra_payday(world.days(), 2026) > 0
   expect_agreement(career)
 }
