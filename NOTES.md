@@ -26,7 +26,7 @@ The spec is a short brief, so these were decided without the owner.
 - "Extra payday" holds the regular paychecks that came once the year's earlier ones had filled a standard year, even if one of those was for leave. Someone with only 26 biweekly paychecks in a year of 27 paydays has none, and the difference is on "Pay that crosses New Year".
 - Overtime or a bonus with no period, or no work in it, counts in the year it was paid.
 - Under `thirteen_month`, regular pay is for 12/13 of the work, and the thirteenth installment for the rest. A `thirteenth` under any other basis is unexplained.
-- A month or half month of regular pay may start on any day, such as the 21st. A paycheck for more or less than that, such as a joiner's first, is measured against the months of the employee's nearest whole one, or the calendar's if they have none.
+- A month or half month of regular pay may start on any day, such as the 21st. Other days, such as those of a joiner's first paycheck or of a missing one, are measured against the months of the employee's nearest whole paycheck, or the calendar's if they have none.
 - `hours` is ignored unless the payment is regular and all of its period's contracts are hourly.
 - Leave entries may overlap, and each day counts once. For someone who works three days a week, a week off has to be listed as Monday to Friday. Leave for part of a day can't be listed.
 - The full-time week of someone who moved office is averaged over the year's work.

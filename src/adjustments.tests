@@ -1,5 +1,6 @@
 import time { Year }
 import ./fixtures { date, employed, every_few_days, every_month, payment, span }
+import ./pay_periods
 import ./payments { Payment }
 import ./payroll { Employee }
 import ./timeline { Basis, Contract, Timeline }
@@ -100,7 +101,7 @@ test "months that don't start on the 1st give one rate, and need no adjustment" 
     paychecks.push(Payment { paid_on: period.last, kind: :regular, amount: 2000, period })
   }
 
-  timeline.add_pay_periods(paychecks.filter_map(paid => paid.period))
+  pay_periods.measure_by_payroll(edit timeline, paychecks.filter_map(paid => paid.period))
   employee = Employee { timeline, payments: paychecks }
   for year in 2024..=2026 {
     expect Record.of("ann", employee, year).rate == Money(rate)

@@ -2,6 +2,7 @@
 import csv
 import time { Date }
 import ./calendar { Span }
+import ./pay_periods
 import ./payments { Kind, Money, Payment }
 import ./timeline { Basis, Contract, FullTimeWeek, Hours, Timeline, WeeklyHours }
 
@@ -124,7 +125,7 @@ fn Employee.set_payments(edit self, take entries: List<Entry>) {
   }
 
   regular = entries.filter(entry => entry.payment.kind is :regular)
-  @timeline.add_pay_periods(regular.filter_map(entry => entry.payment.period))
+  pay_periods.measure_by_payroll(edit @timeline, regular.filter_map(entry => entry.payment.period))
   for entry in regular {
     period = entry.payment.period else continue
     hours = entry.hours else continue

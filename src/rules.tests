@@ -1,5 +1,6 @@
 // Tries the rules in NOTES.md on drawn payrolls, from CSV to bridge. The payroll here pays one
 // salary and cuts it by working days, with none of the program's code.
+import random
 import time { Date }
 import ./adjustments { Reason }
 import ./fixtures { after, date }
@@ -139,7 +140,7 @@ fn Career.slips(self, salary: Int) -> List<Slip> {
     slips.push(Slip { kind: "regular", period, cents, paid_on: whole.last })
   }
 
-  for year in 2025..=2029 {
+  for year in 2025..=2030 {
     period = calendar_year(year)
     cents = to_cents(F64(salary) * thirteenth * part_in(shifts, period)) else continue
     slips.push(Slip { kind: "thirteenth", period, cents, paid_on: period.last })
@@ -184,7 +185,7 @@ const divisible_salary = 99_459_360 * 280
 fn expect_one_rate(career: Career) {
   ann = career.employee(career.slips(divisible_salary))
   shifts = career.shifts()
-  for year in 2025..=2029 {
+  for year in 2025..=2030 {
     record = Record.of("ann", ann, year)
     has_work = part_in(shifts, calendar_year(year)) > 0.0
     expect record.rate == if has_work { some(Money.units(divisible_salary)) } else { none }
@@ -210,7 +211,7 @@ test "payroll's own rounding moves a rate by at most half a cent for each payche
 ) {
   (slips, shifts) = (career.slips(salary), career.shifts())
   ann = career.employee(slips)
-  for year in 2025..=2029 {
+  for year in 2025..=2030 {
     rate = Record.of("ann", ann, year).rate else continue
     paychecks = slips.count(slip => slip.period.first.year <= year <= slip.period.last.year)
 
@@ -256,4 +257,87 @@ test "a year's last month isn't an extra payday when a change of hours splits it
     joins: 100,
     changes: each(560..594),
   })
+}
+
+fn rates_of(ann: payroll.Employee) -> List<Money?> {
+  [2025, 2026, 2027, 2028, 2029, 2030].map(year => Record.of("ann", ann, year).rate)
+}
+
+// Back pay for `days` days, starting `from` days after she joined.
+fn Career.back_pay(self, from: Days, days: Days, cents: Int) -> Slip {
+  first = after(@first_contract().first, from)
+  period = Dates { first, last: after(first, days) }
+  Slip { kind: "back_pay", period, cents, paid_on: after(period.last, 400) }
+}
+
+test "no rate depends on when the payments were made, or on the order of their rows" (
+  career: Career,
+  salary: Salary,
+  back_pay: (Days, Days, u16),
+  seed: u32,
+) {
+  var rng = random.new(seed)
+  uneven = career.slips(salary).map(slip => Slip { ..slip, cents: slip.cents + rng.below(9000) })
+  slips = uneven + [career.back_pay(back_pay.0, back_pay.1, back_pay.2)]
+  var moved = slips.map(slip => Slip { ..slip, paid_on: after(slip.paid_on, rng.below(900) - 450) })
+  rng.shuffle(edit moved)
+  expect rates_of(career.employee(moved)) == rates_of(career.employee(slips))
+}
+
+test "back pay adds what each year earned of it to that year's rate, and to no other" (
+  career: Career,
+  salary: Salary,
+  from: Days,
+  days: Days,
+  cents: u16,
+) {
+  (slips, shifts) = (career.slips(salary), career.shifts())
+  back_pay = career.back_pay(from, days, cents)
+  (before, later) = (career.employee(slips), career.employee(slips + [back_pay]))
+  for year in 2025..=2030 {
+    (was, now) = (Record.of("ann", before, year).rate, Record.of("ann", later, year).rate)
+    earned = part_in(shifts.filter(shift => shift.day.year == year), back_pay.period)
+    if earned == 0.0 {
+      expect now == was
+      continue
+    }
+
+    share = F64(cents) * earned / part_in(shifts, back_pay.period)
+    raise = (now else panic("she was paid")) - (was else panic("she was paid"))
+    expect (F64(raise.units) - share / part_in(shifts, calendar_year(year))).abs() <= 1.501
+  }
+}
+
+fn expect_unexplained(career: Career, lost: u8, cents: i32) {
+  var slips = career.slips(divisible_salary)
+  shifts = career.shifts()
+  gone = slips.remove(Int(lost) % slips.size)
+
+  // She had no contract in 2020.
+  kind = each("regular", "thirteenth", "back_pay")
+  stray = Slip { kind, period: calendar_year(2020), cents, paid_on: gone.period.last }
+  ann = career.employee(slips + [stray])
+  for year in gone.period.first.year..=gone.period.last.year {
+    record = Record.of("ann", ann, year)
+    expect line(record, :unmatched_pay).units == if stray.paid_on.year == year { cents } else { 0 }
+
+    rate = record.rate else continue
+    expect rate.units == divisible_salary
+    earned = part_in(shifts.filter(shift => shift.day.year == year), gone.period)
+    missing = F64(gone.cents) * earned / part_in(shifts, gone.period)
+    expect (F64(line(record, :missing_pay).units) + missing).abs() <= 0.501
+  }
+}
+
+test "a stray payment or a lost paycheck is unexplained, and changes no rate" (
+  career: Career,
+  lost: u8,
+  cents: i32,
+) {
+  expect_unexplained(career, lost, cents)
+}
+
+test "a lost paycheck is missing in full, even if months don't start on the 1st" {
+  basis = each(Basis.semimonthly, Basis.monthly, Basis.thirteen_month)
+  expect_unexplained(Career { ..plain, basis }, each(0, 3, 7), 500)
 }

@@ -67,65 +67,14 @@ pub fn Timeline.add_leave(edit self, span: Span) {
   }
 }
 
-// The period of a regular paycheck for monthly or semimonthly work.
-data PayPeriod { span: Span, calendar: Calendar }
-
-fn PayPeriod.is_whole(self) -> Bool { @calendar.day_ticks_if_one_period(@span) is not none }
-
-// Whether it's one month or half month on any reading. 30 January to 27 February could also be most
-// of a month that started on the 28th, and 31 August to 15 September a half month and a day.
-fn PayPeriod.is_exact(self) -> Bool {
-  day = @span.first.day
-  @is_whole() and if @calendar is :months { @span.last.plus_days(1)?.day == day } else { day < 31 }
-}
-
-// Whether it starts or ends with one of the periods of a payroll that starts on this day.
-fn PayPeriod.lines_up_with(self, start_day: Int) -> Bool {
-  @calendar.pay_period_around(@span.first, start_day)?.first == @span.first
-    or @calendar.pay_period_around(@span.last, start_day)?.last == @span.last
-}
-
-// Measures the regular paychecks' periods by the payroll's own months or half months, even if those
-// don't start on the 1st. Any other period, such as a joiner's first, goes by the nearest exact
-// one.
-pub fn Timeline.add_pay_periods(edit self, spans: [Span]) {
-  periods = spans.filter_map(span => @pay_period(span))
-  exact = periods.filter(period => period.is_exact())
-  for period in periods {
-    @measure_as_part(period, period.span)
-    if period.is_exact() { continue }
-
-    nearest = exact
-        .filter(other => other.calendar == period.calendar)
-        .min_by(other => other.span.days_apart(period.span))
-      else continue
-    start_day = nearest.span.first.day
-    if period.lines_up_with(start_day) or not period.is_whole() { @measure_from(start_day, period) }
+// If `whole` is one month or half month of the calendar's kind, starting on any day, gives each day
+// that's in both spans its share of that. Days under any other calendar stay as they are.
+pub fn Timeline.measure_as_part(edit self, part: Span, whole: Span, calendar: Calendar) {
+  day_ticks = calendar.day_ticks_if_one_period(whole) else return
+  (from, to) = @isolate(part.overlap(whole) else return)
+  for edit stretch in @stretches[from..to] {
+    if stretch.contract.basis.calendar == calendar { stretch.day_ticks = day_ticks }
   }
-}
-
-// Returns none unless the span's contracts are all by the month, or all by the half month.
-fn Timeline.pay_period(self, span: Span) -> PayPeriod? {
-  calendar = try @calendar_in(span)
-  if calendar is :weeks { return none }
-  if @within(span).any(stretch => stretch.contract.basis.calendar != calendar) { return none }
-  PayPeriod { span, calendar }
-}
-
-fn Timeline.measure_from(edit self, start_day: Int, period: PayPeriod) {
-  var day = period.span.first
-  while day <= period.span.last {
-    whole = period.calendar.pay_period_around(day, start_day) else return
-    @measure_as_part(period, whole)
-    day = whole.last.plus_days(1) else return
-  }
-}
-
-// If `whole` is one month or half month, gives the period's days in it their share of that.
-fn Timeline.measure_as_part(edit self, period: PayPeriod, whole: Span) {
-  day_ticks = period.calendar.day_ticks_if_one_period(whole) else return
-  (from, to) = @isolate(period.span.overlap(whole) else return)
-  for edit stretch in @stretches[from..to] { stretch.day_ticks = day_ticks }
 }
 
 // The whole length of a pay period, even if the contract starts or ends within it.
@@ -172,6 +121,16 @@ pub fn Timeline.set_hours(edit self, period: Span, hours: Hours) {
 
 fn Timeline.calendar_in(self, span: Span) -> Calendar? {
   @within(span).first()?.contract.basis.calendar
+}
+
+// Returns none unless the span has a contract, and all of its contracts have the same calendar.
+pub fn Timeline.only_calendar_in(self, span: Span) -> Calendar? {
+  calendar = try @calendar_in(span)
+  if @within(span).all(stretch => stretch.contract.basis.calendar == calendar) {
+    calendar
+  } else {
+    none
+  }
 }
 
 pub fn Timeline.has_contract_in(self, span: Span) -> Bool { not @within(span).is_empty() }
