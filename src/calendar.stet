@@ -2,7 +2,9 @@
 //
 // A standard year is 52 weeks, 24 half months or 12 months, whatever the calendar year holds. Each
 // of those periods is shared equally among its working days, Monday to Friday.
-import time { Date, Year }
+import time { Date, Year, epoch_day }
+
+part proofs/calendar
 
 // A run of days that includes both of its ends.
 pub data Span { first: Date, last: Date } where first <= last
@@ -14,6 +16,11 @@ pub fn Span.of_year(year: Year) -> Span {
 pub fn Span.touches(self, year: Year) -> Bool { @first.year <= year <= @last.year }
 
 pub fn Span.overlap(self, other: Span) -> Span? {
+  spec from = max(epoch_day(@first), epoch_day(other.first))
+  spec to = min(epoch_day(@last), epoch_day(other.last))
+  claim (result is none) == (to < from)
+  claim if result is some(both) { epoch_day(both.first) == from and epoch_day(both.last) == to }
+
   first = if @first < other.first { other.first } else { @first }
   last = if @last < other.last { @last } else { other.last }
   if first <= last { Span { first, last } } else { none }
@@ -25,6 +32,8 @@ pub fn Span.days_apart(self, other: Span) -> Int {
 }
 
 pub fn Span.working_days(self) -> Int {
+  claim result == weekdays_before(epoch_day(@last) + 1) - weekdays_before(epoch_day(@first))
+
   working_days_before(@last.day_number() + 1) - working_days_before(@first.day_number())
 }
 
@@ -44,7 +53,12 @@ pub fn Calendar.ticks(self, span: Span) -> Int {
   // Any run of whole weeks is that many 52nds of a year, wherever it falls in the calendar.
   spec days = span.last.day_number() - span.first.day_number() + 1
   claim if self is :weeks and days % 7 == 0 { result * 52 == days / 7 * ticks_per_year }
+  claim result == @clock(span.last, :evening) - @clock(span.first, :morning)
 
+  proof periods_are_in_order(self, span.first, span.last)
+  proof days_fill_their_period(self, span.first)
+  proof days_fill_their_period(self, span.last)
+  proof dates_are_in_order(span.first, span.last)
   match self {
     :weeks => span.working_days() * (ticks_per_year / 260)
     :half_months => ticks_between(half_month_of(span.first), half_month_of(span.last), span, 24)
@@ -56,6 +70,9 @@ pub fn Calendar.ticks(self, span: Span) -> Int {
 // of its working days needs for it to be a 12th or a 24th of a year. By `ticks`, 21 January to
 // 20 February would be a little more or less than that.
 pub fn Calendar.day_ticks_if_one_period(self, span: Span) -> Int? {
+  // A thirteenth installment can take an exact 13th of each day.
+  claim if result is some(day_ticks) { day_ticks > 0 and day_ticks % 13 == 0 }
+
   first = span.first
   next = try span.last.plus_days(1)
   is_month = first.plus_months(1) == next or next.plus_months(-1) == first
@@ -64,6 +81,13 @@ pub fn Calendar.day_ticks_if_one_period(self, span: Span) -> Int? {
   step = (first.year_month().months_until(next.year_month()), next.day - first.day)
   is_half_month = step == if first.day <= 15 { (0, 15) } else { (1, -15) }
 
+  proof time.date_round_trip_from_day(epoch_day(span.last) + 1)
+  proof days_to_this_month_or_next(first, next)
+  proof dates_are_in_order(first, span.last)
+  prove epoch_day(next) == epoch_day(span.last) + 1
+  prove if is_month { 28 <= epoch_day(next) - epoch_day(first) <= 31 }
+  prove if is_half_month { 13 <= epoch_day(next) - epoch_day(first) <= 16 }
+  proof weekdays_only_add_up(epoch_day(first), epoch_day(next))
   match self {
     :months if is_month => ticks_per_year / 12 / span.working_days()
     :half_months if is_half_month => ticks_per_year / 24 / span.working_days()
@@ -94,6 +118,8 @@ pub fn Calendar.pay_period_around(self, day: Date, start_day: Int) -> Span? {
 data Period { number: Int, span: Span }
 
 fn month_of(date: Date) -> Period {
+  claim result.has_bounds(Calendar.months.bounds(date))
+
   month = date.year_month()
   Period {
     number: date.year * 12 + date.month,
@@ -102,6 +128,8 @@ fn month_of(date: Date) -> Period {
 }
 
 fn half_month_of(date: Date) -> Period {
+  claim result.has_bounds(Calendar.half_months.bounds(date))
+
   month = month_of(date)
   if date.day <= 15 {
     Period { number: month.number * 2, span: Span { ..month.span, last: date.with_day(15) } }
@@ -120,6 +148,13 @@ fn ticks_between(first: Period, last: Period, span: Span, periods_per_year: Int)
 }
 
 fn Period.part(self, span: Span, period_ticks: Int) -> Int {
+  spec from = max(epoch_day(@span.first), epoch_day(span.first))
+  spec end = min(epoch_day(@span.last), epoch_day(span.last)) + 1
+  spec days = weekdays_before(epoch_day(@span.last) + 1) - weekdays_before(epoch_day(@span.first))
+  claim if from < end and days > 0 {
+    result == period_ticks / days * (weekdays_before(end) - weekdays_before(from))
+  }
+
   inside = @span.overlap(span) else return 0
   period_ticks / @span.working_days() * inside.working_days()
 }
