@@ -1,7 +1,9 @@
 // How much one employee worked on each day: their contracts, less unpaid leave, and corrected by
 // the hours that hourly pay was for.
-import time { Date }
-import ./calendar { Calendar, Span, ticks_per_year }
+import time { Date, epoch_day }
+import ./calendar { Calendar, Edge, Span, ticks_per_year }
+
+part proofs/timeline
 
 pub table Basis  | calendar: Calendar {
   hourly         | :weeks
@@ -40,8 +42,13 @@ data Stretch {
   day_ticks: Int? = none,  // Set if the days are measured by their pay period, not the calendar.
 }
 
-// The stretches are in order and don't overlap. Days with no contract have none.
+// Days with no contract have no stretch.
 pub type Timeline { stretches: List<Stretch> = [] }
+  // No day is in two stretches, so none is counted twice.
+  claim every later in 0..@stretches.size {
+    every earlier in 0..later { @stretches[earlier].span.last < @stretches[later].span.first }
+  }
+  claim every stretch in @stretches { stretch.is_valid() }
 
 pub table Conflict | message: Str {
   two_contracts    | "the employee already has a contract for some of these days"
@@ -152,11 +159,18 @@ pub fn Timeline.on_leave(self, span: Span) -> Work {
   @measure(span, stretch => if stretch.is_leave { stretch.contract.load() } else { 0 })
 }
 
-pub fn Timeline.worked(self, span: Span) -> Work { @measure(span, stretch => stretch.worked_load) }
+pub fn Timeline.worked(self, span: Span) -> Work {
+  claim result == @work_in(span, :all)
+
+  @measure(span, stretch => stretch.worked_load)
+}
 
 // The part of the work that a thirteenth installment pays for. A month's days have a number of
 // ticks that 13 divides, so this is exact.
 pub fn Timeline.worked_for_thirteenth(self, span: Span) -> Work {
+  claim result == @work_in(span, :thirteenth)
+
+  proof thirteenths_are_exact(self, span)
   @measure(span, stretch => {
     if stretch.contract.basis is :thirteen_month { stretch.worked_load } else { 0 }
   }) / 13
@@ -168,9 +182,19 @@ pub fn Timeline.worked_times_week(self, span: Span) -> i128 {
 }
 
 fn Timeline.measure(self, span: Span, load: fn(Stretch) -> i128) -> Work {
+  claim result == @stretches.sum(stretch => load(stretch) * stretch.ticks_in(span))
+
+  (from, to) = @positions(span)
+  prove every stretch in @stretches[..from] { stretch.ticks_in(span) == 0 }
+  prove every stretch in @stretches[to..] { stretch.ticks_in(span) == 0 }
   var total: Work = 0
-  for stretch in @within(span) {
+  for at in from..to {
+    invariant total == @stretches[..at].sum(done => load(done) * done.ticks_in(span))
+
+    stretch = @stretches[at]
     inside = stretch.span.overlap(span) else panic("these stretches overlap the span")
+    prove stretch.ticks_in(span)
+      == stretch.clock(inside.last, :evening) - stretch.clock(inside.first, :morning)
     total += load(stretch) * stretch.ticks(inside)
   }
 
@@ -178,6 +202,8 @@ fn Timeline.measure(self, span: Span, load: fn(Stretch) -> i128) -> Work {
 }
 
 fn Stretch.ticks(self, part: Span) -> Int {
+  claim result == @clock(part.last, :evening) - @clock(part.first, :morning)
+
   day_ticks = @day_ticks else return @contract.basis.calendar.ticks(part)
   day_ticks * part.working_days()
 }
@@ -189,6 +215,12 @@ fn Timeline.within(self, span: Span) -> [Stretch] {
 
 // Returns the range of the stretches that have a day in the span.
 fn Timeline.positions(self, span: Span) -> (Int, Int) {
+  claim 0 <= result.0 <= result.1 <= @stretches.size
+  claim every at, stretch in @stretches {
+    (at < result.0) == (stretch.span.last < span.first)
+      and (at >= result.1) == (stretch.span.first > span.last)
+  }
+
   from = @stretches.partition_point(stretch => stretch.span.last < span.first)
   (from, from + @stretches[from..].partition_point(stretch => stretch.span.first <= span.last))
 }
