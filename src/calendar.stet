@@ -15,6 +15,10 @@ pub fn Span.of_year(year: Year) -> Span {
 
 pub fn Span.touches(self, year: Year) -> Bool { @first.year <= year <= @last.year }
 
+pub spec fn Span.is_apart_from(self, other: Span) -> Bool {
+  @last < other.first or other.last < @first
+}
+
 pub fn Span.overlap(self, other: Span) -> Span? {
   spec from = max(epoch_day(@first), epoch_day(other.first))
   spec to = min(epoch_day(@last), epoch_day(other.last))

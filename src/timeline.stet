@@ -55,18 +55,51 @@ pub table Conflict | message: Str {
   too_many_hours   | "the hours come to more than 168 for each week worked in the period"
 }
 
-pub fn Timeline.new() -> Timeline { Timeline {} }
+pub fn Timeline.new() -> Timeline {
+  claim every span: Span { result.work_in(span, :all) == 0 }
+
+  Timeline {}
+}
 
 fn Contract.load(self) -> Int { @weekly_hours.units * full_time_load / @full_time_week.units }
 
 pub fn Timeline.add_contract(edit self, contract: Contract) {
+  // Its days hold its own part of the full-time week, and no other day changes.
+  spec calendar = contract.basis.calendar
+  spec ticks =
+    calendar.clock(contract.span.last, :evening) - calendar.clock(contract.span.first, :morning)
+  spec load = contract.weekly_hours.units * full_time_load / contract.full_time_week.units
+  claim if succeeds { @work_in(contract.span, :all) == load * ticks }
+  claim every other: Span {
+    if other.is_apart_from(contract.span) {
+      @work_in(other, :all) == (old self).work_in(other, :all)
+    }
+  }
+
+  claim fails == (old @stretches).any(stretch => not stretch.span.is_apart_from(contract.span))
+
   (from, to) = @positions(contract.span)
   if from < to { fail Conflict.two_contracts }
-  @stretches.insert(from, Stretch { span: contract.span, contract, worked_load: contract.load() })
+  stretch = Stretch { span: contract.span, contract, worked_load: contract.load() }
+  prove every other in @stretches {
+    other.work_by(contract.span.last, :evening, :all)
+      == other.work_by(contract.span.first, :morning, :all)
+  }
+
+  prove @work_in(contract.span, :all) == 0
+  prove stretch.work_by(contract.span.first, :morning, :all) == 0
+  prove stretch.work_by(contract.span.last, :evening, :all) == load * ticks
+  @stretches.insert(from, stretch)
 }
 
 // Days that are already leave, or have no contract, stay as they are.
 pub fn Timeline.add_leave(edit self, span: Span) {
+  // Leave holds no work, and takes none from any other day.
+  claim @work_in(span, :all) == 0
+  claim every other: Span {
+    if other.is_apart_from(span) { @work_in(other, :all) == (old self).work_in(other, :all) }
+  }
+
   (from, to) = @isolate(span)
   for edit stretch in @stretches[from..to] {
     stretch.is_leave = true
@@ -227,18 +260,63 @@ fn Timeline.positions(self, span: Span) -> (Int, Int) {
 
 // Like `positions`, but first cuts any stretch that's only partly in the span.
 fn Timeline.isolate(edit self, span: Span) -> (Int, Int) {
+  claim @has_same_work_as(old self)
+  claim 0 <= result.0 <= result.1 <= @stretches.size
+  claim every at, stretch in @stretches {
+    if result.0 <= at < result.1 {
+      span.first <= stretch.span.first and stretch.span.last <= span.last
+    } else {
+      stretch.span.is_apart_from(span)
+    }
+  }
+
   @cut_before(span.first)
-  if span.last.plus_days(1) is some(next) { @cut_before(next) }
+  if span.last.plus_days(1) is some(next) {
+    @cut_before(next)
+    proof time.date_round_trip_from_day(epoch_day(span.last) + 1)
+    prove every date: Date { (date <= span.last) == (date < next) } by {
+      calendar.dates_are_in_order(date, span.last)
+      calendar.dates_are_in_order(date, next)
+    }
+  } else {
+    prove every date: Date { date <= span.last } by {
+      calendar.dates_are_in_order(date, span.last)
+      time.epoch_day_round_trip(date)
+    }
+  }
+
+  prove every stretch in @stretches {
+    stretch.span.last <= span.last or stretch.span.first > span.last
+  }
+
+  prove @is_cut_before(span.first)
   @positions(span)
 }
 
 fn Timeline.cut_before(edit self, day: Date) {
+  claim @has_same_work_as(old self)
+  claim @is_cut_before(day)
+  claim every other: Date {
+    if (old self).is_cut_before(other) { @is_cut_before(other) }
+  }
+
   at = @stretches.partition_point(stretch => stretch.span.last < day)
   whole = @stretches.get(at) else return
   if whole.span.first >= day { return }
 
   eve = day.plus_days(-1) else panic("the stretch has an earlier day")
+  proof time.date_round_trip_from_day(epoch_day(day) - 1)
   before = Stretch { ..whole, span: Span { first: whole.span.first, last: eve } }
-  @stretches[at] = Stretch { ..whole, span: Span { first: day, last: whole.span.last } }
+  after = Stretch { ..whole, span: Span { first: day, last: whole.span.last } }
+  prove every date: Date {
+    every edge: Edge {
+      before.work_by(date, edge, :all) + after.work_by(date, edge, :all)
+        == whole.work_by(date, edge, :all)
+    }
+  } by {
+    cut_keeps_work(whole, eve, day)
+  }
+
+  @stretches[at] = after
   @stretches.insert(at, before)
 }

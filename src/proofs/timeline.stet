@@ -173,3 +173,35 @@ proof fn thirteenth_is_exact(stretch: Stretch, span: Span) {
       and stretch.ticks_by(span.last, :evening) % 13 == 0
   }
 }
+
+spec fn Timeline.has_same_work_as(self, other: Timeline) -> Bool {
+  every date: Date {
+    every edge: Edge {
+      @work_by(date, edge, :all) == other.work_by(date, edge, :all)
+    }
+  }
+}
+
+spec fn Timeline.is_cut_before(self, day: Date) -> Bool {
+  every stretch in @stretches { not (stretch.span.first < day <= stretch.span.last) }
+}
+
+proof fn cut_keeps_work(whole: Stretch, eve: Date, day: Date) {
+  require epoch_day(day) == epoch_day(eve) + 1
+  require whole.span.first <= eve and day <= whole.span.last
+
+  spec before = Stretch { ..whole, span: Span { first: whole.span.first, last: eve } }
+  spec after = Stretch { ..whole, span: Span { first: day, last: whole.span.last } }
+  claim every date: Date {
+    every edge: Edge {
+      before.work_by(date, edge, :all) + after.work_by(date, edge, :all)
+        == whole.work_by(date, edge, :all)
+    }
+  }
+
+  calendar.days_meet(whole.contract.basis.calendar, eve, day)
+  prove every date: Date { (date <= eve) == (date < day) } by {
+    calendar.dates_are_in_order(date, eve)
+    calendar.dates_are_in_order(date, day)
+  }
+}
