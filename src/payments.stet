@@ -1,7 +1,11 @@
 // Assigns payments to the time in which they were earned.
 import time { Date, Year }
 import ./calendar { Span }
-import ./timeline { Timeline, Work, full_time_year }
+import ./timeline {
+  Portion, Timeline, Work, full_time_year, no_work_overnight, portions_add_up, work_only_grows,
+}
+
+part proofs/payments
 
 pub type Money = Decimal(2)
 
@@ -27,6 +31,9 @@ pub fn Payment.earning(self, timeline: Timeline) -> Earning? {
     earning.kind == @kind and earning.amount == @amount and earning.period == @period
   }
 
+  claim result == @exact_earning(timeline)
+  claim (result is none) == (@work(timeline) == 0)
+
   period = try @period
   work = @kind.work_in(period, timeline)
   if work > 0 { Earning { kind: @kind, amount: @amount, period, work } } else { none }
@@ -39,6 +46,12 @@ pub proof fn pay_date_is_ignored(payment: Payment, paid_on: Date, timeline: Time
 
 // The work in the span that this kind of payment is for.
 pub fn Kind.work_in(self, span: Span, timeline: Timeline) -> Work {
+  claim result == timeline.work_in(span, @portion())
+  claim result >= 0
+
+  proof portions_add_up(timeline, span.first, :morning)
+  proof portions_add_up(timeline, span.last, :evening)
+  proof work_only_grows(timeline, @portion(), span.first, :morning, span.last, :evening)
   match self {
     :regular => timeline.worked(span) - timeline.worked_for_thirteenth(span)
     :thirteenth => timeline.worked_for_thirteenth(span)
@@ -48,6 +61,8 @@ pub fn Kind.work_in(self, span: Span, timeline: Timeline) -> Work {
 
 // What a full-time year would pay at this earning's rate, in cents.
 pub fn Earning.annual_cents(self) -> i128 {
+  claim result == @annual()
+
   i128(@amount.units).mul_div(full_time_year, @work, :half_even)
     else panic("amounts are checked as they're read")
 }
@@ -57,12 +72,15 @@ pub fn Earning.share_in(self, year: Year, timeline: Timeline) -> Money {
   // Nothing counts toward a year outside of the period.
   claim if year < @period.first.year or year > @period.last.year { result == 0 }
   claim if @period.first.year == year == @period.last.year { result == @amount }
+  claim result.units == @share(year, timeline)
 
   @earned_through(year, timeline) - @earned_through(year - 1, timeline)
 }
 
 // Rounding this running total, and not each year's share, keeps every cent.
 fn Earning.earned_through(self, year: Int, timeline: Timeline) -> Money {
+  claim result.units == @cents_through(year, timeline)
+
   if year < @period.first.year { return 0 }
   if year >= @period.last.year { return @amount }
 

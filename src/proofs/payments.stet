@@ -1,0 +1,124 @@
+// What a payment earned, in exact arithmetic.
+part of payments
+
+// The whole number nearest to a fraction. Halves go to the even one.
+pub spec fn nearest(top: Int, bottom: Int) -> Int {
+  opaque
+
+  claim if bottom > 0 { -bottom <= 2 * (result * bottom - top) <= bottom }
+
+  if bottom <= 0 { return 0 }
+  below = top.floor_div(bottom)
+  twice_left = 2 * (top - below * bottom)
+  if twice_left < bottom or (twice_left == bottom and below.floor_mod(2) == 0) {
+    below
+  } else {
+    below + 1
+  }
+}
+
+pub spec fn is_within(a: Int, b: Int, limit: Int) -> Bool { -limit <= a - b <= limit }
+
+pub spec fn Kind.portion(self) -> Portion {
+  match self {
+    :regular => :regular
+    :thirteenth => :thirteenth
+    else => :all
+  }
+}
+
+// The work that the payment was for, which is none if it has no period.
+pub spec fn Payment.work(self, timeline: Timeline) -> Int {
+  if @period is some(period) { timeline.work_in(period, @kind.portion()) } else { 0 }
+}
+
+pub spec fn Payment.exact_earning(self, timeline: Timeline) -> Earning? {
+  period = try @period
+  work = @work(timeline)
+  if 0 < work <= i128.max_value() {
+    Earning { kind: @kind, amount: @amount, period, work }
+  } else {
+    none
+  }
+}
+
+pub spec fn Earning.annual(self) -> Int { nearest(@amount.units * full_time_year, @work) }
+
+// The part of its work that's in the span.
+pub spec fn Earning.work_within(self, span: Span, timeline: Timeline) -> Int {
+  if @period.overlap(span) is some(inside) { timeline.work_in(inside, @kind.portion()) } else { 0 }
+}
+
+spec fn Earning.cents_through(self, year: Int, timeline: Timeline) -> Int {
+  if year < @period.first.year { return 0 }
+  if year >= @period.last.year { return @amount.units }
+  so_far = Span { first: @period.first, last: Date { year, month: 12, day: 31 } }
+  nearest(@amount.units * timeline.work_in(so_far, @kind.portion()), @work)
+}
+
+pub spec fn Earning.share(self, year: Int, timeline: Timeline) -> Int {
+  @cents_through(year, timeline) - @cents_through(year - 1, timeline)
+}
+
+pub spec fn Earning.is_on(self, timeline: Timeline) -> Bool {
+  @work == timeline.work_in(@period, @kind.portion())
+}
+
+// A year's share of a payment is in proportion to the year's part of its work, to within a cent.
+pub proof fn shares_go_by_work(earning: Earning, timeline: Timeline, year: Year) {
+  require earning.is_on(timeline)
+
+  spec in_year = earning.work_within(Span.of_year(year), timeline)
+  spec share = earning.share(year, timeline)
+  claim is_within(share * earning.work, earning.amount.units * in_year, earning.work)
+  claim if earning.period.first.year == year == earning.period.last.year {
+    share == earning.amount.units and in_year == earning.work
+  }
+
+  if year > 0 {
+    spec eve = Date { year: year - 1, month: 12, day: 31 }
+    calendar.days_to_this_month_or_next(eve, Span.of_year(year).first)
+    no_work_overnight(timeline, earning.kind.portion(), eve, Span.of_year(year).first)
+  }
+
+  spec before = earning.work_through(year - 1, timeline)
+  spec through = earning.work_through(year, timeline)
+  prove through - before == in_year
+  cents_go_by_work(earning, timeline, year)
+  cents_go_by_work(earning, timeline, year - 1)
+}
+
+spec fn Earning.work_through(self, year: Int, timeline: Timeline) -> Int {
+  if year < @period.first.year { return 0 }
+  if year >= @period.last.year { return @work }
+  timeline.work_in(
+    Span { first: @period.first, last: Date { year, month: 12, day: 31 } },
+    @kind.portion(),
+  )
+}
+
+proof fn cents_go_by_work(earning: Earning, timeline: Timeline, year: Int) {
+  spec exact = earning.amount.units * earning.work_through(year, timeline)
+  claim is_within(2 * earning.cents_through(year, timeline) * earning.work, 2 * exact, earning.work)
+}
+
+// A smaller span never holds more of an earning's work.
+pub proof fn less_time_has_less_work(
+  earning: Earning,
+  timeline: Timeline,
+  small: Span,
+  large: Span,
+) {
+  require large.first <= small.first and small.last <= large.last
+  claim 0 <= earning.work_within(small, timeline) <= earning.work_within(large, timeline)
+
+  spec portion = earning.kind.portion()
+  if earning.period.overlap(large) is some(outer) {
+    work_only_grows(timeline, portion, outer.first, :morning, outer.last, :evening)
+    if earning.period.overlap(small) is some(inner) {
+      work_only_grows(timeline, portion, outer.first, :morning, inner.first, :morning)
+      work_only_grows(timeline, portion, inner.first, :morning, inner.last, :evening)
+      work_only_grows(timeline, portion, inner.last, :evening, outer.last, :evening)
+    }
+  }
+}
