@@ -5,8 +5,10 @@
 // the paychecks that cross New Year to cents could then show as a raise of a few cents.
 import time { Year }
 import ./calendar { Span }
-import ./payments { Earning, Money }
+import ./payments { Earning, Money, is_within, less_time_has_less_work, nearest }
 import ./timeline { Timeline, Work, full_time_year }
+
+part proofs/rates
 
 // Some work, and the annual rate that one payment gave for it.
 data Part { annual_cents: i128, work: Work } where work > 0
@@ -21,6 +23,8 @@ pub fn annual_rate(earnings: [Earning], timeline: Timeline, year: Year) -> Money
     }
   }
 
+  claim is_rate_of(result, earnings, timeline, year)
+
   whole_year = Span.of_year(year)
   paychecks = paychecks_in(whole_year, earnings)
   var paid = List<Part>(), top_ups = List<Part>()
@@ -31,16 +35,27 @@ pub fn annual_rate(earnings: [Earning], timeline: Timeline, year: Year) -> Money
       }
     }
 
+    invariant paid.sum(part => part.work) == paid_work(earnings[..at], timeline, whole_year)
+    invariant paid.sum(part => part.annual_cents * part.work)
+        + top_ups.sum(part => part.annual_cents * part.work)
+      == earnings[..at].sum(done => done.annual() * counted_work(done, earnings, timeline, year))
+
+    prove if not earning.kind.is_base or earning.period.overlap(whole_year) is none {
+      counted_work(earning, earnings, timeline, year) == 0
+    }
+
     if not earning.kind.is_base { continue }
     span = earning.period.overlap(whole_year) else continue
     if earning.kind.is_paycheck {
       work = earning.kind.work_in(span, timeline)
+      prove work == counted_work(earning, earnings, timeline, year)
       if work > 0 {
         paid.push(Part { annual_cents: earning.annual_cents(), work })
       }
     } else {
       // Half a year's back pay mustn't be piled on the one week that has a paycheck on record.
       work = work_paid_by(paychecks, span, timeline)
+      prove work == counted_work(earning, earnings, timeline, year)
       if work > 0 {
         top_ups.push(Part { annual_cents: earning.annual_cents(), work })
       }
@@ -61,6 +76,14 @@ spec fn is_steady(earning: Earning, year: Int, annual_cents: Int) -> Bool {
 // A top-up adds to the pay for work that `paid` already counts.
 fn average(paid: [Part], top_ups: [Part]) -> Money? {
   claim (result is none) == paid.is_empty()
+  claim if result is some(rate) {
+    rate.units == nearest(
+      paid.sum(part => part.annual_cents * part.work)
+        + top_ups.sum(part => part.annual_cents * part.work),
+      paid.sum(part => part.work),
+    )
+  }
+
   claim if result is some(rate) and top_ups.is_empty() {
     if paid.all(part => part.annual_cents == paid[0].annual_cents) {
       rate.units == paid[0].annual_cents
@@ -73,17 +96,27 @@ fn average(paid: [Part], top_ups: [Part]) -> Money? {
       pay == paid[0].annual_cents * work
     }
 
+    invariant pay == paid[..at].sum(done => done.annual_cents * done.work)
+    invariant work == paid[..at].sum(done => done.work)
+
     pay += part.annual_cents * part.work
     work += part.work
   }
 
-  for part in top_ups { pay += part.annual_cents * part.work }
+  spec paid_pay = pay
+  for at, part in top_ups {
+    invariant pay == paid_pay + top_ups[..at].sum(done => done.annual_cents * done.work)
+
+    pay += part.annual_cents * part.work
+  }
 
   Money.units(Int(try pay.div_round(work, :half_even)))
 }
 
 // What the work is worth at an annual rate.
 pub fn value_of(work: Work, annual_cents: i128) -> Money {
+  claim result.units == worth(work, annual_cents)
+
   cents = annual_cents.mul_div(work, full_time_year, :half_even)
     else panic("amounts are checked as they're read")
   Money.units(Int(cents))
@@ -91,6 +124,8 @@ pub fn value_of(work: Work, annual_cents: i128) -> Money {
 
 // The year's work that no paycheck on record pays for.
 pub fn unpaid_work(earnings: [Earning], timeline: Timeline, year: Year) -> Work {
+  claim result == work_with_no_paycheck(earnings, timeline, Span.of_year(year))
+
   whole_year = Span.of_year(year)
   timeline.worked(whole_year)
     - work_paid_by(paychecks_in(whole_year, earnings), whole_year, timeline)
@@ -98,6 +133,8 @@ pub fn unpaid_work(earnings: [Earning], timeline: Timeline, year: Year) -> Work 
 
 // The back pay for that unpaid work, which the rate leaves out.
 pub fn back_pay_for_unpaid_work(earnings: [Earning], timeline: Timeline, year: Year) -> Money {
+  claim result.units == earnings.sum(earning => back_pay_in_gaps(earning, earnings, timeline, year))
+
   whole_year = Span.of_year(year)
   paychecks = paychecks_in(whole_year, earnings)
   var total: Money = 0
@@ -112,11 +149,23 @@ pub fn back_pay_for_unpaid_work(earnings: [Earning], timeline: Timeline, year: Y
 }
 
 fn paychecks_in(span: Span, earnings: [Earning]) -> List<Earning> {
+  claim every timeline: Timeline {
+    every inside: Span {
+      if span.first <= inside.first and inside.last <= span.last {
+        result.sum(paycheck => paycheck.work_within(inside, timeline))
+          == paid_work(earnings, timeline, inside)
+      }
+    }
+  }
+
   earnings.filter(earning => earning.kind.is_paycheck and earning.period.overlap(span) is not none)
 }
 
 // No work is counted twice, since two paychecks of one kind can't be for the same day.
 fn work_paid_by(paychecks: [Earning], span: Span, timeline: Timeline) -> Work {
+  claim result == paychecks.sum(paycheck => paycheck.work_within(span, timeline))
+  claim result >= 0
+
   var total: Work = 0
   for paycheck in paychecks {
     inside = paycheck.period.overlap(span) else continue

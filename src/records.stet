@@ -4,7 +4,9 @@ import ./calendar { Span }
 import ./payments { Earning, Money, Payment }
 import ./payroll { Employee }
 import ./rates
-import ./timeline { Hours }
+import ./timeline { Hours, Timeline }
+
+part proofs/records
 
 // Names a record, as in ann:2026.
 pub data RecordId { employee: Text, year: Year }
@@ -28,8 +30,14 @@ pub type Record {
   pub readonly earnings: List<Earning>,
   pub readonly rate: Money?,
 }
+  // These hold for every record that a command prints, so the rules in proofs/records do too.
+  claim @earnings
+    == @employee.payments.filter_map(payment => earning_in(payment, @employee.timeline, @year))
+  claim rates.is_rate_of(@rate, @earnings, @employee.timeline, @year)
 
 pub fn Record.of(name: Str, employee: read Employee, year: Year) -> Record {
+  claim result.year == year and identical(result.employee, employee)
+
   earnings = employee.payments.filter_map(payment => {
     period = try payment.period
     if period.touches(year) { payment.earning(employee.timeline) } else { none }

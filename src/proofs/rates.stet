@@ -1,0 +1,65 @@
+// A year's rate, in exact arithmetic.
+part of rates
+
+// The work in the span that paychecks are for.
+pub spec fn paid_work(earnings: [Earning], timeline: Timeline, span: Span) -> Int {
+  earnings.sum(earning => if earning.kind.is_paycheck {
+    earning.work_within(span, timeline)
+  } else {
+    0
+  })
+}
+
+// The work for which an earning counts toward the year's rate. For back pay, that's the work in its
+// period and the year that has a paycheck.
+pub spec fn counted_work(
+  earning: Earning,
+  earnings: [Earning],
+  timeline: Timeline,
+  year: Year,
+) -> Int {
+  opaque
+
+  span = earning.period.overlap(Span.of_year(year)) else return 0
+  match earning.kind {
+    :regular | :thirteenth => earning.work_within(Span.of_year(year), timeline)
+    :back_pay => paid_work(earnings, timeline, span)
+    :overtime | :bonus => 0
+  }
+}
+
+pub spec fn weighted_pay(earnings: [Earning], timeline: Timeline, year: Year) -> Int {
+  earnings.sum(earning => earning.annual() * counted_work(earning, earnings, timeline, year))
+}
+
+pub spec fn is_rate_of(rate: Money?, earnings: [Earning], timeline: Timeline, year: Year) -> Bool {
+  work = paid_work(earnings, timeline, Span.of_year(year))
+  if rate is some(known) {
+    work > 0 and known.units == nearest(weighted_pay(earnings, timeline, year), work)
+  } else {
+    work == 0
+  }
+}
+
+// What the work is worth at an annual rate, in cents.
+pub spec fn worth(work: Int, annual_cents: Int) -> Int {
+  nearest(annual_cents * work, full_time_year)
+}
+
+pub spec fn work_with_no_paycheck(earnings: [Earning], timeline: Timeline, span: Span) -> Int {
+  timeline.work_in(span, :all) - paid_work(earnings, timeline, span)
+}
+
+// If the earning is back pay, the cents of it that are for the year's work with no paycheck.
+pub spec fn back_pay_in_gaps(
+  earning: Earning,
+  earnings: [Earning],
+  timeline: Timeline,
+  year: Year,
+) -> Int {
+  opaque
+
+  if earning.kind is not :back_pay { return 0 }
+  span = earning.period.overlap(Span.of_year(year)) else return 0
+  worth(work_with_no_paycheck(earnings, timeline, span), earning.annual())
+}
