@@ -1,10 +1,10 @@
 // A record is one employee's pay in one calendar year.
 import time { Year }
 import ./calendar { Span }
-import ./payments { Earning, Money, Payment }
+import ./payments { Earning, Money, Payment, is_within }
 import ./payroll { Employee }
 import ./rates
-import ./timeline { Hours, Timeline }
+import ./timeline { Hours, Timeline, full_time_year }
 
 part proofs/records
 

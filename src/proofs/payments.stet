@@ -19,6 +19,15 @@ pub spec fn nearest(top: Int, bottom: Int) -> Int {
 
 pub spec fn is_within(a: Int, b: Int, limit: Int) -> Bool { -limit <= a - b <= limit }
 
+pub proof fn nearest_keeps_order(low: Int, high: Int, bottom: Int) {
+  claim if low <= high { nearest(low, bottom) <= nearest(high, bottom) }
+}
+
+pub proof fn scaling_keeps_within(a: Int, b: Int, limit: Int, scale: Int) {
+  require is_within(a, b, limit) and scale >= 0
+  claim is_within(a * scale, b * scale, limit * scale)
+}
+
 pub spec fn Kind.portion(self) -> Portion {
   match self {
     :regular => :regular

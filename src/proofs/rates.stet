@@ -41,6 +41,31 @@ pub spec fn is_rate_of(rate: Money?, earnings: [Earning], timeline: Timeline, ye
   }
 }
 
+// No earning counts for more work than the year's paychecks are for.
+pub proof fn counted_work_is_paid(
+  earning: Earning,
+  earnings: [Earning],
+  timeline: Timeline,
+  year: Year,
+) {
+  spec counted = counted_work(earning, earnings, timeline, year)
+  claim counted >= 0
+  claim if not earning.kind.is_paycheck or earnings.has(earning) {
+    counted <= paid_work(earnings, timeline, Span.of_year(year))
+  }
+
+  spec whole_year = Span.of_year(year)
+  less_time_has_less_work(earning, timeline, whole_year, whole_year)
+  spec span = earning.period.overlap(whole_year) else whole_year
+  prove every other in earnings {
+    0 <= other.work_within(span, timeline) <= other.work_within(whole_year, timeline)
+  } by {
+    less_time_has_less_work(other, timeline, span, whole_year)
+  }
+
+  prove 0 <= paid_work(earnings, timeline, span) <= paid_work(earnings, timeline, whole_year)
+}
+
 // What the work is worth at an annual rate, in cents.
 pub spec fn worth(work: Int, annual_cents: Int) -> Int {
   nearest(annual_cents * work, full_time_year)

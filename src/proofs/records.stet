@@ -102,3 +102,172 @@ proof fn sum_of_undated(
     earning_in(undated(payment), timeline, year) == earning_in(payment, timeline, year)
   }
 }
+
+// The year's work that has a paycheck on record.
+pub spec fn Record.paid_work(self) -> Int {
+  rates.paid_work(@earnings, @employee.timeline, Span.of_year(@year))
+}
+
+pub spec fn Record.counted_work(self, earning: Earning) -> Int {
+  rates.counted_work(earning, @earnings, @employee.timeline, @year)
+}
+
+pub spec fn Record.weighted_pay(self) -> Int {
+  rates.weighted_pay(@earnings, @employee.timeline, @year)
+}
+
+// Whether it's `before` with one more payment, which is at this position.
+pub spec fn Record.adds_to(self, before: Record, at: Int) -> Bool {
+  @has_same_time_as(before)
+    and 0 <= at < @employee.payments.size
+    and @employee.payments.without(at) == before.employee.payments
+}
+
+// Rule 2. Whenever it was paid, back pay changes the rate of no year outside of its period.
+pub proof fn back_pay_leaves_other_years_alone(before: Record, after: Record, at: Int) {
+  require after.adds_to(before, at)
+
+  spec added = after.employee.payments[at]
+  claim if added.kind is :back_pay
+      and added.period is some(period)
+      and not period.touches(after.year) {
+    after.rate == before.rate
+  }
+
+  one_more_payment(before, after, at)
+}
+
+// Rule 2. Back pay never lowers a rate, and taking pay back never raises one.
+pub proof fn back_pay_never_lowers_a_rate(before: Record, after: Record, at: Int) {
+  require after.adds_to(before, at) and after.employee.payments[at].kind is :back_pay
+
+  spec added = after.employee.payments[at]
+  claim (after.rate is none) == (before.rate is none)
+  claim if (before.rate, after.rate) is (some(was), some(now)) {
+    (added.amount < 0 or now >= was) and (added.amount > 0 or now <= was)
+  }
+
+  one_more_payment(before, after, at)
+  if earning_in(added, before.employee.timeline, before.year) is some(earning) {
+    rates.counted_work_is_paid(earning, before.earnings, before.employee.timeline, before.year)
+    prove (added.amount < 0 or earning.annual() >= 0)
+      and (added.amount > 0 or earning.annual() <= 0)
+    prove (added.amount < 0 or after.weighted_pay() >= before.weighted_pay())
+      and (added.amount > 0 or after.weighted_pay() <= before.weighted_pay())
+  }
+
+  payments.nearest_keeps_order(before.weighted_pay(), after.weighted_pay(), before.paid_work())
+  payments.nearest_keeps_order(after.weighted_pay(), before.weighted_pay(), before.paid_work())
+}
+
+// Rule 2. Take the part of some back pay that's for the year's work with a paycheck, and scale it
+// up to a full-time year. The rate goes up by that, to within one and a half cents.
+pub proof fn back_pay_raises_its_own_year(
+  before: Record,
+  after: Record,
+  at: Int,
+  earning: Earning,
+) {
+  require after.adds_to(before, at) and earning.kind is :back_pay
+  require after.employee.payments[at].exact_earning(after.employee.timeline) == earning
+
+  spec divisor = earning.work * before.paid_work()
+  claim if (before.rate, after.rate) is (some(was), some(now)) {
+    is_within(
+      2 * (now.units - was.units) * divisor,
+      2 * earning.amount.units * before.counted_work(earning) * full_time_year,
+      3 * divisor,
+    )
+  }
+
+  one_more_payment(before, after, at)
+  rates.counted_work_is_paid(earning, before.earnings, before.employee.timeline, before.year)
+  spec counted = before.counted_work(earning)
+  prove after.weighted_pay() == before.weighted_pay() + earning.annual() * counted
+  if (before.rate, after.rate) is (some(was), some(now)) {
+    raise_is_near(now.units - was.units, earning, counted, before.paid_work())
+  }
+}
+
+proof fn raise_is_near(raise: Int, earning: Earning, counted: Int, paid: Int) {
+  require 0 <= counted <= paid and is_within(raise * paid, earning.annual() * counted, paid)
+
+  spec exact = earning.amount.units * full_time_year
+  claim is_within(2 * raise * (earning.work * paid), 2 * exact * counted, 3 * (earning.work * paid))
+
+  payments.scaling_keeps_within(raise * paid, earning.annual() * counted, paid, earning.work)
+  payments.scaling_keeps_within(
+    2 * earning.annual() * earning.work,
+    2 * exact,
+    earning.work,
+    counted,
+  )
+  prove earning.work * counted <= earning.work * paid
+}
+
+// Rule 4. A payment that can't be matched to work changes no rate, and nor does overtime or a
+// bonus.
+pub proof fn only_matched_base_pay_counts(before: Record, after: Record, at: Int) {
+  require after.adds_to(before, at)
+
+  spec added = after.employee.payments[at]
+  claim if added.work(after.employee.timeline) == 0 or not added.kind.is_base {
+    after.rate == before.rate
+  }
+
+  one_more_payment(before, after, at)
+}
+
+// Anything but a paycheck adds only its own term to the rate's formula.
+proof fn one_more_payment(before: Record, after: Record, at: Int) {
+  require after.adds_to(before, at)
+
+  spec timeline = before.employee.timeline
+  spec added = earning_in(after.employee.payments[at], timeline, before.year)
+  spec is_paycheck = added is some(paycheck) and paycheck.kind.is_paycheck
+  spec term = if added is some(earning) {
+    earning.annual() * before.counted_work(earning)
+  } else {
+    0
+  }
+
+  claim is_paycheck or after.paid_work() == before.paid_work()
+  claim is_paycheck or after.weighted_pay() == before.weighted_pay() + term
+
+  if not is_paycheck {
+    prove every span: Span {
+      rates.paid_work(after.earnings, timeline, span)
+        == rates.paid_work(before.earnings, timeline, span)
+    } by {
+      sum_with_one_more(before, after, at, each => if each.kind.is_paycheck {
+        each.work_within(span, timeline)
+      } else {
+        0
+      })
+    }
+
+    prove every each: Earning { after.counted_work(each) == before.counted_work(each) }
+    sum_same(
+      after.earnings,
+      each => each.annual() * after.counted_work(each),
+      each => each.annual() * before.counted_work(each),
+    )
+    prove after.weighted_pay()
+      == after.earnings.sum(each => each.annual() * before.counted_work(each))
+    prove before.weighted_pay()
+      == before.earnings.sum(each => each.annual() * before.counted_work(each))
+    sum_with_one_more(before, after, at, each => each.annual() * before.counted_work(each))
+  }
+}
+
+proof fn sum_with_one_more(before: Record, after: Record, at: Int, f: fn(Earning) -> Int) {
+  require after.adds_to(before, at)
+  claim after.earnings.sum(f)
+    == before.earnings.sum(f)
+      + if_earned(after.employee.payments[at], before.employee.timeline, before.year, f)
+
+  spec (timeline, year) = (before.employee.timeline, before.year)
+  sum_of_earnings(before.employee.payments, timeline, year, f)
+  sum_of_earnings(after.employee.payments, timeline, year, f)
+  sum_without(after.employee.payments, at, payment => if_earned(payment, timeline, year, f))
+}
