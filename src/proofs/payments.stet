@@ -28,6 +28,16 @@ pub proof fn scaling_keeps_within(a: Int, b: Int, limit: Int, scale: Int) {
   claim is_within(a * scale, b * scale, limit * scale)
 }
 
+pub proof fn sum_is_within<T: Exact>(
+  items: [T],
+  a: fn(T) -> Int,
+  b: fn(T) -> Int,
+  limit: fn(T) -> Int,
+) {
+  require every item in items { is_within(a(item), b(item), limit(item)) }
+  claim is_within(items.sum(a), items.sum(b), items.sum(limit))
+}
+
 pub spec fn Kind.portion(self) -> Portion {
   match self {
     :regular => :regular
@@ -130,4 +140,25 @@ pub proof fn less_time_has_less_work(
       work_only_grows(timeline, portion, inner.last, :evening, outer.last, :evening)
     }
   }
+}
+
+// Whether it's an annual salary's worth of its work, to the nearest cent.
+pub spec fn Earning.pays(self, salary: Int) -> Bool {
+  is_within(2 * @amount.units * full_time_year, 2 * salary * @work, full_time_year)
+}
+
+pub proof fn salary_is_near(earning: Earning, timeline: Timeline, span: Span, salary: Int) {
+  require earning.is_on(timeline) and earning.pays(salary)
+
+  spec part = earning.work_within(span, timeline)
+  claim is_within(2 * (earning.annual() * part), 2 * (salary * part), full_time_year + part)
+
+  if earning.period.overlap(span) is some(inside) {
+    less_time_has_less_work(earning, timeline, inside, earning.period)
+  }
+
+  prove 0 <= part <= earning.work
+  spec excess = 2 * (earning.annual() - salary).abs() - 1
+  prove excess * earning.work <= full_time_year
+  prove excess * part <= full_time_year
 }

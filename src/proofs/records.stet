@@ -218,6 +218,118 @@ pub proof fn only_matched_base_pay_counts(before: Record, after: Record, at: Int
   one_more_payment(before, after, at)
 }
 
+// Rule 5. If each paycheck pays at least a salary's worth of its work, and no pay is taken back,
+// the rate is at least that salary, whatever the contracts, hours and leave are.
+pub proof fn less_work_is_no_pay_cut(record: Record, salary: Int) {
+  require every earning in record.earnings {
+    (not earning.kind.is_paycheck or earning.amount.units * full_time_year >= salary * earning.work)
+      and (earning.kind is not :back_pay or earning.amount >= 0)
+  }
+
+  claim if record.rate is some(rate) { rate.units >= salary }
+
+  prove every earning in record.earnings {
+    earning.annual() * record.counted_work(earning) >= salary * record.paid_by(earning)
+  } by {
+    rates.counted_work_is_paid(earning, record.earnings, record.employee.timeline, record.year)
+    prove if earning.kind.is_paycheck {
+      earning.annual() >= salary and record.counted_work(earning) == record.paid_by(earning)
+    }
+
+    prove if earning.kind is :back_pay { earning.annual() >= 0 }
+    prove if not earning.kind.is_base { record.counted_work(earning) == 0 }
+  }
+
+  salary_for_paid_work(record, salary)
+  sum_le(
+    record.earnings,
+    earning => salary * record.paid_by(earning),
+    earning => earning.annual() * record.counted_work(earning),
+  )
+  prove record.weighted_pay() >= salary * record.paid_work()
+}
+
+// Rules 1 and 5. If each paycheck pays one salary's worth of its work, rounded to a cent, the rate
+// is that salary. It's off by at most those half cents, scaled up to a full-time year, and one
+// cent.
+pub proof fn one_salary_gives_one_rate(record: Record, salary: Int) {
+  require every earning in record.earnings {
+    earning.kind is not :back_pay and (not earning.kind.is_paycheck or earning.pays(salary))
+  }
+
+  spec paychecks = record.earnings.count(earning => earning.kind.is_paycheck)
+  spec work = record.paid_work()
+  claim if record.rate is some(rate) {
+    is_within(2 * rate.units * work, 2 * salary * work, paychecks * full_time_year + 2 * work)
+  }
+
+  earnings_are_on_the_timeline(record)
+  prove every earning in record.earnings {
+    is_within(
+      2 * (earning.annual() * record.counted_work(earning)),
+      2 * (salary * record.paid_by(earning)),
+      (if earning.kind.is_paycheck { full_time_year } else { 0 }) + record.paid_by(earning),
+    )
+  } by {
+    if earning.kind.is_paycheck {
+      prove record.counted_work(earning) == record.paid_by(earning)
+      payments.salary_is_near(earning, record.employee.timeline, Span.of_year(record.year), salary)
+    } else {
+      prove record.counted_work(earning) == 0
+    }
+  }
+
+  salary_for_paid_work(record, salary)
+  sum_for_each_paycheck(record.earnings)
+  payments.sum_is_within(
+    record.earnings,
+    earning => 2 * (earning.annual() * record.counted_work(earning)),
+    earning => 2 * (salary * record.paid_by(earning)),
+    earning => (if earning.kind.is_paycheck { full_time_year } else { 0 })
+      + record.paid_by(earning),
+  )
+  prove record.earnings.sum(earning => 2 * (earning.annual() * record.counted_work(earning)))
+    == 2 * record.weighted_pay()
+  prove record.earnings.sum(earning => 2 * (salary * record.paid_by(earning)))
+    == 2 * (salary * work)
+  prove record.earnings.sum(
+    earning => (if earning.kind.is_paycheck { full_time_year } else { 0 }) + record.paid_by(earning)
+  ) == paychecks * full_time_year + work
+  prove is_within(2 * record.weighted_pay(), 2 * (salary * work), paychecks * full_time_year + work)
+}
+
+// If the earning is a paycheck, the year's work that it's for.
+pub spec fn Record.paid_by(self, earning: Earning) -> Int {
+  if earning.kind.is_paycheck {
+    earning.work_within(Span.of_year(@year), @employee.timeline)
+  } else {
+    0
+  }
+}
+
+proof fn sum_for_each_paycheck(earnings: [Earning]) {
+  claim earnings.sum(earning => if earning.kind.is_paycheck { full_time_year } else { 0 })
+    == earnings.count(earning => earning.kind.is_paycheck) * full_time_year
+}
+
+proof fn salary_for_paid_work(record: Record, salary: Int) {
+  claim record.earnings.sum(earning => record.paid_by(earning)) == record.paid_work()
+  claim record.earnings.sum(earning => salary * record.paid_by(earning))
+    == salary * record.paid_work()
+
+  sum_scaled(
+    record.earnings,
+    salary,
+    earning => record.paid_by(earning),
+    earning => salary * record.paid_by(earning),
+  )
+  prove record.earnings.sum(earning => record.paid_by(earning)) == record.paid_work()
+}
+
+pub proof fn earnings_are_on_the_timeline(record: Record) {
+  claim every earning in record.earnings { earning.is_on(record.employee.timeline) }
+}
+
 // Anything but a paycheck adds only its own term to the rate's formula.
 proof fn one_more_payment(before: Record, after: Record, at: Int) {
   require after.adds_to(before, at)
