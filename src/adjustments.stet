@@ -1,9 +1,11 @@
 // Lists what lies between a record's annual rate and the cash that was paid in its year.
 import ./calendar { Span, ticks_per_year }
-import ./payments { Money }
+import ./payments { Money, Payment }
 import ./rates
 import ./records { Record }
 import ./timeline { Work, full_time_year }
+
+part proofs/adjustments
 
 pub table Reason | label: Str                                | is_unexplained: Bool = false {
   partial_year   | "Partial year"
@@ -30,6 +32,9 @@ pub fn from_rate_to_cash(record: Record, rate: Money) -> List<Adjustment> {
   claim rate + result.sum(adjustment => adjustment.amount) == record.cash()
   claim result.size == Reason.all.size
   claim every at, adjustment in result { adjustment.reason == Reason.all[at] }
+  claim every adjustment in result {
+    holds_its_amount(adjustment.reason, adjustment.amount, record, rate)
+  }
 
   time = value_time(record, rate)
   cash = sort_cash(record)
@@ -129,11 +134,17 @@ spec fn Cash.total_cents(self) -> Int {
 
 fn sort_cash(record: Record) -> Cash {
   claim result.total_cents() == record.cash().units
+  claim result.unmatched.units == unmatched_cents(record)
+  claim result.late_back_pay.units == late_back_pay_cents(record)
 
   var cash = Cash {}
   for at, payment in record.employee.payments {
     invariant cash.total_cents()
       == record.employee.payments[..at].sum(done => record.paid(done).units)
+    invariant cash.unmatched.units
+      == record.employee.payments[..at].sum(done => unmatched_part(done, record))
+    invariant cash.late_back_pay.units
+      == record.employee.payments[..at].sum(done => late_back_pay_part(done, record))
 
     if not record.involves(payment) { continue }
     paid = record.paid(payment)

@@ -1,5 +1,5 @@
 // Explains the difference in cash paid between two records.
-import ./adjustments { Reason }
+import ./adjustments { Reason, holds_its_amount }
 import ./payments { Money }
 import ./records { Record }
 import ./timeline { Hours }
@@ -25,6 +25,17 @@ pub fn bridge(from: Record, to: Record) -> List<Line> {
     else => result[0].from == result[0].to
   }
 
+  // What's unexplained is always listed, in full, on the last two lines.
+  claim result.size >= 3
+    and result[result.size - 2].cause is :adjustment(:unmatched_pay)
+    and result[result.size - 1].cause is :adjustment(:missing_pay)
+  claim every line in result {
+    if line.cause is :adjustment(reason) {
+      holds_its_amount(reason, line.from, from, result[0].from)
+        and holds_its_amount(reason, line.to, to, result[0].to)
+    }
+  }
+
   // A record with no rate borrows the other's, since a rate of zero would look like a pay cut.
   from_rate = from.rate else to.rate else 0
   to_rate = to.rate else from_rate
@@ -33,6 +44,14 @@ pub fn bridge(from: Record, to: Record) -> List<Line> {
 
   var lines: List<Line> = [Line { cause: :annual_rate, from: from_rate, to: to_rate }]
   for at, step in from_steps {
+    invariant if at > Int(Reason.unmatched_pay) {
+      lines.size >= 2 and lines[lines.size - 1].cause == :adjustment(Reason.all[at - 1])
+    }
+
+    invariant if at > Int(Reason.missing_pay) {
+      lines.size >= 3 and lines[lines.size - 2].cause is :adjustment(:unmatched_pay)
+    }
+
     line = Line { cause: :adjustment(step.reason), from: step.amount, to: to_steps[at].amount }
     if line.from != 0 or line.to != 0 or step.reason.is_unexplained { lines.push(line) }
   }
