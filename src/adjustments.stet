@@ -1,6 +1,6 @@
 // Lists what lies between a record's annual rate and the cash that was paid in its year.
 import ./calendar { Span, ticks_per_year }
-import ./payments { Money, Payment }
+import ./payments { Earning, Money, Payment, is_within }
 import ./rates
 import ./records { Record }
 import ./timeline { Work, full_time_year }
@@ -49,6 +49,9 @@ pub fn from_rate_to_cash(record: Record, rate: Money) -> List<Adjustment> {
   var year_end = cash.late_paychecks - extra_payday + time.worked - time.with_paid_hours
   var rounding = cash.base - (time.worked + missing_pay)
 
+  proof rounding_is_small(record, rate)
+  prove is_small_rounding(rounding.units, record)
+
   // They're rounded separately, which can leave a cent on each line that only undoes the other.
   if year_end == -rounding {
     year_end = 0
@@ -83,6 +86,9 @@ data TimeValues {
 }
 
 fn value_time(record: Record, rate: Money) -> TimeValues {
+  claim result.worked.units
+    == rates.worth(record.employee.timeline.work_in(Span.of_year(record.year), :all), rate.units)
+
   timeline = record.employee.timeline
   year = Span.of_year(record.year)
   (employed, contracted) = (timeline.employed(year), timeline.contracted(year))
@@ -134,6 +140,7 @@ spec fn Cash.total_cents(self) -> Int {
 
 fn sort_cash(record: Record) -> Cash {
   claim result.total_cents() == record.cash().units
+  claim result.base.units == base_cents(record)
   claim result.unmatched.units == unmatched_cents(record)
   claim result.late_back_pay.units == late_back_pay_cents(record)
 
@@ -141,11 +148,13 @@ fn sort_cash(record: Record) -> Cash {
   for at, payment in record.employee.payments {
     invariant cash.total_cents()
       == record.employee.payments[..at].sum(done => record.paid(done).units)
+    invariant cash.base.units == record.employee.payments[..at].sum(done => base_part(done, record))
     invariant cash.unmatched.units
       == record.employee.payments[..at].sum(done => unmatched_part(done, record))
     invariant cash.late_back_pay.units
       == record.employee.payments[..at].sum(done => late_back_pay_part(done, record))
 
+    proof base_part_is_a_share(payment, record)
     if not record.involves(payment) { continue }
     paid = record.paid(payment)
     earned = record.earned(payment) else {

@@ -1,4 +1,4 @@
-// What the unexplained lines hold, in exact arithmetic.
+// What a bridge's lines hold, in exact arithmetic.
 part of adjustments
 
 // This says nothing of the lines that it doesn't name.
@@ -7,6 +7,7 @@ pub spec fn holds_its_amount(reason: Reason, amount: Money, record: Record, rate
     :unmatched_pay => amount.units == unmatched_cents(record)
     :missing_pay => amount.units == -missing_cents(record, rate.units)
     :late_back_pay => amount.units == late_back_pay_cents(record)
+    :rounding => is_small_rounding(amount.units, record)
     else => true
   }
 }
@@ -40,4 +41,182 @@ spec fn late_back_pay_part(payment: Payment, record: Record) -> Int {
   earning = payment.exact_earning(record.employee.timeline) else return 0
   paid = if payment.paid_on.year == record.year { payment.amount.units } else { 0 }
   paid - earning.share(record.year, record.employee.timeline)
+}
+
+// Rounding is at most a cent, and half a cent for each full-time year of work that has a paycheck,
+// plus each base payment's own allowance. That's 4 cents for a full-time year of biweekly pay.
+pub spec fn is_small_rounding(cents: Int, record: Record) -> Bool {
+  is_within(2 * cents * full_time_year, 0, rounding_limit(record))
+}
+
+// This and `allowance` are in half cents, times `full_time_year`.
+spec fn rounding_limit(record: Record) -> Int {
+  opaque
+
+  claim result >= 0 by { allowances_are_positive(record) }
+
+  2 * full_time_year
+    + record.paid_work()
+    + record.earnings.sum(earning => allowance(earning, record))
+}
+
+// Half a cent for each full-time year of its work in the year, a cent if its period crosses New
+// Year, and half a cent if it's back pay.
+spec fn allowance(earning: Earning, record: Record) -> Int {
+  if not earning.kind.is_base { return 0 }
+  earning.work_within(Span.of_year(record.year), record.employee.timeline)
+    + (if earning.period.first.year < earning.period.last.year { 2 * full_time_year } else { 0 })
+    + (if earning.kind is :back_pay { full_time_year } else { 0 })
+}
+
+proof fn allowances_are_positive(record: Record) {
+  claim record.paid_work() >= 0 and record.earnings.sum(earning => allowance(earning, record)) >= 0
+
+  spec year = Span.of_year(record.year)
+  prove every earning in record.earnings { allowance(earning, record) >= 0 } by {
+    payments.less_time_has_less_work(earning, record.employee.timeline, year, year)
+  }
+}
+
+// The base pay that was earned in the year.
+spec fn base_cents(record: Record) -> Int {
+  record.employee.payments.sum(payment => base_part(payment, record))
+}
+
+spec fn base_part(payment: Payment, record: Record) -> Int {
+  opaque
+
+  records.if_earned(
+    payment,
+    record.employee.timeline,
+    record.year,
+    earning => base_share(earning, record),
+  )
+}
+
+spec fn base_share(earning: Earning, record: Record) -> Int {
+  if earning.kind.is_base { earning.share(record.year, record.employee.timeline) } else { 0 }
+}
+
+proof fn base_part_is_a_share(payment: Payment, record: Record) {
+  claim base_part(payment, record)
+    == if payment.exact_earning(record.employee.timeline) is some(earning) {
+      base_share(earning, record)
+    } else {
+      0
+    }
+}
+
+// What an earning adds to the year's base pay, apart from back pay for work with no paycheck.
+spec fn rated_share(earning: Earning, record: Record) -> Int {
+  base_share(earning, record)
+    - rates.back_pay_in_gaps(earning, record.earnings, record.employee.timeline, record.year)
+}
+
+// The year's base pay is its work at its rate, less what's missing, to within that limit.
+proof fn rounding_is_small(record: Record, rate: Money) {
+  require record.rate is none or record.rate == rate
+
+  spec timeline = record.employee.timeline
+  spec worked = timeline.work_in(Span.of_year(record.year), :all)
+  claim is_small_rounding(
+    base_cents(record) - rates.worth(worked, rate.units) + missing_cents(record, rate.units),
+    record,
+  )
+
+  spec shares = record.earnings.sum(earning => rated_share(earning, record))
+  spec gaps = record.earnings.sum(
+    earning => rates.back_pay_in_gaps(earning, record.earnings, timeline, record.year)
+  )
+  records.sum_of_earnings(
+    record.employee.payments,
+    timeline,
+    record.year,
+    earning => base_share(earning, record),
+  )
+  prove base_cents(record) == record.earnings.sum(earning => base_share(earning, record))
+  prove base_cents(record) - gaps == shares
+
+  shares_are_near_weighted_pay(record)
+  rate_is_near_weighted_pay(record, rate)
+  spec paid = record.paid_work()
+  spec valued = rates.worth(worked, rate.units) - rates.worth(worked - paid, rate.units)
+  prove is_within(valued * full_time_year, rate.units * paid, full_time_year)
+}
+
+proof fn rate_is_near_weighted_pay(record: Record, rate: Money) {
+  require record.rate is none or record.rate == rate
+  claim is_within(
+    2 * (rate.units * record.paid_work()),
+    2 * record.weighted_pay(),
+    record.paid_work(),
+  )
+
+  if record.rate is none {
+    prove every earning in record.earnings {
+      earning.annual() * record.counted_work(earning) == 0
+    } by {
+      rates.counted_work_is_paid(earning, record.earnings, record.employee.timeline, record.year)
+    }
+
+    prove record.weighted_pay() == 0
+  }
+}
+
+proof fn shares_are_near_weighted_pay(record: Record) {
+  claim is_within(
+    2 * full_time_year * record.earnings.sum(earning => rated_share(earning, record)),
+    2 * record.weighted_pay(),
+    record.earnings.sum(earning => allowance(earning, record)),
+  )
+
+  records.earnings_are_on_the_timeline(record)
+  prove every earning in record.earnings {
+    is_within(
+      2 * full_time_year * rated_share(earning, record),
+      2 * (earning.annual() * record.counted_work(earning)),
+      allowance(earning, record),
+    )
+  } by {
+    share_is_near_its_weight(earning, record)
+  }
+
+  payments.sum_is_within(
+    record.earnings,
+    earning => 2 * full_time_year * rated_share(earning, record),
+    earning => 2 * (earning.annual() * record.counted_work(earning)),
+    earning => allowance(earning, record),
+  )
+  prove record.earnings.sum(earning => 2 * (earning.annual() * record.counted_work(earning)))
+    == 2 * record.weighted_pay()
+  sum_scaled(
+    record.earnings,
+    2 * full_time_year,
+    earning => rated_share(earning, record),
+    earning => 2 * full_time_year * rated_share(earning, record),
+  )
+}
+
+proof fn share_is_near_its_weight(earning: Earning, record: Record) {
+  require earning.is_on(record.employee.timeline)
+  claim is_within(
+    2 * full_time_year * rated_share(earning, record),
+    2 * (earning.annual() * record.counted_work(earning)),
+    allowance(earning, record),
+  )
+
+  spec timeline = record.employee.timeline
+  spec part = earning.work_within(Span.of_year(record.year), timeline)
+  spec counted = record.counted_work(earning)
+  spec in_gaps = rates.back_pay_in_gaps(earning, record.earnings, timeline, record.year)
+  payments.share_is_near_its_worth(earning, timeline, record.year)
+  if earning.kind is :back_pay {
+    prove is_within(
+      2 * in_gaps * full_time_year,
+      2 * (earning.annual() * (part - counted)),
+      full_time_year,
+    )
+  } else {
+    prove in_gaps == 0 and counted == if earning.kind.is_base { part } else { 0 }
+  }
 }

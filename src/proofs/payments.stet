@@ -162,3 +162,25 @@ pub proof fn salary_is_near(earning: Earning, timeline: Timeline, span: Span, sa
   prove excess * earning.work <= full_time_year
   prove excess * part <= full_time_year
 }
+
+// A year's share is its work's worth at the earning's own rate, but for the rounding of each.
+pub proof fn share_is_near_its_worth(earning: Earning, timeline: Timeline, year: Year) {
+  require earning.is_on(timeline)
+
+  spec part = earning.work_within(Span.of_year(year), timeline)
+  spec share = earning.share(year, timeline)
+  spec cents = if earning.period.first.year < earning.period.last.year { 1 } else { 0 }
+  claim is_within(
+    2 * full_time_year * share,
+    2 * (earning.annual() * part),
+    part + 2 * full_time_year * cents,
+  )
+
+  spec (whole, amount) = (earning.work, earning.amount.units)
+  shares_go_by_work(earning, timeline, year)
+  less_time_has_less_work(earning, timeline, Span.of_year(year), Span.of_year(year))
+  prove is_within(share * whole, amount * part, whole * cents)
+  scaling_keeps_within(2 * earning.annual() * whole, 2 * amount * full_time_year, whole, part)
+  spec error = 2 * full_time_year * share - 2 * (earning.annual() * part)
+  prove is_within(error * whole, 0, (part + 2 * full_time_year * cents) * whole)
+}
