@@ -32,7 +32,7 @@ pub fn measure_by_payroll(edit timeline: Timeline, spans: [Span]) {
   if exact.is_empty() { return }
   for gap in gaps_around(spans) {
     nearest = exact.min_by(period => period.span.days_apart(gap)) else panic("there's an exact one")
-    nearest.extend_to(gap, edit timeline)
+    if not nearest.is_calendars_own() { nearest.extend_to(gap, edit timeline) }
   }
 }
 
@@ -43,6 +43,11 @@ fn PayPeriod.is_whole(self) -> Bool { @calendar.day_ticks_if_one_period(@span) i
 fn PayPeriod.is_exact(self) -> Bool {
   day = @span.first.day
   @is_whole() and if @calendar is :months { @span.last.plus_days(1)?.day == day } else { day < 31 }
+}
+
+// Whether an exact period is one of the calendar's, by which days are measured to begin with.
+fn PayPeriod.is_calendars_own(self) -> Bool {
+  @span.first.day == 1 or (@calendar is :half_months and @span.first.day == 16)
 }
 
 // Whether the span starts or ends with one of the periods of this paycheck's payroll.

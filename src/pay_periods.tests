@@ -1,0 +1,63 @@
+import ./fixtures { employed, span }
+import ./timeline { Basis, Contract, Work, full_time_year }
+
+const month: Work = full_time_year / 12
+
+fn measured(take timeline: Timeline, spans: [Span]) -> Timeline {
+  measure_by_payroll(edit timeline, spans)
+  timeline
+}
+
+test "part of a month goes by the nearest whole paycheck, or else by the calendar" {
+  // These are 15 of the 23 working days from 21 January, and 15 of February's 20.
+  part = span("2026-02-02", "2026-02-20")
+  (far, near) = (span("2025-06-01", "2025-06-30"), span("2026-02-21", "2026-03-20"))
+  expect measured(employed(:monthly), [far, part, near]).worked(part) * 23 == month * 15
+  expect measured(employed(:monthly), [far, part]).worked(part) * 20 == month * 15
+  expect measured(employed(:monthly), [part]).worked(part) * 20 == month * 15
+}
+
+test "a month with no paycheck is a whole month" {
+  paid = [span("2025-12-16", "2026-01-15"), span("2026-02-16", "2026-03-15")]
+  unpaid = each(
+    span("2025-11-16", "2025-12-15"),
+    span("2026-01-16", "2026-02-15"),
+    span("2026-03-16", "2026-04-15"),
+  )
+  expect measured(employed(:monthly), paid).worked(unpaid) == month
+}
+
+test "whole months stay whole when payroll moves to the end of the month" {
+  (calendar_month, stub) = (span("2025-12-01", "2025-12-31"), span("2026-01-01", "2026-01-30"))
+  short = [span("2026-01-31", "2026-02-27"), span("2026-02-28", "2026-03-30")]
+  timeline = measured(employed(:monthly), [calendar_month, stub] + short)
+  expect short.all(period => timeline.worked(period) == month)
+}
+
+test "a payroll's months don't change the days of a weekly contract" {
+  weekly = span("2019-01-01", "2019-12-31")
+  var timeline = employed(:monthly)
+  timeline.add_contract(Contract {
+    span: weekly,
+    basis: :weekly,
+    weekly_hours: 40,
+    full_time_week: 40,
+  })
+
+  paid = [span("2019-12-21", "2020-01-20"), span("2020-01-21", "2020-02-20")]
+  expect measured(timeline, paid).worked(weekly) == timeline.worked(weekly)
+}
+
+test "paychecks at the ends of the calendar are measured" {
+  var timeline = Timeline.new()
+  always = span("0000-01-01", "9999-12-31")
+  timeline.add_contract(Contract {
+    span: always,
+    basis: :monthly,
+    weekly_hours: 40,
+    full_time_week: 40,
+  })
+
+  whole = each(span("0000-01-21", "0000-02-20"), span("9999-11-21", "9999-12-20"))
+  expect measured(timeline, [whole]).worked(whole) == month
+}
