@@ -55,6 +55,13 @@ test "leave doesn't hide an extra payday, or change the rate" {
   expect Record.of("ann", Employee { timeline, payments: paychecks }, 2026).rate == 52_000
 }
 
+test "a 27th paycheck for a period of leave is unexplained, and isn't also an extra payday" {
+  var timeline = employed(:biweekly)
+  timeline.add_leave(span("2026-12-14", "2026-12-25"))
+  expect explained(timeline, every_few_days(14, date("2025-12-15"), 28, 2000, 4), 2026)
+    == "unpaid_leave -2000.00, year_end 2000.00, unmatched_pay 2000.00"
+}
+
 test "26 paychecks have no extra payday, even in a year that could hold 27" {
   leave = span("2026-03-09", "2026-03-20")
   var on_leave = employed(:biweekly)

@@ -22,7 +22,8 @@ pub fn bridge(from: Record, to: Record) -> List<Line> {
   claim every at in 1..result.size { result[at].cause is :adjustment(_) }
   claim match (from.rate, to.rate) {
     (some(before), some(after)) => result[0].from == before and result[0].to == after
-    else => result[0].from == result[0].to
+    (some(only), none) | (none, some(only)) => result[0].from == only and result[0].to == only
+    (none, none) => result[0].from == 0 and result[0].to == 0
   }
 
   // What's unexplained is always listed, in full, on the last two lines.

@@ -48,6 +48,21 @@ test "a payroll's months don't change the days of a weekly contract" {
   expect measured(timeline, paid).worked(weekly) == timeline.worked(weekly)
 }
 
+test "a paycheck under another calendar, or under two, doesn't set the payroll's months" {
+  var timeline = employed(:semimonthly)
+  timeline.add_contract(Contract {
+    span: span("2019-01-01", "2019-12-31"),
+    basis: :monthly,
+    weekly_hours: 40,
+    full_time_week: 40,
+  })
+
+  // These are 10 of November's 21 working days.
+  part = span("2019-11-04", "2019-11-15")
+  other = each(span("2020-01-10", "2020-01-24"), span("2019-12-21", "2020-01-20"))
+  expect measured(timeline, [part, other]).worked(part) * 21 == month * 10
+}
+
 test "paychecks at the ends of the calendar are measured" {
   var timeline = Timeline.new()
   always = span("0000-01-01", "9999-12-31")

@@ -106,3 +106,13 @@ test "a bad payment is refused" {
   )
   expect complaint(Files { ..valid, payments: valid.payments + row }) == "payments.csv:3: {message}"
 }
+
+test "two thirteenth installments for one day are refused, in either order" {
+  rows = [
+    "ann,2026-06-30,thirteenth,1,2026-01-01,2026-06-30,\n",
+    "ann,2026-12-15,thirteenth,1,2026-06-30,2026-12-31,\n",
+  ]
+  first = each(0, 1)
+  expect complaint(Files { ..valid, payments: valid.payments + rows[first] + rows[1 - first] })
+    == "payments.csv:{4 - first}: line {3 + first} already pays for some of these days; list a correction as back_pay"
+}

@@ -58,6 +58,18 @@ test "hours don't change a salaried contract" {
   expect timeline.worked(span("2026-03-02", "2026-03-08")) == week
 }
 
+test "paid hours go by each contract's hours, and are ignored if one of them is salaried" {
+  (first, second) = (span("2026-03-02", "2026-03-08"), span("2026-03-09", "2026-03-15"))
+  basis = each(Basis.hourly, Basis.weekly)
+  var timeline = Timeline.new()
+  timeline.add_contract(contract(first, 10, 40))
+  timeline.add_contract(Contract { ..contract(second, 20, 40), basis })
+  timeline.set_hours(span("2026-03-02", "2026-03-15"), 60)
+  scale = if basis is :hourly { 2 } else { 1 }
+  expect timeline.worked(first) == week / 4 * scale
+  expect timeline.worked(second) == week / 2 * scale
+}
+
 test "a week can't hold more than 168 hours" {
   var timeline = employed(:hourly)
   timeline.set_hours(span("2026-03-02", "2026-03-08"), 168)

@@ -33,5 +33,10 @@ expect_text out '48,000.00'
 expect_exit 2 "$PROGRAM" rates missing 2026
 expect_text err 'no such file or folder'
 
+if [ -w /dev/full ]; then
+  expect_exit 3 sh -c '"$PROGRAM" rates pay 2026 > /dev/full'
+  expect_text err 'the output is incomplete'
+fi
+
 expect_exit 0 "$PROGRAM" --help
 expect_text out usage
