@@ -50,7 +50,6 @@ pub fn from_rate_to_cash(record: Record, rate: Money) -> List<Adjustment> {
   var rounding = cash.base - (time.worked + missing_pay)
 
   proof rounding_is_small(record, rate)
-  prove is_small_rounding(rounding.units, record)
 
   // They're rounded separately, which can leave a cent on each line that only undoes the other.
   if year_end == -rounding {

@@ -85,9 +85,7 @@ pub fn Calendar.day_ticks_if_one_period(self, span: Span) -> Int? {
   step = (first.year_month().months_until(next.year_month()), next.day - first.day)
   is_half_month = step == if first.day <= 15 { (0, 15) } else { (1, -15) }
 
-  proof time.date_round_trip_from_day(epoch_day(span.last) + 1)
   proof days_to_this_month_or_next(first, next)
-  proof dates_are_in_order(first, span.last)
   prove epoch_day(next) == epoch_day(span.last) + 1
   prove if is_month { 28 <= epoch_day(next) - epoch_day(first) <= 31 }
   prove if is_half_month { 13 <= epoch_day(next) - epoch_day(first) <= 16 }

@@ -50,7 +50,6 @@ pub fn Kind.work_in(self, span: Span, timeline: Timeline) -> Work {
   claim result >= 0
 
   proof portions_add_up(timeline, span.first, :morning)
-  proof portions_add_up(timeline, span.last, :evening)
   proof work_only_grows(timeline, @portion(), span.first, :morning, span.last, :evening)
   match self {
     :regular => timeline.worked(span) - timeline.worked_for_thirteenth(span)

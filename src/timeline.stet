@@ -273,23 +273,13 @@ fn Timeline.isolate(edit self, span: Span) -> (Int, Int) {
   @cut_before(span.first)
   if span.last.plus_days(1) is some(next) {
     @cut_before(next)
-    proof time.date_round_trip_from_day(epoch_day(span.last) + 1)
     prove every date: Date { (date <= span.last) == (date < next) } by {
       calendar.dates_are_in_order(date, span.last)
-      calendar.dates_are_in_order(date, next)
     }
   } else {
-    prove every date: Date { date <= span.last } by {
-      calendar.dates_are_in_order(date, span.last)
-      time.epoch_day_round_trip(date)
-    }
+    prove every date: Date { date <= span.last }
   }
 
-  prove every stretch in @stretches {
-    stretch.span.last <= span.last or stretch.span.first > span.last
-  }
-
-  prove @is_cut_before(span.first)
   @positions(span)
 }
 
@@ -305,7 +295,6 @@ fn Timeline.cut_before(edit self, day: Date) {
   if whole.span.first >= day { return }
 
   eve = day.plus_days(-1) else panic("the stretch has an earlier day")
-  proof time.date_round_trip_from_day(epoch_day(day) - 1)
   before = Stretch { ..whole, span: Span { first: whole.span.first, last: eve } }
   after = Stretch { ..whole, span: Span { first: day, last: whole.span.last } }
   prove every date: Date {

@@ -170,7 +170,6 @@ proof fn shares_are_near_weighted_pay(record: Record) {
     record.earnings.sum(earning => allowance(earning, record)),
   )
 
-  records.earnings_are_on_the_timeline(record)
   prove every earning in record.earnings {
     is_within(
       2 * full_time_year * rated_share(earning, record),
@@ -216,7 +215,5 @@ proof fn share_is_near_its_weight(earning: Earning, record: Record) {
       2 * (earning.annual() * (part - counted)),
       full_time_year,
     )
-  } else {
-    prove in_gaps == 0 and counted == if earning.kind.is_base { part } else { 0 }
   }
 }

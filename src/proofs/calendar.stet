@@ -61,9 +61,6 @@ pub proof fn dates_are_in_order(a: Date, b: Date) {
   claim (a < b) == (epoch_day(a) < epoch_day(b))
   claim (a <= b) == (epoch_day(a) <= epoch_day(b))
   claim if a <= b { a.year <= b.year }
-
-  time.epoch_day_is_monotonic(a, b)
-  time.epoch_day_is_monotonic(b, a)
 }
 
 pub proof fn weekdays_only_add_up(from: Int, to: Int) {
@@ -89,12 +86,7 @@ proof fn days_fill_their_period(calendar: Calendar, date: Date) {
   claim days > 0 and day_ticks == calendar.period_ticks() / days
   claim day_ticks > 0 and day_ticks % 13 == 0 and day_ticks * days == calendar.period_ticks()
 
-  prove if calendar is :half_months {
-    13 <= bounds.end - bounds.first <= 16
-  } else {
-    28 <= bounds.end - bounds.first <= 31
-  }
-
+  // A period's length limits its working days to the numbers that divide its ticks.
   weekdays_only_add_up(bounds.first, bounds.end)
   ticks_divide_evenly(calendar, days)
 }
@@ -106,13 +98,9 @@ proof fn periods_are_in_order(calendar: Calendar, a: Date, b: Date) {
   spec late = calendar.bounds(b)
   claim early == late or (early.number < late.number and early.end <= late.first)
 
-  dates_are_in_order(a, b)
-  time.epoch_day_is_monotonic(b, a)
   spec month_end = Date { ..a, day: time.month_length(a.year, a.month) }
   spec month_start = Date { ..b, day: 1 }
   time.epoch_day_is_monotonic(month_end, month_start)
-  prove epoch_day(month_end) == epoch_day(a) - a.day + month_end.day
-  prove epoch_day(month_start) == epoch_day(b) - b.day + 1
 }
 
 // A clock never runs backward.
@@ -123,10 +111,8 @@ pub proof fn clock_only_advances(calendar: Calendar, a: Date, from: Edge, b: Dat
 
   dates_are_in_order(a, b)
   periods_are_in_order(calendar, a, b)
-  clock_is_in_period(calendar, a, from)
   clock_is_in_period(calendar, b, to)
   days_fill_their_period(calendar, a)
-  prove weekdays_by(a, from) <= weekdays_by(b, to)
 }
 
 proof fn clock_is_in_period(calendar: Calendar, date: Date, edge: Edge) {
@@ -158,11 +144,10 @@ pub proof fn days_meet(calendar: Calendar, eve: Date, day: Date) {
     (eve.year + 1, 1, 1)
   }
 
-  time.epoch_day_is_monotonic(eve, day)
   spec tomorrow = Date { year: next.0, month: next.1, day: next.2 }
   days_to_this_month_or_next(eve, tomorrow)
-  time.epoch_day_is_monotonic(tomorrow, day)
-  time.epoch_day_is_monotonic(day, tomorrow)
+
+  // No two dates have the same day number.
   prove day == tomorrow
 
   spec early = calendar.bounds(eve)

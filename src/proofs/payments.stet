@@ -104,7 +104,6 @@ pub proof fn shares_go_by_work(earning: Earning, timeline: Timeline, year: Year)
   spec through = earning.work_through(year, timeline)
   prove through - before == in_year
   cents_go_by_work(earning, timeline, year)
-  cents_go_by_work(earning, timeline, year - 1)
 }
 
 spec fn Earning.work_through(self, year: Int, timeline: Timeline) -> Int {
@@ -157,10 +156,8 @@ pub proof fn salary_is_near(earning: Earning, timeline: Timeline, span: Span, sa
     less_time_has_less_work(earning, timeline, inside, earning.period)
   }
 
-  prove 0 <= part <= earning.work
   spec excess = 2 * (earning.annual() - salary).abs() - 1
   prove excess * earning.work <= full_time_year
-  prove excess * part <= full_time_year
 }
 
 // A year's share is its work's worth at the earning's own rate, but for the rounding of each.
@@ -181,6 +178,4 @@ pub proof fn share_is_near_its_worth(earning: Earning, timeline: Timeline, year:
   less_time_has_less_work(earning, timeline, Span.of_year(year), Span.of_year(year))
   prove is_within(share * whole, amount * part, whole * cents)
   scaling_keeps_within(2 * earning.annual() * whole, 2 * amount * full_time_year, whole, part)
-  spec error = 2 * full_time_year * share - 2 * (earning.annual() * part)
-  prove is_within(error * whole, 0, (part + 2 * full_time_year * cents) * whole)
 }

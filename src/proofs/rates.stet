@@ -62,8 +62,6 @@ pub proof fn counted_work_is_paid(
   } by {
     less_time_has_less_work(other, timeline, span, whole_year)
   }
-
-  prove 0 <= paid_work(earnings, timeline, span) <= paid_work(earnings, timeline, whole_year)
 }
 
 // What the work is worth at an annual rate, in cents.

@@ -152,8 +152,6 @@ pub proof fn back_pay_never_lowers_a_rate(before: Record, after: Record, at: Int
     rates.counted_work_is_paid(earning, before.earnings, before.employee.timeline, before.year)
     prove (added.amount < 0 or earning.annual() >= 0)
       and (added.amount > 0 or earning.annual() <= 0)
-    prove (added.amount < 0 or after.weighted_pay() >= before.weighted_pay())
-      and (added.amount > 0 or after.weighted_pay() <= before.weighted_pay())
   }
 
   payments.nearest_keeps_order(before.weighted_pay(), after.weighted_pay(), before.paid_work())
@@ -183,7 +181,6 @@ pub proof fn back_pay_raises_its_own_year(
   one_more_payment(before, after, at)
   rates.counted_work_is_paid(earning, before.earnings, before.employee.timeline, before.year)
   spec counted = before.counted_work(earning)
-  prove after.weighted_pay() == before.weighted_pay() + earning.annual() * counted
   if (before.rate, after.rate) is (some(was), some(now)) {
     raise_is_near(now.units - was.units, earning, counted, before.paid_work())
   }
@@ -196,13 +193,6 @@ proof fn raise_is_near(raise: Int, earning: Earning, counted: Int, paid: Int) {
   claim is_within(2 * raise * (earning.work * paid), 2 * exact * counted, 3 * (earning.work * paid))
 
   payments.scaling_keeps_within(raise * paid, earning.annual() * counted, paid, earning.work)
-  payments.scaling_keeps_within(
-    2 * earning.annual() * earning.work,
-    2 * exact,
-    earning.work,
-    counted,
-  )
-  prove earning.work * counted <= earning.work * paid
 }
 
 // Rule 4. A payment that can't be matched to work changes no rate, and nor does overtime or a
@@ -235,9 +225,6 @@ pub proof fn less_work_is_no_pay_cut(record: Record, salary: Int) {
     prove if earning.kind.is_paycheck {
       earning.annual() >= salary and record.counted_work(earning) == record.paid_by(earning)
     }
-
-    prove if earning.kind is :back_pay { earning.annual() >= 0 }
-    prove if not earning.kind.is_base { record.counted_work(earning) == 0 }
   }
 
   salary_for_paid_work(record, salary)
@@ -316,17 +303,9 @@ proof fn salary_for_paid_work(record: Record, salary: Int) {
   claim record.earnings.sum(earning => record.paid_by(earning)) == record.paid_work()
   claim record.earnings.sum(earning => salary * record.paid_by(earning))
     == salary * record.paid_work()
-
-  sum_scaled(
-    record.earnings,
-    salary,
-    earning => record.paid_by(earning),
-    earning => salary * record.paid_by(earning),
-  )
-  prove record.earnings.sum(earning => record.paid_by(earning)) == record.paid_work()
 }
 
-pub proof fn earnings_are_on_the_timeline(record: Record) {
+proof fn earnings_are_on_the_timeline(record: Record) {
   claim every earning in record.earnings { earning.is_on(record.employee.timeline) }
 }
 

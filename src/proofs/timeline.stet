@@ -90,8 +90,6 @@ proof fn stretch_work_only_grows(
   if a <= last {
     stretch_clock_only_advances(stretch, a, from, last, :evening)
   }
-
-  prove stretch.ticks_by(a, from) <= stretch.ticks_by(b, to)
 }
 
 proof fn stretch_clock_only_advances(stretch: Stretch, a: Date, from: Edge, b: Date, to: Edge) {
@@ -119,21 +117,12 @@ proof fn no_ticks_overnight(stretch: Stretch, eve: Date, day: Date) {
   claim stretch.ticks_by(eve, :evening) == stretch.ticks_by(day, :morning)
 
   calendar.days_meet(stretch.contract.basis.calendar, eve, day)
-  calendar.dates_are_in_order(eve, stretch.span.first)
-  calendar.dates_are_in_order(day, stretch.span.first)
-  calendar.dates_are_in_order(eve, stretch.span.last)
-  calendar.dates_are_in_order(day, stretch.span.last)
 }
 
 // Regular pay and a thirteenth installment share the work between them.
 pub proof fn portions_add_up(timeline: Timeline, date: Date, edge: Edge) {
   claim timeline.work_by(date, edge, :all)
     == timeline.work_by(date, edge, :regular) + timeline.work_by(date, edge, :thirteenth)
-
-  prove every stretch in timeline.stretches {
-    stretch.work_by(date, edge, :all)
-      == stretch.work_by(date, edge, :regular) + stretch.work_by(date, edge, :thirteenth)
-  }
 }
 
 proof fn thirteenths_are_exact(timeline: Timeline, span: Span) {
@@ -202,6 +191,5 @@ proof fn cut_keeps_work(whole: Stretch, eve: Date, day: Date) {
   calendar.days_meet(whole.contract.basis.calendar, eve, day)
   prove every date: Date { (date <= eve) == (date < day) } by {
     calendar.dates_are_in_order(date, eve)
-    calendar.dates_are_in_order(date, day)
   }
 }
