@@ -57,10 +57,10 @@ test "a paycheck under another calendar, or under two, doesn't set the payroll's
     full_time_week: 40,
   })
 
-  // These are 10 of November's 21 working days.
-  part = span("2019-11-04", "2019-11-15")
+  // These are 10 of the 22 working days from 17 October.
+  (far, part) = (span("2019-01-17", "2019-02-16"), span("2019-11-04", "2019-11-15"))
   other = each(span("2020-01-10", "2020-01-24"), span("2019-12-21", "2020-01-20"))
-  expect measured(timeline, [part, other]).worked(part) * 21 == month * 10
+  expect measured(timeline, [far, part, other]).worked(part) * 22 == month * 10
 }
 
 test "paychecks at the ends of the calendar are measured" {
