@@ -7,6 +7,8 @@ The spec is a short brief, so these were decided without the owner.
 - **What are "thirteen installments"?** They could be twelve months and a thirteenth, or a payment every four weeks. Both are read, as `thirteen_month` and `four_weekly`.
 - **What is "unexplained"?** Cash that can't be matched to working time, and working time with no pay on record. A real difference in pay isn't unexplained, and has a line of its own.
 - **How does payroll cut pay for part of a period?** It's taken to go by working days, Monday to Friday, with the contracted hours spread evenly over them. If the bank goes by calendar days, the rate of someone who joins, leaves or takes leave within a pay period will be slightly off.
+- **Should a rate hide payroll's own rounding?** It doesn't. A paycheck that was cut to whole cents is scaled up with its rounding, so someone who worked one day of a year can have a rate that's off by about 1.30, or more if they're part time.
+- **What is the rate of a year with a raise in it?** The average over the work that was done. So of two people with the same raise, one who left or took leave after it has a lower rate for that year.
 - **How long is a year of weekly pay?** 52 weeks, so 2,000.00 every two weeks is 52,000.00 in every year. Some employers use 52.18.
 - **Are there several currencies?** The spec has no exchange rates, so all amounts are taken to be in one.
 
@@ -29,7 +31,7 @@ The spec is a short brief, so these were decided without the owner.
 - A month or half month of regular pay may start on any day, such as the 21st. Other days, such as those of a joiner's first paycheck or of a missing one, are measured against the months of the employee's nearest whole paycheck, or the calendar's if they have none.
 - `hours` is ignored unless the payment is regular and all of its period's contracts are hourly.
 - Leave entries may overlap, and each day counts once. For someone who works three days a week, a week off has to be listed as Monday to Friday. Leave for part of a day can't be listed.
-- The full-time week of someone who moved office is averaged over the year's work.
+- The full-time week of someone who moved office is averaged over the year's work, to a hundredth of an hour.
 - Amounts may be negative, as when an overpayment is taken back, and have at most two decimal places. Halves round to even.
 - Columns may come in any order or letter case, and extra ones are ignored. Employees and offices are matched exactly, apart from spaces around them.
 - All the data is refused if it has an unknown employee or office, an office listed twice, two contracts for one day, or two regular or two thirteenth payments for one day.

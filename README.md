@@ -85,7 +85,7 @@ A standard year is 52 weeks, 24 half months or 12 months. Each paycheck is scale
 | Unpaid leave | Contracted time that was taken off |
 | Hours paid above or below contract | Hourly work that differed from the contract |
 | Extra payday | Paychecks beyond a standard year's, such as a 27th biweekly one |
-| Pay that crosses New Year | What else differs because a paycheck was earned in one year and paid in another |
+| Pay that crosses New Year | What else differs because a paycheck was earned in one year and paid in another, and any day or two by which the calendar year differs from a standard one |
 | Back pay paid in another year | Back pay that was paid in the year, less what was earned in it |
 | Overtime, Bonus | What was earned in the year. Another line has what was paid in a different one. |
 | Rounding | Cents left over from rounding the rate and the shares |
@@ -95,12 +95,34 @@ A standard year is 52 weeks, 24 half months or 12 months. Each paycheck is scale
 NOTES.md has the assumptions and the finer rules.
 
 ## What's proved and what's tested
-These are proved for every calculation that finishes:
-- A bridge's lines add up exactly to each record's cash, and so to the difference. That cash is the sum of the payments made in the year.
-- A bridge's first line holds the two annual rates. If either record has none, it shows no difference.
-- Moving a payment's pay date doesn't change what it earned or when.
-- If a year's base pay is all paychecks at one annual rate, any rate given for the year is exactly that, however many paychecks there are.
-- Once a payment is matched to work, its shares of the years add up to its amount, and none goes to a year outside of its period.
-- In the calendar of weeks, any run of whole weeks counts as that many 52nds of a year.
+The proofs cover every calculation that finishes. They start from an employee's payments and working time as the program holds them, and end before anything is printed. The rules about rates are in src/proofs/records.stet. *Base pay* is regular pay, a thirteenth installment or back pay, and the first two are *paychecks*.
 
-The rest is only tested. That includes picking out a year's earnings, choosing a contract's calendar, scaling a paycheck for hours, leave and partial periods, how large each year's share is, how much back pay adds to a rate, which line an amount goes on, that Rounding stays within a few cents, and reading and printing. The tests use examples, generated pay calendars, and a day-by-day model of generated careers. A script runs 20,000 employees. By hand, 200,000 employees with 10.6 million payments took about 15 seconds and 3 GB.
+**A record's rate** is proved to be the weighted average above, rounded to a cent, and to exist just when a paycheck is for work in its year. For the same working time, it's also proved that:
+- Changing the payments' pay dates or their order changes no rate, so an extra payday is no raise.
+- Back pay changes the rate of no year outside of its period. It never lowers a rate, and taking pay back never raises one. The part of it that's for a year's work with a paycheck raises that year's rate by that amount, scaled to a full-time year, to within one and a half cents.
+- A payment with no period or no work in it changes no rate, and nor does overtime or a bonus.
+
+**A partial year, part-time hours and leave** are proved not to be a pay cut, where "work" is as the program measures it:
+- If each paycheck pays at least a salary's worth of its work, and no pay is taken back, the rate is at least that salary.
+- If each pays one salary's worth to the nearest cent, and there's no back pay, the rate is that salary. It's off by at most one cent, and half a cent for each paycheck scaled to a full-time year. If all their annual rates are equal, it's exactly that.
+- Adding a contract gives its period the work that its hours call for, adding leave leaves its days with no work, and neither changes another day. No day is under two contracts.
+- A working day is a 260th of a year, or an equal part of its calendar month or half month. Payroll months that don't start on the 1st, and hours paid, are only tested.
+
+**A payment that's matched to work** has shares of the years that are proved to add up to its amount. None goes to a year outside of its period, and each is in proportion to that year's work, to within a cent.
+
+**A bridge** is proved to have these:
+- Its lines add up exactly to each record's cash, and so to the difference. That cash is the sum of the payments made in the year.
+- Its first line holds the two annual rates. If one record has none, it has the other's on both sides.
+- Both unexplained lines are always there. One holds exactly the base pay that was paid in the year and has no period or no work in it. The other holds the year's work less the work that its paychecks are for, valued at the rate, less any back pay for that.
+- A line for back pay holds what was paid in the year for matched work, less what the year earned.
+- Rounding is at most 4 cents for a full-time year of biweekly pay with no back pay. In general it's at most one cent, plus one for each base payment whose period crosses New Year, half for each back payment, and half for each full-time year of the year's work, counted once for the rate and once for each base payment that's for it.
+
+**Checked on every run,** as the files are read: no two paychecks of one kind are for the same day, which the missing pay relies on, and amounts stay in range. That nothing overflows isn't proved. It would stop the program, and not give a wrong answer.
+
+**Only tested:**
+- Reading the files and printing, which calendar each basis has, and which kinds of payment are base pay or paychecks.
+- Finding a payroll's own months, and spreading the hours paid over their days. So is the fact that working time doesn't depend on pay dates or back pay.
+- How the rest of the cash is divided among Partial year, Contracted hours, Unpaid leave, Hours paid above or below contract, Extra payday, Pay that crosses New Year, and the lines for overtime and bonuses.
+- Paydays, pay per hour, and what a full-time week accounts for.
+
+Besides examples, src/model.tests checks every bridge line and the pay per hour against a day-by-day model of generated careers. src/rules.tests pays one salary through joining, a change of hours, leave and leaving, on every basis and with months that start on any day up to the 28th. It then moves the pay dates, adds back pay and loses a paycheck. A script runs 20,000 employees. By hand, 200,000 employees with 10.6 million biweekly payments took about 15 seconds and 3 GB.
