@@ -181,3 +181,10 @@ test "overtime with no dates, or on a weekend, counts when it was paid" {
   ]
   expect explained(employed(:monthly), paid, 2026) == "overtime 300.00"
 }
+
+test "overtime for a weekend in December counts in that year, even if it's paid in January" {
+  paid = every_month("2025-01-01", 24, 4000)
+    + [payment("2026-01-30", :overtime, 300, "2025-12-27", "2025-12-28")]
+  expect explained(employed(:monthly), paid, 2025) == "overtime 300.00, late_extras -300.00"
+  expect explained(employed(:monthly), paid, 2026) == "late_extras 300.00"
+}
