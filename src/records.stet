@@ -71,6 +71,12 @@ pub fn Record.paid(self, payment: Payment) -> Money {
 // The part of the payment that was earned in the year, or none if it's base pay that can't be
 // matched to any work. Overtime or a bonus that can't be matched counts when it was paid.
 pub fn Record.earned(self, payment: Payment) -> Money? {
+  // Whenever it was paid, a payment with a period is earned in that period and nowhere else.
+  claim if result is some(earned) and payment.period is some(period) {
+    (period.touches(@year) or earned == 0)
+      and (not (period.first.year == @year == period.last.year) or earned == payment.amount)
+  }
+
   if payment.earning(@employee.timeline) is some(earning) {
     return earning.share_in(@year, @employee.timeline)
   }
