@@ -26,7 +26,7 @@ The spec is a short brief, so these were decided without the owner.
 - A rate comes from the work that has a paycheck on record, so a missing paycheck doesn't lower it. Back pay for such a gap doesn't raise it, and reduces what's unexplained.
 - A payment is spread over its period by the work on each day. Days of leave, weekends and days with no contract get none of it. Public holidays count as working days.
 - "Extra payday" holds the regular paychecks that came once the year's earlier ones had filled a standard year, even if one of those was for leave. Someone with only 26 biweekly paychecks in a year of 27 paydays has none, and the difference is on "Pay that crosses New Year".
-- Overtime or a bonus with no period, or no work in it, counts in the year it was paid.
+- Overtime or a bonus for a period with no work in it, such as a weekend, is spread evenly over its days. With no period, it counts in the year it was paid.
 - Under `thirteen_month`, regular pay is for 12/13 of the work, and the thirteenth installment for the rest. A `thirteenth` under any other basis is unexplained.
 - A month or half month of regular pay may start on any day, such as the 21st. Other days, such as those of a joiner's first paycheck or of a missing one, are measured against the months of the employee's nearest whole paycheck, or the calendar's if they have none.
 - `hours` is ignored unless the payment is regular and all of its period's contracts are hourly.

@@ -174,7 +174,7 @@ test "back pay can stand in for a missing paycheck" {
     == "late_back_pay -4000.00"
 }
 
-test "overtime with no dates, or on a weekend, counts when it was paid" {
+test "overtime with no dates, or on a weekend, isn't unexplained" {
   paid = every_month("2026-01-01", 12, 4000) + [
     Payment { paid_on: date("2026-05-05"), kind: :overtime, amount: 100, period: none },
     payment("2026-05-29", :overtime, 200, "2026-05-09", "2026-05-10"),

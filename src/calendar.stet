@@ -35,6 +35,8 @@ pub fn Span.days_apart(self, other: Span) -> Int {
   max(other.first.day_number() - @last.day_number(), @first.day_number() - other.last.day_number())
 }
 
+pub fn Span.days(self) -> Int { @last.day_number() - @first.day_number() + 1 }
+
 pub fn Span.working_days(self) -> Int {
   claim result == weekdays_before(epoch_day(@last) + 1) - weekdays_before(epoch_day(@first))
 

@@ -235,10 +235,13 @@ fn World.pay(self, all_days: [Day], year: Int) -> Pay {
       continue
     }
 
-    earned = if whole == 0.0 {
-      F64(paid)
-    } else {
+    earned = if whole > 0.0 {
       F64(slip.cents) * total(days, day => slip.pays_for(day)) / whole
+    } else if slip.period is some((first, last)) {
+      dates = first.through(last)
+      F64(slip.cents) * F64(dates.count(date => date.year == year)) / F64(dates.size)
+    } else {
+      F64(paid)
     }
 
     match slip.kind {

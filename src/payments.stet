@@ -102,3 +102,17 @@ pub fn total_of_shares(earning: Earning, timeline: Timeline) -> Money {
 
   total
 }
+
+// The year's part of an amount for a period with no work in it, such as a weekend.
+pub fn share_by_days(amount: Money, period: Span, year: Year) -> Money {
+  by_days_through(amount, period, year) - by_days_through(amount, period, year - 1)
+}
+
+fn by_days_through(amount: Money, period: Span, year: Int) -> Money {
+  if year < period.first.year { return 0 }
+  if year >= period.last.year { return amount }
+
+  so_far = Span { first: period.first, last: Span.of_year(year).last }
+  amount.mul_div(so_far.days(), period.days(), :half_even)
+    else panic("a part of the amount is no larger than the amount")
+}

@@ -64,3 +64,9 @@ test "the years' shares add up to the amount, and have its sign" (
   expect by_year.sum() == amount
   expect by_year.all(share => share.units * cents >= 0)
 }
+
+test "a weekend that crosses New Year is shared by its days, and keeps every cent" {
+  weekend = span("2022-12-31", "2023-01-01")
+  expect [2021, 2022, 2023, 2024].map(year => share_by_days(300.01, weekend, year))
+    == [0, 150, 150.01, 0]
+}

@@ -69,7 +69,7 @@ pub fn Record.paid(self, payment: Payment) -> Money {
 }
 
 // The part of the payment that was earned in the year, or none if it's base pay that can't be
-// matched to any work. Overtime or a bonus that can't be matched counts when it was paid.
+// matched to any work. Overtime or a bonus with no period counts when it was paid.
 pub fn Record.earned(self, payment: Payment) -> Money? {
   // Whenever it was paid, a payment with a period is earned in that period and nowhere else.
   claim if result is some(earned) and payment.period is some(period) {
@@ -81,7 +81,9 @@ pub fn Record.earned(self, payment: Payment) -> Money? {
     return earning.share_in(@year, @employee.timeline)
   }
 
-  if payment.kind.is_base { none } else { @paid(payment) }
+  if payment.kind.is_base { return none }
+  period = payment.period else return @paid(payment)
+  payments.share_by_days(payment.amount, period, @year)
 }
 
 pub fn Record.cash(self) -> Money {
