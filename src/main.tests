@@ -238,3 +238,14 @@ test "a reader that goes away ends the tool with 141" with scenarios {
     expect process.wait_for_exit(1m) == 141
   })
 }
+
+test "back pay for a weekend counts toward the weekend's year" with scenarios {
+  with_sample(() => {
+    row = "ann,2026-02-13,back_pay,261.00,2025-12-27,2025-12-28,\n"
+    write_file("sample/payments.csv", concat([payments, row]))
+    expect run_command("rates sample 2025 2026 --csv").stdout.lines()[1..3] == [
+      "ann,2025,52000.00,26,52260.00,25.12,0.00,0.00",
+      "ann,2026,54261.00,27,52000.00,25.00,0.00,0.00",
+    ]
+  })
+}
