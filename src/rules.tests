@@ -308,6 +308,22 @@ test "back pay adds what each year earned of it to that year's rate, and to no o
   }
 }
 
+test "back pay for any day of a week at work is earned in that day's year" (
+  career: Career,
+  from: Days,
+  cents: i32,
+) {
+  back_pay = career.back_pay(from, 0, cents)
+  day = back_pay.period.first
+  week = Dates { first: after(day, -3), last: after(day, 3) }
+  shifts = career.shifts()
+  if not week.working_days().all(near => shifts.any(shift => shift.day == near)) { return }
+
+  ann = career.employee(career.slips(divisible_salary) + [back_pay])
+  expect line(Record.of("ann", ann, day.year), :late_back_pay).units == -Int(cents)
+  expect line(Record.of("ann", ann, back_pay.paid_on.year), :unmatched_pay) == 0
+}
+
 fn expect_unexplained(career: Career, lost: u8, cents: i32) {
   var slips = career.slips(divisible_salary)
   shifts = career.shifts()
