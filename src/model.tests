@@ -222,11 +222,26 @@ fn World.paychecks(self) -> List<Slip> {
   @slips.filter(slip => slip.kind is :regular | :thirteenth)
 }
 
+// Back pay for a weekend under contract goes with the Friday, or else the Monday, of its own year.
+fn World.matched(self, slip: Slip, days: [Day]) -> Slip {
+  (first, last) = slip.period else return slip
+  dates = first.through(last)
+  if slip.kind is not :back_pay or dates.any(date => date.weekday() <= 5) { return slip }
+  if not @terms.any(term => term.first <= last and first <= term.last) { return slip }
+
+  near = days.first_where(day => {
+    is_beside = plus(first, -2) <= day.date <= plus(last, 2) and day.date.weekday() is 1 | 5
+    is_beside and day.worked > 0.0 and first.year <= day.date.year <= last.year
+  }) else return slip
+
+  Slip { ..slip, period: (near.date, near.date) }
+}
+
 fn World.pay(self, all_days: [Day], year: Int) -> Pay {
   days = all_days.filter(day => day.date.year == year)
   paychecks = @paychecks()
   var pay = Pay {}
-  for slip in @slips {
+  for slip in @slips.map(listed => @matched(listed, all_days)) {
     paid = if slip.paid_on.year == year { slip.cents } else { 0 }
     pay.cash += paid
     whole = total(all_days, day => slip.pays_for(day))

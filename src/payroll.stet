@@ -1,6 +1,7 @@
 // Reads the four CSV files, and refuses data that would make a comparison wrong.
 import csv
 import time { Date }
+import ./back_pay
 import ./calendar { Span }
 import ./pay_periods
 import ./payments { Kind, Money, Payment }
@@ -132,6 +133,7 @@ fn Employee.set_payments(edit self, take entries: List<Entry>) {
     @timeline.set_hours(period, hours) catch conflict { fail entry.invalid(conflict.message) }
   }
 
+  for edit entry in entries { entry.payment = back_pay.matched(entry.payment, @timeline) }
   check_total(entries, @timeline)
   @payments = entries.map(entry => entry.payment)
   @payments.sort_by(payment => payment.paid_on)

@@ -284,6 +284,17 @@ test "no rate depends on when the payments were made, or on the order of their r
   expect rates_of(career.employee(moved)) == rates_of(career.employee(slips))
 }
 
+// Back pay for a weekend under contract is for a shift beside it in the same year.
+fn Career.days_paid_for(self, period: Dates) -> Dates {
+  if period.working_days().size > 0 or period.first > @second_contract().last { return period }
+  monday = period.first.monday()
+  days = [after(monday, 4), after(monday, 7)].filter(day => {
+    period.first.year <= day.year <= period.last.year and @shifts().any(shift => shift.day == day)
+  })
+
+  if days.first() is some(day) { Dates { first: day, last: day } } else { period }
+}
+
 test "back pay adds what each year earned of it to that year's rate, and to no other" (
   career: Career,
   salary: Salary,
@@ -294,15 +305,16 @@ test "back pay adds what each year earned of it to that year's rate, and to no o
   (slips, shifts) = (career.slips(salary), career.shifts())
   back_pay = career.back_pay(from, days, cents)
   (before, later) = (career.employee(slips), career.employee(slips + [back_pay]))
+  period = career.days_paid_for(back_pay.period)
   for year in 2025..=2030 {
     (was, now) = (Record.of("ann", before, year).rate, Record.of("ann", later, year).rate)
-    earned = part_in(shifts.filter(shift => shift.day.year == year), back_pay.period)
+    earned = part_in(shifts.filter(shift => shift.day.year == year), period)
     if earned == 0.0 {
       expect now == was
       continue
     }
 
-    share = F64(cents) * earned / part_in(shifts, back_pay.period)
+    share = F64(cents) * earned / part_in(shifts, period)
     raise = (now else panic("she was paid")) - (was else panic("she was paid"))
     expect (F64(raise.units) - share / part_in(shifts, calendar_year(year))).abs() <= 1.501
   }
