@@ -249,3 +249,13 @@ test "back pay for a weekend counts toward the weekend's year" with scenarios {
     ]
   })
 }
+
+test "leave that's paid in full and docked a month later isn't a raise" with scenarios {
+  with_sample(() => {
+    write_file("sample/leave.csv", concat([leave, "eli,2026-02-23,2026-02-27\n"]))
+    row = "eli,2026-03-31,back_pay,-1125.00,2026-02-23,2026-02-27,\n"
+    write_file("sample/payments.csv", concat([payments, row]))
+    expect run_command("rates sample 2026 --csv").stdout.lines().last()
+      == "eli,2026,49125.00,11,54000.00,25.96,750.00,4500.00"
+  })
+}
