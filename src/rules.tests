@@ -336,6 +336,46 @@ test "back pay for any day of a week at work is earned in that day's year" (
   expect line(Record.of("ann", ann, back_pay.paid_on.year), :unmatched_pay) == 0
 }
 
+test "paying for days that weren't worked, and taking that back later, changes no rate" (
+  career: Career,
+  cents: u32,
+) {
+  // They're leave, or come before she joined or after she left.
+  off = each(
+    career.days_off(),
+    Dates { first: date("2024-01-01"), last: after(career.first_contract().first, -1) },
+    Dates { first: after(career.second_contract().last, 1), last: date("2031-12-31") },
+  )
+  due = career.slips(divisible_salary)
+  var slips = List<Slip>()
+  for slip in due {
+    days = slip.period.working_days().filter(day => off.first <= day <= off.last)
+    if slip.kind != "regular" or days.is_empty() {
+      slips.push(slip)
+      continue
+    }
+
+    period = Dates { first: days[0], last: days[days.size - 1] }
+    slips.push(Slip { ..slip, cents: slip.cents + cents })
+    slips.push(Slip {
+      kind: "back_pay",
+      period,
+      cents: -Int(cents),
+      paid_on: after(slip.paid_on, 30),
+    })
+  }
+
+  (ann, paid_rightly) = (career.employee(slips), career.employee(due))
+  for year in 2025..=2030 {
+    record = Record.of("ann", ann, year)
+    expect line(record, :unmatched_pay) == 0
+
+    // The paycheck and the deduction each have an annual rate that's rounded to a cent.
+    right = Record.of("ann", paid_rightly, year).rate else continue
+    expect record.rate is some(rate) and (rate - right).abs() <= 0.01
+  }
+}
+
 fn expect_unexplained(career: Career, lost: u8, cents: i32) {
   var slips = career.slips(divisible_salary)
   shifts = career.shifts()
