@@ -26,6 +26,7 @@ The spec is a short brief, so these were decided without the owner.
 - A rate comes from the work that has a paycheck on record, so a missing paycheck doesn't lower it. Back pay for such a gap doesn't raise it, and reduces what's unexplained.
 - A payment is spread over its period by the work on each day. Days of leave, weekends and days with no contract get none of it. Public holidays count as working days.
 - Back pay for a weekend alone counts with the Friday before, or else the Monday after, if that's a day at work in the same year. `show` lists it with the wider period.
+- Negative back pay for days of leave, or days with no contract, counts against the regular paychecks that paid for those days, and `show` lists it with their period. It's unexplained if they're missing or have no work, or if there are several and they cross New Year. One row for each paycheck avoids the last.
 - "Extra payday" holds the regular paychecks that came once the year's earlier ones had filled a standard year, even if one of those was for leave. Someone with only 26 biweekly paychecks in a year of 27 paydays has none, and the difference is on "Pay that crosses New Year".
 - Overtime or a bonus for a period with no work in it, such as a weekend, is spread evenly over its days. With no period, it counts in the year it was paid.
 - Under `thirteen_month`, regular pay is for 12/13 of the work, and the thirteenth installment for the rest. A `thirteenth` under any other basis is unexplained.

@@ -4,21 +4,43 @@ import ./payments { Payment }
 import ./timeline { Timeline }
 
 // Widens such back pay's period to take in that work. Any other payment is returned as it is.
-pub fn matched(payment: Payment, timeline: Timeline) -> Payment {
+// `paychecks` has the regular paychecks' periods, in order.
+pub fn matched(payment: Payment, timeline: Timeline, paychecks: [Span]) -> Payment {
   period = payment.period else return payment
   if payment.kind is not :back_pay or timeline.worked(period) > 0 { return payment }
-  Payment { ..payment, period: with_a_weekday(period, timeline) else period }
+
+  wider = if period.working_days() == 0 {
+    with_a_weekday(period, timeline)
+  } else if payment.amount < 0 {
+    overpaid_period(period, timeline, paychecks)
+  } else {
+    none
+  }
+
+  Payment { ..payment, period: wider else period }
 }
 
 // A week's work is measured on its weekdays, so a weekend goes with its Friday, or else its Monday.
-fn with_a_weekday(period: Span, timeline: Timeline) -> Span? {
-  if period.working_days() > 0 or not timeline.has_contract_in(period) { return none }
-  friday = try period.first.plus_days(5 - period.first.weekday())
-  monday = try period.last.plus_days(8 - period.last.weekday())
-  choices = [Span { ..period, first: friday }, Span { ..period, last: monday }]
+fn with_a_weekday(weekend: Span, timeline: Timeline) -> Span? {
+  if not timeline.has_contract_in(weekend) { return none }
+  friday = try weekend.first.plus_days(5 - weekend.first.weekday())
+  monday = try weekend.last.plus_days(8 - weekend.last.weekday())
+  choices = [Span { ..weekend, first: friday }, Span { ..weekend, last: monday }]
   choices.first_where(wider => {
-    period.touches(wider.first.year)
-      and period.touches(wider.last.year)
+    weekend.touches(wider.first.year)
+      and weekend.touches(wider.last.year)
       and timeline.worked(wider) > 0
   })
+}
+
+// A paycheck that paid for days off is spread over its days at work, so a deduction for the days
+// off has to be too. Returns none if that could put any of it in the wrong year.
+fn overpaid_period(days_off: Span, timeline: Timeline, paychecks: [Span]) -> Span? {
+  overpaid = paychecks.filter(period => period.overlap(days_off) is not none)
+  whole = Span { first: (try overpaid.first()).first, last: (try overpaid.last()).last }
+  if whole.overlap(days_off) != days_off { return none }
+
+  // A paycheck with no work is unexplained, and so is taking it back.
+  if overpaid.any(period => timeline.worked(period) == 0) { return none }
+  if overpaid.size == 1 or whole.first.year == whole.last.year { whole } else { none }
 }

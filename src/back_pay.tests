@@ -1,4 +1,5 @@
-import ./fixtures { employed, payment, span }
+import ./fixtures { employed, every_month, payment, span }
+import ./payments { Money }
 
 test "a weekend goes with a day at work beside it in the same year, if there is one" {
   var timeline = employed(:hourly)
@@ -9,6 +10,22 @@ test "a weekend goes with a day at work beside it in the same year, if there is 
     ("2026-03-14", "2026-03-14", "2026-03-16"),  // The Friday is leave.
     ("2026-03-07", "2026-03-07", "2026-03-07"),  // So is the Monday.
   )
-  expect matched(payment("2027-01-01", :back_pay, 100, day, day), timeline).period
+  expect matched(payment("2027-01-01", :back_pay, 100, day, day), timeline, []).period
     == span(first, last)
+}
+
+test "a deduction for leave goes with the paychecks that paid for it, where that's clear" {
+  paychecks = every_month("2025-11-01", 6, 4000).filter_map(paid => paid.period)
+  (leave, amount, wider): (Span, Money, Span?) = each(
+    (span("2026-02-23", "2026-02-27"), -100, span("2026-02-01", "2026-02-28")),
+    (span("2026-02-23", "2026-03-06"), -100, span("2026-02-01", "2026-03-31")),
+    (span("2026-02-23", "2026-02-27"), 100, none),   // Unpaid leave earns no back pay.
+    (span("2026-02-23", "2026-03-31"), -100, none),  // March's paycheck is unexplained.
+    (span("2026-04-27", "2026-05-08"), -100, none),  // May has no paycheck.
+    (span("2025-12-22", "2026-01-02"), -100, none),  // Each year's part isn't known.
+  )
+  var timeline = employed(:monthly)
+  timeline.add_leave(leave)
+  listed = Payment { paid_on: leave.last, kind: :back_pay, amount, period: leave }
+  expect matched(listed, timeline, paychecks) == Payment { ..listed, period: wider else leave }
 }

@@ -225,8 +225,8 @@ fn World.paychecks(self) -> List<Slip> {
 // Back pay for a weekend under contract goes with the Friday, or else the Monday, of its own year.
 fn World.matched(self, slip: Slip, days: [Day]) -> Slip {
   (first, last) = slip.period else return slip
-  dates = first.through(last)
-  if slip.kind is not :back_pay or dates.any(date => date.weekday() <= 5) { return slip }
+  if slip.kind is not :back_pay or total(days, day => slip.pays_for(day)) > 0.0 { return slip }
+  if first.through(last).any(date => date.weekday() <= 5) { return @deducted(slip, days) else slip }
   if not @terms.any(term => term.first <= last and first <= term.last) { return slip }
 
   near = days.first_where(day => {
@@ -235,6 +235,20 @@ fn World.matched(self, slip: Slip, days: [Day]) -> Slip {
   }) else return slip
 
   Slip { ..slip, period: (near.date, near.date) }
+}
+
+// A deduction for days off goes with the paychecks that paid for them.
+fn World.deducted(self, slip: Slip, days: [Day]) -> Slip? {
+  (first, last) = try slip.period
+  overpaid = @slips.filter(
+    other => other.kind is :regular and first.through(last).any(date => other.covers(date))
+  )
+  (from, to) = ((try (try overpaid.first()).period).0, (try (try overpaid.last()).period).1)
+  is_clear = from <= first
+    and last <= to
+    and (overpaid.size == 1 or from.year == to.year)
+    and overpaid.all(other => total(days, day => other.pays_for(day)) > 0.0)
+  if slip.cents < 0 and is_clear { Slip { ..slip, period: (from, to) } } else { none }
 }
 
 fn World.pay(self, all_days: [Day], year: Int) -> Pay {

@@ -126,14 +126,18 @@ fn Employee.set_payments(edit self, take entries: List<Entry>) {
   }
 
   regular = entries.filter(entry => entry.payment.kind is :regular)
-  pay_periods.measure_by_payroll(edit @timeline, regular.filter_map(entry => entry.payment.period))
+  periods = regular.filter_map(entry => entry.payment.period)
+  pay_periods.measure_by_payroll(edit @timeline, periods)
   for entry in regular {
     period = entry.payment.period else continue
     hours = entry.hours else continue
     @timeline.set_hours(period, hours) catch conflict { fail entry.invalid(conflict.message) }
   }
 
-  for edit entry in entries { entry.payment = back_pay.matched(entry.payment, @timeline) }
+  for edit entry in entries {
+    entry.payment = back_pay.matched(entry.payment, @timeline, periods)
+  }
+
   check_total(entries, @timeline)
   @payments = entries.map(entry => entry.payment)
   @payments.sort_by(payment => payment.paid_on)
