@@ -1,4 +1,4 @@
-import ./fixtures { employed, span }
+import ./fixtures { after, date, employed, span }
 import ./timeline { Basis, Contract, Work, full_time_year }
 
 const month: Work = full_time_year / 12
@@ -15,6 +15,23 @@ test "part of a month goes by the nearest whole paycheck, or else by the calenda
   expect measured(employed(:monthly), [far, part, near]).worked(part) * 23 == month * 15
   expect measured(employed(:monthly), [far, part]).worked(part) * 20 == month * 15
   expect measured(employed(:monthly), [part]).worked(part) * 20 == month * 15
+}
+
+test "a half month is a 24th of a year, even if it's cut short or isn't 15 days from the next" {
+  starts = each(
+    ["2026-01-01", "2026-01-15", "2026-02-01", "2026-02-15"],
+    ["2026-03-15", "2026-03-31", "2026-04-15", "2026-04-30"],
+    ["2025-01-30", "2025-02-15", "2025-02-28", "2025-03-15"],
+  ).map(date)
+  halves = [1, 2, 3].map(at => Span { first: starts[at - 1], last: after(starts[at], -1) })
+  timeline = measured(employed(:semimonthly), halves)
+  expect halves.all(half => timeline.worked(half) * 2 == month)
+}
+
+test "a month that starts on the 31st isn't whole until its last day" {
+  // These are 22 of the 23 working days from 30 April.
+  (whole, part) = (span("2025-03-31", "2025-04-29"), span("2025-04-30", "2025-05-29"))
+  expect measured(employed(:monthly), [whole, part]).worked(part) * 23 == month * 22
 }
 
 test "a month with no paycheck is a whole month" {
@@ -46,6 +63,9 @@ test "a payroll's months don't change the days of a weekly contract" {
 
   paid = [span("2019-12-21", "2020-01-20"), span("2020-01-21", "2020-02-20")]
   expect measured(timeline, paid).worked(weekly) == timeline.worked(weekly)
+
+  // The first paycheck's monthly days are 14 of the 21 working days from 21 December.
+  expect measured(timeline, paid).worked(span("2020-01-01", "2020-01-20")) * 21 == month * 14
 }
 
 test "a paycheck under another calendar, or under two, doesn't set the payroll's months" {
