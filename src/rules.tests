@@ -11,7 +11,8 @@ import ./timeline { Basis }
 
 type Days = Int where 0 <= it <= 600
 type Weekly = Int where 4 <= it <= 48
-type StartDay = Int where 1 <= it <= 28
+type StartDay = Int where 1 <= it <= 31
+type FirstHalf = Int where 14 <= it <= 16
 type Salary = Int where 1_000_000 <= it <= 50_000_000
 
 // How payroll lists a period in which a contract starts or ends.
@@ -20,7 +21,8 @@ type Listing = whole_period | each_contract | joined_to_next
 // Someone joins, changes hours and office, takes leave and leaves, all on one salary.
 data Career {
   basis: Basis,
-  start_day: StartDay,  // The day in January 2025 on which a pay period starts.
+  start_day: StartDay,    // The day in January 2025 on which a pay period starts.
+  first_half: FirstHalf,  // The days from a month's first half month to its second.
   listing: Listing,
   joins: Days,
   changes: Days,
@@ -51,18 +53,24 @@ fn Career.days_off(self) -> Dates {
   Dates { first, last: after(first, @leave.1 / 4) }
 }
 
+// The days of the month on which pay periods start. A month that's too short uses its last day.
+fn Career.start_days(self) -> List<Int> {
+  if @basis is not :semimonthly { return [@start_day] }
+  early = (@start_day - 1) % (31 - @first_half) + 1
+  [early, early + @first_half]
+}
+
 fn Career.next_start(self, start: Date) -> Date {
-  month_later = start.plus_months(1) else panic("the date is near 2026")
   match @basis {
     :weekly => after(start, 7)
     :hourly | :biweekly => after(start, 14)
     :four_weekly => after(start, 28)
-    :semimonthly => if start.day <= 15 {
-      after(start, 15)
-    } else {
-      month_later.with_day(start.day - 15)
+    :semimonthly | :monthly | :thirteen_month => {
+      days = @start_days()
+      month_later = start.plus_months(1) else panic("the date is near 2026")
+      days.map(day => start.with_day(day)).first_where(next => next > start)
+        else month_later.with_day(days[0])
     }
-    :monthly | :thirteen_month => month_later
   }
 }
 
@@ -80,10 +88,7 @@ data Shift { day: Date, part: F64 }
 // The pay periods that have any contract in them, each with its shifts.
 fn Career.periods(self) -> List<(Dates, List<Shift>)> {
   (before, later, off) = (@first_contract(), @second_contract(), @days_off())
-
-  // February needs room for both halves.
-  start_day = if @basis is :semimonthly { (@start_day - 1) % 13 + 1 } else { @start_day }
-  var periods = List<(Dates, List<Shift>)>(), start = date("2025-01-01").with_day(start_day)
+  var periods = List<(Dates, List<Shift>)>(), start = date("2025-01-01").with_day(@start_days()[0])
   while start <= later.last {
     period = Dates { first: start, last: after(@next_start(start), -1) }
     start = @next_start(start)
@@ -224,6 +229,7 @@ test "payroll's own rounding moves a rate by at most half a cent for each payche
 const plain = Career {
   basis: :monthly,
   start_day: 21,
+  first_half: 15,
   listing: :each_contract,
   joins: 0,
   changes: 0,
@@ -236,6 +242,21 @@ test "part of a month that doesn't start on the 1st isn't a pay cut" {
   // Ann joins on 1 February 2025, or on 30 January 2026, which is a month before 28 February.
   (start_day, joins) = each((3, 0), (21, 0), (28, 363))
   expect_one_rate(Career { ..plain, basis: each(Basis.all), start_day, joins, changes: 40 })
+}
+
+test "one salary gives one rate on every schedule of months or half months" {
+  (basis, first_half): (Basis, FirstHalf) =
+    each((:monthly, 15), (:semimonthly, 14), (:semimonthly, 15), (:semimonthly, 16))
+
+  // She's there from 10 August 2025 to 26 March 2026.
+  expect_one_rate(Career {
+    ..plain,
+    basis,
+    start_day: each(1..32),
+    first_half,
+    joins: 190,
+    changes: 27,
+  })
 }
 
 test "a half month and a day isn't taken for a half month" {
