@@ -30,7 +30,7 @@ pub fn Span.overlap(self, other: Span) -> Span? {
   if first <= last { Span { first, last } } else { none }
 }
 
-// For two spans that don't overlap, the days from the end of one to the start of the other.
+// The days from the end of one span to the start of the other, or 0 or less if they overlap.
 pub fn Span.days_apart(self, other: Span) -> Int {
   max(other.first.day_number() - @last.day_number(), @first.day_number() - other.last.day_number())
 }
@@ -50,8 +50,9 @@ fn working_days_before(day_number: Int) -> Int {
 }
 
 // Time is counted in ticks. This is the fewest to a year that give every working day a whole
-// number: a year has 260 of them, a month 20 to 23, and a half month 9 to 12.
-pub const ticks_per_year = 99_459_360
+// number: a year has 260 of them, a month 20 to 23, and a half month 7 to 13. A 13th of a day is
+// whole too.
+pub const ticks_per_year = 2_585_943_360
 
 pub type Calendar = weeks | half_months | months
 
@@ -72,50 +73,17 @@ pub fn Calendar.ticks(self, span: Span) -> Int {
   }
 }
 
-// If the span is exactly one month or half month, starting on any day, returns the ticks that each
-// of its working days needs for it to be a 12th or a 24th of a year. By `ticks`, 21 January to
-// 20 February would be a little more or less than that.
-pub fn Calendar.day_ticks_if_one_period(self, span: Span) -> Int? {
+// The ticks that each working day of a payroll's month or half month needs for it to be a 12th or a
+// 24th of a year. By `ticks`, 21 January to 20 February would be a little more or less than that.
+pub fn Calendar.ticks_for_each_of(self, working_days: Int) -> Int {
+  require self is not :weeks
+  require if self is :months { 20 <= working_days <= 23 } else { 7 <= working_days <= 13 }
+  claim result * working_days == @period_ticks()
+
   // A thirteenth installment can take an exact 13th of each day.
-  claim if result is some(day_ticks) { day_ticks > 0 and day_ticks % 13 == 0 }
+  claim result > 0 and result % 13 == 0
 
-  first = span.first
-  next = try span.last.plus_days(1)
-  is_month = first.plus_months(1) == next or next.plus_months(-1) == first
-
-  // The 16th to the 30th has 15 days too, but it's only part of a half month.
-  step = (first.year_month().months_until(next.year_month()), next.day - first.day)
-  is_half_month = step == if first.day <= 15 { (0, 15) } else { (1, -15) }
-
-  proof days_to_this_month_or_next(first, next)
-  prove epoch_day(next) == epoch_day(span.last) + 1
-  prove if is_month { 28 <= epoch_day(next) - epoch_day(first) <= 31 }
-  prove if is_half_month { 13 <= epoch_day(next) - epoch_day(first) <= 16 }
-  proof weekdays_only_add_up(epoch_day(first), epoch_day(next))
-  match self {
-    :months if is_month => ticks_per_year / 12 / span.working_days()
-    :half_months if is_half_month => ticks_per_year / 24 / span.working_days()
-    else => none
-  }
-}
-
-// Returns the month or half month that the day is in, on a payroll that starts one on `start_day`
-// of each month. A month that's too short for that starts on its last day.
-pub fn Calendar.pay_period_around(self, day: Date, start_day: Int) -> Span? {
-  start_days: List<Int> = match self {
-    :weeks => return none
-    :half_months => if start_day <= 15 {
-      [start_day, start_day + 15]
-    } else {
-      [start_day - 15, start_day]
-    }
-    :months => [start_day]
-  }
-
-  months = [-1, 0, 1].filter_map(step => day.plus_months(step))
-  starts = months.flat_map(month => start_days.map(start => month.with_day(start)))
-  next = try starts.first_where(start => start > day)
-  Span { first: try starts.last_where(start => start <= day), last: try next.plus_days(-1) }
+  ticks_per_year / (if self is :months { 12 } else { 24 }) / working_days
 }
 
 // A month or a half month. Their numbers run on from one year to the next.

@@ -41,25 +41,6 @@ test "a span is as long as its days together" (calendar: Calendar, first: Date, 
     == first.through(last).sum(day => calendar.ticks(Span { first: day, last: day }))
 }
 
-test "part of a calendar month or half month isn't a whole pay period" {
-  expect Calendar.half_months.day_ticks_if_one_period(span("2026-12-16", "2026-12-30")) is none
-
-  month = each(date("2027-12-01").year_month().through(date("2029-02-01").year_month()))
-  (start, middle, end) = (month.first_day(), after(month.first_day(), 14), month.last_day())
-  for (calendar, whole) in [
-    (Calendar.months, Span { first: start, last: end }),
-    (Calendar.half_months, Span { first: start, last: middle }),
-    (Calendar.half_months, Span { first: after(middle, 1), last: end }),
-  ] {
-    for first in whole.first.through(whole.last) {
-      for last in first.through(whole.last) {
-        part = Span { first, last }
-        expect (calendar.day_ticks_if_one_period(part) is not none) == (part == whole)
-      }
-    }
-  }
-}
-
 test "the whole calendar can be measured" {
   expect Calendar.months.ticks(span("0000-01-01", "9999-12-31")) == 10_000 * ticks_per_year
 }

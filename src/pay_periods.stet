@@ -4,66 +4,119 @@ import time { Date }
 import ./calendar { Calendar, Span }
 import ./timeline { Timeline }
 
-// The period of a regular paycheck for monthly or semimonthly work.
-data PayPeriod { span: Span, calendar: Calendar }
+// The days on which a month's first and last pay periods start, which are the same for monthly pay.
+// A month that's too short for one of them uses its last day.
+data Schedule { early: Int, late: Int }
+
+// A regular paycheck's period that's exactly one of a schedule's.
+data WholePeriod { span: Span, schedule: Schedule }
 
 // `spans` has the regular paychecks' periods, in order. One that's exactly a month or a half month
 // counts as that. Other days, as in a joiner's first period, go by the nearest such paycheck.
 pub fn measure_by_payroll(edit timeline: Timeline, spans: [Span]) {
-  periods = spans.filter_map(span => {
-    calendar = try timeline.only_calendar_in(span)
-    if calendar is :weeks { none } else { PayPeriod { span, calendar } }
+  for calendar in [Calendar.half_months, Calendar.months] {
+    whole =
+      whole_periods(spans.filter(span => timeline.only_calendar_in(span) == calendar), calendar)
+    if whole.is_empty() { continue }
+
+    for span in spans + gaps_around(spans) {
+      nearest(whole, span).schedule.measure(span, calendar, edit timeline)
+    }
+  }
+}
+
+fn whole_periods(spans: [Span], calendar: Calendar) -> List<WholePeriod> {
+  schedules = schedules_of(spans, calendar)
+  spans.filter_map(span => {
+    WholePeriod { span, schedule: try schedules.first_where(schedule => schedule.has(span)) }
   })
+}
 
-  exact = periods.filter(period => period.is_exact())
-  for period in periods {
-    timeline.measure_as_part(period.span, period.span, period.calendar)
-    if period.is_exact() { continue }
+// One paycheck can mislead: 30 April to 29 May is a whole month, or most of one that starts on each
+// month's last day. So this takes the schedule that fits the most of them, and then looks among the
+// rest in case payroll changed.
+fn schedules_of(take spans: List<Span>, calendar: Calendar) -> List<Schedule> {
+  var found = List<Schedule>()
+  loop {
+    best = suggestions(spans, calendar, found)
+        .min_by(schedule => { (-spans.count(span => schedule.has(span)), schedule.early) })
+      else return found
+    spans.retain(span => not best.has(span))
+    found.push(best)
+  }
+}
 
-    nearest = exact
-        .filter(other => other.calendar == period.calendar)
-        .min_by(other => other.span.days_apart(period.span))
-      else continue
-    if nearest.lines_up_with(period.span) or not period.is_whole() {
-      nearest.extend_to(period.span, edit timeline)
+// The schedules that fit two spans in a row, or one that isn't part of a known schedule's period.
+fn suggestions(spans: [Span], calendar: Calendar, known: [Schedule]) -> List<Schedule> {
+  var suggested = List<Schedule>()
+  for at, span in spans {
+    is_part = known.any(schedule => schedule.lines_up_with(span))
+    next = spans.get(at + 1)
+    for schedule in schedules_with(span, calendar) {
+      fits_next = next is some(later) and span.days_apart(later) == 1 and schedule.has(later)
+      if fits_next or (schedule.is_even() and not is_part) { suggested.push_unique(schedule) }
     }
   }
 
-  if exact.is_empty() { return }
-  for gap in gaps_around(spans) {
-    nearest = exact.min_by(period => period.span.days_apart(gap)) else panic("there's an exact one")
-    if not nearest.is_calendars_own() { nearest.extend_to(gap, edit timeline) }
+  suggested
+}
+
+// The schedules that start a period on the span's first day and the day after its last. Half months
+// start 14 to 16 days apart, as on the 1st and the 15th.
+fn schedules_with(span: Span, calendar: Calendar) -> List<Schedule> {
+  start = span.first.day
+  next = span.last.plus_days(1)?.day else return []
+  choices: List<Schedule> = if calendar is :months {
+    [Schedule { early: start, late: start }, Schedule { early: next, late: next }]
+  } else if 14 <= (next - start).abs() <= 16 {
+    [Schedule { early: min(start, next), late: max(start, next) }]
+  } else {
+    []
   }
+
+  choices.filter(schedule => schedule.has(span))
 }
 
-fn PayPeriod.is_whole(self) -> Bool { @calendar.day_ticks_if_one_period(@span) is not none }
+// One paycheck isn't enough to show any other: the 2nd to the 15th is most of a half month.
+fn Schedule.is_even(self) -> Bool { @early == @late or (@early <= 15 and @late == @early + 15) }
 
-// Whether it's one month or half month on any reading. 30 January to 27 February could also be most
-// of a month that started on the 28th, and 31 August to 15 September a half month and a day.
-fn PayPeriod.is_exact(self) -> Bool {
-  day = @span.first.day
-  @is_whole() and if @calendar is :months { @span.last.plus_days(1)?.day == day } else { day < 31 }
+fn Schedule.period_around(self, day: Date) -> Span? {
+  (early, late) = (day.with_day(@early), day.with_day(@late))
+  (first, next) = if day < early {
+    ((try day.plus_months(-1)).with_day(@late), early)
+  } else if day < late {
+    (early, late)
+  } else {
+    (late, (try day.plus_months(1)).with_day(@early))
+  }
+
+  Span { first, last: try next.plus_days(-1) }
 }
 
-// Whether an exact period is one of the calendar's, by which days are measured to begin with.
-fn PayPeriod.is_calendars_own(self) -> Bool {
-  @span.first.day == 1 or (@calendar is :half_months and @span.first.day == 16)
+fn Schedule.has(self, span: Span) -> Bool { @period_around(span.first) == span }
+
+// Whether the span starts or ends with one of its periods.
+fn Schedule.lines_up_with(self, span: Span) -> Bool {
+  @period_around(span.first)?.first == span.first or @period_around(span.last)?.last == span.last
 }
 
-// Whether the span starts or ends with one of the periods of this paycheck's payroll.
-fn PayPeriod.lines_up_with(self, span: Span) -> Bool {
-  @calendar.pay_period_around(span.first, @span.first.day)?.first == span.first
-    or @calendar.pay_period_around(span.last, @span.first.day)?.last == span.last
-}
+fn Schedule.measure(self, span: Span, calendar: Calendar, edit timeline: Timeline) {
+  // Days are measured by the calendar's own periods to begin with.
+  if @early == 1 and @is_even() { return }
 
-// Measures the span's days by the periods of this paycheck's payroll.
-fn PayPeriod.extend_to(self, span: Span, edit timeline: Timeline) {
   var day = span.first
   while day <= span.last {
-    whole = @calendar.pay_period_around(day, @span.first.day) else return
-    timeline.measure_as_part(span, whole, @calendar)
+    whole = @period_around(day) else return
+    timeline.measure_as_part(span, whole, calendar)
     day = whole.last.plus_days(1) else return
   }
+}
+
+// The periods are in order.
+fn nearest(periods: [WholePeriod], span: Span) -> WholePeriod {
+  after = periods.partition_point(period => period.span.last < span.first)
+  periods[max(after - 1, 0)..].first_items(2).min_by(period => period.span.days_apart(span))
+    else panic("there's a whole period")
 }
 
 // The days between the spans, and the year on each side of them, which is as far as a year with one

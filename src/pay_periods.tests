@@ -30,8 +30,28 @@ test "a half month is a 24th of a year, even if it's cut short or isn't 15 days 
 
 test "a month that starts on the 31st isn't whole until its last day" {
   // These are 22 of the 23 working days from 30 April.
-  (whole, part) = (span("2025-03-31", "2025-04-29"), span("2025-04-30", "2025-05-29"))
-  expect measured(employed(:monthly), [whole, part]).worked(part) * 23 == month * 22
+  part = span("2025-04-30", "2025-05-29")
+  paid = [span("2025-02-28", "2025-03-30"), span("2025-03-31", "2025-04-29"), part]
+  expect measured(employed(:monthly), paid).worked(part) * 23 == month * 22
+}
+
+test "part of a calendar month or half month isn't a whole pay period" {
+  expect whole_periods([span("2026-12-16", "2026-12-30")], :half_months).is_empty()
+
+  dates = each(date("2027-12-01").year_month().through(date("2029-02-01").year_month()))
+  (start, middle, end) = (dates.first_day(), after(dates.first_day(), 14), dates.last_day())
+  for (calendar, whole) in [
+    (Calendar.months, Span { first: start, last: end }),
+    (Calendar.half_months, Span { first: start, last: middle }),
+    (Calendar.half_months, Span { first: after(middle, 1), last: end }),
+  ] {
+    for first in whole.first.through(whole.last) {
+      for last in first.through(whole.last) {
+        part = Span { first, last }
+        expect whole_periods([part], calendar).is_empty() == (part != whole)
+      }
+    }
+  }
 }
 
 test "a month with no paycheck is a whole month" {
@@ -49,6 +69,24 @@ test "whole months stay whole when payroll moves to the end of the month" {
   short = [span("2026-01-31", "2026-02-27"), span("2026-02-28", "2026-03-30")]
   timeline = measured(employed(:monthly), [calendar_month, stub] + short)
   expect short.all(period => timeline.worked(period) == month)
+}
+
+test "whole half months stay whole when payroll moves from the 16th to the 15th" {
+  halves = [
+    span("2026-03-16", "2026-03-31"),
+    span("2026-04-01", "2026-04-15"),
+    span("2026-04-16", "2026-04-30"),
+    span("2026-05-01", "2026-05-14"),
+    span("2026-05-15", "2026-05-31"),
+  ]
+  timeline = measured(employed(:semimonthly), halves)
+  expect halves.all(half => timeline.worked(half) * 2 == month)
+}
+
+test "a joiner's first month is a whole pay period, if it's listed as one" {
+  first = span("2019-12-21", "2020-01-20")
+  expect measured(employed(:monthly), [first]).pay_period_ticks(first)
+    == calendar.ticks_per_year / 12
 }
 
 test "a payroll's months don't change the days of a weekly contract" {

@@ -185,7 +185,7 @@ fn line(record: Record, reason: Reason) -> Money {
 }
 
 // At this salary, every day of every career earns a whole number of cents.
-const divisible_salary = 99_459_360 * 280
+const divisible_salary = 99_459_360 * 560
 
 fn expect_one_rate(career: Career) {
   ann = career.employee(career.slips(divisible_salary))

@@ -107,10 +107,10 @@ pub fn Timeline.add_leave(edit self, span: Span) {
   }
 }
 
-// If `whole` is one month or half month of the calendar's kind, starting on any day, gives each day
-// that's in both spans its share of that. Days under any other calendar stay as they are.
+// `whole` is one of a payroll's months or half months. Gives each day that's in both spans its
+// share of that. Days under any other calendar stay as they are.
 pub fn Timeline.measure_as_part(edit self, part: Span, whole: Span, calendar: Calendar) {
-  day_ticks = calendar.day_ticks_if_one_period(whole) else return
+  day_ticks = calendar.ticks_for_each_of(whole.working_days())
   (from, to) = @isolate(part.overlap(whole) else return)
   for edit stretch in @stretches[from..to] {
     if stretch.contract.basis.calendar == calendar { stretch.day_ticks = day_ticks }
@@ -120,13 +120,15 @@ pub fn Timeline.measure_as_part(edit self, part: Span, whole: Span, calendar: Ca
 // The whole length of a pay period, even if the contract starts or ends within it.
 pub fn Timeline.pay_period_ticks(self, period: Span) -> Int? {
   calendar = try @calendar_in(period)
-  if calendar.day_ticks_if_one_period(period) is some(day_ticks) {
-    return day_ticks * period.working_days()
-  }
 
   // The parts of a split month have to add up to one, so they go by the payroll's own months.
   if calendar is not :weeks and @is_employed_throughout(period) {
     return Int(@measure(period, _ => 1))
+  }
+
+  stretches = @within(period)
+  if stretches.all(stretch => stretch.day_ticks == stretches[0].day_ticks) {
+    return stretches[0].ticks(period)
   }
 
   calendar.ticks(period)
