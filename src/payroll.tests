@@ -1,4 +1,5 @@
 import ./fixtures { payment }
+import ./records { Record }
 import ./timeline { full_time_year }
 
 const valid = Files {
@@ -115,4 +116,22 @@ test "two thirteenth installments for one day are refused, in either order" {
   first = each(0, 1)
   expect complaint(Files { ..valid, payments: valid.payments + rows[first] + rows[1 - first] })
     == "payments.csv:{4 - first}: line {3 + first} already pays for some of these days; list a correction as back_pay"
+}
+
+test "thirteen equal installments give one rate, even if months don't start on the 1st" {
+  var payments = valid.payments
+  for month in fixtures.every_month("2023-12-01", 49, 4000) {
+    first = month.paid_on.with_day(21)
+    last = fixtures.after(month.paid_on, 20)
+    payments += "bo,{last},regular,4000,{first},{last},\n"
+  }
+
+  for year in 2024..=2026 {
+    payments += "bo,{year}-12-20,thirteenth,4000,{year}-01-01,{year}-12-31,\n"
+  }
+
+  contracts = valid.contracts + "bo,Leeds,2020-01-01,,thirteen_month,35"
+  employees = read_employees(Files { ..valid, contracts, payments })
+  bo = employees.get("bo") else panic("he has a contract")
+  expect Record.of("bo", bo, each(2024..2028)).rate == 52_000
 }
