@@ -18,12 +18,16 @@ type Salary = Int where 1_000_000 <= it <= 50_000_000
 // How payroll lists a period in which a contract starts or ends.
 type Listing = whole_period | each_contract | joined_to_next
 
+// The twelve months that a thirteenth installment is for. Each earns a 12th of it.
+type ThirteenthYear = calendars | payrolls
+
 // Someone joins, changes hours and office, takes leave and leaves, all on one salary.
 data Career {
   basis: Basis,
   start_day: StartDay,    // The day in January 2025 on which a pay period starts.
   first_half: FirstHalf,  // The days from a month's first half month to its second.
   listing: Listing,
+  thirteenth_year: ThirteenthYear,
   joins: Days,
   changes: Days,
   stays: Days,
@@ -82,8 +86,20 @@ table periods_a_year(basis: Basis) -> F64 {
   :monthly or :thirteen_month => 12.0
 }
 
-// A day at work, and the part of a full-time year's salary that it earns.
-data Shift { day: Date, part: F64 }
+// A day at work, and the parts of a full-time year's salary that it earns.
+data Shift { day: Date, regular: F64, thirteenth: F64 }
+
+fn Career.shift(self, day: Date, load: F64, days_in_period: Int) -> Shift {
+  part = load / periods_a_year(@basis) / F64(days_in_period)
+  if @basis is not :thirteen_month { return Shift { day, regular: part, thirteenth: 0.0 } }
+
+  days_in_month = match @thirteenth_year {
+    :calendars => Dates { first: day.with_day(1), last: day.with_day(31) }.working_days().size
+    :payrolls => days_in_period
+  }
+
+  Shift { day, regular: part * 12.0 / 13.0, thirteenth: load / 13.0 / 12.0 / F64(days_in_month) }
+}
 
 // The pay periods that have any contract in them, each with its shifts.
 fn Career.periods(self) -> List<(Dates, List<Shift>)> {
@@ -99,7 +115,7 @@ fn Career.periods(self) -> List<(Dates, List<Shift>)> {
       .filter(day => before.first <= day <= later.last and not (off.first <= day <= off.last))
       .map(day => {
         load = if day <= before.last { F64(@hours.0) / 35.0 } else { F64(@hours.1) / 40.0 }
-        Shift { day, part: load / periods_a_year(@basis) / F64(days.size) }
+        @shift(day, load, days.size)
       })
 
     periods.push((period, shifts))
@@ -122,8 +138,13 @@ fn Career.listed(self, periods: [Dates]) -> List<Dates> {
   }
 }
 
-fn part_in(shifts: [Shift], days: Dates) -> F64 {
-  shifts.sum(shift => if days.first <= shift.day <= days.last { shift.part } else { 0.0 })
+// What the days earn of one kind of paycheck, or of both.
+fn part_in(shifts: [Shift], days: Dates, kind: Str = "both") -> F64 {
+  shifts.filter(shift => days.first <= shift.day <= days.last).sum(shift => match kind {
+    "regular" => shift.regular
+    "thirteenth" => shift.thirteenth
+    else => shift.regular + shift.thirteenth
+  })
 }
 
 fn calendar_year(year: Int) -> Dates {
@@ -134,20 +155,24 @@ data Slip { kind: Text, period: Dates, cents: Int, paid_on: Date }
 
 fn Career.shifts(self) -> List<Shift> { @periods().flat_map(((_, shifts)) => shifts) }
 
-// Regular pay comes on the last day of the payroll's period, and a thirteenth on 31 December.
+fn Career.thirteenth_period(self, year: Int) -> Dates {
+  day = if @thirteenth_year is :payrolls { @start_day } else { 1 }
+  Dates { first: date("{year}-01-01").with_day(day), last: after(date("{year}-12-31"), day - 1) }
+}
+
+// Regular pay comes on the last day of the payroll's period, and a thirteenth on that of its year.
 fn Career.slips(self, salary: Int) -> List<Slip> {
   (shifts, periods) = (@shifts(), @periods().map(((period, _)) => period))
-  thirteenth = if @basis is :thirteen_month { 1.0 / 13.0 } else { 0.0 }
   var slips = List<Slip>()
   for period in @listed(periods) {
-    cents = to_cents(F64(salary) * (1.0 - thirteenth) * part_in(shifts, period)) else continue
+    cents = to_cents(F64(salary) * part_in(shifts, period, "regular")) else continue
     whole = periods.first_where(whole => whole.last >= period.last) else panic("it's in a period")
     slips.push(Slip { kind: "regular", period, cents, paid_on: whole.last })
   }
 
   for year in 2025..=2030 {
-    period = calendar_year(year)
-    cents = to_cents(F64(salary) * thirteenth * part_in(shifts, period)) else continue
+    period = @thirteenth_period(year)
+    cents = to_cents(F64(salary) * part_in(shifts, period, "thirteenth")) else continue
     slips.push(Slip { kind: "thirteenth", period, cents, paid_on: period.last })
   }
 
@@ -231,6 +256,7 @@ const plain = Career {
   start_day: 21,
   first_half: 15,
   listing: :each_contract,
+  thirteenth_year: :calendars,
   joins: 0,
   changes: 0,
   stays: 0,
@@ -402,6 +428,11 @@ fn expect_unexplained(career: Career, lost: u8, cents: i32) {
   shifts = career.shifts()
   gone = slips.remove(Int(lost) % slips.size)
 
+  // With no thirteenth on record, nothing shows that its year isn't the calendar's.
+  if career.thirteenth_year is :payrolls and not slips.any(slip => slip.kind == "thirteenth") {
+    return expect_unexplained(Career { ..career, thirteenth_year: :calendars }, lost, cents)
+  }
+
   // She had no contract in 2020.
   kind = each("regular", "thirteenth", "back_pay")
   stray = Slip { kind, period: calendar_year(2020), cents, paid_on: gone.period.last }
@@ -412,8 +443,8 @@ fn expect_unexplained(career: Career, lost: u8, cents: i32) {
 
     rate = record.rate else continue
     expect rate.units == divisible_salary
-    earned = part_in(shifts.filter(shift => shift.day.year == year), gone.period)
-    missing = F64(gone.cents) * earned / part_in(shifts, gone.period)
+    earned = part_in(shifts.filter(shift => shift.day.year == year), gone.period, gone.kind)
+    missing = F64(gone.cents) * earned / part_in(shifts, gone.period, gone.kind)
     expect (F64(line(record, :missing_pay).units) + missing).abs() <= 0.501
   }
 }
@@ -429,4 +460,10 @@ test "a stray payment or a lost paycheck is unexplained, and changes no rate" (
 test "a lost paycheck is missing in full, even if months don't start on the 1st" {
   basis = each(Basis.semimonthly, Basis.monthly, Basis.thirteen_month)
   expect_unexplained(Career { ..plain, basis }, each(0, 3, 7), 500)
+}
+
+test "a lost thirteenth is missing in full, whichever twelve months it's for" {
+  thirteenth_year = each(ThirteenthYear.all)
+  career = Career { ..plain, basis: :thirteen_month, thirteenth_year, stays: 600 }
+  expect_unexplained(career, u8(career.slips(divisible_salary).size - 2), 500)
 }
