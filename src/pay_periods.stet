@@ -2,6 +2,7 @@
 // 1st, and has their timeline measure days by those.
 import time { Date }
 import ./calendar { Calendar, Span }
+import ./payments { Payment }
 import ./timeline { Timeline }
 
 // The days on which a month's first and last pay periods start, which are the same for monthly pay.
@@ -23,6 +24,13 @@ pub fn measure_by_payroll(edit timeline: Timeline, spans: [Span]) {
       nearest(whole, span).schedule.measure(span, calendar, edit timeline)
     }
   }
+}
+
+// Whether it's for a period such as 21 December to 20 December, and not for the calendar's months.
+pub fn is_thirteenth_for_payrolls_year(payment: Payment, timeline: Timeline) -> Bool {
+  if payment.kind is not :thirteenth { return false }
+  period = payment.earning(timeline)?.period else return false
+  period.first.day != 1 and period.last != period.last.year_month().last_day()
 }
 
 fn whole_periods(spans: [Span], calendar: Calendar) -> List<WholePeriod> {

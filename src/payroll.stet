@@ -128,6 +128,10 @@ fn Employee.set_payments(edit self, take entries: List<Entry>) {
   regular = entries.filter(entry => entry.payment.kind is :regular)
   periods = regular.filter_map(entry => entry.payment.period)
   pay_periods.measure_by_payroll(edit @timeline, periods)
+  if entries.any(entry => pay_periods.is_thirteenth_for_payrolls_year(entry.payment, @timeline)) {
+    @timeline.measure_thirteenths_by_payroll()
+  }
+
   for entry in regular {
     period = entry.payment.period else continue
     hours = entry.hours else continue

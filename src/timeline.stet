@@ -1,7 +1,7 @@
 // How much one employee worked on each day: their contracts, less unpaid leave, and corrected by
 // the hours that hourly pay was for.
 import time { Date, epoch_day }
-import ./calendar { Calendar, Edge, Span, ticks_per_year }
+import ./calendar { Calendar, Edge, Span, months_divide_by_13, ticks_per_year }
 
 part proofs/timeline
 
@@ -33,6 +33,9 @@ pub const full_time_load = 1_000_000_000_000
 pub type Work = i128
 pub const full_time_year: Work = i128(ticks_per_year) * full_time_load
 
+// All of the work, or the part of it that one kind of paycheck is for.
+pub type Portion = all | regular | thirteenth
+
 // A run of days under one contract, which all have the same load.
 data Stretch {
   span: Span,
@@ -40,6 +43,8 @@ data Stretch {
   is_leave: Bool = false,
   worked_load: Int,
   day_ticks: Int? = none,  // Set if the days are measured by their pay period, not the calendar.
+  // The same, for the part that a thirteenth installment is for.
+  thirteenth_day_ticks: Int? = none,
 }
 
 // Days with no contract have no stretch.
@@ -88,7 +93,12 @@ pub fn Timeline.add_contract(edit self, contract: Contract) {
 
   prove @work_in(contract.span, :all) == 0
   prove stretch.work_by(contract.span.first, :morning, :all) == 0
-  prove stretch.work_by(contract.span.last, :evening, :all) == load * ticks
+  prove stretch.work_by(contract.span.last, :evening, :all) == load * ticks by {
+    months_divide_by_13(contract.span.first, :morning)
+    months_divide_by_13(contract.span.last, :evening)
+    prove stretch.ticks_by(contract.span.last, :evening, :all) == ticks
+  }
+
   @stretches.insert(from, stretch)
 }
 
@@ -117,18 +127,28 @@ pub fn Timeline.measure_as_part(edit self, part: Span, whole: Span, calendar: Ca
   }
 }
 
+// A thirteenth installment's part of the work goes by the calendar's months, until this gives it
+// the ones that regular pay has.
+pub fn Timeline.measure_thirteenths_by_payroll(edit self) {
+  for edit stretch in @stretches { stretch.thirteenth_day_ticks = stretch.day_ticks }
+}
+
 // The whole length of a pay period, even if the contract starts or ends within it.
 pub fn Timeline.pay_period_ticks(self, period: Span) -> Int? {
   calendar = try @calendar_in(period)
+  stretches = @within(period)
 
   // The parts of a split month have to add up to one, so they go by the payroll's own months.
   if calendar is not :weeks and @is_employed_throughout(period) {
-    return Int(@measure(period, _ => 1))
+    return stretches.sum(stretch => {
+      inside = stretch.span.overlap(period) else panic("these stretches overlap the period")
+      stretch.ticks_at(stretch.day_ticks, inside)
+    })
   }
 
-  stretches = @within(period)
-  if stretches.all(stretch => stretch.day_ticks == stretches[0].day_ticks) {
-    return stretches[0].ticks(period)
+  first = stretches[0]
+  if stretches.all(stretch => stretch.day_ticks == first.day_ticks) {
+    return first.ticks_at(first.day_ticks, period)
   }
 
   calendar.ticks(period)
@@ -200,15 +220,11 @@ pub fn Timeline.worked(self, span: Span) -> Work {
   @measure(span, stretch => stretch.worked_load)
 }
 
-// The part of the work that a thirteenth installment pays for. A month's days have a number of
-// ticks that 13 divides, so this is exact.
+// The part of the work that a thirteenth installment pays for.
 pub fn Timeline.worked_for_thirteenth(self, span: Span) -> Work {
   claim result == @work_in(span, :thirteenth)
 
-  proof thirteenths_are_exact(self, span)
-  @measure(span, stretch => {
-    if stretch.contract.basis is :thirteen_month { stretch.worked_load } else { 0 }
-  }) / 13
+  @measure(span, stretch => stretch.worked_load, :thirteenth)
 }
 
 // The work times the full-time week that it was done under, for averaging those weeks.
@@ -216,31 +232,53 @@ pub fn Timeline.worked_times_week(self, span: Span) -> i128 {
   @measure(span, stretch => i128(stretch.worked_load) * stretch.contract.full_time_week.units)
 }
 
-fn Timeline.measure(self, span: Span, load: fn(Stretch) -> i128) -> Work {
-  claim result == @stretches.sum(stretch => load(stretch) * stretch.ticks_in(span))
+fn Timeline.measure(self, span: Span, load: fn(Stretch) -> i128, portion: Portion = :all) -> Work {
+  claim result == @stretches.sum(stretch => load(stretch) * stretch.ticks_in(span, portion))
 
   (from, to) = @positions(span)
-  prove every stretch in @stretches[..from] { stretch.ticks_in(span) == 0 }
-  prove every stretch in @stretches[to..] { stretch.ticks_in(span) == 0 }
+  prove every stretch in @stretches[..from] { stretch.ticks_in(span, portion) == 0 }
+  prove every stretch in @stretches[to..] { stretch.ticks_in(span, portion) == 0 }
   var total: Work = 0
   for at in from..to {
-    invariant total == @stretches[..at].sum(done => load(done) * done.ticks_in(span))
+    invariant total == @stretches[..at].sum(done => load(done) * done.ticks_in(span, portion))
 
     stretch = @stretches[at]
     inside = stretch.span.overlap(span) else panic("these stretches overlap the span")
-    prove stretch.ticks_in(span)
-      == stretch.clock(inside.last, :evening) - stretch.clock(inside.first, :morning)
-    total += load(stretch) * stretch.ticks(inside)
+    prove stretch.ticks_in(span, portion)
+      == stretch.clock(inside.last, :evening, portion)
+        - stretch.clock(inside.first, :morning, portion)
+    total += load(stretch) * stretch.ticks(inside, portion)
   }
 
   total
 }
 
-fn Stretch.ticks(self, part: Span) -> Int {
-  claim result == @clock(part.last, :evening) - @clock(part.first, :morning)
+// A month's days have a number of ticks that 13 divides, so each portion is exact.
+fn Stretch.ticks(self, part: Span, portion: Portion) -> Int {
+  proved require @is_valid()
+  claim result == @clock(part.last, :evening, portion) - @clock(part.first, :morning, portion)
 
-  day_ticks = @day_ticks else return @contract.basis.calendar.ticks(part)
-  day_ticks * part.working_days()
+  proof months_divide_by_13(part.first, :morning)
+  proof months_divide_by_13(part.last, :evening)
+  var regular = @ticks_at(@day_ticks, part), thirteenth = 0
+  if @contract.basis is :thirteen_month {
+    regular = regular / 13 * 12
+    thirteenth = @ticks_at(@thirteenth_day_ticks, part) / 13
+  }
+
+  match portion {
+    :all => regular + thirteenth
+    :regular => regular
+    :thirteenth => thirteenth
+  }
+}
+
+fn Stretch.ticks_at(self, day_ticks: Int?, part: Span) -> Int {
+  claim result
+    == @clock_at(day_ticks, part.last, :evening) - @clock_at(day_ticks, part.first, :morning)
+
+  each_day = day_ticks else return @contract.basis.calendar.ticks(part)
+  each_day * part.working_days()
 }
 
 fn Timeline.within(self, span: Span) -> [Stretch] {

@@ -2,44 +2,60 @@
 // two of those totals, so it's never negative, and the parts of a span add up to the whole.
 part of timeline
 
-// All of the work, or the part of it that one kind of paycheck is for.
-pub type Portion = all | regular | thirteenth
-
 spec fn Stretch.is_valid(self) -> Bool {
   @worked_load >= 0
     and (not @is_leave or @worked_load == 0)
-    and if @day_ticks is some(ticks) { ticks > 0 and ticks % 13 == 0 } else { true }
+    and are_valid(@day_ticks)
+    and are_valid(@thirteenth_day_ticks)
 }
 
-spec fn Stretch.clock(self, date: Date, edge: Edge) -> Int {
-  if @day_ticks is some(ticks) {
+spec fn are_valid(day_ticks: Int?) -> Bool {
+  if day_ticks is some(ticks) { ticks > 0 and ticks % 13 == 0 } else { true }
+}
+
+spec fn Stretch.clock_at(self, day_ticks: Int?, date: Date, edge: Edge) -> Int {
+  if day_ticks is some(ticks) {
     ticks * calendar.weekdays_by(date, edge)
   } else {
     @contract.basis.calendar.clock(date, edge)
   }
 }
 
-// The stretch's own ticks up to the start or the end of a date.
-spec fn Stretch.ticks_by(self, date: Date, edge: Edge) -> Int {
-  if date < @span.first { return 0 }
-  now = if date > @span.last { @clock(@span.last, :evening) } else { @clock(date, edge) }
-  now - @clock(@span.first, :morning)
+spec fn Stretch.clock(self, date: Date, edge: Edge, portion: Portion) -> Int {
+  ticks = @clock_at(@day_ticks, date, edge)
+  (regular, thirteenth) = if @contract.basis is :thirteen_month {
+    (ticks / 13 * 12, @clock_at(@thirteenth_day_ticks, date, edge) / 13)
+  } else {
+    (ticks, 0)
+  }
+
+  match portion {
+    :all => regular + thirteenth
+    :regular => regular
+    :thirteenth => thirteenth
+  }
 }
 
-spec fn Stretch.ticks_in(self, span: Span) -> Int {
-  @ticks_by(span.last, :evening) - @ticks_by(span.first, :morning)
+// The stretch's own ticks up to the start or the end of a date.
+spec fn Stretch.ticks_by(self, date: Date, edge: Edge, portion: Portion) -> Int {
+  if date < @span.first { return 0 }
+  now = if date > @span.last {
+    @clock(@span.last, :evening, portion)
+  } else {
+    @clock(date, edge, portion)
+  }
+
+  now - @clock(@span.first, :morning, portion)
+}
+
+spec fn Stretch.ticks_in(self, span: Span, portion: Portion) -> Int {
+  @ticks_by(span.last, :evening, portion) - @ticks_by(span.first, :morning, portion)
 }
 
 spec fn Stretch.work_by(self, date: Date, edge: Edge, portion: Portion) -> Int {
   opaque
 
-  ticks = @ticks_by(date, edge)
-  thirteenth = if @contract.basis is :thirteen_month { ticks / 13 } else { 0 }
-  @worked_load * match portion {
-    :all => ticks
-    :regular => ticks - thirteenth
-    :thirteenth => thirteenth
-  }
+  @worked_load * @ticks_by(date, edge, portion)
 }
 
 // The work that has been done by the start or the end of a date.
@@ -84,18 +100,28 @@ proof fn stretch_work_only_grows(
   claim stretch.work_by(a, from, portion) <= stretch.work_by(b, to, portion)
 
   spec (first, last) = (stretch.span.first, stretch.span.last)
-  stretch_clock_only_advances(stretch, a, from, b, to)
-  stretch_clock_only_advances(stretch, first, :morning, last, :evening)
-  if first <= b { stretch_clock_only_advances(stretch, first, :morning, b, to) }
+  stretch_clock_only_advances(stretch, portion, a, from, b, to)
+  stretch_clock_only_advances(stretch, portion, first, :morning, last, :evening)
+  if first <= b {
+    stretch_clock_only_advances(stretch, portion, first, :morning, b, to)
+  }
+
   if a <= last {
-    stretch_clock_only_advances(stretch, a, from, last, :evening)
+    stretch_clock_only_advances(stretch, portion, a, from, last, :evening)
   }
 }
 
-proof fn stretch_clock_only_advances(stretch: Stretch, a: Date, from: Edge, b: Date, to: Edge) {
+proof fn stretch_clock_only_advances(
+  stretch: Stretch,
+  portion: Portion,
+  a: Date,
+  from: Edge,
+  b: Date,
+  to: Edge,
+) {
   require stretch.is_valid()
   require a < b or (a == b and (from is :morning or to is :evening))
-  claim stretch.clock(a, from) <= stretch.clock(b, to)
+  claim stretch.clock(a, from, portion) <= stretch.clock(b, to, portion)
 
   calendar.clock_only_advances(stretch.contract.basis.calendar, a, from, b, to)
 }
@@ -108,13 +134,13 @@ pub proof fn no_work_overnight(timeline: Timeline, portion: Portion, eve: Date, 
   prove every stretch in timeline.stretches {
     stretch.work_by(eve, :evening, portion) == stretch.work_by(day, :morning, portion)
   } by {
-    no_ticks_overnight(stretch, eve, day)
+    no_ticks_overnight(stretch, portion, eve, day)
   }
 }
 
-proof fn no_ticks_overnight(stretch: Stretch, eve: Date, day: Date) {
+proof fn no_ticks_overnight(stretch: Stretch, portion: Portion, eve: Date, day: Date) {
   require epoch_day(day) == epoch_day(eve) + 1
-  claim stretch.ticks_by(eve, :evening) == stretch.ticks_by(day, :morning)
+  claim stretch.ticks_by(eve, :evening, portion) == stretch.ticks_by(day, :morning, portion)
 
   calendar.days_meet(stretch.contract.basis.calendar, eve, day)
 }
@@ -123,44 +149,6 @@ proof fn no_ticks_overnight(stretch: Stretch, eve: Date, day: Date) {
 pub proof fn portions_add_up(timeline: Timeline, date: Date, edge: Edge) {
   claim timeline.work_by(date, edge, :all)
     == timeline.work_by(date, edge, :regular) + timeline.work_by(date, edge, :thirteenth)
-}
-
-proof fn thirteenths_are_exact(timeline: Timeline, span: Span) {
-  claim 13 * timeline.work_in(span, :thirteenth) == timeline.stretches.sum(stretch => {
-    (if stretch.contract.basis is :thirteen_month { stretch.worked_load } else { 0 })
-      * stretch.ticks_in(span)
-  })
-
-  prove every stretch in timeline.stretches {
-    (if stretch.contract.basis is :thirteen_month { stretch.worked_load } else { 0 })
-        * stretch.ticks_in(span)
-      == 13 * stretch.work_by(span.last, :evening, :thirteenth)
-        - 13 * stretch.work_by(span.first, :morning, :thirteenth)
-  } by {
-    thirteenth_is_exact(stretch, span)
-  }
-}
-
-proof fn thirteenth_is_exact(stretch: Stretch, span: Span) {
-  require stretch.is_valid()
-
-  spec work = stretch.work_by(span.last, :evening, :thirteenth)
-    - stretch.work_by(span.first, :morning, :thirteenth)
-  claim 13 * work
-    == if stretch.contract.basis is :thirteen_month {
-      stretch.worked_load * stretch.ticks_in(span)
-    } else {
-      0
-    }
-
-  calendar.months_divide_by_13(span.first, :morning)
-  calendar.months_divide_by_13(span.last, :evening)
-  calendar.months_divide_by_13(stretch.span.first, :morning)
-  calendar.months_divide_by_13(stretch.span.last, :evening)
-  prove if stretch.contract.basis is :thirteen_month {
-    stretch.ticks_by(span.first, :morning) % 13 == 0
-      and stretch.ticks_by(span.last, :evening) % 13 == 0
-  }
 }
 
 spec fn Timeline.has_same_work_as(self, other: Timeline) -> Bool {
