@@ -259,3 +259,12 @@ test "leave that's paid in full and docked a month later isn't a raise" with sce
       == "eli,2026,49125.00,11,54000.00,25.96,750.00,4500.00"
   })
 }
+
+test "moving to an office with a longer week doesn't change pay per hour" with scenarios {
+  with_sample(() => {
+    moved = "ann,Riverside,2021-03-01,2026-05-17,biweekly,40\nann,Midtown,2026-05-18,,"
+    write_file("sample/contracts.csv", contracts.replace("ann,Midtown,2021-03-01,,", moved))
+    expect run_command("bridge sample ann:2025 ann:2026").stdout.lines().last()
+      == "A full-time week of 37.98 hours against 35 accounts for +3,878.38, and pay per hour for 0.00."
+  })
+}
