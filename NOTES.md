@@ -9,6 +9,7 @@ The spec is a short brief, so these were decided without the owner.
 - **How does payroll cut pay for part of a period?** It's taken to go by working days, Monday to Friday, with the contracted hours spread evenly over them. If the bank goes by calendar days, the rate of someone who joins, leaves or takes leave within a pay period will be slightly off.
 - **Should a rate hide payroll's own rounding?** It doesn't. A paycheck that was cut to whole cents is scaled up with its rounding, so someone who worked one day of a year can have a rate that's off by about 1.30, or more if they're part time.
 - **What is the rate of a year with a raise in it?** The average over the work that was done. So of two people with the same raise, one who left or took leave after it has a lower rate for that year.
+- **How is a payment shared if pay changed within it, across New Year?** By work, as if it had one annual rate, since its row doesn't say more. So a raise or a move of office on 1 January leaks into December: someone on 25.00 an hour who moves from a 35-hour office to a 40-hour one gets 25.02 and 24.98. A row for each year avoids that. Hourly pay could go by hours instead.
 - **How long is a year of weekly pay?** 52 weeks, so 2,000.00 every two weeks is 52,000.00 in every year. Some employers use 52.18.
 - **Are there several currencies?** The spec has no exchange rates, so all amounts are taken to be in one.
 
@@ -33,7 +34,7 @@ The spec is a short brief, so these were decided without the owner.
 - A month or half month of regular pay may start on any day, such as the 21st, or the last day of a month that has no such day. Half months start 14 to 16 days apart, as on the 1st and the 15th, and it takes two paychecks in a row to show any gap but 15. Paychecks that fit several schedules go by the one that fits the most. Other days, such as those of a joiner's first paycheck or of a missing one, are measured against the months of the employee's nearest whole paycheck, or the calendar's if they have none.
 - `hours` is ignored unless the payment is regular and all of its period's contracts are hourly.
 - Leave entries may overlap, and each day counts once. For someone who works three days a week, a week off has to be listed as Monday to Friday. Leave for part of a day can't be listed.
-- The full-time week of someone who moved office is averaged over the year's work, to a hundredth of an hour.
+- The full-time week of someone who moved office is averaged over the year's work, and printed to a hundredth of an hour.
 - Amounts may be negative, as when an overpayment is taken back, and have at most two decimal places. Halves round to even.
 - Columns may come in any order or letter case, and extra ones are ignored. Employees and offices are matched exactly, apart from spaces around them.
 - All the data is refused if it has an unknown employee or office, an office listed twice, two contracts for one day, or two regular or two thirteenth payments for one day.

@@ -1,8 +1,7 @@
 // Explains the difference in cash paid between two records.
 import ./adjustments { Reason, holds_its_amount }
 import ./payments { Money }
-import ./records { Record }
-import ./timeline { Hours }
+import ./records { AverageHours, Record }
 
 pub type Cause = annual_rate | adjustment(Reason)
 
@@ -61,7 +60,7 @@ pub fn bridge(from: Record, to: Record) -> List<Line> {
 }
 
 // How much the annual rate would differ if only the length of the full-time week did.
-pub fn effect_of_week(rate: Money, from_week: Hours, to_week: Hours) -> Money {
+pub fn effect_of_week(rate: Money, from_week: AverageHours, to_week: AverageHours) -> Money {
   same_hourly_pay = rate.mul_div(to_week.units, from_week.units, :half_even)
     else panic("amounts and weeks are checked as they're read")
   same_hourly_pay - rate

@@ -17,7 +17,8 @@ test "with one hourly wage, the full-time week accounts for the whole gap" (
     timeline.add_contract(Contract { span, basis: :hourly, weekly_hours: 40, full_time_week })
   }
 
-  payments = every_few_days(14, date("2024-12-16"), 60, Money(Int(wage) * 80))
+  // A pay period starts on 1 January 2026, so the rows say what each year earned.
+  payments = every_few_days(14, date("2024-12-19"), 60, Money(Int(wage) * 80))
   ann = Employee { timeline, payments }
   (from, to) = (Record.of("ann", ann, 2025), Record.of("ann", ann, 2026))
   (some(was), some(now), some(old_week), some(new_week)) =

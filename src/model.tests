@@ -371,10 +371,8 @@ fn expect_hourly_rate(record: Record, all_days: [Day]) {
   days = all_days.filter(day => day.date.year == record.year)
   average_week = total(days, day => day.worked * day.office_week) / total(days, day => day.worked)
   week = record.full_time_week() else panic("a record with a rate has work")
-
-  // The week is rounded to a hundredth of an hour, and then the pay to a cent.
-  expect (F64(week.units) - average_week * 100.0).abs() <= 0.501
-  expect is_near(hourly, F64(rate.units) / (52.0 * F64(week.units) / 100.0), 0.501)
+  expect (F64(week.units) / 1e12 - average_week).abs() <= 1e-9
+  expect is_near(hourly, F64(rate.units) / (52.0 * average_week), 0.501)
 }
 
 fn expect_agreement(career: Career) {

@@ -102,13 +102,19 @@ pub fn Record.paydays(self) -> Int {
   Set.of(regular.map(payment => payment.paid_on)).size
 }
 
+// An average of hours. Rounding it to hundredths would look like a difference in pay per hour.
+pub type AverageHours = Decimal(12)
+
 // For someone who moved office, this is the average over the year's work.
-pub fn Record.full_time_week(self) -> Hours? {
+pub fn Record.full_time_week(self) -> AverageHours? {
   whole_year = Span.of_year(@year)
   weeks = @employee.timeline.worked_times_week(whole_year)
-  Hours.units(Int(try weeks.div_round(@employee.timeline.worked(whole_year), :half_even)))
+  scale = AverageHours(1).units / Hours(1).units
+  AverageHours.units(
+    Int(try weeks.mul_div(scale, @employee.timeline.worked(whole_year), :half_even))
+  )
 }
 
 pub fn Record.hourly_rate(self) -> Money? {
-  (try @rate).mul_div(Hours(1).units, 52 * (try @full_time_week()).units, :half_even)
+  (try @rate).mul_div_decimal(AverageHours(1), (try @full_time_week()) * 52, :half_even)
 }

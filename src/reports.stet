@@ -5,8 +5,7 @@ import unicode
 import ./adjustments { Adjustment, Reason }
 import ./bridges { Line }
 import ./payments { Money }
-import ./records { Record, RecordId }
-import ./timeline { Hours }
+import ./records { AverageHours, Record, RecordId }
 
 // A table of records, with a row for each.
 pub type RateList { rows: List<Summary> = [] }
@@ -159,7 +158,10 @@ fn week_change(from: Record, to: Record, rate: Money, rate_gap: Money) -> Text {
   "A full-time week of {hours(after)} hours against {hours(before)} accounts for {signed(effect)}, and pay per hour for {signed(rate_gap - effect)}.\n"
 }
 
-fn hours(week: Hours) -> Text { week.text().without_trailing_zeros() }
+fn hours(week: AverageHours) -> Text {
+  rounded = week.round(2, :half_even) else panic("a week has at most 168 hours")
+  rounded.text().without_trailing_zeros()
+}
 
 fn no_rate(record: Str) -> Text { "The {record} has no paycheck to give it a rate" }
 
