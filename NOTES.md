@@ -6,9 +6,15 @@ The spec is a short brief, so these were decided without the owner.
 - **What is a record?** One employee in one calendar year, so a bridge compares two people or two years of one person.
 - **What are "thirteen installments"?** They could be twelve months and a thirteenth, or a payment every four weeks. Both are read, as `thirteen_month` and `four_weekly`.
 - **What is "unexplained"?** Cash that can't be matched to working time, and working time with no pay on record. A real difference in pay isn't unexplained, and has a line of its own.
-- **How does payroll cut pay for part of a period?** It's taken to go by working days, Monday to Friday, with the contracted hours spread evenly over them. If the bank goes by calendar days, the rate of someone who joins, leaves or takes leave within a pay period will be slightly off.
+- **How does payroll cut pay for part of a period?** It's taken to go by working days, Monday to Friday, with the contracted hours spread evenly over them. If the bank goes by calendar days, the rate of someone who joins, leaves or takes leave within a pay period is off, most of all in a short year: 2.9% for someone who leaves on 6 February 2026.
+- **Is a paycheck that wasn't cut a raise?** The files have no agreed salary, so it is until some is taken back. Someone on 48,000.00 who leaves on 3 March 2026 with all of March's pay has a rate of 68,869.57. A salary in contracts.csv would let the excess be unexplained.
+- **What do `hours` on back pay mean?** They could be hours that a raise applies to, or hours that payroll missed. They're ignored, so pay for missed hours is a raise unless they're added to the regular paycheck's `hours`. They could count as more work instead.
+- **Does anyone work only at weekends?** Work is measured on Monday to Friday. So regular pay that's listed for a Saturday alone is unexplained and gives no rate, and a joiner's 36 hours from Friday to Sunday are refused as too many. Listing whole weeks, in the contract too, avoids both. The alternative is to give each contract its days.
+- **What months does a joiner with no whole paycheck have?** The calendar's. If payroll's start on the 21st, a lone paycheck for 1 to 20 December 2026 gives a rate that's 15% too high. Listing its whole pay period avoids that. offices.csv could give the start day instead.
+- **What period does payroll give a thirteenth?** It's taken as listed, so it should be the year that earned it. One that's listed for December alone raises the rate by 7.6%, and the other months' part shows as missing. It could always count for its whole year instead.
+- **Is a late paycheck an extra payday?** It is if it gives a year more than a standard year's paychecks, even when it comes on a usual payday. The line could count pay dates instead. No rate depends on this.
 - **Should a rate hide payroll's own rounding?** It doesn't. A paycheck that was cut to whole cents is scaled up with its rounding, so someone who worked one day of a year can have a rate that's off by about 1.30, or more if they're part time.
-- **What is the rate of a year with a raise in it?** The average over the work that was done. So of two people with the same raise, one who left or took leave after it has a lower rate for that year.
+- **What is the rate of a year with a raise in it?** The average over the work that was done. So of two people with the same raise, one who left or took leave after it has a lower rate for that year: 1.6% lower for a 10% raise in July and leave from October. That's an exception to rule 5. Comparing the rates on one date would avoid it.
 - **How is a payment shared if pay changed within it, across New Year?** By work, as if it had one annual rate, since its row doesn't say more. So a raise or a move of office on 1 January leaks into December: someone on 25.00 an hour who moves from a 35-hour office to a 40-hour one gets 25.02 and 24.98. A row for each year avoids that. Hourly pay could go by hours instead.
 - **How long is a year of weekly pay?** 52 weeks, so 2,000.00 every two weeks is 52,000.00 in every year. Some employers use 52.18.
 - **Are there several currencies?** The spec has no exchange rates, so all amounts are taken to be in one.
@@ -30,13 +36,13 @@ The spec is a short brief, so these were decided without the owner.
 - Negative back pay for days of leave, or days with no contract, counts against the regular paychecks that paid for those days, and `show` lists it with their period. It's unexplained if they're missing or have no work, or if there are several and they cross New Year. One row for each paycheck avoids the last.
 - "Extra payday" holds the regular paychecks that came once the year's earlier ones had filled a standard year, even if one of those was for leave. Someone with only 26 biweekly paychecks in a year of 27 paydays has none, and the difference is on "Pay that crosses New Year".
 - Overtime or a bonus for a period with no work in it, such as a weekend, is spread evenly over its days. With no period, it counts in the year it was paid.
-- Under `thirteen_month`, regular pay is for 12/13 of the work, and the thirteenth installment for the rest. Each calendar month earns a 12th of it, or each of the payroll's months if one of the employee's thirteenths both starts and ends partway through a month. A `thirteenth` under any other basis is unexplained.
+- Under `thirteen_month`, regular pay is for 12/13 of the work, and the thirteenth installment for the rest. Each calendar month earns a 12th of it, or each of the payroll's months if one of the employee's thirteenths both starts and ends partway through a month. Until it's on record, a 13th of any back pay is for work with no paycheck. A `thirteenth` under any other basis is unexplained.
 - A month or half month of regular pay may start on any day, such as the 21st, or the last day of a month that has no such day. Half months start 14 to 16 days apart, as on the 1st and the 15th, and it takes two paychecks in a row to show any gap but 15. Paychecks that fit several schedules go by the one that fits the most. Other days, such as those of a joiner's first paycheck or of a missing one, are measured against the months of the employee's nearest whole paycheck, or the calendar's if they have none.
 - `hours` is ignored unless the payment is regular and all of its period's contracts are hourly.
 - Leave entries may overlap, and each day counts once. For someone who works three days a week, a week off has to be listed as Monday to Friday. Leave for part of a day can't be listed.
 - The full-time week of someone who moved office is averaged over the year's work, and printed to a hundredth of an hour.
 - Amounts may be negative, as when an overpayment is taken back, and have at most two decimal places. Halves round to even.
-- Columns may come in any order or letter case, and extra ones are ignored. Employees and offices are matched exactly, apart from spaces around them.
+- Columns may come in any order or letter case, and extra ones are ignored, but no two may have one name. Employees and offices are matched exactly, apart from spaces around them.
 - All the data is refused if it has an unknown employee or office, an office listed twice, two contracts for one day, or two regular or two thirteenth payments for one day.
 - Contracted hours are above 0 and at most 168 a week, and a full-time week is 1 to 168 hours. Paid hours can't average more than 168 for each five working days. For a zero-hours contract, give nominal hours and each payment's `hours`.
 - One employee's amounts and their annual rates can't add up to more than 10 trillion, which keeps the arithmetic in range.

@@ -55,7 +55,7 @@ A full-time week of 37.5 hours against 35 accounts for +3,900.00, and pay per ho
 
 `out/annual-pay show sample ben:2025` explains one record, and lists how much of each payment was paid and earned in its year.
 
-The exit code is 1 for bad data or an unknown record, 2 for a wrong command line or an unreadable file, and 3 if output was lost. Bad data is reported with its file and line.
+The exit code is 1 for bad data or an unknown record, 2 for a wrong command line or an unreadable file, 3 if output was lost, and 141 if a pipe was closed. Bad data is reported with its file and line.
 
 ## The files
 The folder has four UTF-8 CSV files, each with a header row. Dates look like 2026-01-31, and a period includes both of its ends.
@@ -69,7 +69,7 @@ The folder has four UTF-8 CSV files, each with a header row. Dates look like 202
 
 - `basis` is `hourly`, `weekly`, `biweekly`, `four_weekly`, `semimonthly`, `monthly` or `thirteen_month`.
 - `kind` is `regular`, `thirteenth`, `back_pay`, `overtime` or `bonus`. Only the first three count toward the rate.
-- `earned_from` and `earned_to` give the period that a payment was for. Without them, those three kinds are unexplained.
+- `earned_from` and `earned_to` give the period that a payment was for. Without them, those three kinds are unexplained. For a joiner or a leaver, it's best to give the whole pay period, and for a thirteenth, the year that earned it.
 - `hours` is what regular hourly pay was for. If it's blank, the contracted hours are used.
 
 Include January's payments for the year before, or its last days will show as work with no pay on record.
@@ -102,13 +102,15 @@ The proofs cover every calculation that finishes. They start from an employee's 
 - Back pay changes the rate of no year outside of its period. It never lowers a rate, and taking pay back never raises one. The part of it that's for a year's work with a paycheck raises that year's rate by that amount, scaled to a full-time year, to within one and a half cents.
 - A payment with no period or no work in it changes no rate, and nor does overtime or a bonus.
 
+In those rules, back pay for a weekend and a deduction for days off have the wider periods that NOTES.md describes.
+
 **A partial year, part-time hours and leave** are proved not to be a pay cut, where "work" is as the program measures it:
 - If each paycheck pays at least a salary's worth of its work, and no pay is taken back, the rate is at least that salary.
-- If each pays one salary's worth to the nearest cent, and there's no back pay, the rate is that salary. It's off by at most one cent, and half a cent for each paycheck scaled to a full-time year. If all their annual rates are equal, it's exactly that.
+- If each pays one salary's worth to the nearest cent, and there's no back pay, the rate is that salary. It's off by at most one cent, and half a cent for each paycheck scaled to a full-time year. If the paychecks all have one annual rate, the year has exactly that rate.
 - Adding a contract gives its period the work that its hours call for, adding leave leaves its days with no work, and neither changes another day. No day is under two contracts.
-- A working day is a 260th of a year, or an equal part of its calendar month or half month. Payroll months that don't start on the 1st, and hours paid, are only tested.
+- A working day is a 260th of a year, or an equal part of its calendar month or half month. A payroll's own months and half months, and hours paid, are only tested.
 
-**A payment that's matched to work** has shares of the years that are proved to add up to its amount. None goes to a year outside of its period, and each is in proportion to that year's work, to within a cent.
+**A payment that's matched to work** has shares of the years that are proved to add up to its amount. None goes to a year outside of its period, and each is in proportion to that year's work, to within a cent. Overtime or a bonus whose period has no work is also proved to count in no year outside of it, and in full if it's within one year.
 
 **A bridge** is proved to have these:
 - Its lines add up exactly to each record's cash, and so to the difference. That cash is the sum of the payments made in the year.
@@ -121,8 +123,9 @@ The proofs cover every calculation that finishes. They start from an employee's 
 
 **Only tested:**
 - Reading the files and printing, which calendar each basis has, and which kinds of payment are base pay or paychecks.
-- Finding a payroll's own months, and spreading the hours paid over their days. So is the fact that working time doesn't depend on pay dates or back pay.
+- Widening the periods of back pay, and sharing a weekend's overtime across New Year.
+- Finding a payroll's own months and a thirteenth's, and spreading the hours paid over their days. So is the fact that working time doesn't depend on pay dates or back pay.
 - How the rest of the cash is divided among Partial year, Contracted hours, Unpaid leave, Hours paid above or below contract, Extra payday, Pay that crosses New Year, and the lines for overtime and bonuses.
 - Paydays, pay per hour, and what a full-time week accounts for.
 
-Besides examples, src/model.tests checks every bridge line and the pay per hour against a day-by-day model of generated careers. src/rules.tests pays one salary through joining, a change of hours, leave and leaving, on every basis and with months that start on any day up to the 28th. It then moves the pay dates, adds back pay and loses a paycheck. A script runs 20,000 employees. By hand, 200,000 employees with 10.6 million biweekly payments took about 15 seconds and 3 GB.
+Besides examples, src/model.tests checks every bridge line and the pay per hour against a day-by-day model of generated careers. src/rules.tests pays one salary through joining, a change of hours, leave and leaving, on every basis and with months and half months that start on any day. It then moves the pay dates, adds back pay, docks days off late and loses a paycheck. A script runs 20,000 employees. By hand, 200,000 employees with 10.6 million biweekly payments took about 15 seconds and 3 GB.
