@@ -383,17 +383,13 @@ test "back pay for any day of a week at work is earned in that day's year" (
   expect line(Record.of("ann", ann, back_pay.paid_on.year), :unmatched_pay) == 0
 }
 
-test "paying for days that weren't worked, and taking that back later, changes no rate" (
-  career: Career,
-  cents: u32,
-) {
+fn expect_no_raise_if_docked_late(career: Career, due: [Slip], cents: u32) {
   // They're leave, or come before she joined or after she left.
   off = each(
     career.days_off(),
     Dates { first: date("2024-01-01"), last: after(career.first_contract().first, -1) },
     Dates { first: after(career.second_contract().last, 1), last: date("2031-12-31") },
   )
-  due = career.slips(divisible_salary)
   var slips = List<Slip>()
   for slip in due {
     days = slip.period.working_days().filter(day => off.first <= day <= off.last)
@@ -421,6 +417,27 @@ test "paying for days that weren't worked, and taking that back later, changes n
     right = Record.of("ann", paid_rightly, year).rate else continue
     expect record.rate is some(rate) and (rate - right).abs() <= 0.01
   }
+}
+
+test "paying for days that weren't worked, and taking that back later, changes no rate" (
+  career: Career,
+  cents: u32,
+) {
+  expect_no_raise_if_docked_late(career, career.slips(divisible_salary), cents)
+}
+
+test "with thirteen installments, a deduction is shared between years as its paycheck is" {
+  // Her first paycheck is for 3 December 2025 to 1 February 2026.
+  career = Career {
+    ..plain,
+    basis: :thirteen_month,
+    start_day: 2,
+    listing: :joined_to_next,
+    joins: 305,
+    leave: (0, 0),
+  }
+
+  expect_no_raise_if_docked_late(career, career.slips(divisible_salary), each(12, 20_000))
 }
 
 fn expect_unexplained(career: Career, lost: u8, cents: i32) {
