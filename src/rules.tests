@@ -422,8 +422,10 @@ fn expect_no_raise_if_docked_late(career: Career, due: [Slip], cents: u32) {
 test "paying for days that weren't worked, and taking that back later, changes no rate" (
   career: Career,
   cents: u32,
+  has_thirteenths: Bool,
 ) {
-  expect_no_raise_if_docked_late(career, career.slips(divisible_salary), cents)
+  due = career.slips(divisible_salary).filter(slip => has_thirteenths or slip.kind == "regular")
+  expect_no_raise_if_docked_late(career, due, cents)
 }
 
 test "with thirteen installments, a deduction is shared between years as its paycheck is" {
