@@ -36,7 +36,7 @@ The spec is a short brief, so these were decided without the owner.
 - Negative back pay for days of leave, or days with no contract, counts against the regular paychecks that paid for those days, and `show` lists it with their period. It's unexplained if they're missing or have no work, or if there are several and they cross New Year. One row for each paycheck avoids the last.
 - "Extra payday" holds the regular paychecks that came once the year's earlier ones had filled a standard year, even if one of those was for leave. Someone with only 26 biweekly paychecks in a year of 27 paydays has none, and the difference is on "Pay that crosses New Year".
 - Overtime or a bonus for a period with no work in it, such as a weekend, is spread evenly over its days. With no period, it counts in the year it was paid.
-- Under `thirteen_month`, regular pay is for 12/13 of the work, and the thirteenth installment for the rest. Each calendar month earns a 12th of it, or each of the payroll's months if one of the employee's thirteenths both starts and ends partway through a month. Until it's on record, a 13th of any back pay is for work with no paycheck. A `thirteenth` under any other basis is unexplained.
+- Under `thirteen_month`, regular pay and back pay are for 12/13 of the work, and the thirteenth installment for the rest. Each calendar month earns a 12th of it, or each of the payroll's months if one of the employee's thirteenths both starts and ends partway through a month. A `thirteenth` under any other basis is unexplained.
 - A month or half month of regular pay may start on any day, such as the 21st, or the last day of a month that has no such day. Half months start 14 to 16 days apart, as on the 1st and the 15th, and it takes two paychecks in a row to show any gap but 15. Paychecks that fit several schedules go by the one that fits the most. Other days, such as those of a joiner's first paycheck or of a missing one, are measured against the months of the employee's nearest whole paycheck, or the calendar's if they have none.
 - `hours` is ignored unless the payment is regular and all of its period's contracts are hourly.
 - Leave entries may overlap, and each day counts once. For someone who works three days a week, a week off has to be listed as Monday to Friday. Leave for part of a day can't be listed.

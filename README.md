@@ -99,7 +99,7 @@ The proofs cover every calculation that finishes. They start from an employee's 
 
 **A record's rate** is proved to be the weighted average above, rounded to a cent, and to exist just when a paycheck is for work in its year. For the same working time, it's also proved that:
 - Changing the payments' pay dates or their order changes no rate, so an extra payday is no raise.
-- Back pay changes the rate of no year outside of its period. It never lowers a rate, and taking pay back never raises one. The part of it that's for a year's work with a paycheck raises that year's rate by that amount, scaled to a full-time year, to within one and a half cents.
+- Back pay changes the rate of no year outside of its period. It never lowers a rate, and taking pay back never raises one. The part of it that's for a year's work with a regular paycheck raises that year's rate by that amount, scaled to a full-time year, to within one and a half cents.
 - A payment with no period or no work in it changes no rate, and nor does overtime or a bonus.
 
 In those rules, back pay for a weekend and a deduction for days off have the wider periods that NOTES.md describes.

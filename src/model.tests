@@ -186,7 +186,7 @@ fn World.is_leave(self, date: Date) -> Bool {
 fn Slip.pays_for(self, day: Day) -> F64 {
   if not @covers(day.date) { return 0.0 }
   match @kind {
-    :regular => if day.is_thirteen { day.worked * 12.0 / 13.0 } else { day.worked }
+    :regular | :back_pay => if day.is_thirteen { day.worked * 12.0 / 13.0 } else { day.worked }
     :thirteenth => if day.is_thirteen { day.worked / 13.0 } else { 0.0 }
     else => day.worked
   }
@@ -253,7 +253,7 @@ fn World.deducted(self, slip: Slip, days: [Day]) -> Slip? {
 
 fn World.pay(self, all_days: [Day], year: Int) -> Pay {
   days = all_days.filter(day => day.date.year == year)
-  paychecks = @paychecks()
+  regular = @slips.filter(slip => slip.kind is :regular)
   var pay = Pay {}
   for slip in @slips.map(listed => @matched(listed, all_days)) {
     paid = if slip.paid_on.year == year { slip.cents } else { 0 }
@@ -280,7 +280,7 @@ fn World.pay(self, all_days: [Day], year: Int) -> Pay {
       }
       :back_pay => {
         covered =
-          total(days, day => if slip.covers(day.date) { paid_part(day, paychecks) } else { 0.0 })
+          total(days, day => if slip.covers(day.date) { paid_part(day, regular) } else { 0.0 })
         pay.base_for_rate += F64(slip.cents) * covered / whole
         pay.unpaid_back_pay += earned - F64(slip.cents) * covered / whole
         pay.late_back_pay += F64(paid) - earned

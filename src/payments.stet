@@ -10,7 +10,7 @@ part proofs/payments
 pub type Money = Decimal(2)
 
 // Only base pay counts toward the annual rate. A paycheck is the usual pay for its period, while
-// back pay adds to that or takes some of it back.
+// back pay adds to regular pay or takes some of it back.
 pub table Kind | is_base: Bool | is_paycheck: Bool {
   regular      | true          | true
   thirteenth   | true          | true
@@ -52,9 +52,9 @@ pub fn Kind.work_in(self, span: Span, timeline: Timeline) -> Work {
   proof portions_add_up(timeline, span.first, :morning)
   proof work_only_grows(timeline, @portion(), span.first, :morning, span.last, :evening)
   match self {
-    :regular => timeline.worked(span) - timeline.worked_for_thirteenth(span)
+    :regular | :back_pay => timeline.worked(span) - timeline.worked_for_thirteenth(span)
     :thirteenth => timeline.worked_for_thirteenth(span)
-    :back_pay | :overtime | :bonus => timeline.worked(span)
+    :overtime | :bonus => timeline.worked(span)
   }
 }
 

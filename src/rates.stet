@@ -26,7 +26,7 @@ pub fn annual_rate(earnings: [Earning], timeline: Timeline, year: Year) -> Money
   claim is_rate_of(result, earnings, timeline, year)
 
   whole_year = Span.of_year(year)
-  paychecks = paychecks_in(whole_year, earnings)
+  paychecks = regular_paychecks_in(whole_year, earnings)
   var paid = List<Part>(), top_ups = List<Part>()
   for at, earning in earnings {
     invariant every steady: i128 {
@@ -127,8 +127,8 @@ pub fn unpaid_work(earnings: [Earning], timeline: Timeline, year: Year) -> Work 
   claim result == work_with_no_paycheck(earnings, timeline, Span.of_year(year))
 
   whole_year = Span.of_year(year)
-  timeline.worked(whole_year)
-    - work_paid_by(paychecks_in(whole_year, earnings), whole_year, timeline)
+  paychecks = earnings.filter(earning => earning.kind.is_paycheck)
+  timeline.worked(whole_year) - work_paid_by(paychecks, whole_year, timeline)
 }
 
 // The back pay for that unpaid work, which the rate leaves out.
@@ -136,29 +136,33 @@ pub fn back_pay_for_unpaid_work(earnings: [Earning], timeline: Timeline, year: Y
   claim result.units == earnings.sum(earning => back_pay_in_gaps(earning, earnings, timeline, year))
 
   whole_year = Span.of_year(year)
-  paychecks = paychecks_in(whole_year, earnings)
+  paychecks = regular_paychecks_in(whole_year, earnings)
   var total: Money = 0
-  for earning in earnings {
+  for at, earning in earnings {
+    invariant total.units
+      == earnings[..at].sum(done => back_pay_in_gaps(done, earnings, timeline, year))
+
     if earning.kind is not :back_pay { continue }
     span = earning.period.overlap(whole_year) else continue
-    unpaid = timeline.worked(span) - work_paid_by(paychecks, span, timeline)
+    unpaid = earning.kind.work_in(span, timeline) - work_paid_by(paychecks, span, timeline)
+    prove worth(unpaid, earning.annual()) == back_pay_in_gaps(earning, earnings, timeline, year)
     total += value_of(unpaid, earning.annual_cents())
   }
 
   total
 }
 
-fn paychecks_in(span: Span, earnings: [Earning]) -> List<Earning> {
+fn regular_paychecks_in(span: Span, earnings: [Earning]) -> List<Earning> {
   claim every timeline: Timeline {
     every inside: Span {
       if span.first <= inside.first and inside.last <= span.last {
         result.sum(paycheck => paycheck.work_within(inside, timeline))
-          == paid_work(earnings, timeline, inside)
+          == regular_work(earnings, timeline, inside)
       }
     }
   }
 
-  earnings.filter(earning => earning.kind.is_paycheck and earning.period.overlap(span) is not none)
+  earnings.filter(earning => earning.kind is :regular and earning.period.overlap(span) is not none)
 }
 
 // No work is counted twice, since two paychecks of one kind can't be for the same day.

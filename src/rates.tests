@@ -56,6 +56,15 @@ test "thirteen installments give one rate before and after the last is paid" {
   expect rate_of(months + [thirteenth], timeline, 2026) == 52_000
 }
 
+test "a raise by back pay gives one rate before and after the thirteenth installment" {
+  timeline = employed(:thirteen_month)
+  months = every_month("2026-01-01", 12, 4000)
+    + [payment("2026-12-10", :back_pay, 1200, "2026-01-01", "2026-12-31")]
+  thirteenth = payment("2026-12-15", :thirteenth, 4100, "2026-01-01", "2026-12-31")
+  expect rate_of(months, timeline, 2026) == 53_300
+  expect rate_of(months + [thirteenth], timeline, 2026) == 53_300
+}
+
 test "a partial year, part-time hours and leave don't lower the rate" {
   var timeline = Timeline.new()
   timeline.add_contract(Contract {

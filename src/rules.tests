@@ -355,13 +355,13 @@ test "back pay adds what each year earned of it to that year's rate, and to no o
   period = career.days_paid_for(back_pay.period)
   for year in 2025..=2030 {
     (was, now) = (Record.of("ann", before, year).rate, Record.of("ann", later, year).rate)
-    earned = part_in(shifts.filter(shift => shift.day.year == year), period)
+    earned = part_in(shifts.filter(shift => shift.day.year == year), period, "regular")
     if earned == 0.0 {
       expect now == was
       continue
     }
 
-    share = F64(cents) * earned / part_in(shifts, period)
+    share = F64(cents) * earned / part_in(shifts, period, "regular")
     raise = (now else panic("she was paid")) - (was else panic("she was paid"))
     expect (F64(raise.units) - share / part_in(shifts, calendar_year(year))).abs() <= 1.501
   }

@@ -40,7 +40,7 @@ pub proof fn sum_is_within<T: Exact>(
 
 pub spec fn Kind.portion(self) -> Portion {
   match self {
-    :regular => :regular
+    :regular | :back_pay => :regular
     :thirteenth => :thirteenth
     else => :all
   }

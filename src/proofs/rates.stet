@@ -10,8 +10,17 @@ pub spec fn paid_work(earnings: [Earning], timeline: Timeline, span: Span) -> In
   })
 }
 
+// The same, for regular paychecks alone.
+pub spec fn regular_work(earnings: [Earning], timeline: Timeline, span: Span) -> Int {
+  earnings.sum(earning => if earning.kind is :regular {
+    earning.work_within(span, timeline)
+  } else {
+    0
+  })
+}
+
 // The work for which an earning counts toward the year's rate. For back pay, that's the work in its
-// period and the year that has a paycheck.
+// period and the year that has a regular paycheck.
 pub spec fn counted_work(
   earning: Earning,
   earnings: [Earning],
@@ -23,7 +32,7 @@ pub spec fn counted_work(
   span = earning.period.overlap(Span.of_year(year)) else return 0
   match earning.kind {
     :regular | :thirteenth => earning.work_within(Span.of_year(year), timeline)
-    :back_pay => paid_work(earnings, timeline, span)
+    :back_pay => regular_work(earnings, timeline, span)
     :overtime | :bonus => 0
   }
 }
@@ -84,5 +93,5 @@ pub spec fn back_pay_in_gaps(
 
   if earning.kind is not :back_pay { return 0 }
   span = earning.period.overlap(Span.of_year(year)) else return 0
-  worth(work_with_no_paycheck(earnings, timeline, span), earning.annual())
+  worth(timeline.work_in(span, :regular) - regular_work(earnings, timeline, span), earning.annual())
 }

@@ -58,6 +58,16 @@ pub proof fn pay_dates_are_ignored(a: Record, b: Record) {
     })
   }
 
+  prove every span: Span {
+    rates.regular_work(a.earnings, timeline, span) == rates.regular_work(b.earnings, timeline, span)
+  } by {
+    same_sums(a, b, each => if each.kind is :regular {
+      each.work_within(span, timeline)
+    } else {
+      0
+    })
+  }
+
   prove every earning: Earning {
     rates.counted_work(earning, a.earnings, timeline, a.year)
       == rates.counted_work(earning, b.earnings, timeline, a.year)
@@ -331,6 +341,17 @@ proof fn one_more_payment(before: Record, after: Record, at: Int) {
         == rates.paid_work(before.earnings, timeline, span)
     } by {
       sum_with_one_more(before, after, at, each => if each.kind.is_paycheck {
+        each.work_within(span, timeline)
+      } else {
+        0
+      })
+    }
+
+    prove every span: Span {
+      rates.regular_work(after.earnings, timeline, span)
+        == rates.regular_work(before.earnings, timeline, span)
+    } by {
+      sum_with_one_more(before, after, at, each => if each.kind is :regular {
         each.work_within(span, timeline)
       } else {
         0
