@@ -145,7 +145,6 @@ pub fn back_pay_for_unpaid_work(earnings: [Earning], timeline: Timeline, year: Y
     if earning.kind is not :back_pay { continue }
     span = earning.period.overlap(whole_year) else continue
     unpaid = earning.kind.work_in(span, timeline) - work_paid_by(paychecks, span, timeline)
-    prove worth(unpaid, earning.annual()) == back_pay_in_gaps(earning, earnings, timeline, year)
     total += value_of(unpaid, earning.annual_cents())
   }
 

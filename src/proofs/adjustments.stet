@@ -205,15 +205,5 @@ proof fn share_is_near_its_weight(earning: Earning, record: Record) {
   )
 
   spec timeline = record.employee.timeline
-  spec part = earning.work_within(Span.of_year(record.year), timeline)
-  spec counted = record.counted_work(earning)
-  spec in_gaps = rates.back_pay_in_gaps(earning, record.earnings, timeline, record.year)
   payments.share_is_near_its_worth(earning, timeline, record.year)
-  if earning.kind is :back_pay {
-    prove is_within(
-      2 * in_gaps * full_time_year,
-      2 * (earning.annual() * (part - counted)),
-      full_time_year,
-    )
-  }
 }

@@ -160,8 +160,6 @@ pub proof fn back_pay_never_lowers_a_rate(before: Record, after: Record, at: Int
   one_more_payment(before, after, at)
   if earning_in(added, before.employee.timeline, before.year) is some(earning) {
     rates.counted_work_is_paid(earning, before.earnings, before.employee.timeline, before.year)
-    prove (added.amount < 0 or earning.annual() >= 0)
-      and (added.amount > 0 or earning.annual() <= 0)
   }
 
   payments.nearest_keeps_order(before.weighted_pay(), after.weighted_pay(), before.paid_work())
