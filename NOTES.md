@@ -1,33 +1,32 @@
 # Notes
 
 ## Open questions about the spec
-The spec is a short brief, so these were decided without the owner.
-
-- **What is a record?** One employee in one calendar year, so a bridge compares two people or two years of one person.
-- **What are "thirteen installments"?** They could be twelve months and a thirteenth, or a payment every four weeks. Both are read, as `thirteen_month` and `four_weekly`.
-- **What is "unexplained"?** Cash that can't be matched to working time, and working time with no pay on record. A real difference in pay isn't unexplained, and has a line of its own.
-- **How does payroll cut pay for part of a period?** It's taken to go by working days, Monday to Friday, with the contracted hours spread evenly over them. If the bank goes by calendar days, the rate of someone who joins, leaves or takes leave within a pay period is off, most of all in a short year: 2.9% for someone who leaves on 6 February 2026.
-- **Is a paycheck that wasn't cut a raise?** The files have no agreed salary, so it is until some is taken back. Someone on 48,000.00 who leaves on 3 March 2026 with all of March's pay has a rate of 68,869.57. A salary in contracts.csv would let the excess be unexplained.
 - **What do `hours` on back pay mean?** They could be hours that a raise applies to, or hours that payroll missed. They're ignored, so pay for missed hours is a raise unless they're added to the regular paycheck's `hours`. They could count as more work instead.
-- **Does anyone work only at weekends?** Work is measured on Monday to Friday. So regular pay that's listed for a Saturday alone is unexplained and gives no rate, and a joiner's 36 hours from Friday to Sunday are refused as too many. Listing whole weeks, in the contract too, avoids both. The alternative is to give each contract its days.
-- **What months does a joiner with no whole paycheck have?** The calendar's. If payroll's start on the 21st, a lone paycheck for 1 to 20 December 2026 gives a rate that's 15% too high. Listing its whole pay period avoids that. offices.csv could give the start day instead.
 - **What period does payroll give a thirteenth?** It's taken as listed, so it should be the year that earned it. One that's listed for December alone raises the rate by 7.6%, and the other months' part shows as missing. It could always count for its whole year instead.
-- **Is a late paycheck an extra payday?** It is if it gives a year more than a standard year's paychecks, even when it comes on a usual payday. The line could count pay dates instead. No rate depends on this.
-- **Should a rate hide payroll's own rounding?** It doesn't. A paycheck that was cut to whole cents is scaled up with its rounding, so someone who worked one day of a year can have a rate that's off by about 1.30, or more if they're part time.
-- **What is the rate of a year with a raise in it?** The average over the work that was done. So of two people with the same raise, one who left or took leave after it has a lower rate for that year: 1.6% lower for a 10% raise in July and leave from October. That's an exception to rule 5. Comparing the rates on one date would avoid it.
-- **How is a payment shared if pay changed within it, across New Year?** By work, as if it had one annual rate, since its row doesn't say more. So a raise or a move of office on 1 January leaks into December: someone on 25.00 an hour who moves from a 35-hour office to a 40-hour one gets 25.02 and 24.98. A row for each year avoids that. Hourly pay could go by hours instead.
-- **How long is a year of weekly pay?** 52 weeks, so 2,000.00 every two weeks is 52,000.00 in every year. Some employers use 52.18.
-- **Are there several currencies?** The spec has no exchange rates, so all amounts are taken to be in one.
+- **Are a joiner's 36 hours from Friday to Sunday too many?** Work is measured on Monday to Friday, so they're refused.
 
 ## Rules that must always hold
 1. An extra payday in the calendar year never appears as a raise.
 2. Back pay counts toward the period it was earned in.
 3. A bridge's lines add up exactly to the difference in cash paid.
 4. What the records can't explain is shown as unexplained, and never as a difference in pay.
-5. A partial year, part-time hours or unpaid leave never appears as a pay cut.
+5. For pay that doesn't change within the year, a partial year, part-time hours or unpaid leave never appears as a pay cut.
 6. No cent is lost or counted twice when a payment is shared between years.
 
 ## Other rules
+- A record is one employee in one calendar year, so a bridge compares two people or two years of one person.
+- "Thirteen installments" are twelve months and a thirteenth under `thirteen_month`, or a payment every four weeks under `four_weekly`.
+- "Unexplained" is cash that can't be matched to working time, and working time with no pay on record. A real difference in pay has a line of its own.
+- A year of weekly pay is 52 weeks, so 2,000.00 every two weeks is 52,000.00 in every year.
+- All amounts are in one currency.
+- A year's rate is the average over the work that was done. So of two people with the same raise, one who left or took leave after it has a lower rate for that year: 1.6% lower for a 10% raise in July and leave from October.
+- Payroll is taken to cut pay for part of a period by working days, Monday to Friday, with the contracted hours spread evenly over them. If it goes by calendar days, the rate of someone who joins, leaves or takes leave within a pay period is off: by 2.9% for someone who leaves on 6 February 2026.
+- Regular pay that's listed for a weekend alone is unexplained, and gives no rate.
+- A paycheck that wasn't cut is a raise until some is taken back. Someone on 48,000.00 who leaves on 3 March 2026 with all of March's pay has a rate of 68,869.57.
+- A joiner with no whole paycheck has the calendar's months. If payroll's start on the 21st, a lone paycheck that's listed for 1 to 20 December 2026 gives a rate that's 15% too high.
+- A late paycheck is an extra payday if it gives a year more than a standard year's paychecks, even when it comes on a usual payday.
+- A paycheck that was cut to whole cents is scaled up with its rounding. So someone who worked one day of a year can have a rate that's off by about 1.30, or more if they're part time.
+- A payment that crosses New Year is shared by work, as if it had one annual rate. So a raise or a move of office on 1 January leaks into December, unless each year has its own row: someone on 25.00 an hour who moves from a 35-hour office to a 40-hour one gets 25.02 and 24.98.
 - A record exists if the employee had a contract or a payment in that year.
 - A record with no paycheck for its year's work has no rate. In a bridge it borrows the other record's, and the bridge says so.
 - A rate comes from the work that has a paycheck on record, so a missing paycheck doesn't lower it. Back pay for such a gap doesn't raise it, and reduces what's unexplained.

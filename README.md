@@ -69,7 +69,7 @@ The folder has four UTF-8 CSV files, each with a header row. Dates look like 202
 
 - `basis` is `hourly`, `weekly`, `biweekly`, `four_weekly`, `semimonthly`, `monthly` or `thirteen_month`.
 - `kind` is `regular`, `thirteenth`, `back_pay`, `overtime` or `bonus`. Only the first three count toward the rate.
-- `earned_from` and `earned_to` give the period that a payment was for. Without them, those three kinds are unexplained. For a joiner or a leaver, it's best to give the whole pay period, and for a thirteenth, the year that earned it.
+- `earned_from` and `earned_to` give the period that a payment was for. Without them, those three kinds are unexplained. List whole pay periods, even for a joiner, a leaver or weekend work. Work is measured on Monday to Friday, so regular pay for a weekend alone is unexplained. For a thirteenth, give the year that earned it.
 - `hours` is what regular hourly pay was for. If it's blank, the contracted hours are used.
 
 Include January's payments for the year before, or its last days will show as work with no pay on record.
@@ -92,7 +92,7 @@ A standard year is 52 weeks, 24 half months or 12 months. Each paycheck is scale
 | Unexplained: pay with no matching work | Base pay with no period, or no work in its period. It's "Unmatched pay" in `rates`. |
 | Unexplained: work with no pay on record | Contracted work that no paycheck covers, valued at the rate. It's "Missing pay" in `rates`. |
 
-NOTES.md has the assumptions and the finer rules.
+NOTES.md has the finer rules.
 
 ## What's proved and what's tested
 The proofs cover every calculation that finishes. They start from an employee's payments and working time as the program holds them, and end before anything is printed. The rules about rates are in src/proofs/records.stet. *Base pay* is regular pay, a thirteenth installment or back pay, and the first two are *paychecks*.
