@@ -17,7 +17,27 @@ fn with_sample(scene: fn()) {
   scenarios.run(main, autostart: false, files: files, scene)
 }
 
+// A bank with one office, Midtown, whose week has 40 hours. Each text has the rows of a file.
+fn with_bank(contract_rows: Str, leave_rows: Str, payment_rows: Str, scene: fn()) {
+  scenarios.run(main, autostart: false, () => {
+    write_file("bank/offices.csv", "office,full_time_hours\nMidtown,40.00\n")
+    write_file("bank/contracts.csv", "employee,office,from,to,basis,weekly_hours\n{contract_rows}")
+    write_file("bank/leave.csv", "employee,from,to\n{leave_rows}")
+    write_file(
+      "bank/payments.csv",
+      "employee,paid_on,kind,amount,earned_from,earned_to,hours\n{payment_rows}",
+    )
+    scene()
+  })
+}
+
 fn printed(lines: Str) -> CommandResult { CommandResult { stdout: "{lines}\n" } }
+
+fn printed_csv(rows: Str) -> CommandResult {
+  printed(
+    "employee,year,cash_paid,paydays,annual_rate,hourly_rate,unmatched_pay,missing_pay\n{rows}"
+  )
+}
 
 fn refused(exit_code: u8, message: Str) -> CommandResult {
   CommandResult { exit_code, stderr: "annual-pay: {message}\n" }
@@ -266,5 +286,42 @@ test "moving to an office with a longer week doesn't change pay per hour" with s
     write_file("sample/contracts.csv", contracts.replace("ann,Midtown,2021-03-01,,", moved))
     expect run_command("bridge sample ann:2025 ann:2026").stdout.lines().last()
       == "A full-time week of 37.98 hours against 35 accounts for +3,878.38, and pay per hour for 0.00."
+  })
+}
+
+test "back pay for a year's last weekend doesn't raise the next year's rate" with scenarios {
+  paid = """
+    hal,2024-01-05,regular,800.00,2023-12-25,2023-12-31,
+    hal,2024-01-12,regular,1000.00,2024-01-01,2024-01-07,
+    hal,2024-01-19,back_pay,100.00,2023-12-30,2023-12-31,
+    """
+  contract = "hal,Midtown,2023-12-25,2024-01-07,weekly,40.00"
+  with_bank(contract, "hal,2023-12-29,2023-12-29", paid, () => {
+    expect run_command("rates bank 2023 2024 --csv") == printed_csv("""
+      hal,2023,0.00,0,52000.00,25.00,0.00,0.00
+      hal,2024,1900.00,2,52000.00,25.00,100.00,0.00
+      """)
+  })
+}
+
+test "back pay for the Saturday after someone left is unexplained" with scenarios {
+  paid = """
+    ida,2026-03-13,regular,1000.00,2026-03-02,2026-03-08,
+    ida,2026-03-20,back_pay,100.00,2026-03-07,2026-03-07,
+    """
+  with_bank("ida,Midtown,2026-03-02,2026-03-06,weekly,40.00", "", paid, () => {
+    expect run_command("rates bank 2026 --csv")
+      == printed_csv("ida,2026,1100.00,1,52000.00,25.00,100.00,0.00")
+  })
+}
+
+test "missing paychecks are measured by the payroll's own months" with scenarios {
+  paid = """
+    jon,2026-02-25,regular,5000.00,2026-01-21,2026-02-20,
+    jon,2026-03-25,regular,5000.00,2026-02-21,2026-03-20,
+    """
+  with_bank("jon,Midtown,2026-01-21,2026-07-20,monthly,40.00", "", paid, () => {
+    expect run_command("rates bank 2026 --csv")
+      == printed_csv("jon,2026,10000.00,2,60000.00,28.85,0.00,20000.00")
   })
 }

@@ -64,6 +64,13 @@ test "a month with no paycheck is a whole month" {
   expect measured(employed(:monthly), paid).worked(unpaid) == month
 }
 
+test "every month within a year of the only paycheck is a whole month" {
+  paid = span("2026-01-21", "2026-02-20")
+  first = paid.first.plus_months(each(-12..13)) else panic("the date is near 2026")
+  unpaid = Span { first, last: after(first.with_day(31), 20) }
+  expect measured(employed(:monthly), [paid]).worked(unpaid) == month
+}
+
 test "whole months stay whole when payroll moves to the end of the month" {
   (calendar_month, stub) = (span("2025-12-01", "2025-12-31"), span("2026-01-01", "2026-01-30"))
   short = [span("2026-01-31", "2026-02-27"), span("2026-02-28", "2026-03-30")]
