@@ -325,3 +325,33 @@ test "missing paychecks are measured by the payroll's own months" with scenarios
       == printed_csv("jon,2026,10000.00,2,60000.00,28.85,0.00,20000.00")
   })
 }
+
+test "a joiner's paycheck for up to 72 hours from Friday to Sunday is accepted" with scenarios {
+  joiners = """
+    fay,Midtown,2026-03-06,2026-03-15,hourly,36.00
+    gus,Midtown,2026-03-06,2026-03-15,hourly,36.00
+    """
+  paid = """
+    fay,2026-03-13,regular,900.00,2026-03-02,2026-03-08,36.00
+    fay,2026-03-20,regular,900.00,2026-03-09,2026-03-15,36.00
+    gus,2026-03-13,regular,1800.00,2026-03-02,2026-03-08,72.00
+    gus,2026-03-20,regular,900.00,2026-03-09,2026-03-15,36.00
+    """
+  with_bank(joiners, "", paid, () => {
+    expect run_command("rates bank 2026 --csv") == printed_csv("""
+      fay,2026,1800.00,2,52000.00,25.00,0.00,0.00
+      gus,2026,2700.00,2,52000.00,25.00,0.00,0.00
+      """)
+  })
+}
+
+test "more than 72 hours from Friday to Sunday are refused" with scenarios {
+  paid = """
+    fay,2026-03-13,regular,1800.25,2026-03-02,2026-03-08,72.01
+    fay,2026-03-20,regular,900.00,2026-03-09,2026-03-15,36.00
+    """
+  with_bank("fay,Midtown,2026-03-06,2026-03-15,hourly,36.00", "", paid, () => {
+    too_many = "the hours come to more than 168 for each week worked in the period"
+    expect run_command("rates bank 2026") == refused(1, "payments.csv, line 2: {too_many}")
+  })
+}
