@@ -159,6 +159,9 @@ pub fn Timeline.pay_period_ticks(self, period: Span) -> Int? {
 pub fn Timeline.set_hours(edit self, period: Span, hours: Hours) {
   require hours >= 0
 
+  // However few of its days are at work, a paycheck for a long weekend's hours is accepted.
+  claim if hours <= 72 { succeeds }
+
   if @within(period).any(stretch => stretch.contract.basis is not :hourly) { return }
   (from, to) = @isolate(period)
 

@@ -76,6 +76,41 @@ test "a week can't hold more than 168 hours" {
   expect timeline.set_hours(span("2026-03-09", "2026-03-15"), 168.01) fails :too_many_hours
 }
 
+test "hours are too many just if they're above 72, and above 168 for five days at work" (
+  joins: u8,
+  days: u8,
+  days_off: u8,
+  weekly_hours: WeeklyHours,
+  hundredths: u16,
+) {
+  period = span("2026-03-02", "2026-03-15")
+  first = after(period.first, joins % 14)
+  last = after(first, days % 14)
+  leave = Span { first: after(first, 1), last: after(first, 1 + days_off % 14) }
+  has_leave = each(false, true)
+  var timeline = Timeline.new()
+  timeline.add_contract(contract(Span { first, last }, weekly_hours, 40))
+  if has_leave { timeline.add_leave(leave) }
+
+  at_work = first.through(last).count(day => {
+    day.weekday() <= 5
+      and day <= period.last
+      and not (has_leave and leave.first <= day <= leave.last)
+  })
+
+  limit = max(Hours(72), Hours(33.6) * at_work)
+  hours = each(Hours.units(hundredths), limit, limit + 0.01)
+  if at_work > 0 and hours > limit {
+    expect timeline.set_hours(period, hours) fails :too_many_hours
+    return
+  }
+
+  // All of the hours count as work.
+  timeline.set_hours(period, hours)
+  expected = if at_work > 0 { week * hours.units / 4000 } else { 0 }
+  expect (timeline.worked(period) - expected).abs() <= week / 1_000_000_000
+}
+
 test "a thirteenth installment pays for a 13th of the work" {
   day = span("2026-03-02", "2026-03-02")
   timeline = employed(:thirteen_month, 33.33)
