@@ -3,7 +3,6 @@
 ## Open questions about the spec
 - **What do `hours` on back pay mean?** They could be hours that a raise applies to, or hours that payroll missed. They're ignored, so pay for missed hours is a raise unless they're added to the regular paycheck's `hours`. They could count as more work instead.
 - **What period does payroll give a thirteenth?** It's taken as listed, so it should be the year that earned it. One that's listed for December alone raises the rate by 7.6%, and the other months' part shows as missing. It could always count for its whole year instead.
-- **Are a joiner's 36 hours from Friday to Sunday too many?** Work is measured on Monday to Friday, so they're refused.
 
 ## Rules that must always hold
 1. An extra payday in the calendar year never appears as a raise.
@@ -43,5 +42,5 @@
 - Amounts may be negative, as when an overpayment is taken back, and have at most two decimal places. Halves round to even.
 - Columns may come in any order or letter case, and extra ones are ignored, but no two may have one name. Employees and offices are matched exactly, apart from spaces around them.
 - All the data is refused if it has an unknown employee or office, an office listed twice, two contracts for one day, or two regular or two thirteenth payments for one day.
-- Contracted hours are above 0 and at most 168 a week, and a full-time week is 1 to 168 hours. Paid hours can't average more than 168 for each five working days. For a zero-hours contract, give nominal hours and each payment's `hours`.
+- Contracted hours are above 0 and at most 168 a week, and a full-time week is 1 to 168 hours. A paycheck for 72 hours or fewer is never refused for having too many. Above that, its hours can't average more than 168 for each five working days. For a zero-hours contract, give nominal hours and each payment's `hours`.
 - One employee's amounts and their annual rates can't add up to more than 10 trillion, which keeps the arithmetic in range.

@@ -110,6 +110,8 @@ In those rules, back pay for a weekend and a deduction for days off have the wid
 - Adding a contract gives its period the work that its hours call for, adding leave leaves its days with no work, and neither changes another day. No day is under two contracts.
 - A working day is a 260th of a year, or an equal part of its calendar month or half month. A payroll's own months and half months, and hours paid, are only tested.
 
+**A paycheck for 72 hours or fewer** is proved never to be refused for having too many. The limit above that is only tested.
+
 **A payment that's matched to work** has shares of the years that are proved to add up to its amount. None goes to a year outside of its period, and each is in proportion to that year's work, to within a cent. Overtime or a bonus whose period has no work is also proved to count in no year outside of it, and in full if it's within one year.
 
 **A bridge** is proved to have these:

@@ -225,6 +225,7 @@ test "the most extreme hours, dates and amounts that are accepted don't overflow
       """
         employee,paid_on,kind,amount,earned_from,earned_to,hours
         max,9999-12-31,regular,{each("", "-")}1900000000,9999-12-30,9999-12-30,0.01
+        max,0000-01-01,regular,1000000000,0000-01-03,0000-01-03,72
         max,0000-01-01,back_pay,1000,0000-01-01,9999-12-31,
         min,0000-01-01,thirteenth,-160000,0000-01-03,0000-01-03,
         """,

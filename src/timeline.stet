@@ -178,7 +178,7 @@ pub fn Timeline.set_hours(edit self, period: Span, hours: Hours) {
   for edit stretch in @stretches[from..to] {
     if stretch.is_leave or stretch.span.working_days() == 0 { continue }
     week = paid * stretch.contract.weekly_hours.units
-    if week > i128(Hours(168).units) * contracted { fail Conflict.too_many_hours }
+    if hours > 72 and week > i128(Hours(168).units) * contracted { fail Conflict.too_many_hours }
     stretch.worked_load =
       Int(week * full_time_load / (i128(contracted) * stretch.contract.full_time_week.units))
   }
