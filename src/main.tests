@@ -1,6 +1,7 @@
 // These tests run the real main on a simulated machine that has the sample's files.
 import csv
 import server/scenarios { CommandResult, run_command, start_command, write_file }
+import ./fixtures { date, every_month }
 
 const offices: [u8] = embed "../sample/offices.csv"
 const contracts: [u8] = embed "../sample/contracts.csv"
@@ -354,5 +355,43 @@ test "more than 72 hours from Friday to Sunday are refused" with scenarios {
   with_bank("fay,Midtown,2026-03-06,2026-03-15,hourly,36.00", "", paid, () => {
     too_many = "the hours come to more than 168 for each week worked in the period"
     expect run_command("rates bank 2026") == refused(1, "payments.csv, line 2: {too_many}")
+  })
+}
+
+// Regular paychecks of 4,000.00, for each month from `start` to December 2026.
+fn installments(employee: Str, start: Str) -> Text {
+  rows = every_month(start, 13 - date(start).month, 4000).map(paid => {
+    "{employee},{paid.paid_on},regular,{paid.amount},{paid.paid_on.with_day(1)},{paid.paid_on},\n"
+  })
+
+  rows.join("")
+}
+
+test "a year's only thirteenth counts for the year, if it's listed for a later month"
+    with scenarios {
+  staff = """
+    december,Midtown,2026-01-01,2026-12-31,thirteen_month,40.00
+    november,Midtown,2026-10-01,2026-12-31,thirteen_month,40.00
+    two_rows,Midtown,2026-10-01,2026-12-31,thirteen_month,40.00
+    first_month,Midtown,2026-10-01,2026-12-31,thirteen_month,40.00
+    """
+  regular = installments("december", "2026-01-01")
+    + ["november", "two_rows", "first_month"].map(name => installments(name, "2026-10-01")).join("")
+  thirteenths = """
+    december,2026-12-31,thirteenth,4000.00,2026-12-01,2026-12-31,
+    november,2026-11-30,thirteenth,1000.00,2026-11-01,2026-11-30,
+    two_rows,2026-11-30,thirteenth,700.00,2026-10-01,2026-11-30,
+    two_rows,2026-12-31,thirteenth,300.00,2026-12-01,2026-12-31,
+    first_month,2026-10-31,thirteenth,333.33,2026-10-01,2026-10-31,
+    """
+  with_bank(staff, "", regular + thirteenths, () => {
+    expect run_command("rates bank 2026 --csv") == printed_csv("""
+      december,2026,52000.00,12,52000.00,25.00,0.00,0.00
+      november,2026,13000.00,3,52000.00,25.00,0.00,0.00
+      two_rows,2026,13000.00,3,52000.00,25.00,0.00,0.00
+      first_month,2026,12333.33,3,51999.99,25.00,0.00,666.67
+      """)
+    expect run_command("show bank december:2026").stdout.lines().last()
+      == "2026-12-31  thirteenth  2026-01-01 to 2026-12-31  4,000.00      4,000.00        4,000.00"
   })
 }
