@@ -9,6 +9,7 @@ import ./records { Record }
 import ./timeline { Basis }
 
 type Days = Int where 0 <= it <= 500
+type FewDays = Int where 0 <= it <= 40
 type Cents = Int where -100_000 <= it <= 1_000_000
 type Weekly = Int where 4 <= it <= 48
 
@@ -27,6 +28,8 @@ data Job {
   pay: Cents,
   missed: u8,
   lag: u8,
+  // If this is given, the thirteenth is listed for the job's last day and this many before it.
+  thirteenth_days: FewDays? = none,
 }
 
 type ExtraKind = back_pay | overtime | bonus
@@ -78,7 +81,9 @@ fn Term.slips(self) -> List<Slip> {
     number += 1
   }
 
-  slips + [Slip { paid_on: @last, kind: :thirteenth, cents: @job.pay, period: (@first, @last) }]
+  listed_from = plus(@last, -(@job.thirteenth_days else 500))
+  period = (if listed_from < @first { @first } else { listed_from }, @last)
+  slips + [Slip { paid_on: @last, kind: :thirteenth, cents: @job.pay, period }]
 }
 
 fn Career.world(self) -> World {
@@ -218,12 +223,28 @@ data Pay {
   late_extras: F64 = 0.0,
 }
 
-fn World.paychecks(self) -> List<Slip> {
-  @slips.filter(slip => slip.kind is :regular | :thirteenth)
+fn World.paychecks(self, days: [Day]) -> List<Slip> {
+  @slips.filter(slip => slip.kind is :regular | :thirteenth).map(slip => @matched(slip, days))
+}
+
+// A year's only thirteenth is for the whole year, if it's listed for at most 31 days of that year,
+// and she worked under thirteen installments before those.
+fn World.for_its_year(self, slip: Slip, days: [Day]) -> Slip? {
+  (first, last) = try slip.period
+  whole = (Date { ..first, month: 1, day: 1 }, Date { ..first, month: 12, day: 31 })
+  is_short = first.through(last).size <= 31 and last <= whole.1
+  worked_earlier =
+    days.any(day => day.is_thirteen and day.worked > 0.0 and whole.0 <= day.date < first)
+  in_year = @slips.count(other => {
+    other.kind is :thirteenth and whole.0.through(whole.1).any(date => other.covers(date))
+  })
+
+  if is_short and worked_earlier and in_year == 1 { Slip { ..slip, period: whole } } else { none }
 }
 
 // Back pay for a weekend under contract goes with the Friday, or else the Monday, of its own year.
 fn World.matched(self, slip: Slip, days: [Day]) -> Slip {
+  if slip.kind is :thirteenth { return @for_its_year(slip, days) else slip }
   (first, last) = slip.period else return slip
   if slip.kind is not :back_pay or total(days, day => slip.pays_for(day)) > 0.0 { return slip }
   if first.through(last).any(date => date.weekday() <= 5) { return @deducted(slip, days) else slip }
@@ -305,7 +326,7 @@ data Time { standard: F64, employed: F64, contracted: F64, leave: F64, worked: F
 
 fn World.time(self, all_days: [Day], year: Int) -> Time {
   days = all_days.filter(day => day.date.year == year)
-  paychecks = @paychecks()
+  paychecks = @paychecks(all_days)
   calendar_year = Date { year, month: 1, day: 1 }.through(Date { year, month: 12, day: 31 })
   is_whole_year = days.size == calendar_year.count(day => day.weekday() <= 5)
   employed = total(days, day => day.length)
@@ -408,6 +429,14 @@ fn expect_agreement(career: Career) {
 }
 
 test "rates and bridges agree with a day-by-day model" (career: Career) { expect_agreement(career) }
+
+test "the model agrees on thirteenths that are listed for a few days" (
+  career: Career,
+  days: FewDays,
+) {
+  job = Job { ..career.jobs.0, basis: :thirteen_month, thirteenth_days: days }
+  expect_agreement(Career { ..career, jobs: (job, career.jobs.1) })
+}
 
 // Drawn careers seldom have every paycheck of a year, so they seldom have an extra payday.
 test "the model agrees on years that have an extra payday, with and without leave" {

@@ -306,6 +306,31 @@ test "a year's last month isn't an extra payday when a change of hours splits it
   })
 }
 
+type ShortPeriod = Int where 1 <= it <= 31
+
+test "a year's only thirteenth gives one rate, whether it's listed for the year or a later month" (
+  drawn: Career,
+  days: ShortPeriod,
+  before_new_year: u8,
+) {
+  career = Career { ..drawn, basis: :thirteen_month, thirteenth_year: :calendars }
+  (slips, shifts) = (career.slips(divisible_salary), career.shifts())
+  relisted = slips.map(slip => {
+    last = after(slip.period.last, -Int(before_new_year))
+    period = Dates { first: after(last, 1 - days), last }
+    is_later = shifts.any(shift => slip.period.first <= shift.day < period.first)
+    if slip.kind == "thirteenth" and is_later { Slip { ..slip, period } } else { slip }
+  })
+
+  (ann, as_earned) = (career.employee(relisted), career.employee(slips))
+  expect rates_of(ann) == rates_of(as_earned)
+  for year in 2025..=2030 {
+    (record, right) = (Record.of("ann", ann, year), Record.of("ann", as_earned, year))
+    expect adjustments.from_rate_to_cash(record, record.rate else 0)
+      == adjustments.from_rate_to_cash(right, right.rate else 0)
+  }
+}
+
 fn rates_of(ann: payroll.Employee) -> List<Money?> {
   [2025, 2026, 2027, 2028, 2029, 2030].map(year => Record.of("ann", ann, year).rate)
 }
