@@ -2,7 +2,6 @@
 
 ## Open questions about the spec
 - **What do `hours` on back pay mean?** They could be hours that a raise applies to, or hours that payroll missed. They're ignored, so pay for missed hours is a raise unless they're added to the regular paycheck's `hours`. They could count as more work instead.
-- **What period does payroll give a thirteenth?** It's taken as listed, so it should be the year that earned it. One that's listed for December alone raises the rate by 7.6%, and the other months' part shows as missing. It could always count for its whole year instead.
 
 ## Rules that must always hold
 1. An extra payday in the calendar year never appears as a raise.
@@ -11,6 +10,7 @@
 4. What the records can't explain is shown as unexplained, and never as a difference in pay.
 5. For pay that doesn't change within the year, a partial year, part-time hours or unpaid leave never appears as a pay cut.
 6. No cent is lost or counted twice when a payment is shared between years.
+7. A year's only thirteenth gives a full-year employee the same rate whether it's listed for December or for the year.
 
 ## Other rules
 - A record is one employee in one calendar year, so a bridge compares two people or two years of one person.
@@ -34,7 +34,8 @@
 - Negative back pay for days of leave, or days with no contract, counts against the regular paychecks that paid for those days, and `show` lists it with their period. It's unexplained if they're missing or have no work, or if there are several and they cross New Year. One row for each paycheck avoids the last.
 - "Extra payday" holds the regular paychecks that came once the year's earlier ones had filled a standard year, even if one of those was for leave. Someone with only 26 biweekly paychecks in a year of 27 paydays has none, and the difference is on "Pay that crosses New Year".
 - Overtime or a bonus for a period with no work in it, such as a weekend, is spread evenly over its days. With no period, it counts in the year it was paid.
-- Under `thirteen_month`, regular pay and back pay are for 12/13 of the work, and the thirteenth installment for the rest. Each calendar month earns a 12th of it, or each of the payroll's months if one of the employee's thirteenths both starts and ends partway through a month. A `thirteenth` under any other basis is unexplained.
+- Under `thirteen_month`, regular pay and back pay are for 12/13 of the work, and the thirteenth installment for the rest. Each calendar month earns a 12th of it, or each of the payroll's months if one of the employee's thirteenths both starts and ends partway through a month, and isn't widened to its year. A `thirteenth` under any other basis is unexplained.
+- For widening a thirteenth to its year, as README.md describes, unpaid leave isn't earlier work, and a thirteenth with no period isn't listed for any day.
 - A month or half month of regular pay may start on any day, such as the 21st, or the last day of a month that has no such day. Half months start 14 to 16 days apart, as on the 1st and the 15th, and it takes two paychecks in a row to show any gap but 15. Paychecks that fit several schedules go by the one that fits the most. Other days, such as those of a joiner's first paycheck or of a missing one, are measured against the months of the employee's nearest whole paycheck, or the calendar's if they have none.
 - `hours` is ignored unless the payment is regular and all of its period's contracts are hourly.
 - Leave entries may overlap, and each day counts once. For someone who works three days a week, a week off has to be listed as Monday to Friday. Leave for part of a day can't be listed.

@@ -69,7 +69,8 @@ The folder has four UTF-8 CSV files, each with a header row. Dates look like 202
 
 - `basis` is `hourly`, `weekly`, `biweekly`, `four_weekly`, `semimonthly`, `monthly` or `thirteen_month`.
 - `kind` is `regular`, `thirteenth`, `back_pay`, `overtime` or `bonus`. Only the first three count toward the rate.
-- `earned_from` and `earned_to` give the period that a payment was for. Without them, those three kinds are unexplained. List whole pay periods, even for a joiner, a leaver or weekend work. Work is measured on Monday to Friday, so regular pay for a weekend alone is unexplained. For a thirteenth, give the year that earned it.
+- `earned_from` and `earned_to` give the period that a payment was for. Without them, those three kinds are unexplained. List whole pay periods, even for a joiner, a leaver or weekend work. Work is measured on Monday to Friday, so regular pay for a weekend alone is unexplained.
+- A thirteenth counts for its whole calendar year, and `show` lists it so, if its period is 31 days or fewer within one year, the employee worked under `thirteen_month` earlier in that year, and no other thirteenth of theirs is listed for a day in that year. Any other is taken as listed, and can look like a raise if that's less than the time that earned it. So list that time if a thirteenth comes in two parts, with a pay period that crosses New Year, or in the next year.
 - `hours` is what regular hourly pay was for. If it's blank, the contracted hours are used.
 
 Include January's payments for the year before, or its last days will show as work with no pay on record.
@@ -102,7 +103,7 @@ The proofs cover every calculation that finishes. They start from an employee's 
 - Back pay changes the rate of no year outside of its period. It never lowers a rate, and taking pay back never raises one. The part of it that's for a year's work with a regular paycheck raises that year's rate by that amount, scaled to a full-time year, to within one and a half cents.
 - A payment with no period or no work in it changes no rate, and nor does overtime or a bonus.
 
-In those rules, back pay for a weekend and a deduction for days off have the wider periods that NOTES.md describes.
+In those rules, back pay for a weekend, a deduction for days off and a year's only thirteenth have the wider periods that this page and NOTES.md describe.
 
 **A partial year, part-time hours and leave** are proved not to be a pay cut, where "work" is as the program measures it:
 - If each paycheck pays at least a salary's worth of its work, and no pay is taken back, the rate is at least that salary.
@@ -121,11 +122,11 @@ In those rules, back pay for a weekend and a deduction for days off have the wid
 - A line for back pay holds what was paid in the year for matched work, less what the year earned.
 - Rounding is at most 4 cents for a full-time year of biweekly pay with no back pay. In general it's at most one cent, plus one for each base payment whose period crosses New Year, half for each back payment, and half for each full-time year of the year's work, counted once for the rate and once for each base payment that's for it.
 
-**Checked on every run,** as the files are read: no two paychecks of one kind are for the same day, which the missing pay relies on, and amounts stay in range. That nothing overflows isn't proved. It would stop the program, and not give a wrong answer.
+**Checked on every run,** as the files are read: no two paychecks of one kind are listed for the same day, which the missing pay relies on, and amounts stay in range. That nothing overflows isn't proved. It would stop the program, and not give a wrong answer.
 
 **Only tested:**
 - Reading the files and printing, which calendar each basis has, and which kinds of payment are base pay or paychecks.
-- Widening the periods of back pay, and sharing a weekend's overtime across New Year.
+- Widening the periods of back pay and thirteenths, and sharing a weekend's overtime across New Year.
 - Finding a payroll's own months and a thirteenth's, and spreading the hours paid over their days. So is the fact that working time doesn't depend on pay dates or back pay.
 - How the rest of the cash is divided among Partial year, Contracted hours, Unpaid leave, Hours paid above or below contract, Extra payday, Pay that crosses New Year, and the lines for overtime and bonuses.
 - Paydays, pay per hour, and what a full-time week accounts for.

@@ -5,6 +5,7 @@ import ./back_pay
 import ./calendar { Span }
 import ./pay_periods
 import ./payments { Kind, Money, Payment }
+import ./thirteenths
 import ./timeline { Basis, Contract, FullTimeWeek, Hours, Timeline, WeeklyHours }
 
 // The text of each file.
@@ -125,14 +126,21 @@ fn Employee.set_payments(edit self, take entries: List<Entry>) {
     if kind.is_paycheck { check_periods(entries, kind) }
   }
 
-  regular = entries.filter(entry => entry.payment.kind is :regular)
-  periods = regular.filter_map(entry => entry.payment.period)
+  // This comes first, so that a thirteenth for 21 November to 20 December isn't taken to show that
+  // thirteenths go by the payroll's months.
+  listed = periods_of(entries, :thirteenth)
+  for edit entry in entries {
+    entry.payment = thirteenths.matched(entry.payment, @timeline, listed)
+  }
+
+  periods = periods_of(entries, :regular)
   pay_periods.measure_by_payroll(edit @timeline, periods)
   if entries.any(entry => pay_periods.is_thirteenth_for_payrolls_year(entry.payment, @timeline)) {
     @timeline.measure_thirteenths_by_payroll()
   }
 
-  for entry in regular {
+  for entry in entries {
+    if entry.payment.kind is not :regular { continue }
     period = entry.payment.period else continue
     hours = entry.hours else continue
     @timeline.set_hours(period, hours) catch conflict { fail entry.invalid(conflict.message) }
@@ -145,6 +153,10 @@ fn Employee.set_payments(edit self, take entries: List<Entry>) {
   check_total(entries, @timeline)
   @payments = entries.map(entry => entry.payment)
   @payments.sort_by(payment => payment.paid_on)
+}
+
+fn periods_of(entries: [Entry], kind: Kind) -> List<Span> {
+  entries.filter_map(entry => if entry.payment.kind == kind { entry.payment.period } else { none })
 }
 
 // A second paycheck for a day might be a duplicate or a top-up, which give different rates. The
