@@ -395,3 +395,55 @@ test "a year's only thirteenth counts for the year, if it's listed for a later m
       == "2026-12-31  thirteenth  2026-01-01 to 2026-12-31  4,000.00      4,000.00        4,000.00"
   })
 }
+
+test "pay for missed hours is on the line for hours, and isn't a raise" with scenarios {
+  paid = """
+    ann,2025-12-19,regular,2000.00,2025-12-01,2025-12-14,80.00
+    ann,2026-01-09,back_pay,200.00,2025-12-06,2025-12-06,8.00
+    """
+  with_bank("ann,Midtown,2025-12-01,2025-12-14,hourly,40.00", "", paid, () => {
+    expect run_command("show bank ann:2025").stdout.lines() == [
+      "                                      ann:2025",
+      "Annual rate                          52,000.00",
+      "Partial year                        -50,000.00",
+      "Hours paid above or below contract     +200.00",
+      "Back pay paid in another year          -200.00",
+      "Cash paid                             2,000.00",
+      "",
+      "Paid on     Kind      Period                      Amount  Paid in 2025  Earned in 2025",
+      "2025-12-19  regular   2025-12-01 to 2025-12-14  2,000.00      2,000.00        2,000.00",
+      "2026-01-09  back_pay  2025-12-05 to 2025-12-06    200.00          0.00          200.00",
+    ]
+  })
+}
+
+test "back pay corrects hours only if both it and the paychecks have them" with scenarios {
+  staff = """
+    missed,Midtown,2025-12-01,2025-12-14,hourly,40.00
+    overpaid,Midtown,2025-12-01,2025-12-14,hourly,40.00
+    raise,Midtown,2025-12-01,2025-12-14,hourly,40.00
+    no_hours,Midtown,2025-12-01,2025-12-14,hourly,40.00
+    no_paycheck,Midtown,2025-12-01,2025-12-28,hourly,40.00
+    """
+  paid = """
+    missed,2025-12-19,regular,1800.00,2025-12-01,2025-12-14,72.00
+    missed,2025-12-31,back_pay,200.00,2025-12-10,2025-12-10,8.00
+    overpaid,2025-12-19,regular,2200.00,2025-12-01,2025-12-14,88.00
+    overpaid,2025-12-31,back_pay,-200.00,2025-12-10,2025-12-10,8.00
+    raise,2025-12-19,regular,2000.00,2025-12-01,2025-12-14,80.00
+    raise,2025-12-31,back_pay,80.00,2025-12-01,2025-12-14,
+    no_hours,2025-12-19,regular,1800.00,2025-12-01,2025-12-14,
+    no_hours,2025-12-31,back_pay,200.00,2025-12-10,2025-12-10,8.00
+    no_paycheck,2025-12-19,regular,2000.00,2025-12-01,2025-12-14,80.00
+    no_paycheck,2025-12-31,back_pay,2000.00,2025-12-15,2025-12-28,80.00
+    """
+  with_bank(staff, "", paid, () => {
+    expect run_command("rates bank 2025 --csv") == printed_csv("""
+      missed,2025,2000.00,1,52000.00,25.00,0.00,0.00
+      overpaid,2025,2000.00,1,52000.00,25.00,0.00,0.00
+      raise,2025,2080.00,1,54080.00,26.00,0.00,0.00
+      no_hours,2025,2000.00,1,52000.00,25.00,0.00,0.00
+      no_paycheck,2025,4000.00,1,52000.00,25.00,0.00,0.00
+      """)
+  })
+}
