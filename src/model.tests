@@ -28,12 +28,23 @@ data Job {
   pay: Cents,
   missed: u8,
   lag: u8,
+  blank_hours: u8 = 255,  // Every paycheck but this one lists its hours.
   // If this is given, the thirteenth is listed for the job's last day and this many before it.
   thirteenth_days: FewDays? = none,
 }
 
 type ExtraKind = back_pay | overtime | bonus
-data Extra { kind: ExtraKind, is_undated: Bool, cents: Cents, from: Days, days: Days, lag: Days }
+
+data Extra {
+  kind: ExtraKind,
+  is_undated: Bool,
+  cents: Cents,
+  from: Days,
+  days: Days,
+  lag: Days,
+  hours: u8? = none,
+}
+
 data Career { jobs: (Job, Job), leaves: [(Days, u8); 2], extras: [Extra; 3] }
 
 data Term { first: Date, last: Date, job: Job }
@@ -65,7 +76,7 @@ fn Term.slips(self) -> List<Slip> {
   while first <= @last {
     end = period_end(first, @job.basis)
     last = if end < @last { end } else { @last }
-    hours: Int? = if @job.basis is :hourly { 4 + number * 7 % 20 } else { none }
+    hours: Int? = if number == @job.blank_hours { none } else { 4 + number * 7 % 69 }
     if number != @job.missed {
       cents = @job.pay + number * 137
       slips.push(Slip {
@@ -107,6 +118,7 @@ fn Career.world(self) -> World {
       kind: Kind.from_name(extra.kind.name) else panic("each extra is a kind of payment"),
       cents: extra.cents,
       period: if extra.is_undated { none } else { period },
+      hours: extra.hours.map(hours => Int(hours)),
     })
   }
 
@@ -147,6 +159,15 @@ fn Slip.covers(self, date: Date) -> Bool {
   @period is some((first, last)) and first <= date <= last
 }
 
+// Here, no regular paycheck is for days of two jobs.
+fn World.hours_count(self, slip: Slip) -> Bool {
+  slip.kind is :regular and slip.hours is not none and @terms.any(term => {
+    term.job.basis is :hourly
+      and slip.period is some((first, _))
+      and term.first <= first <= term.last
+  })
+}
+
 fn World.days(self) -> List<Day> {
   var days = List<Day>()
   for term in @terms {
@@ -164,7 +185,7 @@ fn World.days(self) -> List<Day> {
       var worked = if is_leave { 0.0 } else { contracted }
       for slip in @slips {
         (some(hours), some((from, to))) = (slip.hours, slip.period) else continue
-        if is_leave or not slip.covers(date) { continue }
+        if is_leave or not slip.covers(date) or not @hours_count(slip) { continue }
         at_work = from.through(to).count(day => day.weekday() <= 5 and not @is_leave(day))
         worked = F64(hours) / F64(at_work) / (52.0 * term.job.office.week)
       }
@@ -216,6 +237,8 @@ data Pay {
   unmatched: Int = 0,
   base_for_rate: F64 = 0.0,
   unpaid_back_pay: F64 = 0.0,
+  corrected_hours: F64 = 0.0,
+  shared_corrections: Int = 0,  // Each that crosses New Year has a share that's rounded.
   overtime: F64 = 0.0,
   bonus: F64 = 0.0,
   late_paychecks: F64 = 0.0,
@@ -272,6 +295,13 @@ fn World.deducted(self, slip: Slip, days: [Day]) -> Slip? {
   if slip.cents < 0 and is_clear { Slip { ..slip, period: (from, to) } } else { none }
 }
 
+// It has hours above 0, and each of its days at work has a regular paycheck whose own hours count.
+fn World.corrects_hours(self, slip: Slip, days: [Day]) -> Bool {
+  slip.hours is some(hours) and hours > 0 and days.all(day => {
+    slip.pays_for(day) == 0.0 or @slips.any(other => other.covers(day.date) and @hours_count(other))
+  })
+}
+
 fn World.pay(self, all_days: [Day], year: Int) -> Pay {
   days = all_days.filter(day => day.date.year == year)
   regular = @slips.filter(slip => slip.kind is :regular)
@@ -298,6 +328,14 @@ fn World.pay(self, all_days: [Day], year: Int) -> Pay {
       :regular | :thirteenth => {
         pay.base_for_rate += earned
         pay.late_paychecks += F64(paid) - earned
+      }
+      :back_pay if @corrects_hours(slip, all_days) => {
+        pay.corrected_hours += earned
+        if slip.period is some((first, last)) and first.year < last.year {
+          pay.shared_corrections += 1
+        }
+
+        pay.late_back_pay += F64(paid) - earned
       }
       :back_pay => {
         covered =
@@ -372,7 +410,10 @@ fn expected_line(reason: Reason, rate: F64, time: Time, pay: Pay, extra_payday: 
     :partial_year => (rate * (time.standard - 1.0), 1.0)
     :contract_hours => (rate * (time.standard_contracted() - time.standard), 1.0)
     :unpaid_leave => (-rate * time.leave, 1.0)
-    :paid_hours => (rate * (time.worked - (time.contracted - time.leave)), 1.0)
+    :paid_hours => (
+      rate * (time.worked - (time.contracted - time.leave)) + pay.corrected_hours,
+      1.0 + F64(pay.shared_corrections),
+    )
     :extra_payday => (extra_payday, 0.0)
     :year_end => (pay.late_paychecks + rate * beyond_standard - extra_payday, 4.0)
     :late_back_pay => (pay.late_back_pay, 3.0)
@@ -436,6 +477,13 @@ test "the model agrees on thirteenths that are listed for a few days" (
 ) {
   job = Job { ..career.jobs.0, basis: :thirteen_month, thirteenth_days: days }
   expect_agreement(Career { ..career, jobs: (job, career.jobs.1) })
+}
+
+test "the model agrees on back pay that lists hours" (career: Career, days: FewDays, hours: u8) {
+  job = Job { ..career.jobs.0, basis: :hourly }
+  extra = Extra { ..career.extras[0], kind: :back_pay, is_undated: false, days, hours }
+  extras = [extra, career.extras[1], career.extras[2]]
+  expect_agreement(Career { ..career, jobs: (job, career.jobs.1), extras })
 }
 
 // Drawn careers seldom have every paycheck of a year, so they seldom have an extra payday.

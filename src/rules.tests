@@ -7,7 +7,7 @@ import ./fixtures { after, date }
 import ./payments { Money }
 import ./payroll
 import ./records { Record }
-import ./timeline { Basis }
+import ./timeline { Basis, Hours }
 
 type Days = Int where 0 <= it <= 600
 type Weekly = Int where 4 <= it <= 48
@@ -151,7 +151,7 @@ fn calendar_year(year: Int) -> Dates {
   Dates { first: date("{year}-01-01"), last: date("{year}-12-31") }
 }
 
-data Slip { kind: Text, period: Dates, cents: Int, paid_on: Date }
+data Slip { kind: Text, period: Dates, cents: Int, paid_on: Date, hours: Hours? = none }
 
 fn Career.shifts(self) -> List<Shift> { @periods().flat_map(((_, shifts)) => shifts) }
 
@@ -185,7 +185,8 @@ fn to_cents(pay: F64) -> Int? {
 }
 
 fn Slip.row(self) -> Text {
-  "ann,{@paid_on},{@kind},{Money.units(@cents)},{@period.first},{@period.last},\n"
+  hours = if @hours is some(known) { "{known}" } else { "" }
+  "ann,{@paid_on},{@kind},{Money.units(@cents)},{@period.first},{@period.last},{hours}\n"
 }
 
 fn Career.employee(self, slips: [Slip]) -> payroll.Employee {
@@ -406,6 +407,39 @@ test "back pay for any day of a week at work is earned in that day's year" (
   ann = career.employee(career.slips(divisible_salary) + [back_pay])
   expect line(Record.of("ann", ann, day.year), :late_back_pay).units == -Int(cents)
   expect line(Record.of("ann", ann, back_pay.paid_on.year), :unmatched_pay) == 0
+}
+
+test "putting right someone's hours changes no rate, and is on the line for hours" (
+  drawn: Career,
+  back_pay: (Days, Days, i32),
+  hundredths: u16,
+  lag: Days,
+  seed: u32,
+) {
+  // Each paycheck is for up to 72 hours at 25.00.
+  career = Career { ..drawn, basis: :hourly }
+  var rng = random.new(seed)
+  slips = career.slips(divisible_salary).map(slip => {
+    hours = 1 + rng.below(72)
+    Slip { ..slip, cents: 2500 * hours, hours: Hours(hours) }
+  })
+
+  listed = career.back_pay(back_pay.0, each(0, back_pay.1), back_pay.2)
+  paid_on = after(listed.period.last, lag)
+  correction = Slip { ..listed, paid_on, hours: Hours.units(Int(hundredths) + 1) }
+  (before, later) = (career.employee(slips), career.employee(slips + [correction]))
+  expect rates_of(later) == rates_of(before)
+
+  var for_hours: Money = 0, unmatched: Money = 0
+  for year in 2025..=2031 {
+    (was, now) = (Record.of("ann", before, year), Record.of("ann", later, year))
+    for_hours += line(now, :paid_hours) - line(was, :paid_hours)
+    unmatched += line(now, :unmatched_pay)
+    expect line(now, :rounding) == line(was, :rounding) and line(now, :missing_pay) == 0
+  }
+
+  expect (for_hours + unmatched).units == correction.cents
+  if part_in(career.shifts(), career.days_paid_for(listed.period)) > 0.0 { expect unmatched == 0 }
 }
 
 fn expect_no_raise_if_docked_late(career: Career, due: [Slip], cents: u32) {
