@@ -1,16 +1,17 @@
 # Notes
 
 ## Open questions about the spec
-- **What do `hours` on back pay mean?** They could be hours that a raise applies to, or hours that payroll missed. They're ignored, so pay for missed hours is a raise unless they're added to the regular paycheck's `hours`. They could count as more work instead.
+None.
 
 ## Rules that must always hold
 1. An extra payday in the calendar year never appears as a raise.
-2. Back pay counts toward the period it was earned in.
+2. Back pay counts toward the period it was earned in, and only in the years of that period.
 3. A bridge's lines add up exactly to the difference in cash paid.
 4. What the records can't explain is shown as unexplained, and never as a difference in pay.
 5. For pay that doesn't change within the year, a partial year, part-time hours or unpaid leave never appears as a pay cut.
 6. No cent is lost or counted twice when a payment is shared between years.
 7. A year's only thirteenth gives a full-year employee the same rate whether it's listed for December or for the year.
+8. Putting right someone's hours, at any later date, changes no year's rate.
 
 ## Other rules
 - A record is one employee in one calendar year, so a bridge compares two people or two years of one person.
@@ -37,7 +38,8 @@
 - Under `thirteen_month`, regular pay and back pay are for 12/13 of the work, and the thirteenth installment for the rest. Each calendar month earns a 12th of it, or each of the payroll's months if one of the employee's thirteenths both starts and ends partway through a month, and isn't widened to its year. A `thirteenth` under any other basis is unexplained.
 - For widening a thirteenth to its year, as README.md describes, unpaid leave isn't earlier work, and a thirteenth with no period isn't listed for any day.
 - A month or half month of regular pay may start on any day, such as the 21st, or the last day of a month that has no such day. Half months start 14 to 16 days apart, as on the 1st and the 15th, and it takes two paychecks in a row to show any gap but 15. Paychecks that fit several schedules go by the one that fits the most. Other days, such as those of a joiner's first paycheck or of a missing one, are measured against the months of the employee's nearest whole paycheck, or the calendar's if they have none.
-- `hours` is ignored unless the payment is regular and all of its period's contracts are hourly.
+- A regular paycheck's `hours` count if all of its period's contracts are hourly. On back pay, only whether they're above 0 matters, and on any other payment they're ignored.
+- Back pay with no work in its period, after any widening, is unexplained even if it has `hours`. That includes the days of a paycheck for 0 hours.
 - Leave entries may overlap, and each day counts once. For someone who works three days a week, a week off has to be listed as Monday to Friday. Leave for part of a day can't be listed.
 - The full-time week of someone who moved office is averaged over the year's work, and printed to a hundredth of an hour.
 - Amounts may be negative, as when an overpayment is taken back, and have at most two decimal places. Halves round to even.

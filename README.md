@@ -68,15 +68,16 @@ The folder has four UTF-8 CSV files, each with a header row. Dates look like 202
 | payments.csv | `employee`, `paid_on`, `kind`, `amount`, `earned_from`, `earned_to`, `hours` |
 
 - `basis` is `hourly`, `weekly`, `biweekly`, `four_weekly`, `semimonthly`, `monthly` or `thirteen_month`.
-- `kind` is `regular`, `thirteenth`, `back_pay`, `overtime` or `bonus`. Only the first three count toward the rate.
+- `kind` is `regular`, `thirteenth`, `back_pay`, `overtime` or `bonus`. Only the first three can count toward the rate.
 - `earned_from` and `earned_to` give the period that a payment was for. Without them, those three kinds are unexplained. List whole pay periods, even for a joiner, a leaver or weekend work. Work is measured on Monday to Friday, so regular pay for a weekend alone is unexplained.
 - A thirteenth counts for its whole calendar year, and `show` lists it so, if its period is 31 days or fewer within one year, the employee worked under `thirteen_month` earlier in that year, and no other thirteenth of theirs is listed for a day in that year. Any other is taken as listed, and can look like a raise if that's less than the time that earned it. So list that time if a thirteenth comes in two parts, with a pay period that crosses New Year, or in the next year.
 - `hours` is what regular hourly pay was for. If it's blank, the contracted hours are used.
+- Back pay *corrects hours* if its `hours` are above 0, and all the work in its period, after any widening, has regular hourly paychecks that give their own `hours`. It then changes no rate. To take hours back, give positive `hours` and a negative amount. **Leave `hours` blank on a backdated raise,** or it won't count as a raise.
 
 Include January's payments for the year before, or its last days will show as work with no pay on record.
 
 ## How the rate is worked out
-A standard year is 52 weeks, 24 half months or 12 months. Each paycheck is scaled to a standard year at the office's full-time week, going by the contracted hours in its period, less unpaid leave. A year's rate is the average of those, weighted by the work that each paid for in that year, plus any back pay for that work. The day that a payment was made plays no part.
+A standard year is 52 weeks, 24 half months or 12 months. Each paycheck is scaled to a standard year at the office's full-time week, going by the contracted hours in its period, less unpaid leave. A year's rate is the average of those, weighted by the work that each paid for in that year, plus any back pay for that work that doesn't correct hours. The day that a payment was made plays no part.
 
 | Bridge line | What it holds |
 |-|-|
@@ -84,7 +85,7 @@ A standard year is 52 weeks, 24 half months or 12 months. Each paycheck is scale
 | Partial year | Time with no contract |
 | Contracted hours | Hours below or above the office's full-time week |
 | Unpaid leave | Contracted time that was taken off |
-| Hours paid above or below contract | Hourly work that differed from the contract |
+| Hours paid above or below contract | Hourly work that differed from the contract, and back pay that corrects hours, in the years that earned it |
 | Extra payday | Paychecks beyond a standard year's, such as a 27th biweekly one |
 | Pay that crosses New Year | What else differs because a paycheck was earned in one year and paid in another, and any day or two by which the calendar year differs from a standard one |
 | Back pay paid in another year | Back pay that was paid in the year, less what was earned in it |
@@ -100,7 +101,8 @@ The proofs cover every calculation that finishes. They start from an employee's 
 
 **A record's rate** is proved to be the weighted average above, rounded to a cent, and to exist just when a paycheck is for work in its year. For the same working time, it's also proved that:
 - Changing the payments' pay dates or their order changes no rate, so an extra payday is no raise.
-- Back pay changes the rate of no year outside of its period. It never lowers a rate, and taking pay back never raises one. The part of it that's for a year's work with a regular paycheck raises that year's rate by that amount, scaled to a full-time year, to within one and a half cents.
+- Back pay changes the rate of no year outside of its period. It never lowers a rate, and taking pay back never raises one. Unless it corrects hours, the part of it that's for a year's work with a regular paycheck raises that year's rate by that amount, scaled to a full-time year, to within one and a half cents.
+- Back pay that corrects hours changes no year's rate. Deciding which back pay does is only tested.
 - A payment with no period or no work in it changes no rate, and nor does overtime or a bonus.
 
 In those rules, back pay for a weekend, a deduction for days off and a year's only thirteenth have the wider periods that this page and NOTES.md describe.
@@ -118,7 +120,7 @@ In those rules, back pay for a weekend, a deduction for days off and a year's on
 **A bridge** is proved to have these:
 - Its lines add up exactly to each record's cash, and so to the difference. That cash is the sum of the payments made in the year.
 - Its first line holds the two annual rates. If one record has none, it has the other's on both sides.
-- Both unexplained lines are always there. One holds exactly the base pay that was paid in the year and has no period or no work in it. The other holds the year's work less the work that its paychecks are for, valued at the rate, less any back pay for that.
+- Both unexplained lines are always there. One holds exactly the base pay that was paid in the year and has no period or no work in it. The other holds the year's work less the work that its paychecks are for, valued at the rate, less any back pay for that. Back pay that corrects hours is taken to be for none of it.
 - A line for back pay holds what was paid in the year for matched work, less what the year earned.
 - Rounding is at most 4 cents for a full-time year of biweekly pay with no back pay. In general it's at most one cent, plus one for each base payment whose period crosses New Year, half for each back payment, and half for each full-time year of the year's work, counted once for the rate and once for each base payment that's for it.
 
@@ -126,9 +128,9 @@ In those rules, back pay for a weekend, a deduction for days off and a year's on
 
 **Only tested:**
 - Reading the files and printing, which calendar each basis has, and which kinds of payment are base pay or paychecks.
-- Widening the periods of back pay and thirteenths, and sharing a weekend's overtime across New Year.
+- Widening the periods of back pay and thirteenths, finding the back pay that corrects hours, and sharing a weekend's overtime across New Year.
 - Finding a payroll's own months and a thirteenth's, and spreading the hours paid over their days. So is the fact that working time doesn't depend on pay dates or back pay.
 - How the rest of the cash is divided among Partial year, Contracted hours, Unpaid leave, Hours paid above or below contract, Extra payday, Pay that crosses New Year, and the lines for overtime and bonuses.
 - Paydays, pay per hour, and what a full-time week accounts for.
 
-Besides examples, src/model.tests checks every bridge line and the pay per hour against a day-by-day model of generated careers. src/rules.tests pays one salary through joining, a change of hours, leave and leaving, on every basis and with months and half months that start on any day. It then moves the pay dates, adds back pay, docks days off late and loses a paycheck. A script runs 20,000 employees. By hand, 200,000 employees with 10.6 million biweekly payments took about 15 seconds and 3 GB.
+Besides examples, src/model.tests checks every bridge line and the pay per hour against a day-by-day model of generated careers. src/rules.tests pays one salary through joining, a change of hours, leave and leaving, on every basis and with months and half months that start on any day. It then moves the pay dates, adds back pay, corrects hours, lists a thirteenth for one month, docks days off late and loses a paycheck. A script runs 20,000 employees. By hand, 200,000 employees with 10.6 million biweekly payments took about 15 seconds and 3 GB.

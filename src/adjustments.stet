@@ -61,7 +61,10 @@ pub fn from_rate_to_cash(record: Record, rate: Money) -> List<Adjustment> {
     Adjustment { reason: :partial_year, amount: time.employed - rate },
     Adjustment { reason: :contract_hours, amount: time.contracted - time.employed },
     Adjustment { reason: :unpaid_leave, amount: time.after_leave - time.contracted },
-    Adjustment { reason: :paid_hours, amount: time.with_paid_hours - time.after_leave },
+    Adjustment {
+      reason: :paid_hours,
+      amount: time.with_paid_hours - time.after_leave + cash.corrected_hours,
+    },
     Adjustment { reason: :extra_payday, amount: extra_payday },
     Adjustment { reason: :year_end, amount: year_end },
     Adjustment { reason: :late_back_pay, amount: cash.late_back_pay },
@@ -115,10 +118,11 @@ fn value_time(record: Record, rate: Money) -> TimeValues {
   }
 }
 
-// The year's cash by what it was for. `base`, `overtime` and `bonus` are what was earned in the
-// year, and each `late_` amount is what was paid in it less what was earned.
+// The year's cash by what it was for. The first four amounts are what was earned in the year, and
+// each `late_` amount is what was paid in it less what was earned.
 data Cash {
-  base: Money = 0,
+  base: Money = 0,  // This leaves out the corrections of hours.
+  corrected_hours: Money = 0,
   overtime: Money = 0,
   bonus: Money = 0,
   late_paychecks: Money = 0,
@@ -129,6 +133,7 @@ data Cash {
 
 spec fn Cash.total_cents(self) -> Int {
   @base.units
+    + @corrected_hours.units
     + @overtime.units
     + @bonus.units
     + @late_paychecks.units
@@ -167,7 +172,7 @@ fn sort_cash(record: Record) -> Cash {
         cash.late_paychecks += paid - earned
       }
       :back_pay => {
-        cash.base += earned
+        if payment.corrects_hours { cash.corrected_hours += earned } else { cash.base += earned }
         cash.late_back_pay += paid - earned
       }
       :overtime => {

@@ -174,6 +174,22 @@ test "back pay can stand in for a missing paycheck" {
     == "late_back_pay -4000.00"
 }
 
+test "a correction of hours counts in the years that earned it, if any did" {
+  var timeline = employed(:hourly)
+  timeline.add_leave(span("2026-01-05", "2026-01-09"))
+  paid = every_few_days(7, date("2025-12-29"), 1, 1000)
+
+  // Three of the five working days are in 2025.
+  late = payment("2027-03-01", :back_pay, 100, "2025-12-29", "2026-01-04")
+  for_leave = payment("2027-03-01", :back_pay, 7, "2026-01-05", "2026-01-09")
+  all = paid + [late, for_leave].map(listed => Payment { ..listed, corrects_hours: true })
+  expect explained(timeline, all, 2025)
+    == "paid_hours 60.00, year_end -400.00, late_back_pay -60.00, missing_pay -51600.00"
+  expect explained(timeline, all, 2026)
+    == "unpaid_leave -1000.00, paid_hours 40.00, year_end 800.00, late_back_pay -40.00, missing_pay -50800.00"
+  expect explained(timeline, all, 2027) == "late_back_pay 100.00, unmatched_pay 7.00"
+}
+
 test "overtime with no dates, or on a weekend, isn't unexplained" {
   paid = every_month("2026-01-01", 12, 4000) + [
     Payment { paid_on: date("2026-05-05"), kind: :overtime, amount: 100, period: none },

@@ -1,9 +1,9 @@
-// Finds the work that back pay is for when its own days hold none.
+// Finds what back pay is for: which work, if its own days hold none, and whether it corrects hours.
 import ./calendar { Span }
 import ./payments { Payment }
-import ./timeline { Timeline }
+import ./timeline { Hours, Timeline }
 
-// Widens such back pay's period to take in that work. Any other payment is returned as it is.
+// Widens back pay's period to take in that work. Any other payment is returned as it is.
 // `paychecks` has the regular paychecks' periods, in order.
 pub fn matched(payment: Payment, timeline: Timeline, paychecks: [Span]) -> Payment {
   period = payment.period else return payment
@@ -43,4 +43,18 @@ fn overpaid_period(days_off: Span, timeline: Timeline, paychecks: [Span]) -> Spa
   // A paycheck with no work is unexplained, and so is taking it back.
   if overpaid.any(period => timeline.worked(period) == 0) { return none }
   if overpaid.size == 1 or whole.first.year == whole.last.year { whole } else { none }
+}
+
+// Whether it's back pay for some hours, and all of its work has paychecks whose own hours count.
+// `hourly_paychecks` has the periods of those, which don't overlap.
+pub fn corrects_hours(
+  payment: Payment,
+  hours: Hours,
+  timeline: Timeline,
+  hourly_paychecks: [Span],
+) -> Bool {
+  if payment.kind is not :back_pay or hours <= 0 { return false }
+  period = payment.period else return false
+  covered = hourly_paychecks.filter_map(paycheck => paycheck.overlap(period))
+  covered.sum(span => timeline.worked(span)) == timeline.worked(period)
 }

@@ -9,7 +9,7 @@ part proofs/payments
 
 pub type Money = Decimal(2)
 
-// Only base pay counts toward the annual rate. A paycheck is the usual pay for its period, while
+// Only base pay can count toward the annual rate. A paycheck is the usual pay for its period, while
 // back pay adds to regular pay or takes some of it back.
 pub table Kind | is_base: Bool | is_paycheck: Bool {
   regular      | true          | true
@@ -19,11 +19,21 @@ pub table Kind | is_base: Bool | is_paycheck: Bool {
   bonus        | false         | false
 }
 
-pub data Payment { paid_on: Date, kind: Kind, amount: Money, period: Span? }
+pub data Payment {
+  paid_on: Date,
+  kind: Kind,
+  amount: Money,
+  period: Span?,
+  // Back pay for more or fewer hours at the same wage, which has no part in the rate.
+  corrects_hours: Bool = false,
+} where kind is :back_pay or not corrects_hours
 
 // A payment that's matched to the work that it was for. It has no pay date, so nothing that's
 // worked out from earnings can depend on when payday fell.
-pub data Earning { kind: Kind, amount: Money, period: Span, work: Work } where work > 0
+pub data Earning { kind: Kind, amount: Money, period: Span, work: Work, corrects_hours: Bool }
+  where work > 0 and (kind is :back_pay or not corrects_hours)
+
+pub fn Earning.counts_toward_rate(self) -> Bool { @kind.is_base and not @corrects_hours }
 
 // Returns none if the payment has no period, or there was no work in it.
 pub fn Payment.earning(self, timeline: Timeline) -> Earning? {
@@ -36,7 +46,8 @@ pub fn Payment.earning(self, timeline: Timeline) -> Earning? {
 
   period = try @period
   work = @kind.work_in(period, timeline)
-  if work > 0 { Earning { kind: @kind, amount: @amount, period, work } } else { none }
+  if work == 0 { return none }
+  Earning { kind: @kind, amount: @amount, period, work, corrects_hours: @corrects_hours }
 }
 
 // Moving a payday doesn't change what a payment earned, or when.

@@ -139,15 +139,19 @@ fn Employee.set_payments(edit self, take entries: List<Entry>) {
     @timeline.measure_thirteenths_by_payroll()
   }
 
+  var hourly = List<Span>()
   for entry in entries {
     if entry.payment.kind is not :regular { continue }
     period = entry.payment.period else continue
     hours = entry.hours else continue
     @timeline.set_hours(period, hours) catch conflict { fail entry.invalid(conflict.message) }
+    if @timeline.hours_count_in(period) { hourly.push(period) }
   }
 
   for edit entry in entries {
     entry.payment = back_pay.matched(entry.payment, @timeline, periods)
+    hours = entry.hours else continue
+    entry.payment.corrects_hours = back_pay.corrects_hours(entry.payment, hours, @timeline, hourly)
   }
 
   check_total(entries, @timeline)

@@ -135,3 +135,40 @@ test "thirteen equal installments give one rate, even if months don't start on t
   bo = employees.get("bo") else panic("he has a contract")
   expect Record.of("bo", bo, each(2024..2028)).rate == 52_000
 }
+
+test "back pay corrects hours if it has some, and all its work has paychecks whose hours count" {
+  contracts = valid.contracts + """
+    bo,Leeds,2026-03-02,2026-04-08,hourly,35
+    bo,Leeds,2026-04-09,,weekly,35
+    """
+  paychecks = valid.payments + """
+    bo,2026-03-13,regular,700,2026-03-02,2026-03-08,35
+    bo,2026-03-27,regular,700,2026-03-16,2026-03-22,35
+    bo,2026-04-03,regular,700,2026-03-23,2026-03-29,
+    bo,2026-04-17,regular,700,2026-04-06,2026-04-12,35
+
+    """
+  (row, corrects_hours) = each(
+    ("back_pay,100,2026-03-03,2026-03-03,0.01", true),
+    ("back_pay,-100,2026-03-03,2026-03-03,5", true),
+    ("back_pay,100,2026-02-01,2026-03-22,5", true),   // The days with no paycheck have no work.
+    ("back_pay,100,2026-03-22,2026-03-22,5", true),   // This Sunday goes with its Friday.
+    ("back_pay,-100,2026-03-16,2026-03-16,5", true),  // This day of leave goes with its paycheck.
+    ("back_pay,100,2026-03-03,2026-03-03,0", false),
+    ("back_pay,100,2026-03-03,2026-03-03,", false),
+    ("back_pay,100,,,5", false),
+    ("back_pay,100,2026-03-20,2026-03-23,5", false),  // Monday's paycheck has no hours.
+    ("back_pay,100,2026-03-28,2026-03-28,5", false),  // Nor has that of this Saturday's Friday.
+    ("back_pay,100,2026-03-30,2026-03-30,5", false),  // This has no paycheck.
+    ("back_pay,100,2026-04-06,2026-04-06,5", false),  // Its paycheck is partly for a salary.
+    ("overtime,100,2026-03-03,2026-03-03,5", false),
+  )
+  employees = read_employees(Files {
+    ..valid,
+    contracts,
+    leave: valid.leave + "bo,2026-03-09,2026-03-16",
+    payments: paychecks + "bo,2027-01-01,{row}",
+  })
+
+  expect employees.get("bo")?.payments.last()?.corrects_hours == corrects_hours
+}

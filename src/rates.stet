@@ -40,11 +40,11 @@ pub fn annual_rate(earnings: [Earning], timeline: Timeline, year: Year) -> Money
         + top_ups.sum(part => part.annual_cents * part.work)
       == earnings[..at].sum(done => done.annual() * counted_work(done, earnings, timeline, year))
 
-    prove if not earning.kind.is_base or earning.period.overlap(whole_year) is none {
+    prove if not earning.counts_toward_rate() or earning.period.overlap(whole_year) is none {
       counted_work(earning, earnings, timeline, year) == 0
     }
 
-    if not earning.kind.is_base { continue }
+    if not earning.counts_toward_rate() { continue }
     span = earning.period.overlap(whole_year) else continue
     if earning.kind.is_paycheck {
       work = earning.kind.work_in(span, timeline)
@@ -142,7 +142,7 @@ pub fn back_pay_for_unpaid_work(earnings: [Earning], timeline: Timeline, year: Y
     invariant total.units
       == earnings[..at].sum(done => back_pay_in_gaps(done, earnings, timeline, year))
 
-    if earning.kind is not :back_pay { continue }
+    if earning.kind is not :back_pay or earning.corrects_hours { continue }
     span = earning.period.overlap(whole_year) else continue
     unpaid = earning.kind.work_in(span, timeline) - work_paid_by(paychecks, span, timeline)
     total += value_of(unpaid, earning.annual_cents())

@@ -154,15 +154,20 @@ pub fn Timeline.pay_period_ticks(self, period: Span) -> Int? {
   calendar.ticks(period)
 }
 
+// Whether a paycheck's hours count, which they do if its period's contracts are all hourly.
+pub fn Timeline.hours_count_in(self, period: Span) -> Bool {
+  @within(period).all(stretch => stretch.contract.basis is :hourly)
+}
+
 // Spreads the hours that a period's pay was for over its days, in proportion to their contracted
-// hours, so add any leave first. This does nothing unless the period's contracts are all hourly.
+// hours, so add any leave first. This does nothing unless they count.
 pub fn Timeline.set_hours(edit self, period: Span, hours: Hours) {
   require hours >= 0
 
   // However few of its days are at work, a paycheck for a long weekend's hours is accepted.
   claim if hours <= 72 { succeeds }
 
-  if @within(period).any(stretch => stretch.contract.basis is not :hourly) { return }
+  if not @hours_count_in(period) { return }
   (from, to) = @isolate(period)
 
   // A day has a fifth of the weekly hours, so both of these are five times the hours.

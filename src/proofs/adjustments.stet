@@ -63,7 +63,7 @@ spec fn rounding_limit(record: Record) -> Int {
 // Half a cent for each full-time year of its work in the year, a cent if its period crosses New
 // Year, and half a cent if it's back pay.
 spec fn allowance(earning: Earning, record: Record) -> Int {
-  if not earning.kind.is_base { return 0 }
+  if not earning.counts_toward_rate() { return 0 }
   earning.work_within(Span.of_year(record.year), record.employee.timeline)
     + (if earning.period.first.year < earning.period.last.year { 2 * full_time_year } else { 0 })
     + (if earning.kind is :back_pay { full_time_year } else { 0 })
@@ -78,7 +78,7 @@ proof fn allowances_are_positive(record: Record) {
   }
 }
 
-// The base pay that was earned in the year.
+// The base pay that was earned in the year, apart from corrections of hours.
 spec fn base_cents(record: Record) -> Int {
   record.employee.payments.sum(payment => base_part(payment, record))
 }
@@ -95,7 +95,11 @@ spec fn base_part(payment: Payment, record: Record) -> Int {
 }
 
 spec fn base_share(earning: Earning, record: Record) -> Int {
-  if earning.kind.is_base { earning.share(record.year, record.employee.timeline) } else { 0 }
+  if earning.counts_toward_rate() {
+    earning.share(record.year, record.employee.timeline)
+  } else {
+    0
+  }
 }
 
 proof fn base_part_is_a_share(payment: Payment, record: Record) {

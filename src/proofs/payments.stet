@@ -55,7 +55,7 @@ pub spec fn Payment.exact_earning(self, timeline: Timeline) -> Earning? {
   period = try @period
   work = @work(timeline)
   if 0 < work <= i128.max_value() {
-    Earning { kind: @kind, amount: @amount, period, work }
+    Earning { kind: @kind, amount: @amount, period, work, corrects_hours: @corrects_hours }
   } else {
     none
   }

@@ -20,7 +20,7 @@ pub spec fn regular_work(earnings: [Earning], timeline: Timeline, span: Span) ->
 }
 
 // The work for which an earning counts toward the year's rate. For back pay, that's the work in its
-// period and the year that has a regular paycheck.
+// period and the year that has a regular paycheck, or none if it corrects hours.
 pub spec fn counted_work(
   earning: Earning,
   earnings: [Earning],
@@ -32,7 +32,7 @@ pub spec fn counted_work(
   span = earning.period.overlap(Span.of_year(year)) else return 0
   match earning.kind {
     :regular | :thirteenth => earning.work_within(Span.of_year(year), timeline)
-    :back_pay => regular_work(earnings, timeline, span)
+    :back_pay => if earning.corrects_hours { 0 } else { regular_work(earnings, timeline, span) }
     :overtime | :bonus => 0
   }
 }
@@ -83,6 +83,7 @@ pub spec fn work_with_no_paycheck(earnings: [Earning], timeline: Timeline, span:
 }
 
 // If the earning is back pay, the cents of it that are for the year's work with no paycheck.
+// A correction of hours is only for work that has one.
 pub spec fn back_pay_in_gaps(
   earning: Earning,
   earnings: [Earning],
@@ -91,7 +92,7 @@ pub spec fn back_pay_in_gaps(
 ) -> Int {
   opaque
 
-  if earning.kind is not :back_pay { return 0 }
+  if earning.kind is not :back_pay or earning.corrects_hours { return 0 }
   span = earning.period.overlap(Span.of_year(year)) else return 0
   worth(timeline.work_in(span, :regular) - regular_work(earnings, timeline, span), earning.annual())
 }

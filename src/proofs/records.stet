@@ -167,7 +167,8 @@ pub proof fn back_pay_never_lowers_a_rate(before: Record, after: Record, at: Int
 }
 
 // Rule 2. Take the part of some back pay that's for the year's work with a paycheck, and scale it
-// up to a full-time year. The rate goes up by that, to within one and a half cents.
+// up to a full-time year. The rate goes up by that, to within one and a half cents. No part of
+// a correction of hours counts.
 pub proof fn back_pay_raises_its_own_year(
   before: Record,
   after: Record,
@@ -212,6 +213,14 @@ pub proof fn only_matched_base_pay_counts(before: Record, after: Record, at: Int
   claim if added.work(after.employee.timeline) == 0 or not added.kind.is_base {
     after.rate == before.rate
   }
+
+  one_more_payment(before, after, at)
+}
+
+// Rule 8. Back pay that corrects hours changes no year's rate, whatever its amount and pay date.
+pub proof fn correcting_hours_changes_no_rate(before: Record, after: Record, at: Int) {
+  require after.adds_to(before, at) and after.employee.payments[at].corrects_hours
+  claim after.rate == before.rate
 
   one_more_payment(before, after, at)
 }
