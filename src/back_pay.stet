@@ -46,15 +46,19 @@ fn overpaid_period(days_off: Span, timeline: Timeline, paychecks: [Span]) -> Spa
 }
 
 // Whether it's back pay for some hours, and all of its work has paychecks whose own hours count.
-// `hourly_paychecks` has the periods of those, which don't overlap.
+// `with_hours` has the periods of the regular paychecks that list hours, which don't overlap.
 pub fn corrects_hours(
   payment: Payment,
   hours: Hours,
   timeline: Timeline,
-  hourly_paychecks: [Span],
+  with_hours: [Span],
 ) -> Bool {
   if payment.kind is not :back_pay or hours <= 0 { return false }
   period = payment.period else return false
-  covered = hourly_paychecks.filter_map(paycheck => paycheck.overlap(period))
+  covered = with_hours.filter_map(paycheck => {
+    inside = try paycheck.overlap(period)
+    if timeline.hours_count_in(paycheck) { inside } else { none }
+  })
+
   covered.sum(span => timeline.worked(span)) == timeline.worked(period)
 }

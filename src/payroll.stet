@@ -130,6 +130,7 @@ fn Employee.set_payments(edit self, take entries: List<Entry>) {
   // thirteenths go by the payroll's months.
   listed = periods_of(entries, :thirteenth)
   for edit entry in entries {
+    if entry.payment.kind is not :thirteenth { continue }
     entry.payment = thirteenths.matched(entry.payment, @timeline, listed)
   }
 
@@ -139,19 +140,21 @@ fn Employee.set_payments(edit self, take entries: List<Entry>) {
     @timeline.measure_thirteenths_by_payroll()
   }
 
-  var hourly = List<Span>()
+  var with_hours = List<Span>()
   for entry in entries {
     if entry.payment.kind is not :regular { continue }
     period = entry.payment.period else continue
     hours = entry.hours else continue
     @timeline.set_hours(period, hours) catch conflict { fail entry.invalid(conflict.message) }
-    if @timeline.hours_count_in(period) { hourly.push(period) }
+    with_hours.push(period)
   }
 
   for edit entry in entries {
+    if entry.payment.kind is not :back_pay { continue }
     entry.payment = back_pay.matched(entry.payment, @timeline, periods)
     hours = entry.hours else continue
-    entry.payment.corrects_hours = back_pay.corrects_hours(entry.payment, hours, @timeline, hourly)
+    entry.payment.corrects_hours =
+      back_pay.corrects_hours(entry.payment, hours, @timeline, with_hours)
   }
 
   check_total(entries, @timeline)
