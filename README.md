@@ -72,7 +72,7 @@ The folder has four UTF-8 CSV files, each with a header row. Dates look like 202
 - `earned_from` and `earned_to` give the period that a payment was for. Without them, those three kinds are unexplained. List whole pay periods, even for a joiner, a leaver or weekend work. Work is measured on Monday to Friday, so regular pay for a weekend alone is unexplained.
 - A thirteenth counts for its whole calendar year, and `show` lists it so, if its period is 31 days or fewer within one year, the employee worked under `thirteen_month` earlier in that year, and no other thirteenth of theirs is listed for a day in that year. Any other is taken as listed, and can look like a raise if that's less than the time that earned it. So list that time if a thirteenth comes in two parts, with a pay period that crosses New Year, or in the next year.
 - `hours` is what regular hourly pay was for. If it's blank, the contracted hours are used.
-- Back pay *corrects hours* if its `hours` are above 0, and all the work in its period, after any widening, has regular hourly paychecks that give their own `hours`. It then changes no rate. To take hours back, give positive `hours` and a negative amount. **Leave `hours` blank on a backdated raise,** or it won't count as a raise.
+- Back pay *corrects hours* if its `hours` are above 0, and all the work in its period, after any widening that NOTES.md describes, has regular hourly paychecks that give their own `hours`. It then changes no rate. To take hours back, give positive `hours` and a negative amount. **Leave `hours` blank on a backdated raise,** or it won't count as a raise.
 
 Include January's payments for the year before, or its last days will show as work with no pay on record.
 
@@ -113,7 +113,7 @@ In those rules, back pay for a weekend, a deduction for days off and a year's on
 - Adding a contract gives its period the work that its hours call for, adding leave leaves its days with no work, and neither changes another day. No day is under two contracts.
 - A working day is a 260th of a year, or an equal part of its calendar month or half month. A payroll's own months and half months, and hours paid, are only tested.
 
-**A paycheck for 72 hours or fewer** is proved never to be refused for having too many. The limit above that is only tested.
+**The check on a paycheck's hours** is proved never to refuse 72 or fewer. The limit above that is only tested.
 
 **A payment that's matched to work** has shares of the years that are proved to add up to its amount. None goes to a year outside of its period, and each is in proportion to that year's work, to within a cent. Overtime or a bonus whose period has no work is also proved to count in no year outside of it, and in full if it's within one year.
 
