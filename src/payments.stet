@@ -97,6 +97,9 @@ fn Earning.earned_through(self, year: Int, timeline: Timeline) -> Money {
   so_far = Span { first: @period.first, last: Span.of_year(year).last }
   cents = i128(@amount.units).mul_div(@kind.work_in(so_far, timeline), @work, :half_even)
     else panic("a part of the amount is no larger than the amount")
+
+  // Without this step, the proof needs a long search.
+  prove cents == nearest(@amount.units * timeline.work_in(so_far, @kind.portion()), @work)
   Money.units(Int(cents))
 }
 
