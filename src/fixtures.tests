@@ -2,6 +2,7 @@
 import time { Date }
 import ./calendar { Span }
 import ./payments { Kind, Money, Payment }
+import ./salaries { Per, Salary }
 import ./timeline { Basis, Contract, Timeline, WeeklyHours }
 
 pub fn date(text: Str) -> Date { Date.parse(text) else panic("a test's date is valid") }
@@ -27,6 +28,10 @@ pub fn employed(basis: Basis, weekly_hours: WeeklyHours = 40) -> Timeline {
 
 pub fn payment(paid_on: Str, kind: Kind, amount: Money, first: Str, last: Str) -> Payment {
   Payment { paid_on: date(paid_on), kind, amount, period: span(first, last) }
+}
+
+pub fn salary(from: Str, amount: Money, per: Per = :year) -> Salary {
+  Salary { from: date(from), amount, per }
 }
 
 // Paychecks for periods of `days` days from `start`, each paid `lag` days after its period ends.

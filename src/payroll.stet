@@ -1,18 +1,28 @@
-// Reads the four CSV files, and refuses data that would make a comparison wrong.
+// Reads the CSV files, and refuses data that would make a comparison wrong.
 import csv
 import time { Date }
 import ./back_pay
 import ./calendar { Span }
 import ./pay_periods
 import ./payments { Kind, Money, Payment }
+import ./salaries { History, Per, Salary }
 import ./thirteenths
 import ./timeline { Basis, Contract, FullTimeWeek, Hours, Timeline, WeeklyHours }
 
-// The text of each file.
-pub data Files { offices: Text, contracts: Text, leave: Text, payments: Text }
+// The text of each file. The salaries are only given to compare on agreed pay.
+pub data Files {
+  offices: Text,
+  contracts: Text,
+  leave: Text,
+  payments: Text,
+  salaries: Text? = none,
+}
 
-// The payments are in the order that they were paid.
-pub data Employee { timeline: Timeline, payments: List<Payment> = [] }
+pub data Employee {
+  timeline: Timeline,
+  payments: List<Payment> = [],  // These are in the order that they were paid.
+  agreed_pay: History? = none,   // With salaries, everyone has this, even if they have no row.
+}
 
 pub data Invalid { file: Text, line: Int, message: Text }
 
@@ -42,10 +52,13 @@ data PaymentRow {
   hours: PaidHours?,
 }
 
+data SalaryRow { employee: Name, from: Date, amount: Money, per: Per }
+
 OfficeRow is csv.Csv
 ContractRow is csv.Csv
 LeaveRow is csv.Csv
 PaymentRow is csv.Csv
+SalaryRow is csv.Csv
 
 // What's wrong with the row that's being read.
 data BadRow { message: Text }
@@ -61,6 +74,7 @@ const max_total: Money = 10_000_000_000_000
 // Returns the employees by name, in the order that contracts.csv first lists them.
 pub fn read_employees(files: Files) -> Map<Text, Employee> {
   var employees = read_contracts(files.contracts, read_offices(files.offices))
+  if files.salaries is some(text) { read_salaries(text, edit employees) }
 
   for_each_row<LeaveRow>("leave.csv", files.leave, (row, _) => {
     edit employee = employees.get(row.employee) else fail no_contract(row.employee)
@@ -108,6 +122,35 @@ fn read_contracts(text: Str, weeks: Map<Text, FullTimeWeek>) -> Map<Text, Employ
   })
 
   employees
+}
+
+fn read_salaries(text: Str, edit employees: Map<Text, Employee>) {
+  var listed = Map<Text, Map<Date, Salary>>()
+  for_each_row<SalaryRow>("salaries.csv", text, (row, _) => {
+    if not employees.has(row.employee) { fail no_contract(row.employee) }
+    salary = row.salary()
+    edit own = listed.get_or_insert(row.employee, Map())
+    if own.has(row.from) {
+      fail BadRow { message: "{row.employee} already has a row from {row.from}" }
+    }
+
+    own[row.from] = salary
+  })
+
+  for name, edit employee in employees {
+    own = listed.get(name)?.values() else []
+    employee.agreed_pay =
+      History.of(own.sorted_by(salary => salary.from), employee.timeline.contracts())
+  }
+}
+
+fn SalaryRow.salary(self) -> Salary {
+  if not (0 < @amount <= @per.limit) {
+    limit = @per.limit.text().with_commas()
+    fail BadRow { message: "amount: must be above 0 and at most {limit} per {@per.name}" }
+  }
+
+  Salary { from: @from, amount: @amount, per: @per }
 }
 
 fn PaymentRow.payment(self) -> Payment {

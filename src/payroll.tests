@@ -108,6 +108,31 @@ test "a bad payment is refused" {
   expect complaint(Files { ..valid, payments: valid.payments + row }) == "payments.csv:3: {message}"
 }
 
+test "salaries come in any order, and are read like the other files" {
+  text = "Per, AMOUNT ,from,employee,note\nhour,10000,2027-01-01, ann ,\nyear,100000000,2026-01-01,ann,\n"
+  contracts = valid.contracts + "bo,Leeds,2026-01-01,,monthly,35"
+  employees = read_employees(Files { ..valid, contracts, salaries: text })
+  ann = employees.get("ann")?.agreed_pay else panic("the salaries were read")
+  expect [2026, 2027].map(year => ann.closing_term(year)?.annual) == [100_000_000, 18_200_000]
+  expect employees.get("bo")?.agreed_pay is some(bo) and bo.closing_term(2026) is none
+}
+
+test "a bad salary is refused" {
+  for_year = "amount: must be above 0 and at most 100,000,000.00 per year"
+  for_hour = "amount: must be above 0 and at most 10,000.00 per hour"
+  (row, message) = each(
+    ("bo,2026-07-01,1,year", "bo isn't in contracts.csv"),
+    ("ann,2026-07-01,0,year", for_year),
+    ("ann,2026-07-01,100000000.01,year", for_year),
+    ("ann,2026-07-01,-0.01,hour", for_hour),
+    ("ann,2026-07-01,10000.01,hour", for_hour),
+    ("ann,2026-07-01,1,month", "per: must be one of the allowed values (year, hour)"),
+    ("ann,2026-01-01,20,hour", "ann already has a row from 2026-01-01"),
+  )
+  text = "employee,from,amount,per\nann,2026-01-01,20,hour\n{row}"
+  expect complaint(Files { ..valid, salaries: text }) == "salaries.csv:3: {message}"
+}
+
 test "two thirteenth installments for one day are refused, in either order" {
   rows = [
     "ann,2026-06-30,thirteenth,1,2026-01-01,2026-06-30,\n",

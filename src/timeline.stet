@@ -203,6 +203,13 @@ pub fn Timeline.only_calendar_in(self, span: Span) -> Calendar? {
   }
 }
 
+// They're in order.
+pub fn Timeline.contracts(self) -> List<Contract> {
+  var contracts = @stretches.map(stretch => stretch.contract)
+  contracts.dedup()
+  contracts
+}
+
 pub fn Timeline.has_contract_in(self, span: Span) -> Bool { not @within(span).is_empty() }
 
 pub fn Timeline.is_employed_throughout(self, span: Span) -> Bool {
