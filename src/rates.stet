@@ -151,7 +151,7 @@ pub fn back_pay_for_unpaid_work(earnings: [Earning], timeline: Timeline, year: Y
   total
 }
 
-fn regular_paychecks_in(span: Span, earnings: [Earning]) -> List<Earning> {
+pub fn regular_paychecks_in(span: Span, earnings: [Earning]) -> List<Earning> {
   claim every timeline: Timeline {
     every inside: Span {
       if span.first <= inside.first and inside.last <= span.last {
@@ -165,7 +165,7 @@ fn regular_paychecks_in(span: Span, earnings: [Earning]) -> List<Earning> {
 }
 
 // No work is counted twice, since two paychecks of one kind can't be for the same day.
-fn work_paid_by(paychecks: [Earning], span: Span, timeline: Timeline) -> Work {
+pub fn work_paid_by(paychecks: [Earning], span: Span, timeline: Timeline) -> Work {
   claim result == paychecks.sum(paycheck => paycheck.work_within(span, timeline))
   claim result >= 0
 

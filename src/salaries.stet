@@ -1,8 +1,8 @@
 // The pay that one employee agreed to on each day under contract.
 import time { Date, Year }
 import ./calendar { Span }
-import ./payments { Money }
-import ./timeline { Contract, FullTimeWeek, Hours }
+import ./payments { Kind, Money }
+import ./timeline { Contract, FullTimeWeek, Hours, Timeline }
 
 pub table Per | limit: Money {
   year        | 100_000_000
@@ -75,6 +75,20 @@ pub fn History.closing_term(self, year: Year) -> Term? {
   terms =
     @within(whole_year).filter(term => (term.span.overlap(whole_year)?.working_days() else 0) > 0)
   if terms.all(term => term.is_covered) { terms.last() } else { none }
+}
+
+// Work times its annual pay in cents, so a cent is `full_time_year` of these.
+pub type Value = i128
+
+// The work in the span that this kind of payment is for, at each day's agreed pay.
+pub fn History.value_of(self, kind: Kind, span: Span, timeline: Timeline) -> Value {
+  var total: Value = 0
+  for term in @within(span) {
+    inside = term.span.overlap(span) else panic("these terms overlap the span")
+    total += kind.work_in(inside, timeline) * term.annual.units
+  }
+
+  total
 }
 
 // The terms that have a day in the span.

@@ -1,0 +1,89 @@
+// Compares what an employee was paid with what their work is worth at the agreed pay.
+import time { Year }
+import ./calendar { Span }
+import ./payments { Earning, Money }
+import ./rates
+import ./salaries { History, Value }
+import ./timeline { Timeline, full_time_year }
+
+// A load such as 20/35 is rounded down, which leaves half a cent just short of a half. Rounding to
+// this part of a cent first restores it.
+const parts_per_cent = 100_000
+
+// The paycheck's work at each day's agreed pay, to the nearest cent.
+pub fn amount_for(paycheck: Earning, history: History, timeline: Timeline) -> Money {
+  value = history.value_of(paycheck.kind, paycheck.period, timeline)
+  parts = value.div_round(full_time_year / parts_per_cent, :half_even) else never
+  Money.units(Int(parts.div_round(parts_per_cent, :half_even) else never))
+}
+
+// One year's base pay, set against the agreed pay.
+pub data Comparison {
+  worked: Money,  // The year's work at each day's agreed pay.
+  over_agreed: Money,
+  // What sharing paychecks by work gives the year, beyond its own days' agreed pay.
+  shifted: Money,
+  missing_pay: Money,  // This is below 0 if pay is missing.
+}
+
+pub fn compare(
+  earnings: [Earning],
+  history: History,
+  timeline: Timeline,
+  year: Year,
+) -> Comparison {
+  whole_year = Span.of_year(year)
+  regular = rates.regular_paychecks_in(whole_year, earnings)
+  var paid_for: Value = 0, over_agreed: Money = 0, shifted: Money = 0, for_unpaid_work: Money = 0
+  for earning in earnings {
+    if not earning.counts_toward_rate() { continue }
+    span = earning.period.overlap(whole_year) else continue
+    if earning.kind.is_paycheck {
+      paid_for += history.value_of(earning.kind, span, timeline)
+      over_agreed += difference(earning, history, timeline).share_in(year, timeline)
+      shifted += shift_into(span, earning, history, timeline)
+    } else {
+      top_up = top_up(earning, regular, timeline, year)
+      over_agreed += top_up
+      for_unpaid_work += earning.share_in(year, timeline) - top_up
+    }
+  }
+
+  worked = history.value_of(:regular, whole_year, timeline)
+    + history.value_of(:thirteenth, whole_year, timeline)
+  Comparison {
+    worked: to_money(worked),
+    over_agreed,
+    shifted,
+    missing_pay: for_unpaid_work - to_money(worked - paid_for),
+  }
+}
+
+// What the paycheck paid beyond its agreed amount, as an earning for the same work.
+fn difference(paycheck: Earning, history: History, timeline: Timeline) -> Earning {
+  Earning { ..paycheck, amount: paycheck.amount - amount_for(paycheck, history, timeline) }
+}
+
+// A paycheck is shared by work, which gives a part of its period more or less than the agreed pay
+// for those days if that changes within it.
+fn shift_into(part: Span, paycheck: Earning, history: History, timeline: Timeline) -> Money {
+  by_work = history.value_of(paycheck.kind, paycheck.period, timeline)
+      .mul_div(paycheck.kind.work_in(part, timeline), paycheck.work, :half_even)
+    else panic("a part of the value is no larger than the value")
+  to_money(by_work) - to_money(history.value_of(paycheck.kind, part, timeline))
+}
+
+// The part of the year's share of back pay that's for work with one of these regular paychecks.
+fn top_up(back_pay: Earning, regular: [Earning], timeline: Timeline, year: Year) -> Money {
+  span = back_pay.period.overlap(Span.of_year(year)) else return 0
+  paid = rates.work_paid_by(regular, span, timeline)
+
+  // Valuing the unpaid work could leave a cent of rounding here.
+  if paid == 0 { return 0 }
+  unpaid = back_pay.kind.work_in(span, timeline) - paid
+  back_pay.share_in(year, timeline) - rates.value_of(unpaid, back_pay.annual_cents())
+}
+
+fn to_money(value: Value) -> Money {
+  Money.units(Int(value.div_round(full_time_year, :half_even) else never))
+}
