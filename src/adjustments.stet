@@ -1,4 +1,5 @@
 // Lists what lies between a record's annual rate and the cash that was paid in its year.
+import ./agreed { Comparison }
 import ./calendar { Span, ticks_per_year }
 import ./payments { Earning, Money, Payment, is_within }
 import ./rates
@@ -12,6 +13,7 @@ pub table Reason | label: Str                                | is_unexplained: B
   contract_hours | "Contracted hours"
   unpaid_leave   | "Unpaid leave"
   paid_hours     | "Hours paid above or below contract"
+  pay_changes    | "Pay changes during the year"
   extra_payday   | "Extra payday"
   year_end       | "Pay that crosses New Year"
   late_back_pay  | "Back pay paid in another year"
@@ -19,8 +21,14 @@ pub table Reason | label: Str                                | is_unexplained: B
   bonus          | "Bonus"
   late_extras    | "Overtime or bonus paid in another year"
   rounding       | "Rounding"
+  over_agreed    | "Unexplained: pay above or below agreed"  | true
   unmatched_pay  | "Unexplained: pay with no matching work"  | true
   missing_pay    | "Unexplained: work with no pay on record" | true
+}
+
+// Whether a bridge has this line even if it's zero.
+pub fn Reason.is_always_shown(self, on_agreed_pay: Bool) -> Bool {
+  @is_unexplained and (on_agreed_pay or self is not :over_agreed)
 }
 
 pub data Adjustment { reason: Reason, amount: Money }
@@ -39,15 +47,13 @@ pub fn from_rate_to_cash(record: Record, rate: Money) -> List<Adjustment> {
   time = value_time(record, rate)
   cash = sort_cash(record)
   extra_payday = extra_payday(record)
-
-  timeline = record.employee.timeline
-  missing_pay = rates.back_pay_for_unpaid_work(record.earnings, timeline, record.year)
-    - rates.value_of(rates.unpaid_work(record.earnings, timeline, record.year), rate.units)
+  pay = compare_pay(record, rate)
 
   // A calendar year of weekly pay earns for a day or two more than 52 weeks, and that pay waits for
   // the extra payday. So for steady pay, these parts cancel out.
-  var year_end = cash.late_paychecks - extra_payday + time.worked - time.with_paid_hours
-  var rounding = cash.base - (time.worked + missing_pay)
+  var year_end =
+    cash.late_paychecks - extra_payday + time.worked - time.with_paid_hours + pay.shifted
+  var rounding = cash.base - (pay.worked + pay.over_agreed + pay.shifted + pay.missing_pay)
 
   proof rounding_is_small(record, rate)
 
@@ -65,6 +71,7 @@ pub fn from_rate_to_cash(record: Record, rate: Money) -> List<Adjustment> {
       reason: :paid_hours,
       amount: time.with_paid_hours - time.after_leave + cash.corrected_hours,
     },
+    Adjustment { reason: :pay_changes, amount: pay.worked - time.worked },
     Adjustment { reason: :extra_payday, amount: extra_payday },
     Adjustment { reason: :year_end, amount: year_end },
     Adjustment { reason: :late_back_pay, amount: cash.late_back_pay },
@@ -72,9 +79,26 @@ pub fn from_rate_to_cash(record: Record, rate: Money) -> List<Adjustment> {
     Adjustment { reason: :bonus, amount: cash.bonus },
     Adjustment { reason: :late_extras, amount: cash.late_extras },
     Adjustment { reason: :rounding, amount: rounding },
+    Adjustment { reason: :over_agreed, amount: pay.over_agreed },
     Adjustment { reason: :unmatched_pay, amount: cash.unmatched },
-    Adjustment { reason: :missing_pay, amount: missing_pay },
+    Adjustment { reason: :missing_pay, amount: pay.missing_pay },
   ]
+}
+
+// With no agreed pay, every day's pay is taken to be the rate, which comes from what was paid.
+fn compare_pay(record: Record, rate: Money) -> Comparison {
+  (timeline, year) = (record.employee.timeline, record.year)
+  if record.employee.agreed_pay is some(history) {
+    return agreed.compare(record.earnings, history, timeline, year)
+  }
+
+  Comparison {
+    worked: rates.value_of(timeline.worked(Span.of_year(year)), rate.units),
+    over_agreed: 0,
+    shifted: 0,
+    missing_pay: rates.back_pay_for_unpaid_work(record.earnings, timeline, year)
+      - rates.value_of(rates.unpaid_work(record.earnings, timeline, year), rate.units),
+  }
 }
 
 // What the year's time is worth, as each thing is taken into account in turn. All but `worked` are

@@ -53,7 +53,9 @@ pub fn bridge(from: Record, to: Record) -> List<Line> {
     }
 
     line = Line { cause: :adjustment(step.reason), from: step.amount, to: to_steps[at].amount }
-    if line.from != 0 or line.to != 0 or step.reason.is_unexplained { lines.push(line) }
+    if line.from != 0 or line.to != 0 or step.reason.is_always_shown(from.is_on_agreed_pay()) {
+      lines.push(line)
+    }
   }
 
   lines

@@ -45,11 +45,23 @@ data Extra {
   hours: u8? = none,
 }
 
+type AnnualCents = Int where 1 <= it <= 30_000_000
+
+// A row of salaries.csv, which starts `gap` days after the last. A wage is a 2,000th of `cents`.
+data Agreement { gap: Days, cents: AnnualCents, is_wage: Bool }
+
 data Career { jobs: (Job, Job), leaves: [(Days, u8); 2], extras: [Extra; 3] }
 
 data Term { first: Date, last: Date, job: Job }
 data Slip { paid_on: Date, kind: Kind, cents: Int, period: (Date, Date)?, hours: Int? = none }
-data World { terms: List<Term>, leaves: List<(Date, Date)>, slips: List<Slip> }
+data Salary { from: Date, cents: Int, is_wage: Bool }
+
+data World {
+  terms: List<Term>,
+  leaves: List<(Date, Date)>,
+  slips: List<Slip>,
+  salaries: List<Salary> = [],
+}
 
 const start = Date { year: 2025, month: 6, day: 1 }
 
@@ -236,6 +248,7 @@ data Pay {
   cash: Int = 0,
   unmatched: Int = 0,
   base_for_rate: F64 = 0.0,
+  top_ups: F64 = 0.0,  // The part of that which is back pay.
   unpaid_back_pay: F64 = 0.0,
   corrected_hours: F64 = 0.0,
   shared_corrections: Int = 0,  // Each that crosses New Year has a share that's rounded.
@@ -341,6 +354,7 @@ fn World.pay(self, all_days: [Day], year: Int) -> Pay {
         covered =
           total(days, day => if slip.covers(day.date) { paid_part(day, regular) } else { 0.0 })
         pay.base_for_rate += F64(slip.cents) * covered / whole
+        pay.top_ups += F64(slip.cents) * covered / whole
         pay.unpaid_back_pay += earned - F64(slip.cents) * covered / whole
         pay.late_back_pay += F64(paid) - earned
       }
@@ -414,6 +428,7 @@ fn expected_line(reason: Reason, rate: F64, time: Time, pay: Pay, extra_payday: 
       rate * (time.worked - (time.contracted - time.leave)) + pay.corrected_hours,
       1.0 + F64(pay.shared_corrections),
     )
+    :pay_changes | :over_agreed => (0.0, 0.0)
     :extra_payday => (extra_payday, 0.0)
     :year_end => (pay.late_paychecks + rate * beyond_standard - extra_payday, 4.0)
     :late_back_pay => (pay.late_back_pay, 3.0)
@@ -506,4 +521,136 @@ test "the model agrees on years that have an extra payday, with and without leav
   world = career.world()
   expect world.extra_payday(world.days(), 2026) > 0
   expect_agreement(career)
+}
+
+// The rest of this file is about comparing on agreed pay.
+
+fn salaries_of(agreements: [Agreement]) -> List<Salary> {
+  var salaries = List<Salary>(), from = plus(start, -100)
+  for agreement in agreements {
+    from = plus(from, 1 + agreement.gap)
+    cents = if agreement.is_wage { agreement.cents.ceil_div(2000) } else { agreement.cents }
+    salaries.push(Salary { from, cents, is_wage: agreement.is_wage })
+  }
+
+  salaries
+}
+
+fn World.agreed_files(self) -> payroll.Files {
+  rows = @salaries.reversed().map(salary => {
+    "ann,{salary.from},{Money.units(salary.cents)},{if salary.is_wage { "hour" } else { "year" }}\n"
+  })
+
+  payroll.Files { ..@files(), salaries: "employee,from,amount,per\n" + rows.join("") }
+}
+
+fn World.agreed_pay(self, day: Day) -> F64 {
+  salary = @salaries.last_where(salary => salary.from <= day.date) else @salaries[0]
+  F64(salary.cents) * if salary.is_wage { 52.0 * day.office_week } else { 1.0 }
+}
+
+// A year's work and its matched paychecks at the agreed pay, in cents.
+data Agreed {
+  worked: F64,
+  paid_for: F64 = 0.0,
+  differences: F64 = 0.0,
+  shifted: F64 = 0.0,
+  // The agreed amounts that are so near half a cent that they could go either way.
+  halves: F64 = 0.0,
+  paychecks: F64 = 0.0,
+  crossing: F64 = 0.0,  // The paychecks that have work in another year too.
+}
+
+fn World.agreed(self, all_days: [Day], year: Int) -> Agreed {
+  days = all_days.filter(day => day.date.year == year)
+  var agreed = Agreed { worked: total(days, day => day.worked * @agreed_pay(day)) }
+  for slip in @paychecks(all_days) {
+    work = total(days, day => slip.pays_for(day))
+    if work == 0.0 { continue }
+
+    part = work / total(all_days, day => slip.pays_for(day))
+    whole = total(all_days, day => slip.pays_for(day) * @agreed_pay(day))
+    in_year = total(days, day => slip.pays_for(day) * @agreed_pay(day))
+    agreed.paid_for += in_year
+    agreed.differences += (F64(slip.cents) - whole.round()) * part
+    agreed.shifted += whole * part - in_year
+    agreed.paychecks += 1.0
+    if (whole - whole.floor() - 0.5).abs() < 0.000_1 { agreed.halves += 1.0 }
+    if part < 1.0 { agreed.crossing += 1.0 }
+  }
+
+  agreed
+}
+
+// Like `expected_line`. Each of the three extras can be back pay, with a cent or two of rounding.
+fn Agreed.expected_line(
+  self,
+  reason: Reason,
+  rate: F64,
+  time: Time,
+  pay: Pay,
+  extra_payday: F64,
+) -> (F64, F64) {
+  (cents, tolerance) = expected_line(reason, rate, time, pay, extra_payday)
+  match reason {
+    :pay_changes => (@worked - rate * time.worked, 1.0)
+    :year_end => (cents + @shifted, tolerance + @crossing)
+    :rounding => (0.0, 1.0 + 0.5 * @paychecks + 3.0 * @crossing)
+    :over_agreed =>
+      (@differences + pay.top_ups, @halves + @crossing + if pay.top_ups == 0.0 { 0.0 } else { 4.0 })
+    :missing_pay => (pay.unpaid_back_pay - (@worked - @paid_for), tolerance)
+    else => (cents, tolerance)
+  }
+}
+
+fn expect_agreement_on_agreed_pay(career: Career, agreements: [Agreement]) {
+  world = World { ..career.world(), salaries: salaries_of(agreements) }
+  days = world.days()
+  employees = payroll.read_employees(world.agreed_files())
+  ann = employees.get("ann") else panic("she has a contract")
+  for year in 2025..=2027 {
+    record = Record.of("ann", ann, year)
+    in_year = days.filter(day => day.date.year == year)
+    if in_year.is_empty() or in_year[0].date < world.salaries[0].from {
+      expect record.rate is none and record.hourly_rate() is none
+      continue
+    }
+
+    last = in_year[in_year.size - 1]
+    rate = world.agreed_pay(last)
+    (some(annual), some(hourly)) = (record.rate, record.hourly_rate()) else panic("she has a rate")
+    expect is_near(annual, rate, 0.0) and is_near(hourly, rate / (52.0 * last.office_week), 0.5)
+
+    (time, pay, agreed) = (world.time(days, year), world.pay(days, year), world.agreed(days, year))
+    extra_payday = F64(world.extra_payday(days, year))
+    steps = adjustments.from_rate_to_cash(record, annual)
+    expect (annual + steps.sum(step => step.amount)).units == pay.cash
+    for step in steps {
+      (cents, tolerance) = agreed.expected_line(step.reason, rate, time, pay, extra_payday)
+      if not is_near(step.amount, cents, tolerance) {
+        panic("in {year}, {step.reason.label} is {step.amount}, but should be {cents} cents")
+      }
+    }
+  }
+}
+
+test "on agreed pay, rates and lines agree with the model" (
+  career: Career,
+  agreements: [Agreement; 4],
+) {
+  expect_agreement_on_agreed_pay(career, agreements)
+}
+
+test "the model agrees on a change of pay around New Year, on every basis" (
+  career: Career,
+  cents: (AnnualCents, AnnualCents),
+  is_wage: Bool,
+  days: FewDays,
+) {
+  // The change is from 12 December 2025 to 21 January 2026.
+  job = Job { ..career.jobs.0, basis: each(Basis.all), days: 100 }
+  expect_agreement_on_agreed_pay(Career { ..career, jobs: (job, career.jobs.1) }, [
+    Agreement { gap: 0, cents: cents.0, is_wage },
+    Agreement { gap: 292 + days, cents: cents.1, is_wage },
+  ])
 }

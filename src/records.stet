@@ -33,7 +33,11 @@ pub type Record {
   // These hold for every record that a command prints, so the rules in proofs/records do too.
   claim @earnings
     == @employee.payments.filter_map(payment => earning_in(payment, @employee.timeline, @year))
-  claim rates.is_rate_of(@rate, @earnings, @employee.timeline, @year)
+  claim if @employee.agreed_pay is some(history) {
+    @rate == history.closing_term(@year)?.annual
+  } else {
+    rates.is_rate_of(@rate, @earnings, @employee.timeline, @year)
+  }
 
 pub fn Record.of(name: Str, employee: read Employee, year: Year) -> Record {
   claim result.year == year and identical(result.employee, employee)
@@ -43,9 +47,17 @@ pub fn Record.of(name: Str, employee: read Employee, year: Year) -> Record {
     if period.touches(year) { payment.earning(employee.timeline) } else { none }
   })
 
-  rate = rates.annual_rate(earnings, employee.timeline, year)
+  rate = if employee.agreed_pay is some(history) {
+    history.closing_term(year)?.annual
+  } else {
+    rates.annual_rate(earnings, employee.timeline, year)
+  }
+
   Record { name, year, employee, earnings, rate }
 }
+
+// Whether its rate comes from the agreed pay, and not from paychecks.
+pub fn Record.is_on_agreed_pay(self) -> Bool { @employee.agreed_pay is not none }
 
 // Whether the employee had neither a contract nor a payment in the year.
 pub fn Record.is_empty(self) -> Bool {
@@ -105,11 +117,16 @@ pub fn Record.paydays(self) -> Int {
 // An average of hours. Rounding it to hundredths would look like a difference in pay per hour.
 pub type AverageHours = Decimal(12)
 
-// For someone who moved office, this is the average over the year's work.
+// For someone who moved office, this is the average over the year's work, or on agreed pay, the
+// week on the day that gives the rate.
 pub fn Record.full_time_week(self) -> AverageHours? {
+  scale = AverageHours(1).units / Hours(1).units
+  if @employee.agreed_pay is some(history) {
+    return AverageHours.units((try history.closing_term(@year)).full_time_week.units * scale)
+  }
+
   whole_year = Span.of_year(@year)
   weeks = @employee.timeline.worked_times_week(whole_year)
-  scale = AverageHours(1).units / Hours(1).units
   AverageHours.units(
     Int(try weeks.mul_div(scale, @employee.timeline.worked(whole_year), :half_even))
   )

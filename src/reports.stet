@@ -150,7 +150,7 @@ fn rate_change(before: Money, after: Money) -> Text {
 
 fn week_change(from: Record, to: Record, rate: Money, rate_gap: Money) -> Text {
   (some(before), some(after)) = (from.full_time_week(), to.full_time_week()) else {
-    panic("a record with a rate has work in its year")
+    panic("a record with a rate has a full-time week")
   }
 
   if before == after { return "" }
