@@ -59,4 +59,5 @@ None.
 - A paycheck's agreed amount is its work at each day's agreed pay, and its difference from that is shared between years by work. The share of a year with no rate isn't shown.
 - An agreed amount that ends in half a cent rounds to even, so a payroll that rounds halves up can be a cent over agreed. Anything within five millionths of a cent of a half counts as one.
 - A year's share of back pay is over agreed if it's for work with a regular paycheck, and reduces the missing pay if it isn't. Back pay that corrects hours isn't compared with the agreed pay, and nor is overtime or a bonus.
+- `rates --csv` doesn't put quotes around a row for having a negative amount, as it does without `--agreed`.
 - `per` needn't match the contract's `basis`, and a row may start on a day with no contract.

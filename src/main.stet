@@ -3,38 +3,49 @@ import cli
 import io
 import system
 import time { Year }
+import ./calendar { Span }
 import ./payroll { Employee }
 import ./records { Record, RecordId }
 import ./reports
 
 // Puts hourly, weekly and monthly pay on one full-time yearly basis.
-// FOLDER holds offices.csv, contracts.csv, leave.csv and payments.csv.
+// FOLDER holds offices.csv, contracts.csv, leave.csv and payments.csv, and for --agreed,
+// salaries.csv.
 type Command =
-  | rates(folder: cli.File, years: Years, RatesOptions)     // list everyone's annual rate
-  | show(folder: cli.File, record: RecordId)                // explain one record, such as ann:2026
-  | bridge(folder: cli.File, from: RecordId, to: RecordId)  // explain the gap between two records
+  // list everyone's annual rate
+  | rates(folder: cli.File, years: Years, RatesOptions)
+  // explain one record, such as ann:2026
+  | show(folder: cli.File, record: RecordId, Options)
+  // explain the gap between two records
+  | bridge(folder: cli.File, from: RecordId, to: RecordId, Options)
 
 type Years = List<Year> where it.size > 0, "give at least one year"
 
 data RatesOptions {
-  csv: Bool,  // print CSV for a spreadsheet
+  csv: Bool,     // print CSV for a spreadsheet
+  agreed: Bool,  // compare on the agreed pay in salaries.csv
+}
+
+data Options {
+  agreed: Bool,  // compare on the agreed pay in salaries.csv
 }
 
 Command is cli.Cli
 
 data NoRecord { message: Text }
 
-fn load(folder: Path) -> Map<Text, Employee> {
+fn load(folder: Path, on_agreed_pay: Bool) -> Map<Text, Employee> {
   payroll.read_employees(payroll.Files {
     offices: io.read_text("{folder}/offices.csv"),
     contracts: io.read_text("{folder}/contracts.csv"),
     leave: io.read_text("{folder}/leave.csv"),
     payments: io.read_text("{folder}/payments.csv"),
+    salaries: if on_agreed_pay { io.read_text("{folder}/salaries.csv") } else { none },
   })
 }
 
 fn list_rates(employees: Map<Text, Employee>, years: [Year], options: RatesOptions) -> Text {
-  var list = reports.RateList.new()
+  var list = reports.RateList.new(options.agreed)
   for name, employee in employees {
     for year in years {
       record = Record.of(name, employee, year)
@@ -49,22 +60,35 @@ fn find(employees: Map<Text, Employee>, id: RecordId) -> Record {
   employee = employees.get(id.employee)
     else fail NoRecord { message: "{id.employee} isn't in contracts.csv" }
   record = Record.of(id.employee, employee, id.year)
-  if record.is_empty() {
-    fail NoRecord { message: "{id.employee} has no contract or payment in {id.year}" }
+  if record.is_on_agreed_pay() and record.rate is none {
+    fail NoRecord { message: "{id} has no rate: {why_no_agreed_rate(record)}" }
   }
 
+  if record.is_empty() { fail NoRecord { message: nothing_in(id) } }
   record
+}
+
+fn nothing_in(id: RecordId) -> Text { "{id.employee} has no contract or payment in {id.year}" }
+
+fn why_no_agreed_rate(record: Record) -> Text {
+  if record.is_empty() { return nothing_in(record.id()) }
+  if record.employee.timeline.employed(Span.of_year(record.year)) == 0 {
+    "its year has no weekday under contract"
+  } else {
+    "no row of salaries.csv covers its first weekday under contract"
+  }
 }
 
 fn run(command: Command) -> Text {
   match command {
-    :rates(folder, years, options) => list_rates(load(folder.path()), years, options)
-    :show(folder, id) => {
-      employees = load(folder.path())
+    :rates(folder, years, options) =>
+      list_rates(load(folder.path(), options.agreed), years, options)
+    :show(folder, id, options) => {
+      employees = load(folder.path(), options.agreed)
       reports.statement(find(employees, id))
     }
-    :bridge(folder, from, to) => {
-      employees = load(folder.path())
+    :bridge(folder, from, to, options) => {
+      employees = load(folder.path(), options.agreed)
       reports.bridge(find(employees, from), find(employees, to))
     }
   }

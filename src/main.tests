@@ -1,12 +1,14 @@
 // These tests run the real main on a simulated machine that has the sample's files.
 import csv
 import server/scenarios { CommandResult, run_command, start_command, write_file }
-import ./fixtures { date, every_month }
+import ./fixtures { date, every_few_days, every_month }
+import ./payments as pay { Money, Payment }
 
 const offices: [u8] = embed "../sample/offices.csv"
 const contracts: [u8] = embed "../sample/contracts.csv"
 const leave: [u8] = embed "../sample/leave.csv"
 const payments: [u8] = embed "../sample/payments.csv"
+const salaries: [u8] = embed "../sample/salaries.csv"
 
 fn with_sample(scene: fn()) {
   files: [(Str, [u8])] = [
@@ -80,6 +82,10 @@ test "CSV keeps an id as it is, unless a spreadsheet would run it" with scenario
     ]))
     rows = csv.rows(run_command("rates sample 2010 --csv").stdout, ',')
     expect rows.map(row => row[0]) == ["employee", "e1042", "'=1+1"]
+
+    write_file("sample/salaries.csv", salaries)
+    agreed = csv.rows(run_command("rates sample 2010 --csv --agreed").stdout, ',')
+    expect agreed.map(row => row[0]) == ["employee", "e1042", "'=1+1"]
   })
 }
 
@@ -445,5 +451,340 @@ test "back pay corrects hours only if both it and the paychecks have them" with 
       no_hours,2025,2000.00,1,52000.00,25.00,0.00,0.00
       no_paycheck,2025,4000.00,1,52000.00,25.00,0.00,0.00
       """)
+  })
+}
+
+// The same bank with a salary history, and two offices: A has a 40-hour week, and B a 35-hour one.
+fn with_salaries(
+  salary_rows: Str,
+  contract_rows: Str,
+  leave_rows: Str,
+  payment_rows: Str,
+  scene: fn(),
+) {
+  with_bank(contract_rows, leave_rows, payment_rows, () => {
+    write_file("bank/offices.csv", "office,full_time_hours\nA,40.00\nB,35.00\n")
+    write_file("bank/salaries.csv", "employee,from,amount,per\n{salary_rows}")
+    scene()
+  })
+}
+
+fn rows_for(employee: Str, paid: [Payment]) -> Text {
+  rows = paid.map(payment => {
+    period = payment.period else panic("each of these has a period")
+    "{employee},{payment.paid_on},{payment.kind.name},{payment.amount},{period.first},{period.last},\n"
+  })
+
+  rows.join("")
+}
+
+fn monthly(employee: Str, start: Str, count: Int, amount: Money) -> Text {
+  rows_for(employee, every_month(start, count, amount))
+}
+
+fn biweekly(employee: Str, start: Str, count: Int, amount: Money) -> Text {
+  rows_for(employee, every_few_days(14, date(start), count, amount, 4))
+}
+
+test "a salary that's split over 27 paydays is underpaid, and isn't a raise the next year"
+    with scenarios {
+  agreed = "ann,2020-01-01,70200.00,year"
+  staff = "ann,A,2020-01-01,,biweekly,40.00"
+  paid = biweekly("ann", "2025-12-15", 27, 2600) + biweekly("ann", "2026-12-28", 27, 2700)
+  with_salaries(agreed, staff, "", paid, () => {
+    expect run_command("bridge bank ann:2026 ann:2027 --agreed") == printed("""
+                                                ann:2026   ann:2027  Difference
+      Annual rate                              70,200.00  70,200.00        0.00
+      Extra payday                             +2,600.00       0.00   -2,600.00
+      Pay that crosses New Year                   -30.00       0.00      +30.00
+      Unexplained: pay above or below agreed   -2,570.00       0.00   +2,570.00
+      Unexplained: pay with no matching work        0.00       0.00        0.00
+      Unexplained: work with no pay on record       0.00       0.00        0.00
+      Cash paid                                70,200.00  70,200.00        0.00
+
+      The annual rate is the same.
+      """)
+  })
+}
+
+test "an agreed raise on 1 January doesn't leak into December" with scenarios {
+  agreed = """
+    ben,2026-01-01,57200.00,year
+    ben,2020-01-01,52000.00,year
+    """
+  staff = "ben,A,2020-01-01,,biweekly,40.00"
+  paid = biweekly("ben", "2024-12-16", 27, 2000)
+    + biweekly("ben", "2025-12-29", 1, 2140)
+    + biweekly("ben", "2026-01-12", 26, 2200)
+  with_salaries(agreed, staff, "", paid, () => {
+    expect run_command("bridge bank ben:2025 ben:2026 --agreed") == printed("""
+                                                ben:2025   ben:2026  Difference
+      Annual rate                              52,000.00  57,200.00   +5,200.00
+      Extra payday                                  0.00  +2,200.00   +2,200.00
+      Pay that crosses New Year                     0.00    -260.00     -260.00
+      Unexplained: pay above or below agreed        0.00       0.00        0.00
+      Unexplained: pay with no matching work        0.00       0.00        0.00
+      Unexplained: work with no pay on record       0.00       0.00        0.00
+      Cash paid                                52,000.00  59,140.00   +7,140.00
+
+      The annual rate is 5,200.00 (10.00%) higher.
+      """)
+  })
+}
+
+test "one agreed raise gives one rate, whatever the hours, office and leave" with scenarios {
+  agreed = """
+    cara,2020-01-01,60000.00,year
+    cara,2026-07-01,66000.00,year
+    dev,2020-01-01,60000.00,year
+    dev,2026-07-01,66000.00,year
+    """
+  staff = """
+    cara,A,2020-01-01,,monthly,40.00
+    dev,A,2020-01-01,2026-02-28,monthly,20.00
+    dev,B,2026-03-01,,monthly,35.00
+    """
+  paid = monthly("cara", "2026-01-01", 6, 5000)
+    + monthly("cara", "2026-07-01", 6, 5500)
+    + monthly("dev", "2026-01-01", 2, 2500)
+    + monthly("dev", "2026-03-01", 4, 5000)
+    + monthly("dev", "2026-07-01", 3, 5500)
+  with_salaries(agreed, staff, "dev,2026-10-01,2026-12-31", paid, () => {
+    expect run_command("bridge bank cara:2026 dev:2026 --agreed") == printed("""
+                                               cara:2026    dev:2026  Difference
+      Annual rate                              66,000.00   66,000.00        0.00
+      Contracted hours                              0.00   -5,500.00   -5,500.00
+      Unpaid leave                                  0.00  -16,500.00  -16,500.00
+      Pay changes during the year              -3,000.00   -2,500.00     +500.00
+      Unexplained: pay above or below agreed        0.00        0.00        0.00
+      Unexplained: pay with no matching work        0.00        0.00        0.00
+      Unexplained: work with no pay on record       0.00        0.00        0.00
+      Cash paid                                63,000.00   41,500.00  -21,500.00
+
+      The annual rate is the same.
+      A full-time week of 35 hours against 40 accounts for -8,250.00, and pay per hour for +8,250.00.
+      """)
+  })
+}
+
+test "show lists each paycheck's agreed amount" with scenarios {
+  agreed = "eli,2020-01-01,48000.00,year"
+  staff = "eli,A,2020-01-01,2026-03-03,monthly,40.00"
+  paid = monthly("eli", "2026-01-01", 3, 4000) + """
+    eli,2026-02-13,bonus,500.00,,,
+    eli,2026-04-30,back_pay,-1000.00,2026-03-04,2026-03-31,
+    """
+  with_salaries(agreed, staff, "", paid, () => {
+    expect run_command("show bank eli:2026 --agreed") == printed("""
+                                                eli:2026
+      Annual rate                              48,000.00
+      Partial year                            -39,636.36
+      Bonus                                      +500.00
+      Unexplained: pay above or below agreed   +2,636.36
+      Cash paid                                11,500.00
+
+      Paid on     Kind      Period                       Amount  Paid in 2026  Earned in 2026    Agreed
+      2026-01-31  regular   2026-01-01 to 2026-01-31   4,000.00      4,000.00        4,000.00  4,000.00
+      2026-02-13  bonus     not given                    500.00        500.00          500.00       n/a
+      2026-02-28  regular   2026-02-01 to 2026-02-28   4,000.00      4,000.00        4,000.00  4,000.00
+      2026-03-31  regular   2026-03-01 to 2026-03-31   4,000.00      4,000.00        4,000.00    363.64
+      2026-04-30  back_pay  2026-03-01 to 2026-03-31  -1,000.00     -1,000.00       -1,000.00       n/a
+      """)
+  })
+}
+
+test "a backdated raise is underpaid until its back pay arrives" with scenarios {
+  agreed = """
+    fay,2020-01-01,60000.00,year
+    fay,2025-10-01,66000.00,year
+    gus,2020-01-01,60000.00,year
+    gus,2025-10-01,66000.00,year
+    hal,2020-01-01,69000.00,year
+    ida,2025-06-01,50000.00,year
+    """
+  staff = """
+    fay,A,2020-01-01,,monthly,40.00
+    gus,A,2020-01-01,,monthly,40.00
+    hal,A,2020-01-01,,monthly,40.00
+    ida,A,2020-01-01,,monthly,40.00
+    """
+  paid = monthly("fay", "2025-01-01", 14, 5000)
+    + monthly("fay", "2026-03-01", 10, 5500)
+    + "fay,2026-03-31,back_pay,2500.00,2025-10-01,2026-02-28,\n"
+    + monthly("gus", "2025-01-01", 14, 5000)
+    + monthly("gus", "2026-03-01", 10, 5500)
+    + monthly("hal", "2025-01-01", 12, 5750)
+    + monthly("hal", "2026-01-01", 1, 3250)
+    + monthly("hal", "2026-02-01", 11, 5750)
+    + monthly("ida", "2025-01-01", 24, 4166.67)
+  with_salaries(agreed, staff, "hal,2025-12-15,2025-12-26", paid, () => {
+    expect run_command("rates bank 2025 2026 --csv --agreed") == printed("""
+      employee,year,cash_paid,paydays,annual_rate,hourly_rate,unmatched_pay,missing_pay,over_agreed
+      fay,2025,60000.00,12,66000.00,31.73,0.00,0.00,0.00
+      fay,2026,67500.00,12,66000.00,31.73,0.00,0.00,0.00
+      gus,2025,60000.00,12,66000.00,31.73,0.00,0.00,-1500.00
+      gus,2026,65000.00,12,66000.00,31.73,0.00,0.00,-1000.00
+      hal,2025,69000.00,12,69000.00,33.17,0.00,0.00,2500.00
+      hal,2026,66500.00,12,69000.00,33.17,0.00,0.00,-2500.00
+      ida,2025,50000.04,12,,,0.00,,
+      ida,2026,50000.04,12,50000.00,24.04,0.00,0.00,0.00
+      """)
+  })
+}
+
+test "rates lists what's over agreed for wages, thirteenths and missing paychecks" with scenarios {
+  agreed = """
+    jo,2026-03-02,25.00,hour
+    kim,2020-01-01,52000.00,year
+    kim,2026-07-01,57200.00,year
+    lou,2020-01-01,60000.00,year
+    lou,2026-07-01,66000.00,year
+    ned,2026-01-01,52000.00,year
+    """
+  staff = """
+    jo,B,2026-03-02,2026-03-15,hourly,20.00
+    jo,A,2026-03-16,2026-03-29,hourly,20.00
+    kim,A,2020-01-01,,thirteen_month,40.00
+    lou,A,2020-01-01,,monthly,40.00
+    mia,A,2026-12-01,,monthly,40.00
+    ned,A,2020-01-01,2026-01-11,biweekly,40.00
+    """
+  paid = monthly("kim", "2026-01-01", 6, 4000)
+    + monthly("kim", "2026-07-01", 6, 4400)
+    + monthly("lou", "2026-01-01", 1, 5000)
+    + monthly("lou", "2026-03-01", 4, 5000)
+    + monthly("lou", "2026-07-01", 6, 5500)
+    + """
+      jo,2026-03-19,regular,1000.00,2026-03-02,2026-03-15,40.00
+      jo,2026-04-02,regular,1080.00,2026-03-16,2026-03-29,45.00
+      jo,2026-04-16,back_pay,200.00,2026-03-02,2026-03-15,8.00
+      kim,2026-12-15,thirteenth,4400.00,2026-12-01,2026-12-31,
+      lou,2026-05-05,regular,750.00,,,
+      mia,2026-12-31,regular,5000.00,2026-12-01,2026-12-31,
+      ned,2026-01-15,regular,2100.00,2025-12-29,2026-01-11,
+      """
+  with_salaries(agreed, staff, "", paid, () => {
+    expect run_command("rates bank 2026 --agreed") == printed("""
+      Record    Cash paid  Paydays  Annual rate  Per hour  Unmatched pay  Missing pay  Over agreed
+      jo:2026    2,280.00        2    52,000.00     25.00           0.00         0.00       -45.00
+      kim:2026  54,800.00       12    57,200.00     27.50           0.00         0.00       200.00
+      lou:2026  58,750.00       12    66,000.00     31.73         750.00     5,000.00         0.00
+      mia:2026   5,000.00        1          n/a       n/a           0.00          n/a          n/a
+      ned:2026   2,100.00        1    52,000.00     25.00           0.00         0.00        70.00
+      """)
+  })
+}
+
+test "a record that the salary history doesn't cover is refused" with scenarios {
+  agreed = "ida,2025-06-01,50000.00,year"
+  staff = "ida,A,2020-01-01,,monthly,40.00"
+  paid = monthly("ida", "2025-01-01", 24, 4166.67)
+  uncovered = refused(
+    1,
+    "ida:2025 has no rate: no row of salaries.csv covers its first weekday under contract",
+  )
+  with_salaries(agreed, staff, "", paid, () => {
+    expect run_command("bridge bank ida:2025 ida:2026 --agreed") == uncovered
+    expect run_command("bridge bank ida:2026 ida:2025 --agreed") == uncovered
+    expect run_command("show bank ida:2025 --agreed") == uncovered
+  })
+}
+
+test "a bad or missing salary history is refused, but only with --agreed" with scenarios {
+  agreed = """
+    ann,2020-01-01,60000.00,year
+    ann,2026-07-01,66000.00,year
+    ann,2020-01-01,30.00,hour
+    """
+  staff = "ann,A,2020-01-01,,monthly,40.00"
+  paid = monthly("ann", "2026-01-01", 1, 5000)
+  with_salaries(agreed, staff, "", paid, () => {
+    expect run_command("rates bank 2026 --agreed")
+      == refused(1, "salaries.csv, line 4: ann already has a row from 2020-01-01")
+    expect run_command("rates bank 2026 --csv")
+      == printed_csv("ann,2026,5000.00,1,60000.00,28.85,0.00,55000.00")
+  })
+
+  with_sample(() => {
+    expect run_command("rates sample 2026 --agreed")
+      == refused(2, "\"sample/salaries.csv\": no such file or folder")
+  })
+}
+
+test "a year with no weekday under contract has no agreed rate" with scenarios {
+  staff = "ned,A,2020-01-01,2028-01-02,monthly,40.00"
+  with_salaries("ned,2020-01-01,52000.00,year", staff, "", "", () => {
+    expect run_command("show bank ned:2028 --agreed")
+      == refused(1, "ned:2028 has no rate: its year has no weekday under contract")
+    expect run_command("show bank ned:2029 --agreed")
+      == refused(1, "ned:2029 has no rate: ned has no contract or payment in 2029")
+  })
+}
+
+test "a year of leave has an agreed rate, and an office's week" with scenarios {
+  staff = """
+    pat,A,2020-01-01,2026-12-30,hourly,35.00
+    pat,B,2026-12-31,,hourly,35.00
+    """
+  with_salaries("pat,2020-01-01,25.00,hour", staff, "pat,2026-01-01,2026-12-31", "", () => {
+    expect run_command("bridge bank pat:2025 pat:2026 --agreed").stdout.lines().last_items(2) == [
+      "The annual rate is 6,500.00 (12.50%) lower.",
+      "A full-time week of 35 hours against 40 accounts for -6,500.00, and pay per hour for 0.00.",
+    ]
+  })
+}
+
+test "the largest agreed pay doesn't overflow, with the most extreme hours and dates"
+    with scenarios {
+  staff = """
+    max,short,0000-01-01,,hourly,168
+    min,long,0000-01-01,,thirteen_month,0.01
+    """
+  agreed = """
+    max,0000-01-01,100000000,year
+    max,9999-12-31,{each("0.01,hour", "99999999.99,year")}
+    min,0000-01-01,0.01,year
+    min,5000-01-01,10000,hour
+    """
+  paid = """
+    max,9999-12-31,regular,{each("", "-")}9000000000000,0000-01-04,9999-12-31,
+    max,0000-01-01,regular,1000000000,0000-01-03,0000-01-03,72
+    max,0000-01-01,back_pay,1000,0000-01-01,9999-12-31,
+    min,0000-01-01,thirteenth,-160000,0000-01-03,9999-12-31,
+    """
+  with_salaries(agreed, staff, "", paid, () => {
+    write_file("bank/offices.csv", "office,full_time_hours\nshort,1\nlong,168\n")
+    records = ["max:0", "max:9999", "min:0", "min:9999"]
+    for from in records {
+      expect run_command("show bank {from} --agreed").exit_code == 0
+      for to in records {
+        expect run_command("bridge bank {from} {to} --agreed").exit_code == 0
+      }
+    }
+  })
+}
+
+test "the sample's salary history shows a raise that wasn't paid" with scenarios {
+  with_sample(() => {
+    write_file("sample/salaries.csv", salaries)
+    expect run_command("rates sample 2026 --agreed") == printed("""
+      Record     Cash paid  Paydays  Annual rate  Per hour  Unmatched pay  Missing pay  Over agreed
+      ann:2026   54,000.00       27    52,000.00     25.00           0.00         0.00         0.00
+      ben:2026   66,000.00       24    62,400.00     30.00           0.00         0.00         0.00
+      cara:2026  50,050.00       11    54,600.00     30.00           0.00         0.00         0.00
+      dev:2026   14,882.00       12    54,600.00     28.00           0.00         0.00         0.00
+      eli:2026   50,250.00       11    55,200.00     26.54         750.00     4,500.00      -300.00
+      """)
+  })
+}
+
+test "a CSV row with a negative amount is only quoted without --agreed" with scenarios {
+  paid = monthly("ann", "2026-01-01", 1, 4000) + "ann,2026-01-31,regular,-10.00,,,"
+  staff = "ann,A,2026-01-01,2026-01-31,monthly,40.00"
+  with_salaries("ann,2026-01-01,48000.00,year", staff, "", paid, () => {
+    expect run_command("rates bank 2026 --csv")
+      == printed_csv(`"ann","2026","3990.00","1","48000.00","23.08","-10.00","0.00"`)
+    expect run_command("rates bank 2026 --csv --agreed").stdout.lines().last()
+      == "ann,2026,3990.00,1,48000.00,23.08,-10.00,0.00,0.00"
   })
 }

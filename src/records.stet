@@ -1,5 +1,6 @@
 // A record is one employee's pay in one calendar year.
 import time { Year }
+import ./agreed
 import ./calendar { Span }
 import ./payments { Earning, Money, Payment, is_within }
 import ./payroll { Employee }
@@ -96,6 +97,14 @@ pub fn Record.earned(self, payment: Payment) -> Money? {
   if payment.kind.is_base { return none }
   period = payment.period else return @paid(payment)
   payments.share_by_days(payment.amount, period, @year)
+}
+
+// Returns none unless the record is on agreed pay, and the payment is a paycheck with matching
+// work.
+pub fn Record.agreed_amount(self, payment: Payment) -> Money? {
+  if not payment.kind.is_paycheck { return none }
+  history = try @employee.agreed_pay
+  agreed.amount_for(try payment.earning(@employee.timeline), history, @employee.timeline)
 }
 
 pub fn Record.cash(self) -> Money {

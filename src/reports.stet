@@ -8,7 +8,7 @@ import ./payments { Money }
 import ./records { AverageHours, Record, RecordId }
 
 // A table of records, with a row for each.
-pub type RateList { rows: List<Summary> = [] }
+pub type RateList { on_agreed_pay: Bool, rows: List<Summary> = [] }
 
 data Summary {
   employee: Text,
@@ -19,11 +19,12 @@ data Summary {
   hourly_rate: Money?,
   unmatched_pay: Money,
   missing_pay: Money?,
+  over_agreed: Money?,  // This column is only listed on agreed pay.
 }
 
 Summary is csv.Csv
 
-pub fn RateList.new() -> RateList { RateList {} }
+pub fn RateList.new(on_agreed_pay: Bool) -> RateList { RateList { on_agreed_pay } }
 
 pub fn RateList.add(edit self, record: Record) {
   steps = adjustments.from_rate_to_cash(record, record.rate else 0)
@@ -36,6 +37,11 @@ pub fn RateList.add(edit self, record: Record) {
     hourly_rate: record.hourly_rate(),
     unmatched_pay: amount_for(:unmatched_pay, steps),
     missing_pay: record.rate.map(_ => -amount_for(:missing_pay, steps)),
+    over_agreed: if @on_agreed_pay and record.rate is not none {
+      amount_for(:over_agreed, steps)
+    } else {
+      none
+    },
   })
 }
 
@@ -43,8 +49,9 @@ pub fn RateList.as_table(self) -> Text {
   var rows: List<List<Text>> = [
     ["Record", "Cash paid", "Paydays", "Annual rate", "Per hour", "Unmatched pay", "Missing pay"],
   ]
+  if @on_agreed_pay { rows[0].push("Over agreed") }
   for row in @rows {
-    rows.push([
+    var cells: List<Text> = [
       "{RecordId { employee: row.employee, year: row.year }}",
       money(row.cash_paid),
       "{row.paydays}",
@@ -52,21 +59,40 @@ pub fn RateList.as_table(self) -> Text {
       money(row.hourly_rate),
       money(row.unmatched_pay),
       money(row.missing_pay),
-    ])
+    ]
+    if @on_agreed_pay { cells.push(money(row.over_agreed)) }
+    rows.push(cells)
   }
 
-  unicode.format_table(rows, [:left, :right, :right, :right, :right, :right, :right])
+  unicode.format_table(rows, [:left, :right, :right, :right, :right, :right, :right, :right])
 }
 
 pub fn RateList.as_csv(self) -> Text {
-  // The default for text would put a ' before an id such as e1042, and spoil lookups by it.
-  var writer = csv.Writer.for_people(',', [:general], line_ending: :lf)
-  writer.write_header<Summary>()
+  columns = csv.column_names<Summary>().filter(name => @on_agreed_pay or name != "over_agreed")
+  var guarded = spreadsheet_writer(), plain = csv.Writer.for_programs(',', line_ending: :lf)
+  guarded.use_header(columns)
+  plain.use_header(columns)
+
+  var text = "{columns.join(",")}\n"
   for row in @rows {
+    // The guarded writer quotes all of a row that has a negative amount. On agreed pay those are
+    // common, and are written as they are.
+    edit writer = if @on_agreed_pay and needs_no_guard(row.employee) { plain } else { guarded }
     writer.write_record(row) catch _ { panic("a Summary fits its own header") }
+    text.add(writer.take_text())
   }
 
-  writer.take_text()
+  text
+}
+
+// The default for text would put a ' before an id such as e1042, and spoil lookups by it.
+fn spreadsheet_writer() -> csv.Writer { csv.Writer.for_people(',', [:general], line_ending: :lf) }
+
+// Whether a spreadsheet can safely be given the cell as it is.
+fn needs_no_guard(cell: Str) -> Bool {
+  var writer = spreadsheet_writer()
+  writer.write_cell(cell)
+  writer.take_text() == "{cell}\n"
 }
 
 fn amount_for(reason: Reason, steps: [Adjustment]) -> Money { steps[Int(reason)].amount }
@@ -92,19 +118,22 @@ fn payment_table(record: Record) -> Text {
   var rows: List<List<Text>> = [
     ["Paid on", "Kind", "Period", "Amount", "Paid in {record.year}", "Earned in {record.year}"],
   ]
+  if record.is_on_agreed_pay() { rows[0].push("Agreed") }
   for payment in record.employee.payments {
     if not record.involves(payment) { continue }
-    rows.push([
+    var cells: List<Text> = [
       "{payment.paid_on}",
       payment.kind.name,
       if payment.period is some(period) { "{period.first} to {period.last}" } else { "not given" },
       money(payment.amount),
       money(record.paid(payment)),
       if record.earned(payment) is some(earned) { money(earned) } else { "unmatched" },
-    ])
+    ]
+    if record.is_on_agreed_pay() { cells.push(money(record.agreed_amount(payment))) }
+    rows.push(cells)
   }
 
-  unicode.format_table(rows, [:left, :left, :left, :right, :right, :right])
+  unicode.format_table(rows, [:left, :left, :left, :right, :right, :right, :right])
 }
 
 pub fn bridge(from: Record, to: Record) -> Text {
