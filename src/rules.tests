@@ -189,7 +189,7 @@ fn Slip.row(self) -> Text {
   "ann,{@paid_on},{@kind},{Money.units(@cents)},{@period.first},{@period.last},{hours}\n"
 }
 
-fn Career.employee(self, slips: [Slip]) -> payroll.Employee {
+fn Career.employee(self, slips: [Slip], salaries: Text? = none) -> payroll.Employee {
   (before, later, off) = (@first_contract(), @second_contract(), @days_off())
   employees = payroll.read_employees(payroll.Files {
     offices: "office,full_time_hours\nshort,35\nlong,40\n",
@@ -201,6 +201,7 @@ fn Career.employee(self, slips: [Slip]) -> payroll.Employee {
     leave: "employee,from,to\nann,{off.first},{off.last}\n",
     payments: "employee,paid_on,kind,amount,earned_from,earned_to,hours\n"
       + slips.map(slip => slip.row()).join(""),
+    salaries,
   })
 
   employees.get("ann") else panic("she has a contract")
@@ -544,4 +545,81 @@ test "a lost thirteenth is missing in full, whichever twelve months it's for" {
   thirteenth_year = each(ThirteenthYear.all)
   career = Career { ..plain, basis: :thirteen_month, thirteenth_year, stays: 600 }
   expect_unexplained(career, u8(career.slips(divisible_salary).size - 2), 500)
+}
+
+// The agreed pay changes from one salary to another, `days` days after she joined.
+data Raise { before: Salary, later: Salary, days: Days }
+
+fn Career.raise_day(self, raise: Raise) -> Date { after(@first_contract().first, 1 + raise.days) }
+
+fn Career.salaries(self, raise: Raise) -> Text {
+  """
+    employee,from,amount,per
+    ann,{@raise_day(raise)},{Money.units(raise.later)},year
+    ann,{@first_contract().first},{Money.units(raise.before)},year
+    """
+}
+
+// Each paycheck pays each of its days at that day's salary, and halves round to even.
+fn Career.agreed_slips(self, raise: Raise) -> List<Slip> {
+  earlier = @shifts().filter(shift => shift.day < @raise_day(raise))
+  later = @shifts().filter(shift => shift.day >= @raise_day(raise))
+  @slips(divisible_salary).map(slip => {
+    // At this salary the parts are whole cents, so the sum is exact.
+    parts = [earlier, later].map(shifts => {
+      to_cents(F64(divisible_salary) * part_in(shifts, slip.period, slip.kind)) else 0
+    })
+
+    due = i128(parts[0]) * raise.before + i128(parts[1]) * raise.later
+    Slip { ..slip, cents: Int(due.div_round(divisible_salary, :half_even) else never) }
+  })
+}
+
+test "someone who's always paid the agreed amount has nothing unexplained, and cents of rounding" (
+  career: Career,
+  raise: Raise,
+) {
+  slips = career.agreed_slips(raise)
+  ann = career.employee(slips, career.salaries(raise))
+  for year in 2025..=2030 {
+    record = Record.of("ann", ann, year)
+    if record.rate is none { continue }
+    expect line(record, :over_agreed) == 0
+    expect line(record, :unmatched_pay) == 0 and line(record, :missing_pay) == 0
+    paychecks = slips.count(slip => slip.period.first.year <= year <= slip.period.last.year)
+    expect line(record, :rounding).units.abs() <= paychecks / 2 + 5
+    if career.raise_day(raise).year != year { expect line(record, :pay_changes) == 0 }
+  }
+}
+
+test "a wrong paycheck or back pay is over agreed once, in its own years, and changes no rate" (
+  career: Career,
+  raise: Raise,
+  wrong: u8,
+  cents: i32,
+  as_back_pay: Bool,
+) {
+  var slips = career.agreed_slips(raise)
+  at = Int(wrong) % slips.size
+  period = slips[at].period
+  if as_back_pay and slips[at].kind == "regular" {
+    slips.push(Slip { kind: "back_pay", period, cents, paid_on: after(period.last, 400) })
+  } else {
+    slips[at].cents += cents
+  }
+
+  ann = career.employee(slips, career.salaries(raise))
+  expect rates_of(ann) == rates_of(career.employee([], career.salaries(raise)))
+
+  var shown: Money = 0
+  for year in 2025..=2030 {
+    record = Record.of("ann", ann, year)
+    if record.rate is none { continue }
+    shown += line(record, :over_agreed)
+    if not (period.first.year <= year <= period.last.year) {
+      expect line(record, :over_agreed) == 0
+    }
+  }
+
+  expect shown.units == cents
 }

@@ -19,6 +19,8 @@ write("offices.csv", "office,full_time_hours", ["Midtown,40"])
 write("leave.csv", "employee,from,to", [])
 write("contracts.csv", "employee,office,from,to,basis,weekly_hours",
       (f"e{n},Midtown,2020-01-01,,{'hourly' if n % 2 else 'biweekly'},40" for n in people))
+write("salaries.csv", "employee,from,amount,per",
+      (f"e{n},{row},year" for row in ["2020-01-01,50000", "2026-12-01,52600"] for n in people))
 periods = [(f"{day}", f"{day - timedelta(17)},{day - timedelta(4)}") for day in paydays]
 write("payments.csv", "employee,paid_on,kind,amount,earned_from,earned_to,hours",
       (f"e{n},{day},regular,1923.08,{period},80" for day, period in periods for n in people))
@@ -32,3 +34,12 @@ grep -q '^Extra payday  *+1,923.08$' out
 
 "$PROGRAM" bridge . e0:2025 e1:2026 > out
 grep -q '^The annual rate is the same.$' out
+
+"$PROGRAM" rates . 2026 --csv --agreed > out
+[ "$(grep -c ',2026,51923.16,27,52600.00,25.29,0.00,0.00,-230.00$' out)" = "$staff" ]
+
+"$PROGRAM" show . e1:2026 --agreed > out
+grep -q '^Unexplained: pay above or below agreed  *-230.00$' out
+
+"$PROGRAM" bridge . e0:2025 e1:2026 --agreed > out
+grep -q '^The annual rate is 2,600.00 (5.20%) higher.$' out
