@@ -4,6 +4,7 @@ import ./calendar { Span, ticks_per_year }
 import ./payments { Earning, Money, Payment, is_within }
 import ./rates
 import ./records { Record }
+import ./salaries { History }
 import ./timeline { Work, full_time_year }
 
 part proofs/adjustments
@@ -55,8 +56,6 @@ pub fn from_rate_to_cash(record: Record, rate: Money) -> List<Adjustment> {
     cash.late_paychecks - extra_payday + time.worked - time.with_paid_hours + pay.shifted
   var rounding = cash.base - (pay.worked + pay.over_agreed + pay.shifted + pay.missing_pay)
 
-  proof rounding_is_small(record, rate)
-
   // They're rounded separately, which can leave a cent on each line that only undoes the other.
   if year_end == -rounding {
     year_end = 0
@@ -87,11 +86,18 @@ pub fn from_rate_to_cash(record: Record, rate: Money) -> List<Adjustment> {
 
 // With no agreed pay, every day's pay is taken to be the rate, which comes from what was paid.
 fn compare_pay(record: Record, rate: Money) -> Comparison {
+  proved require record.rate is none or record.rate == rate
+  claim accounts_for_base_pay(result, record, rate)
+
   (timeline, year) = (record.employee.timeline, record.year)
   if record.employee.agreed_pay is some(history) {
+    proof base_pay_is_shared(record)
+    proof records.earnings_are_on_the_timeline(record)
+    proof agreed.rounding_is_small(record.earnings, history, timeline, year)
     return agreed.compare(record.earnings, history, timeline, year)
   }
 
+  proof rounding_is_small(record, rate)
   Comparison {
     worked: rates.value_of(timeline.worked(Span.of_year(year)), rate.units),
     over_agreed: 0,

@@ -29,6 +29,12 @@ pub fn bridge(from: Record, to: Record) -> List<Line> {
   claim result.size >= 3
     and result[result.size - 2].cause is :adjustment(:unmatched_pay)
     and result[result.size - 1].cause is :adjustment(:missing_pay)
+
+  // On agreed pay, so is what's above or below that.
+  claim if from.is_on_agreed_pay() {
+    result.size >= 4 and result[result.size - 3].cause is :adjustment(:over_agreed)
+  }
+
   claim every line in result {
     if line.cause is :adjustment(reason) {
       holds_its_amount(reason, line.from, from, result[0].from)
@@ -44,6 +50,11 @@ pub fn bridge(from: Record, to: Record) -> List<Line> {
 
   var lines: List<Line> = [Line { cause: :annual_rate, from: from_rate, to: to_rate }]
   for at, step in from_steps {
+    invariant if at > Int(Reason.over_agreed) and from.is_on_agreed_pay() {
+      back = at - Int(Reason.over_agreed)
+      lines.size > back and lines[lines.size - back].cause is :adjustment(:over_agreed)
+    }
+
     invariant if at > Int(Reason.unmatched_pay) {
       lines.size >= 2 and lines[lines.size - 1].cause == :adjustment(Reason.all[at - 1])
     }

@@ -35,7 +35,7 @@ pub type Record {
   claim @earnings
     == @employee.payments.filter_map(payment => earning_in(payment, @employee.timeline, @year))
   claim if @employee.agreed_pay is some(history) {
-    @rate == history.closing_term(@year)?.annual
+    history.has_rate(@rate, @year)
   } else {
     rates.is_rate_of(@rate, @earnings, @employee.timeline, @year)
   }

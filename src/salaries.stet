@@ -2,7 +2,9 @@
 import time { Date, Year }
 import ./calendar { Span }
 import ./payments { Kind, Money }
-import ./timeline { Contract, FullTimeWeek, Hours, Timeline }
+import ./timeline { Contract, FullTimeWeek, Hours, Portion, Timeline }
+
+part proofs/salaries
 
 pub table Per | limit: Money {
   year        | 100_000_000
@@ -71,9 +73,12 @@ fn History.add(edit self, term: Term) {
 // The term of the year's last weekday under contract, which gives the year its rate. Returns none
 // if the year has no weekday under contract, or has one that no salary covers.
 pub fn History.closing_term(self, year: Year) -> Term? {
+  claim @has_rate(result?.annual, year)
+
   whole_year = Span.of_year(year)
+  (from, to) = @positions(whole_year)
   terms =
-    @within(whole_year).filter(term => (term.span.overlap(whole_year)?.working_days() else 0) > 0)
+    @terms[from..to].filter(term => (term.span.overlap(whole_year)?.working_days() else 0) > 0)
   if terms.all(term => term.is_covered) { terms.last() } else { none }
 }
 
@@ -82,8 +87,16 @@ pub type Value = i128
 
 // The work in the span that this kind of payment is for, at each day's agreed pay.
 pub fn History.value_of(self, kind: Kind, span: Span, timeline: Timeline) -> Value {
+  claim result == @value(kind.portion(), span, timeline)
+
+  (from, to) = @positions(span)
+  prove every term in @terms[..from] { term.value(kind.portion(), span, timeline) == 0 }
+  prove every term in @terms[to..] { term.value(kind.portion(), span, timeline) == 0 }
   var total: Value = 0
-  for term in @within(span) {
+  for at in from..to {
+    invariant total == @terms[..at].sum(done => done.value(kind.portion(), span, timeline))
+
+    term = @terms[at]
     inside = term.span.overlap(span) else panic("these terms overlap the span")
     total += kind.work_in(inside, timeline) * term.annual.units
   }
@@ -91,8 +104,14 @@ pub fn History.value_of(self, kind: Kind, span: Span, timeline: Timeline) -> Val
   total
 }
 
-// The terms that have a day in the span.
-fn History.within(self, span: Span) -> [Term] {
+// Returns the range of the terms that have a day in the span.
+fn History.positions(self, span: Span) -> (Int, Int) {
+  claim 0 <= result.0 <= result.1 <= @terms.size
+  claim every at, term in @terms {
+    (at < result.0) == (term.span.last < span.first)
+      and (at >= result.1) == (term.span.first > span.last)
+  }
+
   from = @terms.partition_point(term => term.span.last < span.first)
-  @terms[from..][..@terms[from..].partition_point(term => term.span.first <= span.last)]
+  (from, from + @terms[from..].partition_point(term => term.span.first <= span.last))
 }

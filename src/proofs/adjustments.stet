@@ -5,9 +5,41 @@ part of adjustments
 pub spec fn holds_its_amount(reason: Reason, amount: Money, record: Record, rate: Money) -> Bool {
   match reason {
     :unmatched_pay => amount.units == unmatched_cents(record)
-    :missing_pay => amount.units == -missing_cents(record, rate.units)
     :late_back_pay => amount.units == late_back_pay_cents(record)
-    :rounding => is_small_rounding(amount.units, record)
+    else => holds(reason, amount.units, record, rate.units)
+  }
+}
+
+// The lines that depend on where the rate comes from.
+spec fn holds(reason: Reason, cents: Int, record: Record, rate: Int) -> Bool {
+  history = record.employee.agreed_pay else return holds_on_paychecks(reason, cents, record, rate)
+  holds_on_agreed_pay(reason, cents, record, history, rate)
+}
+
+spec fn holds_on_paychecks(reason: Reason, cents: Int, record: Record, rate: Int) -> Bool {
+  match reason {
+    :pay_changes | :over_agreed => cents == 0
+    :missing_pay => cents == -missing_cents(record, rate)
+    :rounding => is_small_rounding(cents, record)
+    else => true
+  }
+}
+
+spec fn holds_on_agreed_pay(
+  reason: Reason,
+  cents: Int,
+  record: Record,
+  history: History,
+  rate: Int,
+) -> Bool {
+  (timeline, year) = (record.employee.timeline, record.year)
+  match reason {
+    :pay_changes => cents
+      == payments.nearest(agreed.year_value(history, timeline, year), full_time_year)
+        - rates.worth(timeline.work_in(Span.of_year(year), :all), rate)
+    :over_agreed => cents == agreed.over_cents(record.earnings, history, timeline, year)
+    :missing_pay => cents == -agreed.missing_cents(record.earnings, history, timeline, year)
+    :rounding => is_within(cents, 0, 1 + record.earnings.sum(agreed.allowance))
     else => true
   }
 }
@@ -76,6 +108,12 @@ proof fn allowances_are_positive(record: Record) {
   prove every earning in record.earnings { allowance(earning, record) >= 0 } by {
     payments.less_time_has_less_work(earning, record.employee.timeline, year, year)
   }
+
+  prove every earning in record.earnings {
+    earning.work_within(year, record.employee.timeline) >= 0
+  } by {
+    payments.less_time_has_less_work(earning, record.employee.timeline, year, year)
+  }
 }
 
 // The base pay that was earned in the year, apart from corrections of hours.
@@ -117,9 +155,39 @@ spec fn rated_share(earning: Earning, record: Record) -> Int {
     - rates.back_pay_in_gaps(earning, record.earnings, record.employee.timeline, record.year)
 }
 
+// Whether the comparison has the right lines, and leaves only rounding of the year's base pay.
+spec fn accounts_for_base_pay(pay: Comparison, record: Record, rate: Money) -> Bool {
+  worked =
+    rates.worth(record.employee.timeline.work_in(Span.of_year(record.year), :all), rate.units)
+  left = base_cents(record)
+    - pay.worked.units
+    - pay.over_agreed.units
+    - pay.shifted.units
+    - pay.missing_pay.units
+  holds(:pay_changes, pay.worked.units - worked, record, rate.units)
+    and holds(:over_agreed, pay.over_agreed.units, record, rate.units)
+    and holds(:missing_pay, pay.missing_pay.units, record, rate.units)
+    and holds(:rounding, left, record, rate.units)
+    and holds(:rounding, 0, record, rate.units)
+}
+
+proof fn base_pay_is_shared(record: Record) {
+  spec (timeline, year) = (record.employee.timeline, record.year)
+  claim base_cents(record)
+    == record.earnings.sum(earning => agreed.base_share(earning, timeline, year))
+
+  records.sum_of_earnings(
+    record.employee.payments,
+    timeline,
+    year,
+    earning => base_share(earning, record),
+  )
+  prove base_cents(record) == record.earnings.sum(earning => base_share(earning, record))
+}
+
 // The year's base pay is its work at its rate, less what's missing, to within that limit.
 proof fn rounding_is_small(record: Record, rate: Money) {
-  require record.rate is none or record.rate == rate
+  require not record.is_on_agreed_pay() and (record.rate is none or record.rate == rate)
 
   spec timeline = record.employee.timeline
   spec worked = timeline.work_in(Span.of_year(record.year), :all)
@@ -149,7 +217,7 @@ proof fn rounding_is_small(record: Record, rate: Money) {
 }
 
 proof fn rate_is_near_weighted_pay(record: Record, rate: Money) {
-  require record.rate is none or record.rate == rate
+  require not record.is_on_agreed_pay() and (record.rate is none or record.rate == rate)
   claim is_within(
     2 * (rate.units * record.paid_work()),
     2 * record.weighted_pay(),

@@ -79,6 +79,55 @@ pub spec fn Earning.share(self, year: Int, timeline: Timeline) -> Int {
   @cents_through(year, timeline) - @cents_through(year - 1, timeline)
 }
 
+// The year's share of any number of cents, if they're shared as this earning is.
+pub spec fn Earning.share_of(self, cents: Int, year: Int, timeline: Timeline) -> Int {
+  @part_through(cents, year, timeline) - @part_through(cents, year - 1, timeline)
+}
+
+spec fn Earning.part_through(self, cents: Int, year: Int, timeline: Timeline) -> Int {
+  if year < @period.first.year { return 0 }
+  if year >= @period.last.year { return cents }
+  nearest(cents * @work_through(year, timeline), @work)
+}
+
+pub proof fn shares_add_up(earning: Earning, cents: Int, timeline: Timeline, years: Int) {
+  require years >= 0
+  claim range_list(0, years).sum(year => earning.share_of(cents, year, timeline))
+    == earning.part_through(cents, years - 1, timeline)
+
+  if years > 0 { shares_add_up(earning, cents, timeline, years - 1) }
+}
+
+pub proof fn shares_of_go_by_work(earning: Earning, cents: Int, timeline: Timeline, year: Year) {
+  require earning.is_on(timeline)
+
+  spec in_year = earning.work_within(Span.of_year(year), timeline)
+  claim is_within(
+    earning.share_of(cents, year, timeline) * earning.work,
+    cents * in_year,
+    earning.work,
+  )
+
+  if year > 0 {
+    spec eve = Date { year: year - 1, month: 12, day: 31 }
+    calendar.days_to_this_month_or_next(eve, Span.of_year(year).first)
+    no_work_overnight(timeline, earning.kind.portion(), eve, Span.of_year(year).first)
+  }
+
+  prove earning.work_through(year, timeline) - earning.work_through(year - 1, timeline) == in_year
+  parts_go_by_work(earning, cents, timeline, year)
+  parts_go_by_work(earning, cents, timeline, year - 1)
+}
+
+proof fn parts_go_by_work(earning: Earning, cents: Int, timeline: Timeline, year: Int) {
+  spec exact = cents * earning.work_through(year, timeline)
+  claim is_within(
+    2 * earning.part_through(cents, year, timeline) * earning.work,
+    2 * exact,
+    earning.work,
+  )
+}
+
 pub spec fn Earning.is_on(self, timeline: Timeline) -> Bool {
   @work == timeline.work_in(@period, @kind.portion())
 }
@@ -94,16 +143,7 @@ pub proof fn shares_go_by_work(earning: Earning, timeline: Timeline, year: Year)
     share == earning.amount.units and in_year == earning.work
   }
 
-  if year > 0 {
-    spec eve = Date { year: year - 1, month: 12, day: 31 }
-    calendar.days_to_this_month_or_next(eve, Span.of_year(year).first)
-    no_work_overnight(timeline, earning.kind.portion(), eve, Span.of_year(year).first)
-  }
-
-  spec before = earning.work_through(year - 1, timeline)
-  spec through = earning.work_through(year, timeline)
-  prove through - before == in_year
-  cents_go_by_work(earning, timeline, year)
+  shares_of_go_by_work(earning, earning.amount.units, timeline, year)
 }
 
 spec fn Earning.work_through(self, year: Int, timeline: Timeline) -> Int {
@@ -113,11 +153,6 @@ spec fn Earning.work_through(self, year: Int, timeline: Timeline) -> Int {
     Span { first: @period.first, last: Date { year, month: 12, day: 31 } },
     @kind.portion(),
   )
-}
-
-proof fn cents_go_by_work(earning: Earning, timeline: Timeline, year: Int) {
-  spec exact = earning.amount.units * earning.work_through(year, timeline)
-  claim is_within(2 * earning.cents_through(year, timeline) * earning.work, 2 * exact, earning.work)
 }
 
 // A smaller span never holds more of an earning's work.

@@ -8,8 +8,19 @@ pub spec fn earning_in(payment: Payment, timeline: Timeline, year: Year) -> Earn
   if period.first.year <= year <= period.last.year { payment.exact_earning(timeline) } else { none }
 }
 
+// Whether both rates come from paychecks, for the same year and working time.
 pub spec fn Record.has_same_time_as(self, other: Record) -> Bool {
-  @year == other.year and identical(@employee.timeline, other.employee.timeline)
+  @year == other.year
+    and identical(@employee.timeline, other.employee.timeline)
+    and not @is_on_agreed_pay()
+    and not other.is_on_agreed_pay()
+}
+
+// Rule 9. With one salary history, a year has one rate, whatever the payments, leave and hours are.
+pub proof fn no_payment_changes_an_agreed_rate(a: Record, b: Record) {
+  require a.is_on_agreed_pay() and identical(a.employee.agreed_pay, b.employee.agreed_pay)
+  require a.year == b.year
+  claim a.rate == b.rate
 }
 
 // What `f` gives for the payment's earning, or 0 if it has none in the year.
@@ -228,6 +239,7 @@ pub proof fn correcting_hours_changes_no_rate(before: Record, after: Record, at:
 // Rule 5. If each paycheck pays at least a salary's worth of its work, and no pay is taken back,
 // the rate is at least that salary, whatever the contracts, hours and leave are.
 pub proof fn less_work_is_no_pay_cut(record: Record, salary: Int) {
+  require not record.is_on_agreed_pay()
   require every earning in record.earnings {
     (not earning.kind.is_paycheck or earning.amount.units * full_time_year >= salary * earning.work)
       and (earning.kind is not :back_pay or earning.amount >= 0)
@@ -257,6 +269,7 @@ pub proof fn less_work_is_no_pay_cut(record: Record, salary: Int) {
 // is that salary. It's off by at most those half cents, scaled up to a full-time year, and one
 // cent.
 pub proof fn one_salary_gives_one_rate(record: Record, salary: Int) {
+  require not record.is_on_agreed_pay()
   require every earning in record.earnings {
     earning.kind is not :back_pay and (not earning.kind.is_paycheck or earning.pays(salary))
   }
@@ -322,7 +335,7 @@ proof fn salary_for_paid_work(record: Record, salary: Int) {
     == salary * record.paid_work()
 }
 
-proof fn earnings_are_on_the_timeline(record: Record) {
+pub proof fn earnings_are_on_the_timeline(record: Record) {
   claim every earning in record.earnings { earning.is_on(record.employee.timeline) }
 }
 
