@@ -92,7 +92,6 @@ fn compare_pay(record: Record, rate: Money) -> Comparison {
   (timeline, year) = (record.employee.timeline, record.year)
   if record.employee.agreed_pay is some(history) {
     proof base_pay_is_shared(record)
-    proof records.earnings_are_on_the_timeline(record)
     proof agreed.rounding_is_small(record.earnings, history, timeline, year)
     return agreed.compare(record.earnings, history, timeline, year)
   }

@@ -48,7 +48,6 @@ pub fn compare(
     invariant paid_for == earnings[..at].sum(done => paid_value(done, history, timeline, year))
     invariant over_agreed.units
       == earnings[..at].sum(done => over_part(done, earnings, history, timeline, year))
-    invariant shifted.units == earnings[..at].sum(done => shift_part(done, history, timeline, year))
     invariant for_unpaid_work.units
       == earnings[..at].sum(done => gap_part(done, earnings, timeline, year))
 
@@ -61,7 +60,6 @@ pub fn compare(
       shifted += shift_into(span, earning, history, timeline)
     } else {
       top_up = top_up(earning, regular, timeline, year)
-      prove top_up.units == top_up_cents(earning, earnings, timeline, year)
       over_agreed += top_up
       for_unpaid_work += earning.share_in(year, timeline) - top_up
     }

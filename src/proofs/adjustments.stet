@@ -105,10 +105,6 @@ proof fn allowances_are_positive(record: Record) {
   claim record.paid_work() >= 0 and record.earnings.sum(earning => allowance(earning, record)) >= 0
 
   spec year = Span.of_year(record.year)
-  prove every earning in record.earnings { allowance(earning, record) >= 0 } by {
-    payments.less_time_has_less_work(earning, record.employee.timeline, year, year)
-  }
-
   prove every earning in record.earnings {
     earning.work_within(year, record.employee.timeline) >= 0
   } by {

@@ -301,7 +301,6 @@ proof fn share_is_near_its_value(share: Int, due: Int, value: Int, part: Int, wo
   require is_within(4 * due * full_time_year, 4 * value, 3 * full_time_year)
   claim is_within(share * full_time_year, nearest(value * part, work), 3 * full_time_year)
 
-  payments.scaling_keeps_within(4 * due * full_time_year, 4 * value, 3 * full_time_year, part)
   prove is_within(
     share * full_time_year * work,
     nearest(value * part, work) * work,

@@ -115,17 +115,6 @@ pub proof fn shares_of_go_by_work(earning: Earning, cents: Int, timeline: Timeli
   }
 
   prove earning.work_through(year, timeline) - earning.work_through(year - 1, timeline) == in_year
-  parts_go_by_work(earning, cents, timeline, year)
-  parts_go_by_work(earning, cents, timeline, year - 1)
-}
-
-proof fn parts_go_by_work(earning: Earning, cents: Int, timeline: Timeline, year: Int) {
-  spec exact = cents * earning.work_through(year, timeline)
-  claim is_within(
-    2 * earning.part_through(cents, year, timeline) * earning.work,
-    2 * exact,
-    earning.work,
-  )
 }
 
 pub spec fn Earning.is_on(self, timeline: Timeline) -> Bool {

@@ -335,7 +335,7 @@ proof fn salary_for_paid_work(record: Record, salary: Int) {
     == salary * record.paid_work()
 }
 
-pub proof fn earnings_are_on_the_timeline(record: Record) {
+proof fn earnings_are_on_the_timeline(record: Record) {
   claim every earning in record.earnings { earning.is_on(record.employee.timeline) }
 }
 
