@@ -55,10 +55,12 @@ A full-time week of 37.5 hours against 35 accounts for +3,900.00, and pay per ho
 
 `out/annual-pay show sample ben:2025` explains one record, and lists how much of each payment was paid and earned in its year.
 
-The exit code is 1 for bad data or an unknown record, 2 for a wrong command line or an unreadable file, 3 if output was lost, and 141 if a pipe was closed. Bad data is reported with its file and line.
+Add `--agreed` to any of the three to [compare on agreed pay](#comparing-on-agreed-pay), and see who was paid something else.
+
+The exit code is 1 for bad data, an unknown record or one with no agreed rate, 2 for a wrong command line or an unreadable file, 3 if output was lost, and 141 if a pipe was closed. Bad data is reported with its file and line.
 
 ## The files
-The folder has four UTF-8 CSV files, each with a header row. Dates look like 2026-01-31, and a period includes both of its ends.
+The folder has four UTF-8 CSV files, or five for `--agreed`, each with a header row. Dates look like 2026-01-31, and a period includes both of its ends.
 
 | File | Columns |
 |-|-|
@@ -66,6 +68,7 @@ The folder has four UTF-8 CSV files, each with a header row. Dates look like 202
 | contracts.csv | `employee`, `office`, `from`, `to` (blank if it hasn't ended), `basis`, `weekly_hours`. Add a row for each change. |
 | leave.csv | `employee`, `from`, `to`, for whole days of unpaid leave |
 | payments.csv | `employee`, `paid_on`, `kind`, `amount`, `earned_from`, `earned_to`, `hours` |
+| salaries.csv | `employee`, `from`, `amount`, `per`. It's only read with `--agreed`. |
 
 - `basis` is `hourly`, `weekly`, `biweekly`, `four_weekly`, `semimonthly`, `monthly` or `thirteen_month`.
 - `kind` is `regular`, `thirteenth`, `back_pay`, `overtime` or `bonus`. Only the first three can count toward the rate.
@@ -77,7 +80,7 @@ The folder has four UTF-8 CSV files, each with a header row. Dates look like 202
 Include January's payments for the year before, or its last days will show as work with no pay on record.
 
 ## How the rate is worked out
-A standard year is 52 weeks, 24 half months or 12 months. Each paycheck is scaled to a standard year at the office's full-time week, going by the contracted hours in its period, less unpaid leave. A year's rate is the average of those, weighted by the work that each paid for in that year, plus any back pay for that work that doesn't correct hours. The day that a payment was made plays no part.
+A standard year is 52 weeks, 24 half months or 12 months. Without `--agreed`, each paycheck is scaled to a standard year at the office's full-time week, going by the contracted hours in its period, less unpaid leave. A year's rate is the average of those, weighted by the work that each paid for in that year, plus any back pay for that work that doesn't correct hours. The day that a payment was made plays no part.
 
 | Bridge line | What it holds |
 |-|-|
@@ -86,20 +89,53 @@ A standard year is 52 weeks, 24 half months or 12 months. Each paycheck is scale
 | Contracted hours | Hours below or above the office's full-time week |
 | Unpaid leave | Contracted time that was taken off |
 | Hours paid above or below contract | Hourly work that differed from the contract, and back pay that corrects hours, in the years that earned it |
+| Pay changes during the year | With `--agreed`, the year's work at each day's agreed pay, less the same work at the rate |
 | Extra payday | Paychecks beyond a standard year's, such as a 27th biweekly one |
-| Pay that crosses New Year | What else differs because a paycheck was earned in one year and paid in another, and any day or two by which the calendar year differs from a standard one |
+| Pay that crosses New Year | What else differs because a paycheck was earned in one year and paid in another, and any day or two by which the calendar year differs from a standard one. With `--agreed`, it also has what a change of pay within such a paycheck shifts between the years. |
 | Back pay paid in another year | Back pay that was paid in the year, less what was earned in it |
 | Overtime, Bonus | What was earned in the year. Another line has what was paid in a different one. |
-| Rounding | Cents left over from rounding the rate and the shares |
+| Rounding | Cents left over from rounding the rate and the shares, and with `--agreed`, each agreed amount |
+| Unexplained: pay above or below agreed | With `--agreed`, the year's share of each matched paycheck less its agreed amount, plus back pay for the year's work that has a regular paycheck, unless it corrects hours. It's "Over agreed" in `rates`. |
 | Unexplained: pay with no matching work | Base pay with no period, or no work in its period. It's "Unmatched pay" in `rates`. |
-| Unexplained: work with no pay on record | Contracted work that no paycheck covers, valued at the rate. It's "Missing pay" in `rates`. |
+| Unexplained: work with no pay on record | Contracted work that no paycheck covers, valued at the rate, or with `--agreed` at each day's agreed pay, less any back pay for it. It's "Missing pay" in `rates`. |
 
 NOTES.md has the finer rules.
 
-## What's proved and what's tested
-The proofs cover every calculation that finishes. They start from an employee's payments and working time as the program holds them, and end before anything is printed. The rules about rates are in src/proofs/records.stet. *Base pay* is regular pay, a thirteenth installment or back pay, and the first two are *paychecks*.
+## Comparing on agreed pay
+Rates that come from paychecks show payroll's habits as differences in pay: a salary that's split over 27 paydays gives a "raise" the next year. With `--agreed`, rates come from the salary history, and no payment changes them.
 
-**A record's rate** is proved to be the weighted average above, rounded to a cent, and to exist just when a paycheck is for work in its year. For the same working time, it's also proved that:
+```
+$ out/annual-pay bridge sample ben:2025 eli:2026 --agreed
+                                          ben:2025   eli:2026  Difference
+Annual rate                              62,400.00  55,200.00   -7,200.00
+Pay changes during the year              -1,800.00    -900.00     +900.00
+Back pay paid in another year              -600.00       0.00     +600.00
+Bonus                                    +3,000.00       0.00   -3,000.00
+Overtime or bonus paid in another year   -3,000.00       0.00   +3,000.00
+Unexplained: pay above or below agreed        0.00    -300.00     -300.00
+Unexplained: pay with no matching work        0.00    +750.00     +750.00
+Unexplained: work with no pay on record       0.00  -4,500.00   -4,500.00
+Cash paid                                60,000.00  50,250.00   -9,750.00
+
+The annual rate is 7,200.00 (11.54%) lower.
+```
+
+A row of salaries.csv gives the agreed pay from its date until that employee's next, and rows come in any order. `per` is one of these:
+- `year`, for a full-time salary, including any thirteenth, of at most 100 million.
+- `hour`, for a wage of at most 10,000. A day's agreed pay is the wage × 52 × that day's full-time week, to the nearest cent.
+
+An unknown employee, an amount that isn't above 0 or is over its limit, and a second row for one employee and date are refused.
+
+The annual rate is the agreed pay on the year's last weekday under contract, even if that's leave. Pay per hour and the full-time week go by that day's office. A record has no rate if its year has no weekday under contract, or has one that no row covers. `rates` then lists it with `n/a`, and `show` and `bridge` exit with 1.
+
+A matched paycheck's *agreed amount* is its work at each day's agreed pay, rounded to the nearest cent. For this, an employee's first row also covers earlier days. `show` lists it under "Agreed". What was paid above or below it is shared between years by work, and `rates` lists the year's total under "Over agreed", or `over_agreed` in CSV. So a backdated raise shows as underpaid until its back pay arrives.
+
+**A limit:** a 1 January raise that's paid late can leave opposite amounts above and below agreed in the two years, unless each year has its own paycheck row. The paycheck that crosses New Year shares its shortfall between both years, while the back pay is all for the later one.
+
+## What's proved and what's tested
+The proofs cover every calculation that finishes. They start from an employee's payments and working time as the program holds them, and end before anything is printed. The rules about rates are in src/proofs/records.stet, and those about pay above or below agreed in src/proofs/agreed.stet. *Base pay* is regular pay, a thirteenth installment or back pay, and the first two are *paychecks*.
+
+**A record's rate,** without `--agreed`, is proved to be the weighted average above, rounded to a cent, and to exist just when a paycheck is for work in its year. For the same working time, it's also proved that:
 - Changing the payments' pay dates or their order changes no rate, so an extra payday is no raise.
 - Back pay changes the rate of no year outside of its period. It never lowers a rate, and taking pay back never raises one. Unless it corrects hours, the part of it that's for a year's work with a regular paycheck raises that year's rate by that amount, scaled to a full-time year, to within one and a half cents.
 - Back pay that corrects hours changes no year's rate. Deciding which back pay does is only tested.
@@ -107,7 +143,7 @@ The proofs cover every calculation that finishes. They start from an employee's 
 
 In those rules, back pay for a weekend, a deduction for days off and a year's only thirteenth have the wider periods that this page and NOTES.md describe.
 
-**A partial year, part-time hours and leave** are proved not to be a pay cut, where "work" is as the program measures it:
+**A partial year, part-time hours and leave** are proved not to be a pay cut in that rate, where "work" is as the program measures it:
 - If each paycheck pays at least a salary's worth of its work, and no pay is taken back, the rate is at least that salary.
 - If each pays one salary's worth to the nearest cent, and there's no back pay, the rate is that salary. It's off by at most one cent, and half a cent for each paycheck scaled to a full-time year. If the paychecks all have one annual rate, the year has exactly that rate.
 - Adding a contract gives its period the work that its hours call for, adding leave leaves its days with no work, and neither changes another day. No day is under two contracts.
@@ -120,11 +156,19 @@ In those rules, back pay for a weekend, a deduction for days off and a year's on
 **A bridge** is proved to have these:
 - Its lines add up exactly to each record's cash, and so to the difference. That cash is the sum of the payments made in the year.
 - Its first line holds the two annual rates. If one record has none, it has the other's on both sides.
-- Both unexplained lines are always there. One holds exactly the base pay that was paid in the year and has no period or no work in it. The other holds the year's work less the work that its paychecks are for, valued at the rate, less any back pay for that. Back pay that corrects hours is taken to be for none of it.
+- The lines for unmatched and missing pay are always there. One holds exactly the base pay that was paid in the year and has no period or no work in it. Without `--agreed`, the other holds the year's work less the work that its paychecks are for, valued at the rate, less any back pay for that. Back pay that corrects hours is taken to be for none of it.
 - A line for back pay holds what was paid in the year for matched work, less what the year earned.
-- Rounding is at most 4 cents for a full-time year of biweekly pay with no back pay. In general it's at most one cent, plus one for each base payment whose period crosses New Year, half for each back payment, and half for each full-time year of the year's work, counted once for the rate and once for each base payment that's for it.
+- Without `--agreed`, rounding is at most 4 cents for a full-time year of biweekly pay with no back pay. In general it's at most one cent, plus one for each base payment whose period crosses New Year, half for each back payment, and half for each full-time year of the year's work, counted once for the rate and once for each base payment that's for it.
 
-**Checked on every run,** as the files are read: no two paychecks of one kind are listed for the same day, which the missing pay relies on, and amounts stay in range. That nothing overflows isn't proved. It would stop the program, and not give a wrong answer.
+**With `--agreed`,** the proofs start from each day's agreed pay as the program holds it. Working that out from salaries.csv and the contracts, before any payment is read, is only tested. It's proved that:
+- The rate is the agreed pay on the year's last weekday under contract, and there's none just if there's no such day or a weekday isn't covered. For one salary history, no payment, leave or hours paid changes it.
+- An agreed amount is the paycheck's work at each day's agreed pay, to within half a cent and five millionths of one.
+- A bridge always has the line for pay above or below agreed. That line, the one for pay changes and the one for missing pay hold what the table above says.
+- The years' shares of a paycheck's difference from its agreed amount add up to exactly that difference, though a year with no rate doesn't show its share. No paycheck or back pay is over agreed, or reduces the missing pay, in a year outside of its period.
+- Exactly nothing is over agreed if each paycheck is its agreed amount, and any back pay corrects hours or is for work with no regular paycheck.
+- Rounding is at most one cent, plus one for each paycheck whose period is within the year, and four for each that crosses New Year.
+
+**Checked on every run,** as the files are read: no two paychecks of one kind are listed for the same day, which the missing pay relies on, no day has two agreed pays, and amounts stay in range. That nothing overflows isn't proved. It would stop the program, and not give a wrong answer.
 
 **Only tested:**
 - Reading the files and printing, which calendar each basis has, and which kinds of payment are base pay or paychecks.
@@ -132,5 +176,6 @@ In those rules, back pay for a weekend, a deduction for days off and a year's on
 - Finding a payroll's own months and a thirteenth's, and spreading the hours paid over their days. So is the fact that working time doesn't depend on pay dates or back pay.
 - How the rest of the cash is divided among Partial year, Contracted hours, Unpaid leave, Hours paid above or below contract, Extra payday, Pay that crosses New Year, and the lines for overtime and bonuses.
 - Paydays, pay per hour, and what a full-time week accounts for.
+- With `--agreed`, refusing a record with no rate, and that an agreed amount of exactly half a cent rounds to even when the hours are a fraction such as 20/35 of the week.
 
-Besides examples, src/model.tests checks every bridge line and the pay per hour against a day-by-day model of generated careers. src/rules.tests pays one salary through joining, a change of hours, leave and leaving, on every basis and with months and half months that start on any day. It then moves the pay dates, adds back pay, corrects hours, lists a thirteenth for one month, docks days off late and loses a paycheck. A script runs 20,000 employees. By hand, 200,000 employees with 10.6 million biweekly payments took about 15 seconds and 3 GB.
+Besides examples, src/model.tests checks every bridge line and the pay per hour against a day-by-day model of generated careers, with and without `--agreed`. src/rules.tests pays one salary through joining, a change of hours, leave and leaving, on every basis and with months and half months that start on any day. It then moves the pay dates, adds back pay, corrects hours, lists a thirteenth for one month, docks days off late and loses a paycheck. It also pays an agreed raise exactly, and then gets one payment wrong. A script runs 20,000 employees. By hand, 200,000 employees with 10.6 million biweekly payments took about 15 seconds and 3 GB, or 21 seconds with `--agreed`.
