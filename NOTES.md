@@ -57,7 +57,7 @@ None.
 - A record has no rate unless a row covers each of its weekdays under contract, including leave. It never borrows one. If neither record of a bridge has a rate, the first is named.
 - A record with a rate needs no paycheck, and no work.
 - A paycheck's agreed amount is its work at each day's agreed pay, and its difference from that is shared between years by work. The share of a year with no rate isn't shown.
-- An agreed amount that ends in half a cent rounds to even, so a payroll that rounds halves up can be a cent over agreed. Anything within five millionths of a cent of a half counts as one. A half can instead round down if the hours are a fraction such as 20/35 of the week, and the paycheck would be over 50,000.00 at full time.
+- An agreed amount that ends in half a cent rounds to even, so a payroll that rounds halves up can be a cent over agreed.
 - A year's share of back pay is over agreed if it's for work with a regular paycheck, and reduces the missing pay if it isn't. Back pay that corrects hours isn't compared with the agreed pay, and nor is overtime or a bonus.
 - `rates --csv` doesn't put quotes around a row for having a negative amount, as it does without `--agreed`.
 - `per` needn't match the contract's `basis`, and a row may start on a day with no contract.

@@ -162,7 +162,7 @@ In those rules, back pay for a weekend, a deduction for days off and a year's on
 
 **With `--agreed`,** the proofs start from each day's agreed pay as the program holds it. Working that out from salaries.csv and the contracts, before any payment is read, is only tested. It's proved that:
 - The rate is the agreed pay on the year's last weekday under contract, and there's none just if there's no such day or a weekday isn't covered. For one salary history, no payment, leave or hours paid changes it.
-- An agreed amount is the paycheck's work at each day's agreed pay, to within half a cent and five millionths of one.
+- An agreed amount is the paycheck's work at each day's agreed pay, to within 0.51 of a cent.
 - A bridge always has the line for pay above or below agreed. That line, the one for pay changes and the one for missing pay hold what the table above says.
 - The years' shares of a paycheck's difference from its agreed amount add up to exactly that difference, though a year with no rate doesn't show its share. No paycheck or back pay is over agreed, or reduces the missing pay, in a year outside of its period.
 - Exactly nothing is over agreed if each paycheck is its agreed amount, and any back pay corrects hours or is for work with no regular paycheck.

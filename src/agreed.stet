@@ -8,17 +8,20 @@ import ./timeline { Timeline, full_time_year }
 
 part proofs/agreed
 
-// A load such as 20/35 is rounded down, which leaves half a cent just short of a half. Rounding to
-// this part of a cent first restores it.
-const parts_per_cent = 100_000
-
 // The paycheck's work at each day's agreed pay, to the nearest cent.
 pub fn amount_for(paycheck: Earning, history: History, timeline: Timeline) -> Money {
   claim result.units == agreed_cents(paycheck, history, timeline)
 
   value = history.value_of(paycheck.kind, paycheck.period, timeline)
-  parts = value.div_round(full_time_year / parts_per_cent, :half_even) else never
-  Money.units(Int(parts.div_round(parts_per_cent, :half_even) else never))
+  rounded = to_money(value)
+
+  // A load such as 20/35 is rounded down, which leaves half a cent just short of a half, by under a
+  // 100th of a cent for a year at the highest pay. It still has to round to even.
+  short_by = full_time_year * rounded.units + full_time_year / 2 - value
+  is_half_above_odd = rounded.units % 2 != 0
+    and short_by < full_time_year / 100
+    and short_by < history.value_of_rounding(paycheck.period, timeline)
+  if is_half_above_odd { rounded + 0.01 } else { rounded }
 }
 
 // One year's base pay, set against the agreed pay.

@@ -47,6 +47,7 @@ test "half a cent rounds to even, whatever part of the office's week the hours a
   week: Hours = each(35, 37.5, 39, 40)
   expect for_hours(25.01, 37.5, week) == 937.88
   expect for_hours(25.03, 37.5, week) == 938.62
+  expect for_hours(6132.90, 0.15, week) == 919.94
 }
 
 test "hourly pay's agreed amount is the wage times the hours" (wage: Wage, hours: PaidHours) {

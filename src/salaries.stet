@@ -89,16 +89,36 @@ pub type Value = i128
 pub fn History.value_of(self, kind: Kind, span: Span, timeline: Timeline) -> Value {
   claim result == @value(kind.portion(), span, timeline)
 
+  @measure(:work(kind), span, timeline)
+}
+
+// A limit on how much of that value is lost because loads are rounded down.
+pub fn History.value_of_rounding(self, span: Span, timeline: Timeline) -> Value {
+  claim result == @margin(span, timeline)
+
+  @measure(:rounding_limit, span, timeline)
+}
+
+type Quantity = work(Kind) | rounding_limit
+
+fn History.measure(self, quantity: Quantity, span: Span, timeline: Timeline) -> Value {
+  claim result == @terms.sum(term => term.measure(quantity, span, timeline))
+
   (from, to) = @positions(span)
-  prove every term in @terms[..from] { term.value(kind.portion(), span, timeline) == 0 }
-  prove every term in @terms[to..] { term.value(kind.portion(), span, timeline) == 0 }
+  prove every term in @terms[..from] { term.measure(quantity, span, timeline) == 0 }
+  prove every term in @terms[to..] { term.measure(quantity, span, timeline) == 0 }
   var total: Value = 0
   for at in from..to {
-    invariant total == @terms[..at].sum(done => done.value(kind.portion(), span, timeline))
+    invariant total == @terms[..at].sum(done => done.measure(quantity, span, timeline))
 
     term = @terms[at]
     inside = term.span.overlap(span) else panic("these terms overlap the span")
-    total += kind.work_in(inside, timeline) * term.annual.units
+    work = match quantity {
+      :work(kind) => kind.work_in(inside, timeline)
+      :rounding_limit => timeline.rounding_limit(inside)
+    }
+
+    total += work * term.annual.units
   }
 
   total

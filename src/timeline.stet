@@ -242,6 +242,13 @@ pub fn Timeline.worked_for_thirteenth(self, span: Span) -> Work {
   @measure(span, stretch => stretch.worked_load, :thirteenth)
 }
 
+// Each load is rounded down, so the work in the span is short by less than this.
+pub fn Timeline.rounding_limit(self, span: Span) -> Work {
+  claim result == @ticks_in(span)
+
+  @measure(span, _ => 1)
+}
+
 // The work times the full-time week that it was done under, for averaging those weeks.
 pub fn Timeline.worked_times_week(self, span: Span) -> i128 {
   @measure(span, stretch => i128(stretch.worked_load) * stretch.contract.full_time_week.units)

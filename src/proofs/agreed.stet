@@ -6,15 +6,18 @@ spec fn value_within(earning: Earning, span: Span, history: History, timeline: T
   history.value(earning.kind.portion(), inside, timeline)
 }
 
-// A paycheck's agreed amount. It's within half a cent of the exact value, and five millionths more.
+// A paycheck's agreed amount, which is within 0.51 cents of the value of its work.
 pub spec fn agreed_cents(paycheck: Earning, history: History, timeline: Timeline) -> Int {
   opaque
 
-  spec value = history.value(paycheck.kind.portion(), paycheck.period, timeline)
-  claim is_within(200_000 * result * full_time_year, 200_000 * value, 100_001 * full_time_year)
+  spec exact = history.value(paycheck.kind.portion(), paycheck.period, timeline)
+  claim is_within(100 * result * full_time_year, 100 * exact, 51 * full_time_year)
 
-  exact = history.value(paycheck.kind.portion(), paycheck.period, timeline)
-  nearest(nearest(exact, full_time_year / 100_000), 100_000)
+  value = history.value(paycheck.kind.portion(), paycheck.period, timeline)
+  cents = nearest(value, full_time_year)
+  margin = min(history.margin(paycheck.period, timeline), full_time_year / 100)
+  is_half = 2 * (value + margin) > (2 * cents + 1) * full_time_year
+  if is_half and cents % 2 != 0 { cents + 1 } else { cents }
 }
 
 // The year's share of what a paycheck paid beyond its agreed amount.

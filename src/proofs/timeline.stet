@@ -69,6 +69,13 @@ pub spec fn Timeline.work_in(self, span: Span, portion: Portion) -> Int {
   @work_by(span.last, :evening, portion) - @work_by(span.first, :morning, portion)
 }
 
+// The span's time under contract.
+pub spec fn Timeline.ticks_in(self, span: Span) -> Int {
+  opaque
+
+  @stretches.sum(stretch => stretch.ticks_in(span, :all))
+}
+
 pub proof fn work_only_grows(
   timeline: Timeline,
   portion: Portion,
