@@ -105,7 +105,6 @@ fn History.measure(self, quantity: Quantity, span: Span, timeline: Timeline) -> 
   claim result == @terms.sum(term => term.measure(quantity, span, timeline))
 
   (from, to) = @positions(span)
-  prove every term in @terms[..from] { term.measure(quantity, span, timeline) == 0 }
   prove every term in @terms[to..] { term.measure(quantity, span, timeline) == 0 }
   var total: Value = 0
   for at in from..to {

@@ -288,7 +288,6 @@ proof fn rest_is_near_its_value(
       payments.shares_of_go_by_work(earning, earning.amount.units, timeline, year)
       payments.shares_of_go_by_work(earning, earning.amount.units - due, timeline, year)
       payments.less_time_has_less_work(earning, timeline, part, earning.period)
-      prove is_within(left * earning.work, due * in_year, 2 * earning.work)
       share_is_near_its_value(left, due, value, in_year, earning.work)
     } else {
       prove part == earning.period and left == due
