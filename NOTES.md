@@ -1,7 +1,7 @@
 # Notes
 
 ## Open questions about the spec
-None.
+- Which line should hold a cancelled paycheck and its reversal that were paid in different years? The ticket on reversals leaves both out of the lines, but each is in its own year's cash, so the lines wouldn't add up. Rule 3 is kept: each year's row is on "Pay that crosses New Year". A pair that's paid within one year is on no line.
 
 ## Rules that must always hold
 1. An extra payday in the calendar year never appears as a raise.
@@ -13,7 +13,8 @@ None.
 7. A year's only thirteenth gives a full-year employee the same rate whether it's listed for December or for the year.
 8. Putting right someone's hours, at any later date, changes no year's rate.
 9. With `--agreed`, no payment changes any rate.
-10. With `--agreed`, every cent by which a paycheck differs from its agreed amount is shown once, and only in the years of its period. Someone who's always paid the agreed amount has exactly 0.00 over agreed.
+10. With `--agreed`, every cent by which a paycheck that isn't cancelled differs from its agreed amount is shown once, and only in the years of its period. Someone who's always paid the agreed amount has exactly 0.00 over agreed.
+11. A cancelled paycheck and its reversal change no rate, no missing pay and nothing over agreed.
 
 ## Other rules
 - A record is one employee in one calendar year, so a bridge compares two people or two years of one person.
@@ -25,7 +26,7 @@ None.
 - Regular pay that's listed for a weekend alone is unexplained, and gives no rate.
 - A joiner with no whole paycheck has the calendar's months. If payroll's start on the 21st, a lone paycheck that's listed for 1 to 20 December 2026 gives a rate that's 15% too high, or with `--agreed` looks overpaid.
 - A late paycheck is an extra payday if it gives a year more than a standard year's paychecks, even when it comes on a usual payday.
-- A record exists if the employee had a contract or a payment in that year.
+- A record exists if the employee had a contract or a payment in that year, even a cancelled one.
 - A payment is spread over its period by the work on each day. Days of leave, weekends and days with no contract get none of it. Public holidays count as working days.
 - Back pay for a weekend alone counts with the Friday before, or else the Monday after, if that's a day at work in the same year. `show` lists it with the wider period.
 - Negative back pay for days of leave, or days with no contract, counts against the regular paychecks that paid for those days, and `show` lists it with their period. It's unexplained if they're missing or have no work, or if there are several and they cross New Year. One row for each paycheck avoids the last.
@@ -39,9 +40,15 @@ None.
 - Leave entries may overlap, and each day counts once. For someone who works three days a week, a week off has to be listed as Monday to Friday. Leave for part of a day can't be listed.
 - Amounts may be negative, as when an overpayment is taken back, and have at most two decimal places. Halves round to even.
 - Columns may come in any order or letter case, and extra ones are ignored, but no two may have one name. Employees and offices are matched exactly, apart from spaces around them.
-- All the data is refused if it has an unknown employee or office, an office listed twice, two contracts for one day, or two regular or two thirteenth payments for one day.
+- All the data is refused if it has an unknown employee or office, an office listed twice, two contracts for one day, or two regular or two thirteenth payments for one day that aren't cancelled.
 - Contracted hours are above 0 and at most 168 a week, and a full-time week is 1 to 168 hours. A paycheck for 72 hours or fewer is never refused for having too many. Above that, its hours can't average more than 168 for each five working days. For a zero-hours contract, give nominal hours and each payment's `hours`.
-- One employee's amounts and their annual rates can't add up to more than 10 trillion, which keeps the arithmetic in range.
+- One employee's amounts and their annual rates can't add up to more than 10 trillion, which keeps the arithmetic in range. Cancelled rows have no annual rate, but their amounts count, since they're still cash.
+
+### Reversals
+- A reversal is a `regular` or `thirteenth` row with a period and a negative amount. It cancels one row of the same employee and kind, with the same period as listed and the opposite amount, that was paid on the same day or earlier. Reversals are taken in the order that they were paid, and each cancels the earliest paid that's left. Ties go by the order in the file.
+- Both rows count in the cash of the year they were paid in, and in nothing else but the line that the question above names. The other rows are read as if those two weren't in the file.
+- So a paycheck that's issued again counts as if it were the first, with its own hours and pay date. If that's in the next year, it can be an extra payday there, like any late paycheck.
+- `show` lists a cancelled row in the year it was paid and in the years of its period as given, so a year can list just one row of a pair.
 
 ### Without `--agreed`
 - A year's rate is the average over the work that was done. So of two people with the same raise, one who left or took leave after it has a lower rate for that year: 1.6% lower for a 10% raise in July and leave from October.
