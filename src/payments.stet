@@ -26,7 +26,9 @@ pub data Payment {
   period: Span?,
   // Back pay for more or fewer hours at the same wage, which has no part in the rate.
   corrects_hours: Bool = false,
-} where kind is :back_pay or not corrects_hours
+  // A paycheck that payroll took back, or the reversal that did so. It's cash, but for no work.
+  is_cancelled: Bool = false,
+} where (kind is :back_pay or not corrects_hours) and (kind.is_paycheck or not is_cancelled)
 
 // A payment that's matched to the work that it was for. It has no pay date, so nothing that's
 // worked out from earnings can depend on when payday fell.
