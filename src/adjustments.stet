@@ -62,6 +62,10 @@ pub fn from_rate_to_cash(record: Record, rate: Money) -> List<Adjustment> {
     rounding = 0
   }
 
+  // A cancelled paycheck and its reversal come to nothing, unless they were paid in different
+  // years. Then each is in its own year's cash, which the lines still have to add up to.
+  year_end += cash.cancelled
+
   [
     Adjustment { reason: :partial_year, amount: time.employed - rate },
     Adjustment { reason: :contract_hours, amount: time.contracted - time.employed },
@@ -158,6 +162,7 @@ data Cash {
   late_back_pay: Money = 0,
   late_extras: Money = 0,
   unmatched: Money = 0,
+  cancelled: Money = 0,
 }
 
 spec fn Cash.total_cents(self) -> Int {
@@ -169,6 +174,7 @@ spec fn Cash.total_cents(self) -> Int {
     + @late_back_pay.units
     + @late_extras.units
     + @unmatched.units
+    + @cancelled.units
 }
 
 fn sort_cash(record: Record) -> Cash {
@@ -191,7 +197,7 @@ fn sort_cash(record: Record) -> Cash {
     if not record.involves(payment) { continue }
     paid = record.paid(payment)
     earned = record.earned(payment) else {
-      cash.unmatched += paid
+      if payment.is_cancelled { cash.cancelled += paid } else { cash.unmatched += paid }
       continue
     }
 
@@ -224,7 +230,7 @@ fn extra_payday(record: Record) -> Money {
   timeline = record.employee.timeline
   var ticks = 0, extra: Money = 0
   for payment in record.payments() {
-    if payment.kind is not :regular { continue }
+    if not payment.counts_as(:regular) { continue }
     period = payment.period else continue
 
     // A paycheck for a period of leave is a payday too, but its amount is unexplained.

@@ -204,3 +204,26 @@ test "overtime for a weekend in December counts in that year, even if it's paid 
   expect explained(employed(:monthly), paid, 2025) == "overtime 300.00, late_extras -300.00"
   expect explained(employed(:monthly), paid, 2026) == "late_extras 300.00"
 }
+
+// A paycheck, and the reversal that cancels it.
+fn cancelled(paycheck: Payment, reversed_on: Str) -> List<Payment> {
+  gone = Payment { ..paycheck, is_cancelled: true }
+  [gone, Payment { ..gone, paid_on: date(reversed_on), amount: -gone.amount }]
+}
+
+test "cancelled rows are on no line, and don't fill a year or count as paydays" {
+  pair = cancelled(payment("2026-03-27", :regular, 5500, "2026-03-01", "2026-03-31"), "2026-04-02")
+  paid = every_month("2026-01-01", 12, 5000) + pair
+  expect explained(employed(:monthly), paid, 2026) == ""
+
+  employee = Employee { timeline: employed(:monthly), payments: paid }
+  record = Record.of("ann", employee, 2026)
+  expect record.rate == 60_000 and record.paydays() == 12
+}
+
+test "a paycheck that's reversed in the next year is pay that crosses New Year" {
+  pair = cancelled(payment("2026-12-28", :regular, 5500, "2026-12-01", "2026-12-31"), "2027-01-04")
+  paid = every_month("2026-01-01", 24, 5000) + pair
+  expect explained(employed(:monthly), paid, 2026) == "year_end 5500.00"
+  expect explained(employed(:monthly), paid, 2027) == "year_end -5500.00"
+}

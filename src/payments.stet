@@ -30,6 +30,9 @@ pub data Payment {
   is_cancelled: Bool = false,
 } where (kind is :back_pay or not corrects_hours) and (kind.is_paycheck or not is_cancelled)
 
+// Whether it's of this kind, and hasn't been cancelled.
+pub fn Payment.counts_as(self, kind: Kind) -> Bool { @kind == kind and not @is_cancelled }
+
 // A payment that's matched to the work that it was for. It has no pay date, so nothing that's
 // worked out from earnings can depend on when payday fell.
 pub data Earning { kind: Kind, amount: Money, period: Span, work: Work, corrects_hours: Bool }
@@ -37,7 +40,7 @@ pub data Earning { kind: Kind, amount: Money, period: Span, work: Work, corrects
 
 pub fn Earning.counts_toward_rate(self) -> Bool { @kind.is_base and not @corrects_hours }
 
-// Returns none if the payment has no period, or there was no work in it.
+// Returns none if the payment is cancelled or has no period, or there was no work in that.
 pub fn Payment.earning(self, timeline: Timeline) -> Earning? {
   claim if result is some(earning) {
     earning.kind == @kind and earning.amount == @amount and earning.period == @period
@@ -46,6 +49,7 @@ pub fn Payment.earning(self, timeline: Timeline) -> Earning? {
   claim result == @exact_earning(timeline)
   claim (result is none) == (@work(timeline) == 0)
 
+  if @is_cancelled { return none }
   period = try @period
   work = @kind.work_in(period, timeline)
   if work == 0 { return none }

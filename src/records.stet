@@ -81,8 +81,8 @@ pub fn Record.paid(self, payment: Payment) -> Money {
   if payment.paid_on.year == @year { payment.amount } else { 0 }
 }
 
-// The part of the payment that was earned in the year, or none if it's base pay that can't be
-// matched to any work. Overtime or a bonus with no period counts when it was paid.
+// The part of the payment that was earned in the year, or none if it's cancelled, or is base pay
+// that can't be matched to any work. Overtime or a bonus with no period counts when it was paid.
 pub fn Record.earned(self, payment: Payment) -> Money? {
   // Whenever it was paid, a payment with a period is earned in that period and nowhere else.
   claim if result is some(earned) and payment.period is some(period) {
@@ -117,9 +117,9 @@ pub fn Record.cash(self) -> Money {
   @employee.payments.sum(payment => @paid(payment))
 }
 
-// The number of days on which regular pay was paid.
+// The number of days on which regular pay was paid, apart from cancelled rows.
 pub fn Record.paydays(self) -> Int {
-  regular = @payments().filter(payment => payment.kind is :regular)
+  regular = @payments().filter(payment => payment.counts_as(:regular))
   Set.of(regular.map(payment => payment.paid_on)).size
 }
 

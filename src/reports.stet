@@ -4,7 +4,7 @@ import time { Year }
 import unicode
 import ./adjustments { Adjustment, Reason }
 import ./bridges { Line }
-import ./payments { Money }
+import ./payments { Money, Payment }
 import ./records { AverageHours, Record, RecordId }
 
 // A table of records, with a row for each.
@@ -127,13 +127,18 @@ fn payment_table(record: Record) -> Text {
       if payment.period is some(period) { "{period.first} to {period.last}" } else { "not given" },
       money(payment.amount),
       money(record.paid(payment)),
-      if record.earned(payment) is some(earned) { money(earned) } else { "unmatched" },
+      earned_cell(record, payment),
     ]
     if record.is_on_agreed_pay() { cells.push(money(record.agreed_amount(payment))) }
     rows.push(cells)
   }
 
   unicode.format_table(rows, [:left, :left, :left, :right, :right, :right, :right])
+}
+
+fn earned_cell(record: Record, payment: Payment) -> Text {
+  if payment.is_cancelled { return "reversed" }
+  if record.earned(payment) is some(earned) { money(earned) } else { "unmatched" }
 }
 
 pub fn bridge(from: Record, to: Record) -> Text {

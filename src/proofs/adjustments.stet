@@ -44,12 +44,13 @@ spec fn holds_on_agreed_pay(
   }
 }
 
-// The base pay that was paid in the year, and has no period or no work in its period.
+// The base pay that was paid in the year, isn't cancelled, and has no period or no work in that.
 pub spec fn unmatched_cents(record: Record) -> Int {
   record.employee.payments.sum(payment => unmatched_part(payment, record))
 }
 
 spec fn unmatched_part(payment: Payment, record: Record) -> Int {
+  if payment.is_cancelled { return 0 }
   is_unmatched = payment.kind.is_base and payment.work(record.employee.timeline) == 0
   if is_unmatched and payment.paid_on.year == record.year { payment.amount.units } else { 0 }
 }

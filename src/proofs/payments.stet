@@ -46,8 +46,9 @@ pub spec fn Kind.portion(self) -> Portion {
   }
 }
 
-// The work that the payment was for, which is none if it has no period.
+// The work that the payment was for, which is none if it's cancelled or has no period.
 pub spec fn Payment.work(self, timeline: Timeline) -> Int {
+  if @is_cancelled { return 0 }
   if @period is some(period) { timeline.work_in(period, @kind.portion()) } else { 0 }
 }
 
