@@ -5,6 +5,7 @@ import ./back_pay
 import ./calendar { Span }
 import ./pay_periods
 import ./payments { Kind, Money, Payment }
+import ./reversals
 import ./salaries { History, Per, Salary }
 import ./thirteenths
 import ./timeline { Basis, Contract, FullTimeWeek, Hours, Timeline, WeeklyHours }
@@ -164,6 +165,13 @@ fn PaymentRow.payment(self) -> Payment {
 }
 
 fn Employee.set_payments(edit self, take entries: List<Entry>) {
+  // This needs the file's order, and the periods as they're listed.
+  if entries.any(entry => reversals.is_reversal(entry.payment)) {
+    for at, payment in reversals.cancel(entries.map(entry => entry.payment)) {
+      entries[at].payment = payment
+    }
+  }
+
   entries.sort_by(entry => entry.payment.period?.first else last_date)
   for kind in Kind.all {
     if kind.is_paycheck { check_periods(entries, kind) }
@@ -173,7 +181,7 @@ fn Employee.set_payments(edit self, take entries: List<Entry>) {
   // thirteenths go by the payroll's months.
   listed = periods_of(entries, :thirteenth)
   for edit entry in entries {
-    if entry.payment.kind is not :thirteenth { continue }
+    if not entry.payment.counts_as(:thirteenth) { continue }
     entry.payment = thirteenths.matched(entry.payment, @timeline, listed)
   }
 
@@ -185,7 +193,7 @@ fn Employee.set_payments(edit self, take entries: List<Entry>) {
 
   var with_hours = List<Span>()
   for entry in entries {
-    if entry.payment.kind is not :regular { continue }
+    if not entry.payment.counts_as(:regular) { continue }
     period = entry.payment.period else continue
     hours = entry.hours else continue
     @timeline.set_hours(period, hours) catch conflict { fail entry.invalid(conflict.message) }
@@ -206,7 +214,11 @@ fn Employee.set_payments(edit self, take entries: List<Entry>) {
 }
 
 fn periods_of(entries: [Entry], kind: Kind) -> List<Span> {
-  entries.filter_map(entry => if entry.payment.kind == kind { entry.payment.period } else { none })
+  entries.filter_map(entry => if entry.payment.counts_as(kind) {
+    entry.payment.period
+  } else {
+    none
+  })
 }
 
 // A second paycheck for a day might be a duplicate or a top-up, which give different rates. The
@@ -214,7 +226,7 @@ fn periods_of(entries: [Entry], kind: Kind) -> List<Span> {
 fn check_periods(entries: [Entry], kind: Kind) {
   var previous: (Int, Span)? = none
   for entry in entries {
-    if entry.payment.kind != kind { continue }
+    if not entry.payment.counts_as(kind) { continue }
     period = entry.payment.period else continue
     if previous is some((line, earlier)) and period.first <= earlier.last {
       fail entry.invalid(

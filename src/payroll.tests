@@ -197,3 +197,28 @@ test "back pay corrects hours if it has some, and all its work has paychecks who
 
   expect employees.get("bo")?.payments.last()?.corrects_hours == corrects_hours
 }
+
+test "cancelled rows are only checked for negative hours, and for amounts that are out of range" {
+  too_much = "the employee's amounts and their annual rates add up to over 10 trillion"
+  (amount, hours, outcome) = each(
+    ("350", "9999", "accepted"),
+    ("1000000000", "0.01", "accepted"),  // Its annual rate would be too high.
+    ("350", "-1", "payments.csv:3: hours: can't be negative"),
+    ("92233720368547758.07", "", "payments.csv:3: {too_much}"),
+  )
+  pair = """
+    ann,2026-01-23,regular,{amount},2026-01-11,2026-01-18,{hours}
+    ann,2026-01-23,regular,-{amount},2026-01-11,2026-01-18,{hours}
+    """
+  expect complaint(Files { ..valid, payments: valid.payments + pair }) == outcome
+}
+
+test "a reversal doesn't cancel another employee's paycheck" {
+  employees = read_employees(Files {
+    ..valid,
+    contracts: valid.contracts + "bo,Leeds,2026-01-01,,hourly,35",
+    payments: valid.payments + "bo,2026-01-23,regular,-350.00,2026-01-05,2026-01-11,",
+  })
+
+  expect not employees.any((_, employee) => employee.payments[0].is_cancelled)
+}
