@@ -50,7 +50,16 @@ type AnnualCents = Int where 1 <= it <= 30_000_000
 // A row of salaries.csv, which starts `gap` days after the last. A wage is a 2,000th of `cents`.
 data Agreement { gap: Days, cents: AnnualCents, is_wage: Bool }
 
-data Career { jobs: (Job, Job), leaves: [(Days, u8); 2], extras: [Extra; 3] }
+// A second row for one of the paychecks, which is paid from 20 days before it to 20 after, and a
+// reversal of that row's amount `lag` days later. With no `cents`, it has the paycheck's own.
+data Mistake { paycheck: u8, cents: u16?, days: FewDays, lag: Days }
+
+data Career {
+  jobs: (Job, Job),
+  leaves: [(Days, u8); 2],
+  extras: [Extra; 3],
+  mistakes: [Mistake?; 3] = [none; 3],
+}
 
 data Term { first: Date, last: Date, job: Job }
 data Slip { paid_on: Date, kind: Kind, cents: Int, period: (Date, Date)?, hours: Int? = none }
@@ -59,7 +68,9 @@ data Salary { from: Date, cents: Int, is_wage: Bool }
 data World {
   terms: List<Term>,
   leaves: List<(Date, Date)>,
-  slips: List<Slip>,
+  slips: List<Slip>,  // These leave out the cancelled ones.
+  listed: List<Slip> = [],
+  cancelled: List<Slip> = [],
   salaries: List<Salary> = [],
 }
 
@@ -119,6 +130,19 @@ fn Career.world(self) -> World {
     world.terms.push(term)
   }
 
+  for mistake in @mistakes.filter_map(drawn => drawn) {
+    at = Int(mistake.paycheck) % world.slips.size
+    right = world.slips[at]
+    cents = max(mistake.cents.map(given => Int(given)) else right.cents, 1)
+    wrong = Slip { ..right, paid_on: plus(right.paid_on, mistake.days - 20), cents }
+    world.slips.insert(at, wrong)
+    world.slips.insert(at, Slip {
+      ..wrong,
+      paid_on: plus(wrong.paid_on, mistake.lag),
+      cents: -cents,
+    })
+  }
+
   for (from, days) in @leaves {
     world.leaves.push((plus(start, from), plus(start, from + days / 4)))
   }
@@ -134,7 +158,31 @@ fn Career.world(self) -> World {
     })
   }
 
+  world.cancel_reversals()
   world
+}
+
+// In the order they were paid, each reversal cancels the earliest paid row that fits and is left.
+fn World.cancel_reversals(edit self) {
+  @listed = @slips
+  var left = List.filled_by(@listed.size, at => at).sorted_by(at => @listed[at].paid_on)
+  for at in copy left {
+    slip = @listed[at]
+    if slip.kind is not :regular | :thirteenth or slip.period is none or slip.cents >= 0 {
+      continue
+    }
+
+    found = left.first_where(other => {
+      paycheck = @listed[other]
+      (paycheck.kind, paycheck.period, paycheck.cents) == (slip.kind, slip.period, -slip.cents)
+        and paycheck.paid_on <= slip.paid_on
+    }) else continue
+
+    @cancelled += [@listed[found], slip]
+    left.retain(other => other != at and other != found)
+  }
+
+  @slips = left.sorted().map(at => @listed[at])
 }
 
 fn World.files(self) -> payroll.Files {
@@ -142,7 +190,7 @@ fn World.files(self) -> payroll.Files {
     "ann,{term.job.office.name},{term.first},{term.last},{term.job.basis.name},{term.job.hours}\n"
   })
 
-  payments = @slips.map(slip => {
+  payments = @listed.map(slip => {
     period = if slip.period is some((first, last)) { "{first},{last}" } else { "," }
     hours = if slip.hours is some(known) { "{known}" } else { "" }
     "ann,{slip.paid_on},{slip.kind.name},{Money.units(slip.cents)},{period},{hours}\n"
@@ -318,7 +366,10 @@ fn World.corrects_hours(self, slip: Slip, days: [Day]) -> Bool {
 fn World.pay(self, all_days: [Day], year: Int) -> Pay {
   days = all_days.filter(day => day.date.year == year)
   regular = @slips.filter(slip => slip.kind is :regular)
-  var pay = Pay {}
+
+  // Cancelled rows only leave any cash in a year if they were paid on both sides of New Year.
+  cancelled = @cancelled.filter(slip => slip.paid_on.year == year).sum(slip => slip.cents)
+  var pay = Pay { cash: cancelled, late_paychecks: F64(cancelled) }
   for slip in @slips.map(listed => @matched(listed, all_days)) {
     paid = if slip.paid_on.year == year { slip.cents } else { 0 }
     pay.cash += paid

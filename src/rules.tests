@@ -623,3 +623,58 @@ test "a wrong paycheck or back pay is over agreed once, in its own years, and ch
 
   expect shown.units == cents
 }
+
+// A wrong paycheck for any days at all, which is reversed `lag` days after it was paid.
+data Mistake {
+  is_thirteenth: Bool,
+  from: Days,
+  days: u8,
+  cents: u32,
+  hours: u16?,
+  paid_after: FewDays,
+  lag: FewDays,
+}
+
+type FewDays = Int where 0 <= it <= 90
+
+fn Career.reversed(self, mistake: Mistake) -> List<Slip> {
+  first = after(@first_contract().first, mistake.from - 30)
+  wrong = Slip {
+    kind: if mistake.is_thirteenth { "thirteenth" } else { "regular" },
+    period: Dates { first, last: after(first, Int(mistake.days) % 45) },
+    cents: Int(mistake.cents) + 1,
+    paid_on: after(first, mistake.paid_after),
+    hours: mistake.hours.map(hours => Hours(Int(hours))),
+  }
+
+  [wrong, Slip { ..wrong, cents: -wrong.cents, paid_on: after(wrong.paid_on, mistake.lag) }]
+}
+
+test "cancelled rows change nothing but the cash that they move across New Year" (
+  career: Career,
+  raise: Raise,
+  mistakes: [Mistake; 4],
+  back_pay: (Days, Days, i32),
+  seed: u32,
+) {
+  var rng = random.new(seed), slips = career.agreed_slips(raise)
+  _ = slips.remove(rng.below(slips.size))
+  slips.push(career.back_pay(back_pay.0, back_pay.1, back_pay.2))
+  cancelled = mistakes.flat_map(mistake => career.reversed(mistake))
+  var listed = slips + cancelled
+  rng.shuffle(edit listed)
+
+  salaries = each(none, some(career.salaries(raise)))
+  (ann, without) = (career.employee(listed, salaries), career.employee(slips, salaries))
+  expect ann.timeline == without.timeline
+  for year in 2025..=2030 {
+    (record, right) = (Record.of("ann", ann, year), Record.of("ann", without, year))
+    moved = Money.units(cancelled.filter(slip => slip.paid_on.year == year).sum(slip => slip.cents))
+    expect record.rate == right.rate and record.paydays() == right.paydays()
+    expect record.cash() == right.cash() + moved
+    for reason in Reason.all {
+      expect line(record, reason)
+        == line(right, reason) + if reason is :year_end { moved } else { 0 }
+    }
+  }
+}

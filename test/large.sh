@@ -43,3 +43,22 @@ grep -q '^Unexplained: pay above or below agreed  *-230.00$' out
 
 "$PROGRAM" bridge . e0:2025 e1:2026 --agreed > out
 grep -q '^The annual rate is 2,600.00 (5.20%) higher.$' out
+
+# Everyone's last paycheck of 2026 is reversed and issued again, and e1's is 100,000 times more.
+cp out before
+row='2026-12-31,regular,%s1923.08,2026-12-14,2026-12-27,80'
+awk -v staff="$staff" -v row="$row" 'BEGIN {
+  for (n = 0; n < staff + 100000; n++) {
+    name = n < staff ? n : 1
+    printf "e%d," row "\ne%d," row "\n", name, "-", name, ""
+  }
+}' >> payments.csv
+
+"$PROGRAM" rates . 2026 --csv > out
+[ "$(grep -c ',2026,51923.16,27,50000.08,24.04,0.00,0.00$' out)" = "$staff" ]
+
+"$PROGRAM" show . e1:2026 > out
+[ "$(grep -c ' reversed$' out)" = 200002 ]
+
+"$PROGRAM" bridge . e0:2025 e1:2026 --agreed > out
+cmp before out
