@@ -1,6 +1,8 @@
 // Finds the paychecks that payroll took back in full.
 import ./payments { Payment }
 
+part proofs/reversals
+
 pub fn is_reversal(payment: Payment) -> Bool {
   payment.kind.is_paycheck and payment.period is not none and payment.amount < 0
 }
@@ -8,6 +10,13 @@ pub fn is_reversal(payment: Payment) -> Bool {
 // Marks each reversal that cancels a paycheck, and that paycheck. `rows` has one employee's
 // payments as they're listed, in the file's order.
 pub fn cancel(take rows: List<Payment>) -> List<Payment> {
+  require rows.all(row => not row.is_cancelled)
+  claim only_marks(old rows, result)
+  claim each_has_its_opposite(result)
+
+  // No cash goes missing, as it would if two reversals cancelled one paycheck.
+  claim result.sum(cancelled_cents) == 0
+
   // Rows that could cancel each other come together, in the order that they were paid. A day's
   // paychecks come before its reversals, and other ties keep their order.
   dated = List.filled_by(rows.size, at => at).filter(at => rows[at].period is not none)
@@ -21,15 +30,28 @@ pub fn cancel(take rows: List<Payment>) -> List<Payment> {
   // So a row that one reversal passes over fits no later one.
   var earliest = 0
   for place, at in order {
-    if not is_reversal(rows[at]) { continue }
-    while earliest < place and not can_cancel(rows[at], rows[order[earliest]]) { earliest += 1 }
-    if earliest == place { continue }
+    invariant only_marks(old rows, rows)
+    invariant each_has_its_opposite(rows)
+    invariant rows.sum(cancelled_cents) == 0
 
-    rows[order[earliest]].is_cancelled = true
-    rows[at].is_cancelled = true
+    if rows[at].is_cancelled or not is_reversal(rows[at]) { continue }
+    while earliest < place and not can_cancel(rows[at], rows[order[earliest]]) { earliest += 1 }
+    if earliest < place { mark_pair(edit rows, at, order[earliest]) }
   }
 
   rows
+}
+
+fn mark_pair(edit rows: List<Payment>, reversal: Int, paycheck: Int) {
+  proved require 0 <= reversal < rows.size and 0 <= paycheck < rows.size
+  proved require takes_back(rows[reversal], rows[paycheck])
+  proved require not rows[reversal].is_cancelled and not rows[paycheck].is_cancelled
+  claim only_marks(old rows, rows)
+  claim if each_has_its_opposite(old rows) { each_has_its_opposite(rows) }
+  claim rows.sum(cancelled_cents) == (old rows).sum(cancelled_cents)
+
+  rows[paycheck].is_cancelled = true
+  rows[reversal].is_cancelled = true
 }
 
 fn can_cancel(reversal: Payment, paycheck: Payment) -> Bool {

@@ -10,6 +10,23 @@ pub spec fn holds_its_amount(reason: Reason, amount: Money, record: Record, rate
   }
 }
 
+// Rule 11. Cancelled rows change none of the three unexplained lines.
+pub proof fn cancelled_rows_change_nothing_unexplained(
+  before: Record,
+  after: Record,
+  rate: Money,
+  reason: Reason,
+  was: Money,
+  now: Money,
+) {
+  require after.adds_cancelled_rows_to(before) and reason.is_unexplained
+  require holds_its_amount(reason, was, before, rate) and holds_its_amount(reason, now, after, rate)
+  claim now == was
+
+  records.cancelled_rows_change_no_rate(before, after)
+  prove unmatched_cents(after) == unmatched_cents(before)
+}
+
 // The lines that depend on where the rate comes from.
 spec fn holds(reason: Reason, cents: Int, record: Record, rate: Int) -> Bool {
   history = record.employee.agreed_pay else return holds_on_paychecks(reason, cents, record, rate)

@@ -23,6 +23,32 @@ pub proof fn no_payment_changes_an_agreed_rate(a: Record, b: Record) {
   claim a.rate == b.rate
 }
 
+// Whether it's `other` with any number of cancelled rows added, with or without agreed pay.
+pub spec fn Record.adds_cancelled_rows_to(self, other: Record) -> Bool {
+  @year == other.year
+    and identical(@employee.timeline, other.employee.timeline)
+    and identical(@employee.agreed_pay, other.employee.agreed_pay)
+    and @employee.payments.filter(payment => not payment.is_cancelled) == other.employee.payments
+}
+
+// Rule 11. Cancelled rows earn nothing, and change no rate.
+pub proof fn cancelled_rows_change_no_rate(before: Record, after: Record) {
+  require after.adds_cancelled_rows_to(before)
+  claim after.earnings == before.earnings and after.rate == before.rate
+
+  cancelled_rows_earn_nothing(after.employee.payments, after.employee.timeline, after.year)
+}
+
+proof fn cancelled_rows_earn_nothing(payments: [Payment], timeline: Timeline, year: Year) {
+  spec left = payments.filter(payment => not payment.is_cancelled)
+  claim left.filter_map(payment => earning_in(payment, timeline, year))
+    == payments.filter_map(payment => earning_in(payment, timeline, year))
+
+  if payments.size > 0 {
+    cancelled_rows_earn_nothing(payments[..payments.size - 1], timeline, year)
+  }
+}
+
 // What `f` gives for the payment's earning, or 0 if it has none in the year.
 pub spec fn if_earned(
   payment: Payment,
