@@ -76,11 +76,12 @@ The folder has four UTF-8 CSV files, or five for `--agreed`, each with a header 
 - A thirteenth counts for its whole calendar year, and `show` lists it so, if its period is 31 days or fewer within one year, the employee worked under `thirteen_month` earlier in that year, and no other thirteenth of theirs is listed for a day in that year. Any other is taken as listed, and can look like a raise if that's less than the time that earned it. So list that time if a thirteenth comes in two parts, with a pay period that crosses New Year, or in the next year.
 - `hours` is what regular hourly pay was for. If it's blank, the contracted hours are used.
 - Back pay *corrects hours* if its `hours` are above 0, and all the work in its period, after any widening that NOTES.md describes, has regular hourly paychecks that give their own `hours`. It then changes no rate. To take hours back, give positive `hours` and a negative amount. **Leave `hours` blank on a backdated raise,** or it won't count as a raise.
+- A *reversal* is a `regular` or `thirteenth` row with a period and a negative amount. It *cancels* one row of the same employee and kind that lists the same period, has the opposite amount, and was paid on the same day or earlier. If several fit, that's the earliest paid that's left. `show` lists both as `reversed`, and the other rows are read as if those two weren't there. They only count as cash, so if they were paid in different years, each is on its year's "Pay that crosses New Year". A negative paycheck that cancels nothing is refused if it shares a day with another of its kind.
 
 Include January's payments for the year before, or its last days will show as work with no pay on record.
 
 ## How the rate is worked out
-A standard year is 52 weeks, 24 half months or 12 months. Without `--agreed`, each paycheck is scaled to a standard year at the office's full-time week, going by the contracted hours in its period, less unpaid leave. A year's rate is the average of those, weighted by the work that each paid for in that year, plus any back pay for that work that doesn't correct hours. The day that a payment was made plays no part.
+A standard year is 52 weeks, 24 half months or 12 months. Without `--agreed`, each paycheck is scaled to a standard year at the office's full-time week, going by the contracted hours in its period, less unpaid leave. A year's rate is the average of those, weighted by the work that each paid for in that year, plus any back pay for that work that doesn't correct hours. The day that a payment was made plays no part, except in which rows are cancelled.
 
 | Bridge line | What it holds |
 |-|-|
@@ -91,7 +92,7 @@ A standard year is 52 weeks, 24 half months or 12 months. Without `--agreed`, ea
 | Hours paid above or below contract | Hourly work that differed from the contract, and back pay that corrects hours, in the years that earned it |
 | Pay changes during the year | With `--agreed`, the year's work at each day's agreed pay, less the same work at the rate |
 | Extra payday | Paychecks beyond a standard year's, such as a 27th biweekly one |
-| Pay that crosses New Year | What else differs because a paycheck was earned in one year and paid in another, and any day or two by which the calendar year differs from a standard one. With `--agreed`, it also has what a change of pay within such a paycheck shifts between the years. |
+| Pay that crosses New Year | What else differs because a paycheck was earned in one year and paid in another, and any day or two by which the calendar year differs from a standard one. That includes a cancelled paycheck and its reversal that were paid in different years. With `--agreed`, it also has what a change of pay within such a paycheck shifts between the years. |
 | Back pay paid in another year | Back pay that was paid in the year, less what was earned in it |
 | Overtime, Bonus | What was earned in the year. Another line has what was paid in a different one. |
 | Rounding | Cents left over from rounding the rate and the shares, and with `--agreed`, each agreed amount |
@@ -133,9 +134,9 @@ A matched paycheck's *agreed amount* is its work at each day's agreed pay, round
 **A limit:** a 1 January raise that's paid late can leave opposite amounts above and below agreed in the two years, unless each year has its own paycheck row. The paycheck that crosses New Year shares its shortfall between both years, while the back pay is all for the later one.
 
 ## What's proved and what's tested
-The proofs cover every calculation that finishes. They start from an employee's payments and working time as the program holds them, and end before anything is printed. The rules about rates are in src/proofs/records.stet, and those about pay above or below agreed in src/proofs/agreed.stet. *Base pay* is regular pay, a thirteenth installment or back pay, and the first two are *paychecks*.
+The proofs cover every calculation that finishes. They start from an employee's payments and working time as the program holds them, with any cancelled rows marked, and end before anything is printed. The rules about rates are in src/proofs/records.stet, and those about pay above or below agreed in src/proofs/agreed.stet. *Base pay* is regular pay, a thirteenth installment or back pay, and the first two are *paychecks*. Cancelled rows count as neither.
 
-**A record's rate,** without `--agreed`, is proved to be the weighted average above, rounded to a cent, and to exist just when a paycheck is for work in its year. For the same working time, it's also proved that:
+**A record's rate,** without `--agreed`, is proved to be the weighted average above, rounded to a cent, and to exist just when a paycheck is for work in its year. For the same working time and the same cancelled rows, it's also proved that:
 - Changing the payments' pay dates or their order changes no rate, so an extra payday is no raise.
 - Back pay changes the rate of no year outside of its period. It never lowers a rate, and taking pay back never raises one. Unless it corrects hours, the part of it that's for a year's work with a regular paycheck raises that year's rate by that amount, scaled to a full-time year, to within one and a half cents.
 - Back pay that corrects hours changes no year's rate. Deciding which back pay does is only tested.
@@ -148,6 +149,8 @@ In those rules, back pay for a weekend, a deduction for days off and a year's on
 - If each pays one salary's worth to the nearest cent, and there's no back pay, the rate is that salary. It's off by at most one cent, and half a cent for each paycheck scaled to a full-time year. If the paychecks all have one annual rate, the year has exactly that rate.
 - Adding a contract gives its period the work that its hours call for, adding leave leaves its days with no work, and neither changes another day. No day is under two contracts.
 - A working day is a 260th of a year, or an equal part of its calendar month or half month. A payroll's own months and half months, and hours paid, are only tested.
+
+**Cancelled rows** are proved to add up to exactly nothing for each employee, and each to have a cancelled opposite: a paycheck and a reversal of one kind and period, with the reversal paid no earlier. So a file with no such pair has nothing cancelled. For the same working time and the same other payments, they're proved to change no rate, no missing or unmatched pay and nothing over agreed, with or without `--agreed`.
 
 **The check on a paycheck's hours** is proved never to refuse 72 or fewer. The limit above that is only tested.
 
@@ -172,10 +175,11 @@ In those rules, back pay for a weekend, a deduction for days off and a year's on
 
 **Only tested:**
 - Reading the files and printing, which calendar each basis has, and which kinds of payment are base pay or paychecks.
+- That every reversal that can cancel a row does, and which row. So is the fact that cancelled rows don't change working time or how the other rows are read.
 - Widening the periods of back pay and thirteenths, finding the back pay that corrects hours, and sharing a weekend's overtime across New Year.
-- Finding a payroll's own months and a thirteenth's, and spreading the hours paid over their days. So is the fact that working time doesn't depend on pay dates or back pay.
+- Finding a payroll's own months and a thirteenth's, and spreading the hours paid over their days. So is the fact that working time doesn't depend on back pay, or on pay dates once the cancelled rows are known.
 - How the rest of the cash is divided among Partial year, Contracted hours, Unpaid leave, Hours paid above or below contract, Extra payday, Pay that crosses New Year, and the lines for overtime and bonuses.
 - Paydays, pay per hour, and what a full-time week accounts for.
 - With `--agreed`, refusing a record with no rate, and that an agreed amount of exactly half a cent rounds to even when the hours are a fraction such as 20/35 of the week.
 
-Besides examples, src/model.tests checks every bridge line and the pay per hour against a day-by-day model of generated careers, with and without `--agreed`. src/rules.tests pays one salary through joining, a change of hours, leave and leaving, on every basis and with months and half months that start on any day. It then moves the pay dates, adds back pay, corrects hours, lists a thirteenth for one month, docks days off late and loses a paycheck. It also pays an agreed raise exactly, and then gets one payment wrong. A script runs 20,000 employees. By hand, 200,000 employees with 10.6 million biweekly payments took about 15 seconds and 3 GB, or 21 seconds with `--agreed`.
+Besides examples, src/model.tests checks every bridge line and the pay per hour against a day-by-day model of generated careers, with and without `--agreed`. src/rules.tests pays one salary through joining, a change of hours, leave and leaving, on every basis and with months and half months that start on any day. It then moves the pay dates, adds back pay, corrects hours, lists a thirteenth for one month, docks days off late and loses a paycheck. It also pays an agreed raise exactly, and then gets one payment wrong, or adds paychecks that are reversed. src/reversals.tests checks which rows are cancelled against a plain search. A script runs 20,000 employees, with and without reversals. By hand, 200,000 employees with 10.6 million biweekly payments took about 15 seconds and 3 GB, or 21 seconds with `--agreed`.
