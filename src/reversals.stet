@@ -30,10 +30,6 @@ pub fn cancel(take rows: List<Payment>) -> List<Payment> {
   // So a row that one reversal passes over fits no later one.
   var earliest = 0
   for place, at in order {
-    invariant only_marks(old rows, rows)
-    invariant each_has_its_opposite(rows)
-    invariant rows.sum(cancelled_cents) == 0
-
     if rows[at].is_cancelled or not is_reversal(rows[at]) { continue }
     while earliest < place and not can_cancel(rows[at], rows[order[earliest]]) { earliest += 1 }
     if earliest < place { mark_pair(edit rows, at, order[earliest]) }

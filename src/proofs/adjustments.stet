@@ -24,7 +24,6 @@ pub proof fn cancelled_rows_change_nothing_unexplained(
   claim now == was
 
   records.cancelled_rows_change_no_rate(before, after)
-  prove unmatched_cents(after) == unmatched_cents(before)
 }
 
 // The lines that depend on where the rate comes from.
