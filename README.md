@@ -134,23 +134,26 @@ A matched paycheck's *agreed amount* is its work at each day's agreed pay, round
 **A limit:** a 1 January raise that's paid late can leave opposite amounts above and below agreed in the two years, unless each year has its own paycheck row. The paycheck that crosses New Year shares its shortfall between both years, while the back pay is all for the later one.
 
 ## What's proved and what's tested
-The proofs cover every calculation that finishes. They start from an employee's payments and working time as the program holds them, with any cancelled rows marked, and end before anything is printed. The rules about rates are in src/proofs/records.stet, and those about pay above or below agreed in src/proofs/agreed.stet. *Base pay* is regular pay, a thirteenth installment or back pay, and the first two are *paychecks*. Cancelled rows count as neither.
+The proofs start once the program has read the files and settled each employee's working time, the period that each payment counts for, and which rows are cancelled. They end before anything is printed.
 
-**A record's rate,** without `--agreed`, is proved to be the weighted average above, rounded to a cent, and to exist just when a paycheck is for work in its year. For the same working time and the same cancelled rows, it's also proved that:
-- Changing the payments' pay dates or their order changes no rate, so an extra payday is no raise.
-- Back pay changes the rate of no year outside of its period. It never lowers a rate, and taking pay back never raises one. Unless it corrects hours, the part of it that's for a year's work with a regular paycheck raises that year's rate by that amount, scaled to a full-time year, to within one and a half cents.
+**Each rule below takes those three things as given, and working them out is mostly only tested.** So a row that changes one of them can still change a rate. For example, a pay date can decide what's cancelled, and a second thirteenth, even one with no work, stops the first from counting for its whole year. A weekend's back pay, a deduction for days off and a year's only thirteenth can count for a wider period than they list, as this page and NOTES.md describe.
+
+*Base pay* is regular pay, a thirteenth installment or back pay, and the first two are *paychecks*. Cancelled rows count as neither. The rules about rates are in src/proofs/records.stet, and those about pay above or below agreed in src/proofs/agreed.stet.
+
+**A record's rate,** without `--agreed`, is proved to be the weighted average above, rounded to a cent, and to exist just when a paycheck is for work in its year. It's also proved that:
+- Changing the payments' pay dates or their order changes no rate, so an extra payday is no raise. If payroll splits a salary over 27 smaller paychecks, though, that year's rate is lower.
+- Back pay changes the rate of no year outside of its period. It never lowers a rate, and taking pay back never raises one.
+- Unless it corrects hours, back pay for work that has a regular paycheck raises each year's rate by that year's part of it, scaled to a full-time year, to within one and a half cents.
 - Back pay that corrects hours changes no year's rate. Deciding which back pay does is only tested.
 - A payment with no period or no work in it changes no rate, and nor does overtime or a bonus.
 
-In those rules, back pay for a weekend, a deduction for days off and a year's only thirteenth have the wider periods that this page and NOTES.md describe.
-
-**A partial year, part-time hours and leave** are proved not to be a pay cut in that rate, where "work" is as the program measures it:
+**A partial year, part-time hours and leave** are never meant to show as a pay cut. That's proved when no pay is taken back and payroll counts work as the program does. Days off that are paid and then docked are only tested, and REVIEWS.md has cases where they give a wrong rate. It's proved that:
 - If each paycheck pays at least a salary's worth of its work, and no pay is taken back, the rate is at least that salary.
-- If each pays one salary's worth to the nearest cent, and there's no back pay, the rate is that salary. It's off by at most one cent, and half a cent for each paycheck scaled to a full-time year. If the paychecks all have one annual rate, the year has exactly that rate.
+- If each pays one salary's worth to the nearest cent, and there's no back pay, the rate is that salary. It's off by at most one cent, plus payroll's own rounding scaled up to a full-time year. If the paychecks all have one annual rate, the year has exactly that rate.
 - Adding a contract gives its period the work that its hours call for, adding leave leaves its days with no work, and neither changes another day. No day is under two contracts.
 - A working day is a 260th of a year, or an equal part of its calendar month or half month. A payroll's own months and half months, and hours paid, are only tested.
 
-**Cancelled rows** are proved to add up to exactly nothing for each employee, and each to have a cancelled opposite: a paycheck and a reversal of one kind and period, with the reversal paid no earlier. So a file with no such pair has nothing cancelled. For the same working time and the same other payments, they're proved to change no rate, no missing or unmatched pay and nothing over agreed, with or without `--agreed`.
+**Cancelled rows** are proved to add up to exactly nothing for each employee, and each to have a cancelled opposite: a paycheck and a reversal of one kind and period, with the reversal paid no earlier. So a file with no such pair has nothing cancelled. They're also proved to change no rate, no missing or unmatched pay and nothing over agreed, with or without `--agreed`.
 
 **The check on a paycheck's hours** is proved never to refuse 72 or fewer. The limit above that is only tested.
 
@@ -161,7 +164,7 @@ In those rules, back pay for a weekend, a deduction for days off and a year's on
 - Its first line holds the two annual rates. If one record has none, it has the other's on both sides.
 - The lines for unmatched and missing pay are always there. One holds exactly the base pay that was paid in the year and has no period or no work in it. Without `--agreed`, the other holds the year's work less the work that its paychecks are for, valued at the rate, less any back pay for that. Back pay that corrects hours is taken to be for none of it.
 - A line for back pay holds what was paid in the year for matched work, less what the year earned.
-- Without `--agreed`, rounding is at most 4 cents for a full-time year of biweekly pay with no back pay. In general it's at most one cent, plus one for each base payment whose period crosses New Year, half for each back payment, and half for each full-time year of the year's work, counted once for the rate and once for each base payment that's for it.
+- Without `--agreed`, rounding is at most 4 cents for a full-time year of biweekly pay with no back pay. The limit grows by a cent for each further base payment that crosses New Year, and by about a cent at most for each back payment. It also grows with hours above full time. src/proofs/adjustments.stet has the formula.
 
 **With `--agreed`,** the proofs start from each day's agreed pay as the program holds it. Working that out from salaries.csv and the contracts, before any payment is read, is only tested. It's proved that:
 - The rate is the agreed pay on the year's last weekday under contract, and there's none just if there's no such day or a weekday isn't covered. For one salary history, no payment, leave or hours paid changes it.
@@ -171,7 +174,7 @@ In those rules, back pay for a weekend, a deduction for days off and a year's on
 - Exactly nothing is over agreed if each paycheck is its agreed amount, and any back pay corrects hours or is for work with no regular paycheck.
 - Rounding is at most one cent, plus one for each paycheck whose period is within the year, and four for each that crosses New Year.
 
-**Checked on every run,** as the files are read: no two paychecks of one kind are listed for the same day, which the missing pay relies on, no day has two agreed pays, and amounts stay in range. That nothing overflows isn't proved. It would stop the program, and not give a wrong answer.
+**Checked on every run,** as the files are read: no two paychecks of one kind are listed for the same day, which the missing pay relies on, no day has two agreed pays, and amounts stay in range. It isn't proved that every calculation finishes. An overflow would stop the program, and not give a wrong answer.
 
 **Only tested:**
 - Reading the files and printing, which calendar each basis has, and which kinds of payment are base pay or paychecks.
