@@ -971,3 +971,33 @@ test "a reversal in the next year is in that year's cash, and the bridge adds up
     ]
   })
 }
+
+test "a reversal whose paycheck isn't in the export is unmatched, and is no payday" with scenarios {
+  staff = "kim,A,2025-01-01,2026-12-31,monthly,40.00"
+  paid = monthly("kim", "2026-01-01", 12, 4000)
+    + "kim,2026-01-05,regular,-4000.00,2025-12-01,2025-12-31,"
+  with_salaries("kim,2024-01-01,48000.00,year", staff, "", paid, () => {
+    expect run_command("rates bank 2025 2026") == printed("""
+      Record    Cash paid  Paydays  Annual rate  Per hour  Unmatched pay  Missing pay
+      kim:2025       0.00        0          n/a       n/a           0.00          n/a
+      kim:2026  44,000.00       12    48,000.00     23.08      -4,000.00         0.00
+      """)
+
+    expect run_command("bridge bank kim:2025 kim:2026") == printed("""
+                                                 kim:2025   kim:2026  Difference
+      Annual rate                               48,000.00  48,000.00        0.00
+      Unexplained: pay with no matching work         0.00  -4,000.00   -4,000.00
+      Unexplained: work with no pay on record  -48,000.00       0.00  +48,000.00
+      Cash paid                                      0.00  44,000.00  +44,000.00
+
+      The first record has no paycheck to give it a rate, so the other's is used.
+      The rates can't be compared.
+      """)
+
+    expect run_command("rates bank 2025 2026 --agreed") == printed("""
+      Record    Cash paid  Paydays  Annual rate  Per hour  Unmatched pay  Missing pay  Over agreed
+      kim:2025       0.00        0    48,000.00     23.08           0.00    48,000.00         0.00
+      kim:2026  44,000.00       12    48,000.00     23.08      -4,000.00         0.00         0.00
+      """)
+  })
+}
