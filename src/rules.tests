@@ -678,3 +678,31 @@ test "cancelled rows change nothing but the cash that they move across New Year"
     }
   }
 }
+
+test "a reversal that cancels nothing is unmatched pay, and changes nothing else" (
+  career: Career,
+  raise: Raise,
+  mistake: Mistake,
+  back_pay: (Days, Days, i32),
+) {
+  // The paychecks that share a day with it aren't in the export.
+  stray = career.reversed(mistake)[1]
+  slips = career.agreed_slips(raise).filter(slip => {
+    slip.kind != stray.kind
+      or slip.period.last < stray.period.first
+      or stray.period.last < slip.period.first
+  }) + [career.back_pay(back_pay.0, back_pay.1, back_pay.2)]
+
+  salaries = each(none, some(career.salaries(raise)))
+  (ann, without) = (career.employee(slips + [stray], salaries), career.employee(slips, salaries))
+  expect ann.timeline == without.timeline
+  for year in 2025..=2030 {
+    (record, right) = (Record.of("ann", ann, year), Record.of("ann", without, year))
+    paid = Money.units(if stray.paid_on.year == year { stray.cents } else { 0 })
+    expect record.rate == right.rate and record.paydays() == right.paydays()
+    for reason in Reason.all {
+      expect line(record, reason)
+        == line(right, reason) + if reason is :unmatched_pay { paid } else { 0 }
+    }
+  }
+}

@@ -26,6 +26,22 @@ pub proof fn cancelled_rows_change_nothing_unexplained(
   records.cancelled_rows_change_no_rate(before, after)
 }
 
+// Rule 12. Reversals change no missing pay and nothing over agreed, even if they cancel nothing.
+pub proof fn reversals_change_nothing_missing_or_over_agreed(
+  before: Record,
+  after: Record,
+  rate: Money,
+  reason: Reason,
+  was: Money,
+  now: Money,
+) {
+  require after.adds_reversals_to(before) and reason is :missing_pay | :over_agreed
+  require holds_its_amount(reason, was, before, rate) and holds_its_amount(reason, now, after, rate)
+  claim now == was
+
+  records.reversals_change_no_rate(before, after)
+}
+
 // The lines that depend on where the rate comes from.
 spec fn holds(reason: Reason, cents: Int, record: Record, rate: Int) -> Bool {
   history = record.employee.agreed_pay else return holds_on_paychecks(reason, cents, record, rate)

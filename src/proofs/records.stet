@@ -49,6 +49,50 @@ proof fn cancelled_rows_earn_nothing(payments: [Payment], timeline: Timeline, ye
   }
 }
 
+// Whether it takes back a paycheck. This goes by the row alone, as README.md defines a reversal.
+pub spec fn is_negative_paycheck(payment: Payment) -> Bool {
+  payment.kind is :regular | :thirteenth and payment.period is not none and payment.amount < 0
+}
+
+// Whether it's `other` with any number of reversals added, with or without agreed pay.
+pub spec fn Record.adds_reversals_to(self, other: Record) -> Bool {
+  @year == other.year
+    and identical(@employee.timeline, other.employee.timeline)
+    and identical(@employee.agreed_pay, other.employee.agreed_pay)
+    and @employee.payments.filter(payment => not is_negative_paycheck(payment))
+      == other.employee.payments
+}
+
+// Rule 12. A reversal earns nothing and changes no rate, even if it cancels nothing.
+pub proof fn reversals_change_no_rate(before: Record, after: Record) {
+  require after.adds_reversals_to(before)
+  claim after.earnings == before.earnings and after.rate == before.rate
+
+  reversals_earn_nothing(after.employee.payments, after.employee.timeline, after.year)
+}
+
+proof fn reversals_earn_nothing(payments: [Payment], timeline: Timeline, year: Year) {
+  spec left = payments.filter(payment => not is_negative_paycheck(payment))
+  claim left.filter_map(payment => earning_in(payment, timeline, year))
+    == payments.filter_map(payment => earning_in(payment, timeline, year))
+
+  if payments.size > 0 {
+    reversals_earn_nothing(payments[..payments.size - 1], timeline, year)
+  }
+}
+
+// Rule 4. Only negative back pay can take a rate below zero.
+pub proof fn paychecks_give_no_negative_rate(record: Record) {
+  require not record.is_on_agreed_pay()
+  require every payment in record.employee.payments {
+    payment.kind is not :back_pay or payment.amount >= 0
+  }
+
+  claim if record.rate is some(rate) { rate >= 0 }
+
+  less_work_is_no_pay_cut(record, 0)
+}
+
 // What `f` gives for the payment's earning, or 0 if it has none in the year.
 pub spec fn if_earned(
   payment: Payment,
