@@ -1,7 +1,7 @@
 # Notes
 
 ## Open questions about the spec
-- Which line should hold a cancelled paycheck and its reversal that were paid in different years? The ticket on reversals leaves both out of the lines, but each is in its own year's cash, so the lines wouldn't add up. Rule 3 is kept: each year's row is on "Pay that crosses New Year". A pair that's paid within one year is on no line.
+None.
 
 ## Rules that must always hold
 1. An extra payday in the calendar year never appears as a raise.
@@ -15,6 +15,7 @@
 9. With `--agreed`, no payment changes any rate.
 10. With `--agreed`, every cent by which a paycheck that isn't cancelled differs from its agreed amount is shown once, and only in the years of its period. Someone who's always paid the agreed amount has exactly 0.00 over agreed.
 11. A cancelled paycheck and its reversal change no rate, no missing pay and nothing over agreed.
+12. A reversal that cancels nothing changes no rate, no missing pay and nothing over agreed.
 
 ## Other rules
 - A record is one employee in one calendar year, so a bridge compares two people or two years of one person.
@@ -46,9 +47,10 @@
 
 ### Reversals
 - A reversal is a `regular` or `thirteenth` row with a period and a negative amount. It cancels one row of the same employee and kind, with the same period as listed and the opposite amount, that was paid on the same day or earlier. Reversals are taken in the order that they were paid, and each cancels the earliest paid that's left. Ties go by the order in the file.
-- Both rows count in the cash of the year they were paid in, and in nothing else but the line that the question above names. The other rows are read as if those two weren't in the file.
+- Both rows count in the cash of the year they were paid in, and in nothing else but "Pay that crosses New Year", if those years differ. A pair that's paid within one year is on no line. The other rows are read as if those two weren't in the file.
 - So a paycheck that's issued again counts as if it were the first, with its own hours and pay date. If that's in the next year, it can be an extra payday there, like any late paycheck.
 - `show` lists a cancelled row in the year it was paid and in the years of its period as given, so a year can list just one row of a pair.
+- A reversal that cancels nothing is listed in the same years, as `unmatched`. Its `hours` are ignored, and it has no annual rate. Two of one kind that share a day are refused.
 
 ### Without `--agreed`
 - A year's rate is the average over the work that was done. So of two people with the same raise, one who left or took leave after it has a lower rate for that year: 1.6% lower for a 10% raise in July and leave from October.

@@ -76,7 +76,7 @@ The folder has four UTF-8 CSV files, or five for `--agreed`, each with a header 
 - A thirteenth counts for its whole calendar year, and `show` lists it so, if its period is 31 days or fewer within one year, the employee worked under `thirteen_month` earlier in that year, and no other thirteenth of theirs is listed for a day in that year. Any other is taken as listed, and can look like a raise if that's less than the time that earned it. So list that time if a thirteenth comes in two parts, with a pay period that crosses New Year, or in the next year.
 - `hours` is what regular hourly pay was for. If it's blank, the contracted hours are used.
 - Back pay *corrects hours* if its `hours` are above 0, and all the work in its period, after any widening that NOTES.md describes, has regular hourly paychecks that give their own `hours`. It then changes no rate. To take hours back, give positive `hours` and a negative amount. **Leave `hours` blank on a backdated raise,** or it won't count as a raise.
-- A *reversal* is a `regular` or `thirteenth` row with a period and a negative amount. It *cancels* one row of the same employee and kind that lists the same period, has the opposite amount, and was paid on the same day or earlier. If several fit, that's the earliest paid that's left. `show` lists both as `reversed`, and the other rows are read as if those two weren't there. They only count as cash, so if they were paid in different years, each is on its year's "Pay that crosses New Year". A negative paycheck that cancels nothing is refused if it shares a day with another of its kind.
+- A *reversal* is a `regular` or `thirteenth` row with a period and a negative amount. It *cancels* one row of the same employee and kind that lists the same period, has the opposite amount, and was paid on the same day or earlier. If several fit, that's the earliest paid that's left. `show` lists both as `reversed`, and the other rows are read as if those two weren't there. They only count as cash, so if they were paid in different years, each is on its year's "Pay that crosses New Year". A reversal that cancels nothing, as when its paycheck came before the export starts, is unmatched pay in the year it was paid. It's no payday, and the other rows are read as if it weren't there. It's refused if it shares a day with another paycheck of its kind.
 
 Include January's payments for the year before, or its last days will show as work with no pay on record.
 
@@ -97,7 +97,7 @@ A standard year is 52 weeks, 24 half months or 12 months. Without `--agreed`, ea
 | Overtime, Bonus | What was earned in the year. Another line has what was paid in a different one. |
 | Rounding | Cents left over from rounding the rate and the shares, and with `--agreed`, each agreed amount |
 | Unexplained: pay above or below agreed | With `--agreed`, the year's share of each matched paycheck less its agreed amount, plus back pay for the year's work that has a regular paycheck, unless it corrects hours. It's "Over agreed" in `rates`. |
-| Unexplained: pay with no matching work | Base pay with no period, or no work in its period. It's "Unmatched pay" in `rates`. |
+| Unexplained: pay with no matching work | Base pay with no period or no work in its period, and reversals that cancel nothing. It's "Unmatched pay" in `rates`. |
 | Unexplained: work with no pay on record | Contracted work that no paycheck covers, valued at the rate, or with `--agreed` at each day's agreed pay, less any back pay for it. It's "Missing pay" in `rates`. |
 
 NOTES.md has the finer rules.
@@ -138,7 +138,7 @@ The proofs start once the program has read the files and settled each employee's
 
 **Each rule below takes those three things as given, and working them out is mostly only tested.** So a row that changes one of them can still change a rate. For example, a pay date can decide what's cancelled, and a second thirteenth, even one with no work, stops the first from counting for its whole year. A weekend's back pay, a deduction for days off and a year's only thirteenth can count for a wider period than they list, as this page and NOTES.md describe.
 
-*Base pay* is regular pay, a thirteenth installment or back pay, and the first two are *paychecks*. Cancelled rows count as neither. The rules about rates are in src/proofs/records.stet, and those about pay above or below agreed in src/proofs/agreed.stet.
+*Base pay* is regular pay, a thirteenth installment or back pay, and the first two are *paychecks*. Cancelled rows count as neither, and a reversal is no paycheck. The rules about rates are in src/proofs/records.stet, and those about pay above or below agreed in src/proofs/agreed.stet.
 
 **A record's rate,** without `--agreed`, is proved to be the weighted average above, rounded to a cent, and to exist just when a paycheck is for work in its year. It's also proved that:
 - Changing the payments' pay dates or their order changes no rate, so an extra payday is no raise. If payroll splits a salary over 27 smaller paychecks, though, that year's rate is lower.
@@ -155,6 +155,8 @@ The proofs start once the program has read the files and settled each employee's
 
 **Cancelled rows** are proved to add up to exactly nothing for each employee, and each to have a cancelled opposite: a paycheck and a reversal of one kind and period, with the reversal paid no earlier. So a file with no such pair has nothing cancelled. They're also proved to change no rate, no missing or unmatched pay and nothing over agreed, with or without `--agreed`.
 
+**A reversal that cancels nothing** is proved to change no rate, no missing pay and nothing over agreed, with or without `--agreed`. No rate from paychecks is below zero unless some back pay is.
+
 **The check on a paycheck's hours** is proved never to refuse 72 or fewer. The limit above that is only tested.
 
 **A payment that's matched to work** has shares of the years that are proved to add up to its amount. None goes to a year outside of its period, and each is in proportion to that year's work, to within a cent. Overtime or a bonus whose period has no work is also proved to count in no year outside of it, and in full if it's within one year.
@@ -162,7 +164,7 @@ The proofs start once the program has read the files and settled each employee's
 **A bridge** is proved to have these:
 - Its lines add up exactly to each record's cash, and so to the difference. That cash is the sum of the payments made in the year.
 - Its first line holds the two annual rates. If one record has none, it has the other's on both sides.
-- The lines for unmatched and missing pay are always there. One holds exactly the base pay that was paid in the year and has no period or no work in it. Without `--agreed`, the other holds the year's work less the work that its paychecks are for, valued at the rate, less any back pay for that. Back pay that corrects hours is taken to be for none of it.
+- The lines for unmatched and missing pay are always there. One holds exactly the base pay that was paid in the year and has no period or no work in it, or is a reversal that cancels nothing. Without `--agreed`, the other holds the year's work less the work that its paychecks are for, valued at the rate, less any back pay for that. Back pay that corrects hours is taken to be for none of it.
 - A line for back pay holds what was paid in the year for matched work, less what the year earned.
 - Without `--agreed`, rounding is at most 4 cents for a full-time year of biweekly pay with no back pay. The limit grows by a cent for each further base payment that crosses New Year, and by about a cent at most for each back payment. It also grows with hours above full time. src/proofs/adjustments.stet has the formula.
 
@@ -178,7 +180,7 @@ The proofs start once the program has read the files and settled each employee's
 
 **Only tested:**
 - Reading the files and printing, which calendar each basis has, and which kinds of payment are base pay or paychecks.
-- That every reversal that can cancel a row does, and which row. So is the fact that cancelled rows don't change working time or how the other rows are read.
+- That every reversal that can cancel a row does, and which row. So is the fact that cancelled rows and reversals don't change working time or how the other rows are read.
 - Widening the periods of back pay and thirteenths, finding the back pay that corrects hours, and sharing a weekend's overtime across New Year.
 - Finding a payroll's own months and a thirteenth's, and spreading the hours paid over their days. So is the fact that working time doesn't depend on back pay, or on pay dates once the cancelled rows are known.
 - How the rest of the cash is divided among Partial year, Contracted hours, Unpaid leave, Hours paid above or below contract, Extra payday, Pay that crosses New Year, and the lines for overtime and bonuses.

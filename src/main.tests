@@ -227,14 +227,16 @@ test "the most extreme hours, dates and amounts that are accepted don't overflow
         min,long,0000-01-01,,thirteen_month,0.01
         """,
     )
+    (paid, docked) = each((1_900_000_000, 0), (-1_900_000_000, 0), (0, -1_900_000_000))
     write_file(
       "sample/payments.csv",
       """
         employee,paid_on,kind,amount,earned_from,earned_to,hours
-        max,9999-12-31,regular,{each("", "-")}1900000000,9999-12-30,9999-12-30,0.01
+        max,9999-12-31,regular,{paid},9999-12-30,9999-12-30,0.01
+        max,9999-12-31,back_pay,{docked},9999-12-30,9999-12-30,
         max,0000-01-01,regular,1000000000,0000-01-03,0000-01-03,72
         max,0000-01-01,back_pay,1000,0000-01-01,9999-12-31,
-        min,0000-01-01,thirteenth,-160000,0000-01-03,0000-01-03,
+        min,0000-01-01,thirteenth,{each("", "-")}160000,0000-01-03,0000-01-03,
         """,
     )
     records = ["max:0", "max:9999", "min:0", "min:9999"]
@@ -747,10 +749,10 @@ test "the largest agreed pay doesn't overflow, with the most extreme hours and d
     min,5000-01-01,10000,hour
     """
   paid = """
-    max,9999-12-31,regular,{each("", "-")}9000000000000,0000-01-04,9999-12-31,
+    max,9999-12-31,{each("regular,", "regular,-", "back_pay,-")}9000000000000,0000-01-04,9999-12-31,
     max,0000-01-01,regular,1000000000,0000-01-03,0000-01-03,72
     max,0000-01-01,back_pay,1000,0000-01-01,9999-12-31,
-    min,0000-01-01,thirteenth,-160000,0000-01-03,9999-12-31,
+    min,0000-01-01,thirteenth,{each("", "-")}160000,0000-01-03,9999-12-31,
     """
   with_salaries(agreed, staff, "", paid, () => {
     write_file("bank/offices.csv", "office,full_time_hours\nshort,1\nlong,168\n")

@@ -68,9 +68,10 @@ data Salary { from: Date, cents: Int, is_wage: Bool }
 data World {
   terms: List<Term>,
   leaves: List<(Date, Date)>,
-  slips: List<Slip>,  // These leave out the cancelled ones.
+  slips: List<Slip>,  // These leave out the cancelled ones, and the other reversals.
   listed: List<Slip> = [],
   cancelled: List<Slip> = [],
+  lone_reversals: List<Slip> = [],
   salaries: List<Salary> = [],
 }
 
@@ -168,10 +169,7 @@ fn World.cancel_reversals(edit self) {
   var left = List.filled_by(@listed.size, at => at).sorted_by(at => @listed[at].paid_on)
   for at in copy left {
     slip = @listed[at]
-    if slip.kind is not :regular | :thirteenth or slip.period is none or slip.cents >= 0 {
-      continue
-    }
-
+    if not slip.is_reversal() { continue }
     found = left.first_where(other => {
       paycheck = @listed[other]
       (paycheck.kind, paycheck.period, paycheck.cents) == (slip.kind, slip.period, -slip.cents)
@@ -182,7 +180,13 @@ fn World.cancel_reversals(edit self) {
     left.retain(other => other != at and other != found)
   }
 
-  @slips = left.sorted().map(at => @listed[at])
+  standing = left.sorted().map(at => @listed[at])
+  @slips = standing.filter(slip => not slip.is_reversal())
+  @lone_reversals = standing.filter(slip => slip.is_reversal())
+}
+
+fn Slip.is_reversal(self) -> Bool {
+  @kind is :regular | :thirteenth and @period is not none and @cents < 0
 }
 
 fn World.files(self) -> payroll.Files {
@@ -369,7 +373,8 @@ fn World.pay(self, all_days: [Day], year: Int) -> Pay {
 
   // Cancelled rows only leave any cash in a year if they were paid on both sides of New Year.
   cancelled = @cancelled.filter(slip => slip.paid_on.year == year).sum(slip => slip.cents)
-  var pay = Pay { cash: cancelled, late_paychecks: F64(cancelled) }
+  lone = @lone_reversals.filter(slip => slip.paid_on.year == year).sum(slip => slip.cents)
+  var pay = Pay { cash: cancelled + lone, unmatched: lone, late_paychecks: F64(cancelled) }
   for slip in @slips.map(listed => @matched(listed, all_days)) {
     paid = if slip.paid_on.year == year { slip.cents } else { 0 }
     pay.cash += paid

@@ -30,8 +30,15 @@ pub data Payment {
   is_cancelled: Bool = false,
 } where (kind is :back_pay or not corrects_hours) and (kind.is_paycheck or not is_cancelled)
 
-// Whether it's of this kind, and hasn't been cancelled.
-pub fn Payment.counts_as(self, kind: Kind) -> Bool { @kind == kind and not @is_cancelled }
+// A reversal takes back a paycheck, so it's never pay for work, even if that paycheck isn't listed.
+pub fn Payment.is_reversal(self) -> Bool {
+  @kind.is_paycheck and @period is not none and @amount < 0
+}
+
+// Whether it's of this kind, and is neither cancelled nor a reversal.
+pub fn Payment.counts_as(self, kind: Kind) -> Bool {
+  @kind == kind and not @is_cancelled and not @is_reversal()
+}
 
 // A payment that's matched to the work that it was for. It has no pay date, so nothing that's
 // worked out from earnings can depend on when payday fell.
@@ -40,7 +47,7 @@ pub data Earning { kind: Kind, amount: Money, period: Span, work: Work, corrects
 
 pub fn Earning.counts_toward_rate(self) -> Bool { @kind.is_base and not @corrects_hours }
 
-// Returns none if the payment is cancelled or has no period, or there was no work in that.
+// Returns none if the payment is cancelled, is a reversal, or has no period with work in it.
 pub fn Payment.earning(self, timeline: Timeline) -> Earning? {
   claim if result is some(earning) {
     earning.kind == @kind and earning.amount == @amount and earning.period == @period
@@ -49,7 +56,7 @@ pub fn Payment.earning(self, timeline: Timeline) -> Earning? {
   claim result == @exact_earning(timeline)
   claim (result is none) == (@work(timeline) == 0)
 
-  if @is_cancelled { return none }
+  if @is_cancelled or @is_reversal() { return none }
   period = try @period
   work = @kind.work_in(period, timeline)
   if work == 0 { return none }

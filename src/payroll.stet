@@ -166,7 +166,7 @@ fn PaymentRow.payment(self) -> Payment {
 
 fn Employee.set_payments(edit self, take entries: List<Entry>) {
   // This needs the file's order, and the periods as they're listed.
-  if entries.any(entry => reversals.is_reversal(entry.payment)) {
+  if entries.any(entry => entry.payment.is_reversal()) {
     for at, payment in reversals.cancel(entries.map(entry => entry.payment)) {
       entries[at].payment = payment
     }
@@ -221,12 +221,13 @@ fn periods_of(entries: [Entry], kind: Kind) -> List<Span> {
   })
 }
 
-// A second paycheck for a day might be a duplicate or a top-up, which give different rates. The
-// entries are in the order that their periods start.
+// A second paycheck for a day might be a duplicate or a top-up, which give different rates, and a
+// reversal that cancels nothing might be for part of one. The entries are in the order that their
+// periods start.
 fn check_periods(entries: [Entry], kind: Kind) {
   var previous: (Int, Span)? = none
   for entry in entries {
-    if not entry.payment.counts_as(kind) { continue }
+    if entry.payment.kind != kind or entry.payment.is_cancelled { continue }
     period = entry.payment.period else continue
     if previous is some((line, earlier)) and period.first <= earlier.last {
       fail entry.invalid(

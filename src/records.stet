@@ -117,7 +117,7 @@ pub fn Record.cash(self) -> Money {
   @employee.payments.sum(payment => @paid(payment))
 }
 
-// The number of days on which regular pay was paid, apart from cancelled rows.
+// The number of days on which regular pay was paid, apart from cancelled rows and reversals.
 pub fn Record.paydays(self) -> Int {
   regular = @payments().filter(payment => payment.counts_as(:regular))
   Set.of(regular.map(payment => payment.paid_on)).size

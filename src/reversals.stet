@@ -3,10 +3,6 @@ import ./payments { Payment }
 
 part proofs/reversals
 
-pub fn is_reversal(payment: Payment) -> Bool {
-  payment.kind.is_paycheck and payment.period is not none and payment.amount < 0
-}
-
 // Marks each reversal that cancels a paycheck, and that paycheck. `rows` has one employee's
 // payments as they're listed, in the file's order.
 pub fn cancel(take rows: List<Payment>) -> List<Payment> {
@@ -30,7 +26,7 @@ pub fn cancel(take rows: List<Payment>) -> List<Payment> {
   // So a row that one reversal passes over fits no later one.
   var earliest = 0
   for place, at in order {
-    if rows[at].is_cancelled or not is_reversal(rows[at]) { continue }
+    if rows[at].is_cancelled or not rows[at].is_reversal() { continue }
     while earliest < place and not can_cancel(rows[at], rows[order[earliest]]) { earliest += 1 }
     if earliest < place { mark_pair(edit rows, at, order[earliest]) }
   }

@@ -611,6 +611,17 @@ test "a wrong paycheck or back pay is over agreed once, in its own years, and ch
   ann = career.employee(slips, career.salaries(raise))
   expect rates_of(ann) == rates_of(career.employee([], career.salaries(raise)))
 
+  // A paycheck that's below zero is a reversal, so the right one is missing.
+  if slips[at].cents < 0 {
+    without = career.employee(slips[..at] + slips[at + 1..], career.salaries(raise))
+    for year in 2025..=2030 {
+      expect line(Record.of("ann", ann, year), :over_agreed)
+        == line(Record.of("ann", without, year), :over_agreed)
+    }
+
+    return
+  }
+
   var shown: Money = 0
   for year in 2025..=2030 {
     record = Record.of("ann", ann, year)

@@ -76,7 +76,7 @@ spec fn holds_on_agreed_pay(
   }
 }
 
-// The base pay that was paid in the year, isn't cancelled, and has no period or no work in that.
+// The base pay that was paid in the year, isn't cancelled, and is for no work.
 pub spec fn unmatched_cents(record: Record) -> Int {
   record.employee.payments.sum(payment => unmatched_part(payment, record))
 }

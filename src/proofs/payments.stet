@@ -46,9 +46,14 @@ pub spec fn Kind.portion(self) -> Portion {
   }
 }
 
-// The work that the payment was for, which is none if it's cancelled or has no period.
+// A reversal, as README.md defines it.
+pub spec fn Payment.is_negative_paycheck(self) -> Bool {
+  @kind is :regular | :thirteenth and @period is not none and @amount < 0
+}
+
+// The work that the payment was for, which is none if it's cancelled, a reversal or has no period.
 pub spec fn Payment.work(self, timeline: Timeline) -> Int {
-  if @is_cancelled { return 0 }
+  if @is_cancelled or @is_negative_paycheck() { return 0 }
   if @period is some(period) { timeline.work_in(period, @kind.portion()) } else { 0 }
 }
 

@@ -49,17 +49,12 @@ proof fn cancelled_rows_earn_nothing(payments: [Payment], timeline: Timeline, ye
   }
 }
 
-// Whether it takes back a paycheck. This goes by the row alone, as README.md defines a reversal.
-pub spec fn is_negative_paycheck(payment: Payment) -> Bool {
-  payment.kind is :regular | :thirteenth and payment.period is not none and payment.amount < 0
-}
-
 // Whether it's `other` with any number of reversals added, with or without agreed pay.
 pub spec fn Record.adds_reversals_to(self, other: Record) -> Bool {
   @year == other.year
     and identical(@employee.timeline, other.employee.timeline)
     and identical(@employee.agreed_pay, other.employee.agreed_pay)
-    and @employee.payments.filter(payment => not is_negative_paycheck(payment))
+    and @employee.payments.filter(payment => not payment.is_negative_paycheck())
       == other.employee.payments
 }
 
@@ -72,7 +67,7 @@ pub proof fn reversals_change_no_rate(before: Record, after: Record) {
 }
 
 proof fn reversals_earn_nothing(payments: [Payment], timeline: Timeline, year: Year) {
-  spec left = payments.filter(payment => not is_negative_paycheck(payment))
+  spec left = payments.filter(payment => not payment.is_negative_paycheck())
   claim left.filter_map(payment => earning_in(payment, timeline, year))
     == payments.filter_map(payment => earning_in(payment, timeline, year))
 
