@@ -1003,3 +1003,35 @@ test "a reversal whose paycheck isn't in the export is unmatched, and is no payd
       """)
   })
 }
+
+test "after a move of office, missing paychecks don't change pay per hour" with scenarios {
+  staff = """
+    lou,B,2025-01-01,2025-11-30,hourly,35.00
+    lou,A,2025-12-01,,hourly,40.00
+    max,B,2026-01-01,2026-06-30,hourly,35.00
+    max,A,2026-07-01,,hourly,40.00
+    ned,B,2026-01-01,2026-06-30,hourly,35.00
+    ned,A,2026-07-01,,hourly,40.00
+    """
+  amounts: [Money; 9] = [3850, 3500, 3850, 3850, 3675, 3850, 4600, 4200, 4400]
+  var months = every_month("2026-01-01", 9, 0)
+  for at, amount in amounts { months[at].amount = amount }
+  paid = rows_for("max", months[..6]) + rows_for("ned", months) + """
+    lou,2026-01-02,regular,2000.00,2025-12-15,2025-12-28,80.00
+    lou,2026-01-30,regular,2000.00,2026-01-12,2026-01-25,80.00
+    """
+  with_salaries("", staff, "", paid, () => {
+    expect run_command("rates bank 2025 2026") == printed("""
+      Record    Cash paid  Paydays  Annual rate  Per hour  Unmatched pay  Missing pay
+      lou:2025       0.00        0    52,000.00     25.00           0.00    50,200.00
+      lou:2026   4,000.00        2    52,000.00     25.00           0.00    50,200.00
+      max:2026  22,575.00        6    45,500.00     25.00           0.00    23,100.00
+      ned:2026  35,775.00        9    47,700.00     25.00           0.00    12,108.46
+      """)
+
+    expect run_command("bridge bank lou:2025 lou:2026").stdout.lines().last()
+      == "The annual rate is the same."
+    expect run_command("bridge bank max:2026 lou:2026").stdout.lines().last()
+      == "A full-time week of 40 hours against 35 accounts for +6,500.00, and pay per hour for 0.00."
+  })
+}
