@@ -717,3 +717,25 @@ test "a reversal that cancels nothing is unmatched pay, and changes nothing else
     }
   }
 }
+
+test "one wage is the pay per hour, whichever paychecks are on record" (
+  drawn: Career,
+  wage: u16,
+  seed: u32,
+) {
+  // No paycheck is for both offices, since one that crosses New Year would be shared by work.
+  career = Career { ..drawn, basis: :hourly, listing: :each_contract }
+  var rng = random.new(seed), slips = List<Slip>()
+  for slip in career.slips(divisible_salary) {
+    hours = 1 + rng.below(72)
+    if rng.below(3) == 0 {
+      slips.push(Slip { ..slip, cents: Int(wage) * hours, hours: Hours(hours) })
+    }
+  }
+
+  ann = career.employee(slips)
+  for year in 2025..=2030 {
+    record = Record.of("ann", ann, year)
+    expect record.hourly_rate() == record.rate.map(_ => Money.units(wage))
+  }
+}
