@@ -59,7 +59,7 @@ None.
 - A payment that crosses New Year is shared by work, as if it had one annual rate. So a raise or a move of office on 1 January leaks into December, unless each year has its own row: someone on 25.00 an hour who moves from a 35-hour office to a 40-hour one gets 25.02 and 24.98.
 - A record with no paycheck for its year's work has no rate. In a bridge it borrows the other record's, and the bridge says so.
 - A rate comes from the work that has a paycheck on record, so a missing paycheck doesn't lower it. Back pay for such a gap doesn't raise it, and reduces what's unexplained.
-- The full-time week of someone who moved office is averaged over the year's work, and printed to a hundredth of an hour.
+- The full-time week of someone who moved office is averaged over the year's work that has a paycheck, as the rate is, and printed to a hundredth of an hour.
 
 ### With `--agreed`
 - A year's rate is the agreed pay in salaries.csv on its last weekday under contract. A row that starts after that day, or a contract for a weekend alone, doesn't change it.

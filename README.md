@@ -81,7 +81,7 @@ The folder has four UTF-8 CSV files, or five for `--agreed`, each with a header 
 Include January's payments for the year before, or its last days will show as work with no pay on record.
 
 ## How the rate is worked out
-A standard year is 52 weeks, 24 half months or 12 months. Without `--agreed`, each paycheck is scaled to a standard year at the office's full-time week, going by the contracted hours in its period, less unpaid leave. A year's rate is the average of those, weighted by the work that each paid for in that year, plus any back pay for that work that doesn't correct hours. The day that a payment was made plays no part, except in which rows are cancelled.
+A standard year is 52 weeks, 24 half months or 12 months. Without `--agreed`, each paycheck is scaled to a standard year at the office's full-time week, going by the contracted hours in its period, less unpaid leave. A year's rate is the average of those, weighted by the work that each paid for in that year, plus any back pay for that work that doesn't correct hours. The day that a payment was made plays no part, except in which rows are cancelled. Pay per hour is the rate divided by 52 full-time weeks, and for someone who moved office, that week is averaged over the same work.
 
 | Bridge line | What it holds |
 |-|-|

@@ -497,12 +497,13 @@ fn expected_line(reason: Reason, rate: F64, time: Time, pay: Pay, extra_payday: 
   }
 }
 
-fn expect_hourly_rate(record: Record, all_days: [Day]) {
+fn expect_hourly_rate(record: Record, all_days: [Day], paychecks: [Slip]) {
   expect (record.hourly_rate() is none) == (record.rate is none)
   (some(rate), some(hourly)) = (record.rate, record.hourly_rate()) else return
 
   days = all_days.filter(day => day.date.year == record.year)
-  average_week = total(days, day => day.worked * day.office_week) / total(days, day => day.worked)
+  average_week = total(days, day => paid_part(day, paychecks) * day.office_week)
+    / total(days, day => paid_part(day, paychecks))
   week = record.full_time_week() else panic("a record with a rate has work")
   expect (F64(week.units) / 1e12 - average_week).abs() <= 1e-9
   expect is_near(hourly, F64(rate.units) / (52.0 * average_week), 0.501)
@@ -525,7 +526,7 @@ fn expect_agreement(career: Career) {
     // Each rounding is worth half a cent: the paychecks' rates, three back payments and the result.
     rate = record.rate else 0
     expect is_near(rate, if time.paid > 0.0 { pay.base_for_rate / time.paid } else { 0.0 }, 2.5)
-    expect_hourly_rate(record, days)
+    expect_hourly_rate(record, days, world.paychecks(days))
 
     extra_payday = F64(world.extra_payday(days, year))
     for step in adjustments.from_rate_to_cash(record, rate) {

@@ -5,7 +5,7 @@ import ./calendar { Span }
 import ./payments { Earning, Money, Payment, is_within }
 import ./payroll { Employee }
 import ./rates
-import ./timeline { Hours, Timeline, full_time_year }
+import ./timeline { Hours, Portion, Timeline, Work, full_time_year }
 
 part proofs/records
 
@@ -126,19 +126,29 @@ pub fn Record.paydays(self) -> Int {
 // An average of hours. Rounding it to hundredths would look like a difference in pay per hour.
 pub type AverageHours = Decimal(12)
 
-// For someone who moved office, this is the average over the year's work, or on agreed pay, the
-// week on the day that gives the rate.
+// For someone who moved office, this is the average over the work that the rate comes from, or on
+// agreed pay, the week on the day that gives the rate. It's none if there's no rate.
 pub fn Record.full_time_week(self) -> AverageHours? {
   scale = AverageHours(1).units / Hours(1).units
   if @employee.agreed_pay is some(history) {
     return AverageHours.units((try history.closing_term(@year)).full_time_week.units * scale)
   }
 
-  whole_year = Span.of_year(@year)
-  weeks = @employee.timeline.worked_times_week(whole_year)
-  AverageHours.units(
-    Int(try weeks.mul_div(scale, @employee.timeline.worked(whole_year), :half_even))
-  )
+  var work: Work = 0, weeks: i128 = 0
+  for earning in @earnings {
+    if not earning.kind.is_paycheck { continue }
+    span = earning.period.overlap(Span.of_year(@year)) else continue
+    portion: Portion = if earning.kind is :thirteenth { :thirteenth } else { :regular }
+    work += if span == earning.period {
+      earning.work
+    } else {
+      earning.kind.work_in(span, @employee.timeline)
+    }
+
+    weeks += @employee.timeline.worked_times_week(span, portion)
+  }
+
+  AverageHours.units(Int(try weeks.mul_div(scale, work, :half_even)))
 }
 
 pub fn Record.hourly_rate(self) -> Money? {

@@ -250,8 +250,12 @@ pub fn Timeline.rounding_limit(self, span: Span) -> Work {
 }
 
 // The work times the full-time week that it was done under, for averaging those weeks.
-pub fn Timeline.worked_times_week(self, span: Span) -> i128 {
-  @measure(span, stretch => i128(stretch.worked_load) * stretch.contract.full_time_week.units)
+pub fn Timeline.worked_times_week(self, span: Span, portion: Portion) -> i128 {
+  @measure(
+    span,
+    stretch => i128(stretch.worked_load) * stretch.contract.full_time_week.units,
+    portion,
+  )
 }
 
 fn Timeline.measure(self, span: Span, load: fn(Stretch) -> i128, portion: Portion = :all) -> Work {
