@@ -1035,3 +1035,64 @@ test "after a move of office, missing paychecks don't change pay per hour" with 
       == "A full-time week of 40 hours against 35 accounts for +6,500.00, and pay per hour for 0.00."
   })
 }
+
+test "one deduction for several paychecks takes back each of them" with scenarios {
+  agreed = ["al", "bea", "cal", "dot"].map(name => "{name},2024-01-01,52800.00,year\n").join("")
+  staff = """
+    al,A,2026-01-01,2026-06-12,monthly,40.00
+    bea,A,2026-01-01,2026-06-12,monthly,40.00
+    cal,A,2026-01-01,2026-12-31,monthly,40.00
+    dot,A,2026-01-01,2026-12-31,monthly,40.00
+    """
+  days_off = "cal,2026-06-15,2026-07-31\ndot,2026-07-01,2026-07-31"
+  months = [("al", 7), ("bea", 7), ("cal", 12), ("dot", 12)]
+  paid = months.map(((name, count)) => monthly(name, "2026-01-01", count, 4400)).join("") + """
+    al,2026-08-25,back_pay,-6800.00,2026-06-01,2026-07-31,
+    bea,2026-08-25,back_pay,-6800.00,2026-06-13,2026-07-31,
+    cal,2026-08-25,back_pay,-6800.00,2026-06-01,2026-07-31,
+    dot,2026-12-30,back_pay,-1100.00,2026-01-01,2026-12-31,
+    dot,2026-08-25,back_pay,-4400.00,2026-07-01,2026-07-31,
+    """
+  with_salaries(agreed, staff, days_off, paid, () => {
+    expect run_command("rates bank 2026") == printed("""
+      Record    Cash paid  Paydays  Annual rate  Per hour  Unmatched pay  Missing pay
+      al:2026   24,000.00        7    52,800.00     25.38           0.00         0.00
+      bea:2026  24,000.00        7    52,800.00     25.38           0.00         0.00
+      cal:2026  46,000.00       12    52,800.00     25.38           0.00         0.00
+      dot:2026  47,300.00       12    51,600.00     24.81           0.00         0.00
+      """)
+
+    expect run_command("rates bank 2026 --agreed") == printed("""
+      Record    Cash paid  Paydays  Annual rate  Per hour  Unmatched pay  Missing pay  Over agreed
+      al:2026   24,000.00        7    52,800.00     25.38           0.00         0.00         0.00
+      bea:2026  24,000.00        7    52,800.00     25.38           0.00         0.00         0.00
+      cal:2026  46,000.00       12    52,800.00     25.38           0.00         0.00         0.00
+      dot:2026  47,300.00       12    52,800.00     25.38           0.00         0.00    -1,100.00
+      """)
+
+    expect run_command("show bank bea:2026").stdout.lines().last_items(2) == [
+      "2026-08-25  back_pay  2026-06-01 to 2026-06-30  -2,400.00     -2,400.00       -2,400.00",
+      "2026-08-25  back_pay  2026-07-01 to 2026-07-31  -4,400.00     -4,400.00       unmatched",
+    ]
+  })
+}
+
+test "one deduction for Christmas leave raises neither year's rate" with scenarios {
+  paid = monthly("eve", "2025-01-01", 12, 4600)
+    + monthly("eve", "2026-01-01", 12, 5500)
+    + "eve,2026-02-25,back_pay,-2100.00,2025-12-22,2026-01-02,"
+  staff = "eve,Midtown,2025-01-01,2026-12-31,monthly,40.00"
+  with_bank(staff, "eve,2025-12-22,2026-01-02", paid, () => {
+    expect run_command("bridge bank eve:2025 eve:2026") == printed("""
+                                                eve:2025   eve:2026  Difference
+      Annual rate                              55,200.00  66,000.00  +10,800.00
+      Unpaid leave                             -1,600.00    -500.00   +1,100.00
+      Back pay paid in another year            +1,600.00  -1,600.00   -3,200.00
+      Unexplained: pay with no matching work        0.00       0.00        0.00
+      Unexplained: work with no pay on record       0.00       0.00        0.00
+      Cash paid                                55,200.00  63,900.00   +8,700.00
+
+      The annual rate is 10,800.00 (19.57%) higher.
+      """)
+  })
+}
