@@ -739,3 +739,84 @@ test "one wage is the pay per hour, whichever paychecks are on record" (
     expect record.hourly_rate() == record.rate.map(_ => Money.units(wage))
   }
 }
+
+// The days that a deduction for some days off lists.
+type Docking = days_off | whole_periods
+
+// Payroll pays each period in full, from before she joins until up to 90 days after she leaves.
+// Then it takes back each run of days off in one row.
+data Overpaid { career: Career, paid_on_for: FewDays, docking: Docking, lag: Days }
+
+// She keeps one part of the full-time week, so every weekday of a paycheck is paid the same.
+fn Overpaid.as_paid(self) -> Career {
+  Career { ..@career, listing: :whole_period, hours: (28, 32), stays: max(@career.stays, 90) }
+}
+
+fn Overpaid.as_worked(self) -> Career {
+  Career { ..@as_paid(), stays: @as_paid().stays - @paid_on_for }
+}
+
+fn Overpaid.slips(self) -> List<Slip> {
+  career = @as_worked()
+  at_work = Set.of(career.shifts().map(shift => shift.day))
+  periods = @as_paid().periods().map(((period, _)) => period)
+  var slips = career.slips(divisible_salary).filter(slip => slip.kind == "thirteenth")
+  var paid = List<Shift>()
+  for period in periods {
+    days = period.working_days()
+    shifts = days.map(day => career.shift(day, 0.8, days.size))
+    slips.push(Slip { kind: "regular", period, cents: regular_pay(shifts), paid_on: period.last })
+    paid += shifts
+  }
+
+  for run in paid.chunks_by(shift => at_work.has(shift.day)) {
+    if at_work.has(run[0].day) { continue }
+    period = @listed(Dates { first: run[0].day, last: run[run.size - 1].day }, periods)
+    paid_on = after(period.last, @lag)
+    slips.push(Slip { kind: "back_pay", period, cents: -regular_pay(run), paid_on })
+  }
+
+  slips
+}
+
+fn regular_pay(shifts: [Shift]) -> Int {
+  shifts.sum(shift => to_cents(F64(divisible_salary) * shift.regular) else 0)
+}
+
+fn Overpaid.listed(self, off: Dates, periods: [Dates]) -> Dates {
+  docked = periods.filter(period => period.first <= off.last and off.first <= period.last)
+  whole = Dates { first: docked[0].first, last: docked[docked.size - 1].last }
+  match @docking {
+    :days_off => off
+    :whole_periods => {
+      // What's taken for a period with work is shared between years by work, as README.md warns.
+      shifts = @as_worked().shifts()
+      with_work = docked.count(period => part_in(shifts, period) > 0.0)
+      if with_work > 1 and whole.first.year < whole.last.year { off } else { whole }
+    }
+  }
+}
+
+fn Overpaid.expect_nothing_amiss(self, slips: [Slip]) {
+  (career, shifts) = (@as_worked(), @as_worked().shifts())
+  ann = career.employee(slips)
+  var unmatched: Money = 0
+  for year in 2025..=2032 {
+    record = Record.of("ann", ann, year)
+    unmatched += line(record, :unmatched_pay)
+    expect record.cash().units
+      == slips.filter(slip => slip.paid_on.year == year).sum(slip => slip.cents)
+    expect (record.rate is none) == (part_in(shifts, calendar_year(year)) == 0.0)
+    rate = record.rate else continue
+
+    // A paycheck and each of up to three deductions have an annual rate that's rounded to a cent.
+    expect (rate.units - divisible_salary).abs() <= 2
+    expect line(record, :missing_pay) == 0
+  }
+
+  expect unmatched == 0
+}
+
+test "days off that are paid in full, and docked in one row, change no rate" (overpaid: Overpaid) {
+  overpaid.expect_nothing_amiss(overpaid.slips())
+}
