@@ -1,7 +1,9 @@
 # Notes
 
 ## Open questions about the spec
-None.
+- Does a row that lists `hours` for days off correct hours? Its period has no work, so README.md's earlier definition would always say yes, and a salary's docked leave would stay a raise. It now goes by the paychecks for those days: it corrects hours if they have work, and all of it is hourly with its own `hours`.
+- Which of two deductions goes first if neither period is shorter? So that no paycheck is taken back twice, one with work does, and then the one that starts first. Periods are compared by their calendar days.
+- How is a deduction shared if all of its paychecks are for 0.00? It goes by their weekdays alone, so it still counts against a lone one.
 
 ## Rules that must always hold
 1. An extra payday in the calendar year never appears as a raise.
@@ -16,6 +18,7 @@ None.
 10. With `--agreed`, every cent by which a paycheck that isn't cancelled differs from its agreed amount is shown once, and only in the years of its period. Someone who's always paid the agreed amount has exactly 0.00 over agreed.
 11. A cancelled paycheck and its reversal change no rate, no missing pay and nothing over agreed.
 12. A reversal that cancels nothing changes no rate, no missing pay and nothing over agreed.
+13. Every cent of a shared deduction counts exactly once.
 
 ## Other rules
 - A record is one employee in one calendar year, so a bridge compares two people or two years of one person.
@@ -30,7 +33,7 @@ None.
 - A record exists if the employee had a contract or a payment in that year, even a cancelled one.
 - A payment is spread over its period by the work on each day. Days of leave, weekends and days with no contract get none of it. Public holidays count as working days.
 - Back pay for a weekend alone counts with the Friday before, or else the Monday after, if that's a day at work in the same year. `show` lists it with the wider period.
-- Negative back pay for days of leave, or days with no contract, counts against the regular paychecks that paid for those days, and `show` lists it with their period. It's unexplained if they're missing or have no work, or if there are several and they cross New Year. One row for each paycheck avoids the last.
+- A negative correction of hours for days of leave, or days with no contract, counts against the regular paychecks that paid for those days, and `show` lists it with their period. It's unexplained if they're missing or one has no work, or if there are several and they cross New Year. One row for each paycheck avoids the last.
 - "Extra payday" holds the regular paychecks that came once the year's earlier ones had filled a standard year, even if one of those was for leave. Someone with only 26 biweekly paychecks in a year of 27 paydays has none, and the difference is on "Pay that crosses New Year".
 - Overtime or a bonus for a period with no work in it, such as a weekend, is spread evenly over its days. With no period, it counts in the year it was paid.
 - Under `thirteen_month`, regular pay and back pay are for 12/13 of the work, and the thirteenth installment for the rest. Each calendar month earns a 12th of it, or each of the payroll's months if one of the employee's thirteenths both starts and ends partway through a month, and isn't widened to its year. A `thirteenth` under any other basis is unexplained.
@@ -51,6 +54,11 @@ None.
 - So a paycheck that's issued again counts as if it were the first, with its own hours and pay date. If that's in the next year, it can be an extra payday there, like any late paycheck.
 - `show` lists a cancelled row in the year it was paid and in the years of its period as given, so a year can list just one row of a pair.
 - A reversal that cancels nothing is listed in the same years, as `unmatched`. Its `hours` are ignored, and it has no annual rate. Two of one kind that share a day are refused.
+
+### Deductions
+- A deduction with work takes back the paychecks with no work earliest first, and never one that's for a weekend alone.
+- A deduction with no work needs no paycheck for the days between its ends.
+- Shares are rounded as a running total, from the earliest paycheck on. `show` lists each share that isn't 0.00 with its paycheck's period.
 
 ### Without `--agreed`
 - A year's rate is the average over the work that was done. So of two people with the same raise, one who left or took leave after it has a lower rate for that year: 1.6% lower for a 10% raise in July and leave from October.

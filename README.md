@@ -75,7 +75,8 @@ The folder has four UTF-8 CSV files, or five for `--agreed`, each with a header 
 - `earned_from` and `earned_to` give the period that a payment was for. Without them, those three kinds are unexplained. List whole pay periods, even for a joiner, a leaver or weekend work. Work is measured on Monday to Friday, so regular pay for a weekend alone is unexplained.
 - A thirteenth counts for its whole calendar year, and `show` lists it so, if its period is 31 days or fewer within one year, the employee worked under `thirteen_month` earlier in that year, and no other thirteenth of theirs is listed for a day in that year. Any other is taken as listed, and can look like a raise if that's less than the time that earned it. So list that time if a thirteenth comes in two parts, with a pay period that crosses New Year, or in the next year.
 - `hours` is what regular hourly pay was for. If it's blank, the contracted hours are used.
-- Back pay *corrects hours* if its `hours` are above 0, and all the work in its period, after any widening that NOTES.md describes, has regular hourly paychecks that give their own `hours`. It then changes no rate. To take hours back, give positive `hours` and a negative amount. **Leave `hours` blank on a backdated raise,** or it won't count as a raise.
+- Back pay *corrects hours* if its `hours` are above 0, and its period has work, all of which has regular hourly paychecks that give their own `hours`. A weekend goes by a weekday beside it, and days off by the work of their paychecks, as NOTES.md describes. It then changes no rate. To take hours back, give positive `hours` and a negative amount. **Leave `hours` blank on a backdated raise,** or it won't count as a raise.
+- A *deduction* is negative back pay that doesn't correct hours. It [goes against the paychecks that it takes back](#deductions).
 - A *reversal* is a `regular` or `thirteenth` row with a period and a negative amount. It *cancels* one row of the same employee and kind that lists the same period, has the opposite amount, and was paid on the same day or earlier. If several fit, that's the earliest paid that's left. `show` lists both as `reversed`, and the other rows are read as if those two weren't there. They only count as cash, so if they were paid in different years, each is on its year's "Pay that crosses New Year". A reversal that cancels nothing, as when its paycheck came before the export starts, is unmatched pay in the year it was paid. It's no payday, and the other rows are read as if it weren't there. It's refused if it shares a day with another paycheck of its kind.
 
 Include January's payments for the year before, or its last days will show as work with no pay on record.
@@ -101,6 +102,14 @@ A standard year is 52 weeks, 24 half months or 12 months. Without `--agreed`, ea
 | Unexplained: work with no pay on record | Contracted work that no paycheck covers, valued at the rate, or with `--agreed` at each day's agreed pay, less any back pay for it. It's "Missing pay" in `rates`. |
 
 NOTES.md has the finer rules.
+
+## Deductions
+- **If its period has work,** a deduction first takes back the regular paychecks with no work whose weekdays it all lists, less what deductions for shorter periods took. The rest counts for the work, like any back pay.
+- **If its period has none,** it's shared among the regular paychecks that list its weekdays, in proportion to what each paid for those days, going by weekdays. Each share counts as if it were listed for that paycheck's period, even across New Year. The deduction is unmatched if no paycheck lists its first or last day.
+
+Whatever goes against a paycheck with no work is unmatched pay, like that paycheck, so the two cancel out if they were paid in one year. `show` lists a deduction in its parts.
+
+**Sharing a deduction is a guess,** since the files don't say how much of it was for each paycheck. One row for each paycheck avoids that.
 
 ## Comparing on agreed pay
 Rates that come from paychecks show payroll's habits as differences in pay: a salary that's split over 27 paydays gives a "raise" the next year. With `--agreed`, rates come from the salary history, and no payment changes them.

@@ -3,15 +3,16 @@ import ./calendar { Span }
 import ./payments { Payment }
 import ./timeline { Hours, Timeline }
 
-// Widens back pay's period to take in that work. Any other payment is returned as it is.
-// `paychecks` has the regular paychecks' periods, in order.
+// Widens the period of back pay for a weekend, or of hours that are taken back for days off, to
+// take in that work. Any other payment is returned as it is. `paychecks` has the regular paychecks'
+// periods, in order.
 pub fn matched(payment: Payment, timeline: Timeline, paychecks: [Span]) -> Payment {
   period = payment.period else return payment
   if payment.kind is not :back_pay or timeline.worked(period) > 0 { return payment }
 
   wider = if period.working_days() == 0 {
     with_a_weekday(period, timeline)
-  } else if payment.amount < 0 {
+  } else if payment.corrects_hours and payment.amount < 0 {
     overpaid_period(period, timeline, paychecks)
   } else {
     none
@@ -33,11 +34,11 @@ fn with_a_weekday(weekend: Span, timeline: Timeline) -> Span? {
   })
 }
 
-// A paycheck that paid for days off is spread over its days at work, so a deduction for the days
-// off has to be too. Returns none if that could put any of it in the wrong year.
+// A paycheck that paid for days off is spread over its days at work, so taking back their hours
+// has to be too. Returns none if that could put any of it in the wrong year.
 fn overpaid_period(days_off: Span, timeline: Timeline, paychecks: [Span]) -> Span? {
   overpaid = paychecks.filter(period => period.overlap(days_off) is not none)
-  whole = Span { first: (try overpaid.first()).first, last: (try overpaid.last()).last }
+  whole = try joined(overpaid)
   if whole.overlap(days_off) != days_off { return none }
 
   // A paycheck with no work is unexplained, and so is taking it back.
@@ -45,20 +46,36 @@ fn overpaid_period(days_off: Span, timeline: Timeline, paychecks: [Span]) -> Spa
   if overpaid.size == 1 or whole.first.year == whole.last.year { whole } else { none }
 }
 
-// Whether it's back pay for some hours, and all of its work has paychecks whose own hours count.
-// `with_hours` has the periods of the regular paychecks that list hours, which don't overlap.
+fn joined(periods: [Span]) -> Span? {
+  Span { first: (try periods.first()).first, last: (try periods.last()).last }
+}
+
+// Whether it's back pay for some hours, and has work that all has paychecks whose own hours count.
+// Days off go by the work of their paychecks. `with_hours` has those of `paychecks` that list
+// hours.
 pub fn corrects_hours(
   payment: Payment,
   hours: Hours,
   timeline: Timeline,
+  paychecks: [Span],
   with_hours: [Span],
 ) -> Bool {
   if payment.kind is not :back_pay or hours <= 0 { return false }
-  period = payment.period else return false
+  listed = payment.period else return false
+  wider = if timeline.worked(listed) > 0 {
+    none
+  } else if listed.working_days() == 0 {
+    with_a_weekday(listed, timeline)
+  } else {
+    joined(paychecks.filter(paycheck => paycheck.overlap(listed) is not none))
+  }
+
+  period = wider else listed
   covered = with_hours.filter_map(paycheck => {
     inside = try paycheck.overlap(period)
     if timeline.hours_count_in(paycheck) { inside } else { none }
   })
 
-  covered.sum(span => timeline.worked(span)) == timeline.worked(period)
+  worked = timeline.worked(period)
+  worked > 0 and covered.sum(span => timeline.worked(span)) == worked
 }

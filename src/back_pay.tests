@@ -36,7 +36,7 @@ test "a weekend isn't widened into another year, or if it has no contract" {
   expect matched(listed, timeline, []) == listed
 }
 
-test "a deduction for leave goes with the paychecks that paid for it, where that's clear" {
+test "hours that are taken back for leave go with its paychecks, where that's clear" {
   paychecks = every_month("2025-11-01", 6, 4000).filter_map(paid => paid.period)
   (leave, amount, wider): (Span, Money, Span?) = each(
     (span("2026-02-23", "2026-02-27"), -100, span("2026-02-01", "2026-02-28")),
@@ -48,6 +48,13 @@ test "a deduction for leave goes with the paychecks that paid for it, where that
   )
   var timeline = employed(:monthly)
   timeline.add_leave(leave)
-  listed = Payment { paid_on: leave.last, kind: :back_pay, amount, period: leave }
+  listed = Payment {
+    paid_on: leave.last,
+    kind: :back_pay,
+    amount,
+    period: leave,
+    corrects_hours: true,
+  }
+
   expect matched(listed, timeline, paychecks) == Payment { ..listed, period: wider else leave }
 }

@@ -1096,3 +1096,26 @@ test "one deduction for Christmas leave raises neither year's rate" with scenari
       """)
   })
 }
+
+test "a salary's deduction is shared even if it lists hours, but a correction of hours isn't"
+    with scenarios {
+  staff = """
+    sal,Midtown,2025-12-22,2026-01-09,weekly,40.00
+    hal,Midtown,2025-12-22,2026-01-09,hourly,40.00
+    """
+  days_off = "sal,2025-12-26,2026-01-02\nhal,2025-12-26,2026-01-02"
+  paid = ["sal", "hal"].map(name => """
+    {name},2025-12-31,regular,1600.00,2025-12-22,2025-12-31,64
+    {name},2026-01-09,regular,1400.00,2026-01-01,2026-01-09,56
+    {name},2026-01-23,back_pay,-1200.00,2025-12-26,2026-01-02,48
+    """)
+  with_bank(staff, days_off, paid.join("\n"), () => {
+    expect run_command("rates bank 2025 2026") == printed("""
+      Record    Cash paid  Paydays  Annual rate  Per hour  Unmatched pay  Missing pay
+      sal:2025   1,600.00        1    52,000.00     25.00           0.00         0.00
+      sal:2026     200.00        1    52,000.00     25.00           0.00         0.00
+      hal:2025   1,600.00        1    52,000.00     25.00           0.00         0.00
+      hal:2026     200.00        1    52,000.00     25.00      -1,200.00         0.00
+      """)
+  })
+}

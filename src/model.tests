@@ -1,5 +1,6 @@
 // Checks the whole calculation, from CSV to bridge, against a slow model that goes a day at a time
 // in floating point. The model calls none of the program's code.
+import arrays
 import time { Date }
 import ./adjustments { Reason }
 import ./bridges
@@ -11,6 +12,7 @@ import ./timeline { Basis }
 type Days = Int where 0 <= it <= 500
 type FewDays = Int where 0 <= it <= 40
 type Cents = Int where -100_000 <= it <= 1_000_000
+type ExtraCents = Int where -1_000_000 <= it <= 1_000_000
 type Weekly = Int where 4 <= it <= 48
 
 table Office | week: F64 {
@@ -38,7 +40,7 @@ type ExtraKind = back_pay | overtime | bonus
 data Extra {
   kind: ExtraKind,
   is_undated: Bool,
-  cents: Cents,
+  cents: ExtraCents,
   from: Days,
   days: Days,
   lag: Days,
@@ -62,7 +64,16 @@ data Career {
 }
 
 data Term { first: Date, last: Date, job: Job }
-data Slip { paid_on: Date, kind: Kind, cents: Int, period: (Date, Date)?, hours: Int? = none }
+
+data Slip {
+  paid_on: Date,
+  kind: Kind,
+  cents: Int,
+  period: (Date, Date)?,
+  hours: Int? = none,
+  is_correction: Bool = false,  // It corrects hours.
+}
+
 data Salary { from: Date, cents: Int, is_wage: Bool }
 
 data World {
@@ -335,7 +346,10 @@ fn World.matched(self, slip: Slip, days: [Day]) -> Slip {
   if slip.kind is :thirteenth { return @for_its_year(slip, days) else slip }
   (first, last) = slip.period else return slip
   if slip.kind is not :back_pay or total(days, day => slip.pays_for(day)) > 0.0 { return slip }
-  if first.through(last).any(date => date.weekday() <= 5) { return @deducted(slip, days) else slip }
+  if first.through(last).any(date => date.weekday() <= 5) {
+    return @hours_taken_back(slip, days) else slip
+  }
+
   if not @terms.any(term => term.first <= last and first <= term.last) { return slip }
 
   near = days.first_where(day => {
@@ -346,24 +360,120 @@ fn World.matched(self, slip: Slip, days: [Day]) -> Slip {
   Slip { ..slip, period: (near.date, near.date) }
 }
 
-// A deduction for days off goes with the paychecks that paid for them.
-fn World.deducted(self, slip: Slip, days: [Day]) -> Slip? {
+fn World.regular_for(self, slip: Slip) -> List<Slip> {
+  @slips.filter(other => other.kind is :regular and slip.dates().any(date => other.covers(date)))
+}
+
+fn Slip.dates(self) -> List<Date> {
+  if @period is some((first, last)) { first.through(last) } else { [] }
+}
+
+fn Slip.weekdays(self) -> List<Date> { @dates().filter(date => date.weekday() <= 5) }
+
+fn Slip.has_work(self, days: [Day]) -> Bool { days.any(day => @pays_for(day) > 0.0) }
+
+// Hours that are taken back for days off go with the paychecks that paid for them.
+fn World.hours_taken_back(self, slip: Slip, days: [Day]) -> Slip? {
   (first, last) = try slip.period
-  overpaid = @slips.filter(
-    other => other.kind is :regular and first.through(last).any(date => other.covers(date))
-  )
+  overpaid = @regular_for(slip)
   (from, to) = ((try (try overpaid.first()).period).0, (try (try overpaid.last()).period).1)
   is_clear = from <= first
     and last <= to
     and (overpaid.size == 1 or from.year == to.year)
-    and overpaid.all(other => total(days, day => other.pays_for(day)) > 0.0)
-  if slip.cents < 0 and is_clear { Slip { ..slip, period: (from, to) } } else { none }
+    and overpaid.all(other => other.has_work(days))
+  if slip.is_correction and slip.cents < 0 and is_clear {
+    Slip { ..slip, period: (from, to) }
+  } else {
+    none
+  }
 }
 
 // It has hours above 0, and each of its days at work has a regular paycheck whose own hours count.
+// If it's for days off, those are the days of its paychecks.
 fn World.corrects_hours(self, slip: Slip, days: [Day]) -> Bool {
-  slip.hours is some(hours) and hours > 0 and days.all(day => {
-    slip.pays_for(day) == 0.0 or @slips.any(other => other.covers(day.date) and @hours_count(other))
+  if slip.kind is not :back_pay or (slip.hours else 0) <= 0 { return false }
+  is_for_days_off = not slip.has_work(days) and not slip.weekdays().is_empty()
+  paying = if is_for_days_off { @regular_for(slip) } else { [@matched(slip, days)] }
+  at_work = days.filter(day => paid_part(day, paying) > 0.0)
+  not at_work.is_empty()
+    and at_work.all(day => @slips.any(other => other.covers(day.date) and @hours_count(other)))
+}
+
+// The slips with the periods that they count for, and each deduction in its parts.
+fn World.counted(self, days: [Day]) -> List<Slip> {
+  var others = List<Slip>(), deductions = List<Slip>(), parts = List<Slip>()
+  for listed in @slips {
+    slip = @matched(Slip { ..listed, is_correction: @corrects_hours(listed, days) }, days)
+    if slip.kind is :back_pay and not slip.is_correction and slip.cents < 0 {
+      deductions.push(slip)
+    } else {
+      others.push(slip)
+    }
+  }
+
+  deductions.sort_by(
+    slip => (slip.dates().size, not slip.has_work(days), slip.dates().first() else start)
+  )
+  for slip in deductions {
+    parts += if slip.has_work(days) { @taken_back(slip, parts, days) } else { @shared(slip) }
+  }
+
+  others + parts
+}
+
+// A deduction with work first takes what's left of the paychecks with none whose weekdays it lists.
+fn World.taken_back(self, slip: Slip, earlier: [Slip], days: [Day]) -> List<Slip> {
+  var parts = List<Slip>(), rest = slip.cents
+  for paycheck in @regular_for(slip) {
+    weekdays = paycheck.weekdays()
+    if paycheck.has_work(days)
+        or weekdays.is_empty()
+        or not weekdays.all(date => slip.covers(date)) {
+      continue
+    }
+
+    left = paycheck.cents
+      + earlier.filter(part => part.period == paycheck.period).sum(part => part.cents)
+    cents = -min(max(left, 0), -rest)
+    parts.push(Slip { ..slip, cents, period: paycheck.period })
+    rest -= cents
+  }
+
+  parts + [Slip { ..slip, cents: rest }]
+}
+
+// Every number of weekdays that a paycheck can have divides this.
+const whole_paycheck: i128 = 5_354_228_880
+
+// A deduction with no work is shared by what each paycheck paid for its weekdays.
+fn World.shared(self, slip: Slip) -> List<Slip> {
+  (dates, weekdays) = (slip.dates(), slip.weekdays())
+  paychecks = @regular_for(slip).filter(other => weekdays.any(date => other.covers(date)))
+  is_listed = not weekdays.is_empty()
+    and [dates[0], dates[dates.size - 1]].all(date => paychecks.any(other => other.covers(date)))
+  if not is_listed { return [slip] }
+
+  paid = paychecks.map(other => {
+    each_day = if paychecks.all(any_one => any_one.cents == 0) {
+      1
+    } else {
+      whole_paycheck / other.weekdays().size * other.cents
+    }
+
+    each_day * weekdays.count(date => other.covers(date))
+  })
+
+  through = List.filled_by(paid.size + 1, count => {
+    Int(
+      (paid[..count].sum() * slip.cents).div_round(paid.sum(), :half_even)
+        else panic("it's above 0")
+    )
+  })
+
+  List.filled_by(paid.size, at => Slip {
+    ..slip,
+    cents: through[at + 1] - through[at],
+    period: paychecks[at].period,
   })
 }
 
@@ -375,7 +485,7 @@ fn World.pay(self, all_days: [Day], year: Int) -> Pay {
   cancelled = @cancelled.filter(slip => slip.paid_on.year == year).sum(slip => slip.cents)
   lone = @lone_reversals.filter(slip => slip.paid_on.year == year).sum(slip => slip.cents)
   var pay = Pay { cash: cancelled + lone, unmatched: lone, late_paychecks: F64(cancelled) }
-  for slip in @slips.map(listed => @matched(listed, all_days)) {
+  for slip in @counted(all_days) {
     paid = if slip.paid_on.year == year { slip.cents } else { 0 }
     pay.cash += paid
     whole = total(all_days, day => slip.pays_for(day))
@@ -398,7 +508,7 @@ fn World.pay(self, all_days: [Day], year: Int) -> Pay {
         pay.base_for_rate += earned
         pay.late_paychecks += F64(paid) - earned
       }
-      :back_pay if @corrects_hours(slip, all_days) => {
+      :back_pay if slip.is_correction => {
         pay.corrected_hours += earned
         if slip.period is some((first, last)) and first.year < last.year {
           pay.shared_corrections += 1
@@ -556,6 +666,50 @@ test "the model agrees on back pay that lists hours" (career: Career, days: FewD
   extra = Extra { ..career.extras[0], kind: :back_pay, is_undated: false, days, hours }
   extras = [extra, career.extras[1], career.extras[2]]
   expect_agreement(Career { ..career, jobs: (job, career.jobs.1), extras })
+}
+
+// Back pay that starts and ends within 20 days of a leave's two ends, or else is for just its days.
+data Docking { cents: Cents, ends: (FewDays, FewDays)?, is_inside: Bool, hours: u8?, lag: Days }
+
+type FirstMonths = Int where 60 <= it <= 300
+
+fn Docking.extra(self, leave_from: Int, leave_days: Int) -> Extra {
+  (early, late) = @ends else (20, 20)
+  (from, to) = if @is_inside {
+    (leave_from + early / 4, leave_from + leave_days - late / 4)
+  } else {
+    (leave_from + early - 20, leave_from + leave_days + late - 20)
+  }
+
+  Extra {
+    kind: :back_pay,
+    is_undated: false,
+    cents: -@cents,
+    from,
+    days: max(to - from, 0),
+    lag: @lag,
+    hours: @hours,
+  }
+}
+
+// Drawn careers seldom have a deduction near their leave.
+test "the model agrees on deductions in and around leave" (
+  drawn: Career,
+  from: FirstMonths,
+  days: u8,
+  dockings: [Docking; 3],
+  agreements: [Agreement; 2],
+) {
+  job = Job { ..drawn.jobs.0, gap: 0, days: 150, pay: drawn.jobs.0.pay.abs() }
+  extras = arrays.map(dockings, docking => docking.extra(from, (255 - days) / 4))
+  career = Career {
+    jobs: (job, drawn.jobs.1),
+    leaves: [(from, 255 - days), drawn.leaves[1]],
+    extras,
+  }
+
+  expect_agreement(career)
+  expect_agreement_on_agreed_pay(career, agreements)
 }
 
 // Drawn careers seldom have every paycheck of a year, so they seldom have an extra payday.

@@ -3,6 +3,7 @@ import csv
 import time { Date }
 import ./back_pay
 import ./calendar { Span }
+import ./deductions
 import ./pay_periods
 import ./payments { Kind, Money, Payment }
 import ./reversals
@@ -21,7 +22,7 @@ pub data Files {
 
 pub data Employee {
   timeline: Timeline,
-  payments: List<Payment> = [],  // These are in the order that they were paid.
+  payments: List<Payment> = [],  // These are in the order paid, with deductions in parts.
   agreed_pay: History? = none,   // With salaries, everyone has this, even if they have no row.
 }
 
@@ -202,15 +203,29 @@ fn Employee.set_payments(edit self, take entries: List<Entry>) {
 
   for edit entry in entries {
     if entry.payment.kind is not :back_pay { continue }
+    entry.payment.corrects_hours = entry.hours is some(hours)
+      and back_pay.corrects_hours(entry.payment, hours, @timeline, periods, with_hours)
     entry.payment = back_pay.matched(entry.payment, @timeline, periods)
-    hours = entry.hours else continue
-    entry.payment.corrects_hours =
-      back_pay.corrects_hours(entry.payment, hours, @timeline, with_hours)
   }
 
   check_total(entries, @timeline)
+  if entries.any(entry => entry.payment.kind is :back_pay and entry.payment.amount < 0) {
+    // Splitting needs the amounts to be in range, and gives its parts new annual rates.
+    entries = split_deductions(entries, @timeline)
+    check_total(entries, @timeline)
+  }
+
   @payments = entries.map(entry => entry.payment)
   @payments.sort_by(payment => payment.paid_on)
+}
+
+fn split_deductions(entries: [Entry], timeline: Timeline) -> List<Entry> {
+  var split = List<Entry>()
+  for at, parts in deductions.split(entries.map(entry => entry.payment), timeline) {
+    for payment in parts { split.push(Entry { ..entries[at], payment }) }
+  }
+
+  split
 }
 
 fn periods_of(entries: [Entry], kind: Kind) -> List<Span> {
