@@ -1119,3 +1119,33 @@ test "a salary's deduction is shared even if it lists hours, but a correction of
       """)
   })
 }
+
+test "a deduction needs no paycheck for a weekend at either end" with scenarios {
+  agreed = "ivy,2024-01-01,52000.00,year\njo,2024-01-01,52000.00,year"
+  staff = """
+    ivy,A,2026-01-03,2026-03-06,biweekly,40.00
+    jo,A,2026-01-05,2026-03-27,biweekly,40.00
+    """
+  paid = biweekly("ivy", "2026-01-03", 5, 2000) + """
+    ivy,2026-04-10,back_pay,-1000.00,2026-03-09,2026-03-15,
+    jo,2026-01-22,regular,2000.00,2026-01-05,2026-01-16,
+    jo,2026-02-05,regular,2000.00,2026-01-19,2026-01-30,
+    jo,2026-02-19,regular,2000.00,2026-02-02,2026-02-13,
+    jo,2026-03-05,regular,2000.00,2026-02-16,2026-02-27,
+    jo,2026-03-19,regular,2000.00,2026-03-02,2026-03-13,
+    jo,2026-04-02,regular,2000.00,2026-03-16,2026-03-27,
+    jo,2026-04-10,back_pay,-1000.00,2026-02-28,2026-03-08,
+    """
+  with_salaries(agreed, staff, "jo,2026-03-02,2026-03-06", paid, () => {
+    expect run_command("rates bank 2026") == printed("""
+      Record    Cash paid  Paydays  Annual rate  Per hour  Unmatched pay  Missing pay
+      ivy:2026   9,000.00        5    52,000.00     25.00           0.00         0.00
+      jo:2026   11,000.00        6    52,000.00     25.00           0.00         0.00
+      """)
+
+    expect run_command("rates bank 2026 --csv --agreed").stdout.lines()[1..] == [
+      "ivy,2026,9000.00,5,52000.00,25.00,0.00,0.00,0.00",
+      "jo,2026,11000.00,6,52000.00,25.00,0.00,0.00,0.00",
+    ]
+  })
+}
