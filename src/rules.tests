@@ -820,3 +820,25 @@ fn Overpaid.expect_nothing_amiss(self, slips: [Slip]) {
 test "days off that are paid in full, and docked in one row, change no rate" (overpaid: Overpaid) {
   overpaid.expect_nothing_amiss(overpaid.slips())
 }
+
+// The same weekdays, with any part of a weekend at each end.
+fn Dates.with_any_weekend(self, edit rng: random.Rng) -> Dates {
+  days = @working_days()
+  (first, last) = (days[0], days[days.size - 1])
+  Dates {
+    first: after(first, if first.weekday() == 1 { -rng.below(3) } else { 0 }),
+    last: after(last, if last.weekday() == 5 { rng.below(3) } else { 0 }),
+  }
+}
+
+test "it doesn't matter which weekend days a deduction lists at its ends" (
+  overpaid: Overpaid,
+  seed: u32,
+) {
+  var rng = random.new(seed), slips = overpaid.slips()
+  for edit slip in slips {
+    if slip.kind == "back_pay" { slip.period = slip.period.with_any_weekend(edit rng) }
+  }
+
+  overpaid.expect_nothing_amiss(slips)
+}
