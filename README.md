@@ -105,7 +105,7 @@ NOTES.md has the finer rules.
 
 ## Deductions
 - **If its period has work,** a deduction first takes back the regular paychecks with no work whose weekdays it all lists, less what deductions for shorter periods took. The rest counts for the work, like any back pay.
-- **If its period has none,** it's shared among the regular paychecks that list its weekdays, in proportion to what each paid for those days, going by weekdays. Each share counts as if it were listed for that paycheck's period, even across New Year. The deduction is unmatched if no paycheck lists its first or last day.
+- **If its period has none,** it's shared among the regular paychecks that list its weekdays, in proportion to what each paid for those days, going by weekdays. Each share counts as if it were listed for that paycheck's period, even across New Year. The deduction is unmatched if no paycheck lists its first or last weekday, but none need list a weekend at either end.
 
 Whatever goes against a paycheck with no work is unmatched pay, like that paycheck, so the two cancel out if they were paid in one year. `show` lists a deduction in its parts.
 

@@ -94,10 +94,11 @@ fn paychecks_with_no_work(
 }
 
 // A paycheck that paid for days off is spread over its days at work, so a deduction for the days
-// off has to be too. Returns none if a paycheck is missing at either end.
+// off has to be too. Returns none if no paycheck lists the first or the last weekday.
 fn paychecks_for_days_off(days_off: Span, docked: [Paycheck]) -> Targets? {
   (first, last) = ((try docked.first()).period, (try docked.last()).period)
-  if days_off.first < first.first or last.last < days_off.last { return none }
+  listed = try days_off.overlap(Span { first: first.first, last: last.last })
+  if listed.working_days() < days_off.working_days() { return none }
 
   // Only those two can have other weekdays, so at this scale, each weight is exact.
   scale = i128(first.working_days()) * last.working_days()

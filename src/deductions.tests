@@ -75,6 +75,13 @@ test "it needs a paycheck at each end, but not between them" {
     == ["-200.00 for 06-01 to 06-30, -4400.00 for 08-01 to 08-31"]
 }
 
+test "a weekend at either end needs no paycheck, and a weekend alone goes against none" {
+  june = [Payment { ..summer()[1], period: span("2026-06-15", "2026-06-26") }]
+  expect parts(june, [back_pay(-100, "06-13", "06-28")]) == ["-100.00 for 06-15 to 06-26"]
+  expect parts(june, [back_pay(-100, "06-13", "06-29")]) == ["-100.00 for 06-13 to 06-29"]
+  expect parts(june, [back_pay(-100, "06-20", "06-21")]) == ["-100.00 for 06-20 to 06-21"]
+}
+
 test "a correction of hours isn't a deduction" {
   correction = Payment { ..back_pay(-100, "06-01", "07-31"), corrects_hours: true }
   expect parts(summer(), [correction]) == ["-100.00 for 06-01 to 07-31"]

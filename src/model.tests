@@ -447,10 +447,12 @@ const whole_paycheck: i128 = 5_354_228_880
 
 // A deduction with no work is shared by what each paycheck paid for its weekdays.
 fn World.shared(self, slip: Slip) -> List<Slip> {
-  (dates, weekdays) = (slip.dates(), slip.weekdays())
+  weekdays = slip.weekdays()
   paychecks = @regular_for(slip).filter(other => weekdays.any(date => other.covers(date)))
   is_listed = not weekdays.is_empty()
-    and [dates[0], dates[dates.size - 1]].all(date => paychecks.any(other => other.covers(date)))
+    and [weekdays[0], weekdays[weekdays.size - 1]].all(
+      date => paychecks.any(other => other.covers(date))
+    )
   if not is_listed { return [slip] }
 
   paid = paychecks.map(other => {
