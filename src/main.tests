@@ -1149,3 +1149,41 @@ test "a deduction needs no paycheck for a weekend at either end" with scenarios 
     ]
   })
 }
+
+test "a deduction and its refund count as one row for their sum" with scenarios {
+  agreed = ["fay", "gus", "hal"].map(name => "{name},2024-01-01,52800.00,year\n").join("")
+  staff = """
+    fay,A,2026-01-01,2026-01-09,monthly,40.00
+    gus,A,2026-01-01,2026-12-31,monthly,40.00
+    hal,A,2026-01-01,2026-12-31,monthly,40.00
+    """
+  days_off = "gus,2026-06-08,2026-06-12\nhal,2026-06-08,2026-06-12"
+  var with_june_cut = every_month("2026-01-01", 12, 4400)
+  with_june_cut[5].amount = 3400
+  paid = monthly("fay", "2026-01-01", 1, 4400)
+    + monthly("gus", "2026-01-01", 12, 4400)
+    + rows_for("hal", with_june_cut)
+    + """
+      fay,2026-02-25,back_pay,-3400.00,2026-01-10,2026-01-31,
+      fay,2026-03-25,back_pay,400.00,2026-01-10,2026-01-31,
+      gus,2026-09-25,back_pay,1000.00,2026-06-08,2026-06-12,
+      gus,2026-07-25,back_pay,-1000.00,2026-06-08,2026-06-12,
+      gus,2026-08-25,back_pay,-1000.00,2026-06-08,2026-06-12,
+      hal,2026-08-25,back_pay,500.00,2026-06-08,2026-06-12,
+      hal,2026-09-25,back_pay,-200.00,2026-06-08,2026-06-12,
+      """
+  with_salaries(agreed, staff, days_off, paid, () => {
+    expect run_command("rates bank 2026") == printed("""
+      Record    Cash paid  Paydays  Annual rate  Per hour  Unmatched pay  Missing pay
+      fay:2026   1,400.00        1    52,800.00     25.38           0.00         0.00
+      gus:2026  51,800.00       12    52,800.00     25.38           0.00         0.00
+      hal:2026  52,100.00       12    52,800.00     25.38         300.00         0.00
+      """)
+
+    expect run_command("rates bank 2026 --csv --agreed").stdout.lines()[1..] == [
+      "fay,2026,1400.00,1,52800.00,25.38,0.00,0.00,0.00",
+      "gus,2026,51800.00,12,52800.00,25.38,0.00,0.00,0.00",
+      "hal,2026,52100.00,12,52800.00,25.38,300.00,0.00,0.00",
+    ]
+  })
+}
