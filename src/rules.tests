@@ -842,3 +842,49 @@ test "it doesn't matter which weekend days a deduction lists at its ends" (
 
   overpaid.expect_nothing_amiss(slips)
 }
+
+// Up to four rows for the slip's period, which have any sign and pay date, and add up to it.
+fn Slip.in_rows(self, edit rng: random.Rng) -> List<Slip> {
+  limit = 2 * @cents.abs() + 100
+  others = List.filled_by(rng.below(4), _ => {
+    Slip { ..self, cents: rng.below(2 * limit) - limit, paid_on: after(@paid_on, rng.below(400)) }
+  })
+
+  others + [Slip { ..self, cents: @cents - others.sum(slip => slip.cents) }]
+}
+
+test "splitting back pay into rows for the same period changes no rate, beyond rounding" (
+  overpaid: Overpaid,
+  back_pay: (Days, Days, i32),
+  seed: u32,
+) {
+  // Each deduction is right, too large or too small, or is turned into a payment or into nothing.
+  career = overpaid.as_worked()
+  var rng = random.new(seed), slips = overpaid.slips()
+  for edit slip in slips {
+    if slip.kind == "back_pay" { slip.cents = slip.cents * (rng.below(6) - 1) / 2 }
+  }
+
+  slips.push(career.back_pay(back_pay.0, back_pay.1, back_pay.2))
+  var rows = List<Slip>()
+  for slip in slips {
+    rows += if slip.kind == "back_pay" { slip.in_rows(edit rng) } else { [slip] }
+  }
+
+  rng.shuffle(edit rows)
+
+  (ann, as_one) = (career.employee(rows), career.employee(slips))
+  var unmatched: Money = 0
+  for year in 2025..=2032 {
+    (record, right) = (Record.of("ann", ann, year), Record.of("ann", as_one, year))
+    unmatched += line(record, :unmatched_pay) - line(right, :unmatched_pay)
+    expect record.cash().units == rows.filter(row => row.paid_on.year == year).sum(row => row.cents)
+    expect (record.rate is none) == (right.rate is none)
+
+    // Each row, in each payroll, has an annual rate that's rounded to a cent.
+    rounded = (rows + slips).count(row => row.kind == "back_pay")
+    expect ((record.rate else 0) - (right.rate else 0)).units.abs() <= rounded / 2 + 1
+  }
+
+  expect unmatched == 0
+}
