@@ -4,6 +4,7 @@
 - Does a row that lists `hours` for days off correct hours? Its period has no work, so README.md's earlier definition would always say yes, and a salary's docked leave would stay a raise. It now goes by the paychecks for those days: it corrects hours if they have work, and all of it is hourly with its own `hours`.
 - Which of two deductions goes first if neither period is shorter? So that no paycheck is taken back twice, one with work does, and then the one that starts first. Periods are compared by their calendar days.
 - How is a deduction shared if all of its paychecks are for 0.00? It goes by their weekdays alone, so it still counts against a lone one.
+- Is a deduction for days off that's refunded in full unexplained? A sum of exactly 0 is no deduction, so both rows are unmatched. That only shows in `rates` if they were paid in different years.
 
 ## Rules that must always hold
 1. An extra payday in the calendar year never appears as a raise.
@@ -19,6 +20,7 @@
 11. A cancelled paycheck and its reversal change no rate, no missing pay and nothing over agreed.
 12. A reversal that cancels nothing changes no rate, no missing pay and nothing over agreed.
 13. Every cent of a shared deduction counts exactly once.
+14. Splitting back pay into several rows for the same period changes no rate, beyond rounding.
 
 ## Other rules
 - A record is one employee in one calendar year, so a bridge compares two people or two years of one person.
@@ -59,6 +61,7 @@
 - A deduction with work takes back the paychecks with no work earliest first, and never one that's for a weekend alone.
 - A deduction with no work needs no paycheck for the days between its ends.
 - Shares are rounded as a running total, from the earliest paycheck on. `show` lists each share that isn't 0.00 with its paycheck's period.
+- If a deduction has several rows, they're taken in the order that they were paid, and each has what it adds to the shares of the sum so far. So a refund comes off the part for work first, and off the unmatched part last.
 
 ### Without `--agreed`
 - A year's rate is the average over the work that was done. So of two people with the same raise, one who left or took leave after it has a lower rate for that year: 1.6% lower for a 10% raise in July and leave from October.

@@ -104,6 +104,8 @@ A standard year is 52 weeks, 24 half months or 12 months. Without `--agreed`, ea
 NOTES.md has the finer rules.
 
 ## Deductions
+Rows of back pay that list the same period, apart from corrections of hours, count as one row for their sum would, though each is cash in the year it was paid. So a refund reduces its deduction, and a sum above 0 for days off is unmatched.
+
 - **If its period has work,** a deduction first takes back the regular paychecks with no work whose weekdays it all lists, less what deductions for shorter periods took. The rest counts for the work, like any back pay.
 - **If its period has none,** it's shared among the regular paychecks that list its weekdays, in proportion to what each paid for those days, going by weekdays. Each share counts as if it were listed for that paycheck's period, even across New Year. The deduction is unmatched if no paycheck lists its first or last weekday, but none need list a weekend at either end.
 

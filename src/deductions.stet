@@ -1,5 +1,5 @@
-// Finds the paychecks that each deduction takes back. A deduction is negative back pay that doesn't
-// correct hours.
+// Finds the paychecks that each deduction takes back. A deduction is a period's back pay, apart
+// from corrections of hours, if it adds up to less than 0.
 import ./calendar { Span }
 import ./payments { Money, Payment, is_within }
 import ./timeline { Timeline }
@@ -11,32 +11,28 @@ data Targets { periods: List<Span>, sharing: Sharing }
 
 type Sharing = in_turn(limits: List<Money>) | in_proportion(weights: List<i128>)
 
-// Returns the parts of each of one employee's rows. What goes against a paycheck has that
-// paycheck's period. The rows are in the order that their periods start.
+// Returns the parts of each of one employee's rows, which are in the order that they were paid.
+// What goes against a paycheck has that paycheck's period.
 pub fn split(rows: [Payment], timeline: Timeline) -> List<List<Payment>> {
   claim result.size == rows.size
   claim every at, parts in result { are_parts_of(parts, rows[at]) }
+  claim every at, row in rows {
+    if row.kind is not :back_pay or row.corrects_hours { result[at] == [row] }
+  }
 
-  paychecks = rows.filter_map(row => {
-    if row.counts_as(:regular) {
-      Paycheck { period: try row.period, amount: row.amount }
+  deductions = find_targets(rows, timeline)
+  var parts = List<List<Payment>>(), paid = Map<Span, Money>()
+  for row in rows {
+    if summed_period(row) is some(period) and deductions.get(period) is some(targets) {
+      // A row gets what it adds to the shares of its period's rows so far, so they end as the
+      // sum's.
+      edit so_far = paid.get_or_insert(period, 0)
+      (before, after) = (targets.shares(so_far), targets.shares(so_far + row.amount))
+      so_far += row.amount
+      added = List.filled_by(after.size, at => after[at] - before[at])
+      parts.push(parts_of(row, targets.periods, added))
     } else {
-      none
-    }
-  })
-
-  var parts = rows.map(row => List.filled(1, row)), taken = Map<Span, Money>()
-  for (period, at) in shortest_first(rows, timeline) {
-    docked = with_a_weekday_in(period, paychecks)
-    targets = if timeline.worked(period) > 0 {
-      paychecks_with_no_work(period, docked, taken, timeline)
-    } else {
-      paychecks_for_days_off(period, docked) else continue
-    }
-
-    parts[at] = parts_of(rows[at], targets.periods, targets.shares(rows[at].amount))
-    for part in parts[at] {
-      taken.get_or_insert(part.period else period, 0) -= part.amount
+      parts.push([row])
     }
   }
 
@@ -50,19 +46,42 @@ spec fn are_parts_of(parts: [Payment], row: Payment) -> Bool {
   }
 }
 
-// Each deduction's period and position. Of two that are as long, one with work goes first.
-fn shortest_first(rows: [Payment], timeline: Timeline) -> List<(Span, Int)> {
-  var found = List<(Span, Int)>()
-  for at, row in rows {
-    if row.kind is :back_pay
-        and not row.corrects_hours
-        and row.amount < 0
-        and row.period is some(period) {
-      found.push((period, at))
-    }
+// The period whose sum the row is a part of, if it's back pay that doesn't correct hours.
+fn summed_period(row: Payment) -> Span? {
+  if row.kind is :back_pay and not row.corrects_hours { row.period } else { none }
+}
+
+// What the deduction for each period goes against.
+fn find_targets(rows: [Payment], timeline: Timeline) -> Map<Span, Targets> {
+  var paychecks = List<Paycheck>(), sums = Map<Span, Money>()
+  for row in rows {
+    period = row.period else continue
+    if row.counts_as(:regular) { paychecks.push(Paycheck { period, amount: row.amount }) }
+    if summed_period(row) is not none { sums.get_or_insert(period, 0) += row.amount }
   }
 
-  found.sorted_by(((period, _)) => (period.days(), timeline.worked(period) == 0))
+  paychecks.sort_by(paycheck => paycheck.period.first)
+  shortest_first = sums.keys()
+    .filter(period => sums[period] < 0)
+    .sorted_by(period => (period.days(), timeline.worked(period) == 0, period.first))
+
+  var found = Map<Span, Targets>(), taken = Map<Span, Money>()
+  for period in shortest_first {
+    docked = with_a_weekday_in(period, paychecks)
+    targets = if timeline.worked(period) > 0 {
+      paychecks_with_no_work(period, docked, taken, timeline)
+    } else {
+      paychecks_for_days_off(period, docked) else continue
+    }
+
+    for at, share in targets.shares(sums[period]) {
+      taken.get_or_insert(targets.periods[at], 0) -= share
+    }
+
+    found[period] = targets
+  }
+
+  found
 }
 
 // The paychecks are in order, and don't overlap.

@@ -11,8 +11,7 @@ fn back_pay(amount: Money, first: Str, last: Str) -> Payment {
 fn parts(paychecks: [Payment], rows: [Payment]) -> List<Text> {
   var timeline = employed(:monthly)
   timeline.add_leave(span("2026-06-15", "2026-08-31"))
-  listed = (paychecks + rows).sorted_by(row => row.period?.first else row.paid_on)
-  split(listed, timeline)
+  split(paychecks + rows, timeline)
     .filter(found => found[0].kind is :back_pay)
     .map(found => { found.map(part => describe(part)).join(", ") })
 }
@@ -51,7 +50,7 @@ test "it leaves what shorter deductions took, even if that was too much" {
 
 test "two deductions for periods of one length don't both take a paycheck back" {
   expect parts(summer(), [back_pay(-4400, "06-02", "08-01"), back_pay(-4400, "06-01", "07-31")])
-    == ["-4400.00 for 07-01 to 07-31", "-4400.00 for 06-02 to 08-01"]
+    == ["-4400.00 for 06-02 to 08-01", "-4400.00 for 07-01 to 07-31"]
 }
 
 test "a deduction for days off is shared by what each paycheck paid for them" {
@@ -82,7 +81,31 @@ test "a weekend at either end needs no paycheck, and a weekend alone goes agains
   expect parts(june, [back_pay(-100, "06-20", "06-21")]) == ["-100.00 for 06-20 to 06-21"]
 }
 
-test "a correction of hours isn't a deduction" {
+test "each row has what it adds to the shares of its period's rows so far" {
+  rows = [Money(-7000), Money(200), Money(3000)].map(amount => back_pay(amount, "06-01", "07-31"))
+  expect parts(summer(), rows) == [
+    "-4400.00 for 07-01 to 07-31, -2600.00 for 06-01 to 07-31",
+    "200.00 for 06-01 to 07-31",
+    "600.00 for 07-01 to 07-31, 2400.00 for 06-01 to 07-31",
+  ]
+}
+
+test "rows that add up to 0 or more aren't a deduction, and leave their paycheck for a longer one" {
+  refund: Money = each(100, 300)
+  rows = [
+    back_pay(-100, "07-06", "07-10"),
+    back_pay(refund, "07-06", "07-10"),
+    back_pay(-4500, "06-01", "07-31"),
+  ]
+  expect parts(summer(), rows) == [
+    "-100.00 for 07-06 to 07-10",
+    "{refund} for 07-06 to 07-10",
+    "-4400.00 for 07-01 to 07-31, -100.00 for 06-01 to 07-31",
+  ]
+}
+
+test "a correction of hours isn't a deduction, or a part of one" {
   correction = Payment { ..back_pay(-100, "06-01", "07-31"), corrects_hours: true }
-  expect parts(summer(), [correction]) == ["-100.00 for 06-01 to 07-31"]
+  expect parts(summer(), [correction, back_pay(50, "06-01", "07-31")])
+    == ["-100.00 for 06-01 to 07-31", "50.00 for 06-01 to 07-31"]
 }

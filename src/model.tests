@@ -401,21 +401,37 @@ fn World.corrects_hours(self, slip: Slip, days: [Day]) -> Bool {
 
 // The slips with the periods that they count for, and each deduction in its parts.
 fn World.counted(self, days: [Day]) -> List<Slip> {
-  var others = List<Slip>(), deductions = List<Slip>(), parts = List<Slip>()
-  for listed in @slips {
+  var others = List<Slip>(), summed = Map<(Date, Date), List<Slip>>()
+  for listed in @slips.sorted_by(slip => slip.paid_on) {
     slip = @matched(Slip { ..listed, is_correction: @corrects_hours(listed, days) }, days)
-    if slip.kind is :back_pay and not slip.is_correction and slip.cents < 0 {
-      deductions.push(slip)
+    if slip.kind is :back_pay and not slip.is_correction and listed.period is some(period) {
+      summed.get_or_insert(period, []).push(slip)
     } else {
       others.push(slip)
     }
   }
 
-  deductions.sort_by(
-    slip => (slip.dates().size, not slip.has_work(days), slip.dates().first() else start)
-  )
-  for slip in deductions {
-    parts += if slip.has_work(days) { @taken_back(slip, parts, days) } else { @shared(slip) }
+  var parts = List<Slip>()
+  for rows in summed.values().sorted_by(same => {
+    (same[0].dates().size, not same[0].has_work(days), same[0].dates()[0])
+  }) {
+    if rows.sum(row => row.cents) >= 0 {
+      others += rows
+      continue
+    }
+
+    // Each row replaces one row for the sum before it with one for the new sum.
+    shorter = copy parts
+    for at, row in rows {
+      [before, after] = [at, at + 1].map(count => {
+        sum = Slip { ..row, cents: rows[..count].sum(done => done.cents) }
+        if sum.has_work(days) { @taken_back(sum, shorter, days) } else { @shared(sum) }
+      }) else panic("there are two")
+
+      for place, part in after {
+        parts.push(Slip { ..part, cents: part.cents - before[place].cents })
+      }
+    }
   }
 
   others + parts
@@ -434,7 +450,7 @@ fn World.taken_back(self, slip: Slip, earlier: [Slip], days: [Day]) -> List<Slip
 
     left = paycheck.cents
       + earlier.filter(part => part.period == paycheck.period).sum(part => part.cents)
-    cents = -min(max(left, 0), -rest)
+    cents = -min(max(left, 0), max(-rest, 0))
     parts.push(Slip { ..slip, cents, period: paycheck.period })
     rest -= cents
   }
@@ -700,10 +716,15 @@ test "the model agrees on deductions in and around leave" (
   from: FirstMonths,
   days: u8,
   dockings: [Docking; 3],
+  has_refund: Bool,
   agreements: [Agreement; 2],
 ) {
   job = Job { ..drawn.jobs.0, gap: 0, days: 150, pay: drawn.jobs.0.pay.abs() }
-  extras = arrays.map(dockings, docking => docking.extra(from, (255 - days) / 4))
+  var extras = arrays.map(dockings, docking => docking.extra(from, (255 - days) / 4))
+  if has_refund {
+    extras[1] = Extra { ..extras[0], cents: extras[1].cents / -2, lag: extras[1].lag }
+  }
+
   career = Career {
     jobs: (job, drawn.jobs.1),
     leaves: [(from, 255 - days), drawn.leaves[1]],

@@ -209,6 +209,7 @@ fn Employee.set_payments(edit self, take entries: List<Entry>) {
   }
 
   check_total(entries, @timeline)
+  entries.sort_by(entry => entry.payment.paid_on)
   if entries.any(entry => entry.payment.kind is :back_pay and entry.payment.amount < 0) {
     // Splitting needs the amounts to be in range, and gives its parts new annual rates.
     entries = split_deductions(entries, @timeline)
@@ -216,7 +217,6 @@ fn Employee.set_payments(edit self, take entries: List<Entry>) {
   }
 
   @payments = entries.map(entry => entry.payment)
-  @payments.sort_by(payment => payment.paid_on)
 }
 
 fn split_deductions(entries: [Entry], timeline: Timeline) -> List<Entry> {
