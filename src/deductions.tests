@@ -104,6 +104,16 @@ test "rows that add up to 0 or more aren't a deduction, and leave their paycheck
   ]
 }
 
+test "the largest amounts and longest periods are shared without overflow" {
+  paychecks = [("0000-01-01", "4999-12-31"), ("5000-01-01", "9999-12-31")].map(((first, last)) => {
+    payment("2026-01-01", :regular, 3_000_000_000_000, first, last)
+  })
+
+  row = payment("2026-01-01", :back_pay, -4_000_000_000_000, "0000-01-01", "9999-12-31")
+  expect split(paychecks + [row], Timeline.new())[2]
+    == paychecks.map(paid => Payment { ..row, amount: -2_000_000_000_000, period: paid.period })
+}
+
 test "a correction of hours isn't a deduction, or a part of one" {
   correction = Payment { ..back_pay(-100, "06-01", "07-31"), corrects_hours: true }
   expect parts(summer(), [correction, back_pay(50, "06-01", "07-31")])

@@ -213,6 +213,18 @@ test "cancelled rows are only checked for negative hours, and for amounts that a
   expect complaint(Files { ..valid, payments: valid.payments + pair }) == outcome
 }
 
+test "a deduction's rows and shares are checked for amounts that are out of range" {
+  too_much = "the employee's amounts and their annual rates add up to over 10 trillion"
+  paycheck = "ann,2026-02-13,regular,1,2026-02-02,2026-02-09,\n"
+  (amount, outcome) = each(
+    ("10000000000", "accepted"),
+    ("30000000000", "payments.csv:5: {too_much}"),  // Both rows count for one day's work.
+    ("92233720368547758.08", "payments.csv:4: {too_much}"),
+  )
+  row = "ann,2026-02-27,back_pay,-{amount},2026-02-02,2026-02-06,\n"
+  expect complaint(Files { ..valid, payments: valid.payments + paycheck + row + row }) == outcome
+}
+
 test "a reversal doesn't cancel another employee's paycheck" {
   employees = read_employees(Files {
     ..valid,

@@ -62,3 +62,23 @@ awk -v staff="$staff" -v row="$row" 'BEGIN {
 
 "$PROGRAM" bridge . e0:2025 e1:2026 --agreed > out
 cmp before out
+
+# Everyone is paid for two weeks of leave, and is docked for them in a row that lists four. e1 is
+# docked and refunded 100,000 times more.
+awk -v staff="$staff" 'BEGIN {
+  row = "e%d,2026-08-13,back_pay,%s,2026-06-01,2026-06-28,\n"
+  for (n = 0; n < staff; n++) {
+    printf "e%d,2026-06-15,2026-06-26\n", n >> "leave.csv"
+    printf row, n, "-1923.08"
+  }
+  for (n = 0; n < 100000; n++) printf row row, 1, "-110.00", 1, "110.00"
+}' >> payments.csv
+
+"$PROGRAM" rates . 2026 --csv > out
+[ "$(grep -c ',2026,50000.08,27,50000.08,24.04,0.00,0.00$' out)" = "$staff" ]
+
+"$PROGRAM" show . e1:2026 > out
+[ "$(grep -c ' unmatched$' out)" = 2 ]
+
+"$PROGRAM" bridge . e0:2025 e1:2026 --agreed > out
+grep -q '^Unexplained: pay with no matching work  *0.00  *0.00  *0.00$' out
