@@ -1,7 +1,7 @@
 # Notes
 
 ## Open questions about the spec
-- Does a row that lists `hours` for days off correct hours? Its period has no work, so README.md's earlier definition would always say yes, and a salary's docked leave would stay a raise. It now goes by the paychecks for those days: it corrects hours if they have work, and all of it is hourly with its own `hours`.
+- Does a row that lists `hours` for days off correct hours? Its own period has no work to go by, and if it always did, a salary's docked leave would show as a raise. So it goes by the paychecks for those days: it corrects hours if they have work, and all of that is hourly with its own `hours`.
 - Which of two deductions goes first if neither period is shorter? So that no paycheck is taken back twice, one with work does, and then the one that starts first. Periods are compared by their calendar days.
 - How is a deduction shared if all of its paychecks are for 0.00? It goes by their weekdays alone, so it still counts against a lone one.
 - Is a deduction for days off that's refunded in full unexplained? A sum of exactly 0 is no deduction, so both rows are unmatched. That only shows in `rates` if they were paid in different years.
@@ -35,20 +35,20 @@
 - A record exists if the employee had a contract or a payment in that year, even a cancelled one.
 - A payment is spread over its period by the work on each day. Days of leave, weekends and days with no contract get none of it. Public holidays count as working days.
 - Back pay for a weekend alone counts with the Friday before, or else the Monday after, if that's a day at work in the same year. `show` lists it with the wider period.
-- A negative correction of hours for days of leave, or days with no contract, counts against the regular paychecks that paid for those days, and `show` lists it with their period. It's unexplained if they're missing or one has no work, or if there are several and they cross New Year. One row for each paycheck avoids the last.
+- A negative correction of hours for days of leave, or days with no contract, counts against the regular paychecks that paid for those days, and `show` lists it with their period. It's unexplained if none lists its first or last day, even a weekend, if one has no work, or if there are several and they cross New Year. One row for each paycheck avoids the last.
 - "Extra payday" holds the regular paychecks that came once the year's earlier ones had filled a standard year, even if one of those was for leave. Someone with only 26 biweekly paychecks in a year of 27 paydays has none, and the difference is on "Pay that crosses New Year".
 - Overtime or a bonus for a period with no work in it, such as a weekend, is spread evenly over its days. With no period, it counts in the year it was paid.
 - Under `thirteen_month`, regular pay and back pay are for 12/13 of the work, and the thirteenth installment for the rest. Each calendar month earns a 12th of it, or each of the payroll's months if one of the employee's thirteenths both starts and ends partway through a month, and isn't widened to its year. A `thirteenth` under any other basis is unexplained.
 - For widening a thirteenth to its year, as README.md describes, unpaid leave isn't earlier work, and a thirteenth with no period isn't listed for any day.
 - A month or half month of regular pay may start on any day, such as the 21st, or the last day of a month that has no such day. Half months start 14 to 16 days apart, as on the 1st and the 15th, and it takes two paychecks in a row to show any gap but 15. Paychecks that fit several schedules go by the one that fits the most. Other days, such as those of a joiner's first paycheck or of a missing one, are measured against the months of the employee's nearest whole paycheck, or the calendar's if they have none.
 - A regular paycheck's `hours` count if all of its period's contracts are hourly. On back pay, only whether they're above 0 matters, and on any other payment they're ignored.
-- Back pay with no work in its period, after any widening, is unexplained even if it has `hours`. That includes the days of a paycheck for 0 hours.
+- Back pay with no work in its period, after any widening or sharing, is unexplained even if it has `hours`. That includes the days of a paycheck for 0 hours.
 - Leave entries may overlap, and each day counts once. For someone who works three days a week, a week off has to be listed as Monday to Friday. Leave for part of a day can't be listed.
 - Amounts may be negative, as when an overpayment is taken back, and have at most two decimal places. Halves round to even.
 - Columns may come in any order or letter case, and extra ones are ignored, but no two may have one name. Employees and offices are matched exactly, apart from spaces around them.
 - All the data is refused if it has an unknown employee or office, an office listed twice, two contracts for one day, or two regular or two thirteenth payments for one day that aren't cancelled.
 - Contracted hours are above 0 and at most 168 a week, and a full-time week is 1 to 168 hours. A paycheck for 72 hours or fewer is never refused for having too many. Above that, its hours can't average more than 168 for each five working days. For a zero-hours contract, give nominal hours and each payment's `hours`.
-- One employee's amounts and their annual rates can't add up to more than 10 trillion, which keeps the arithmetic in range. Cancelled rows have no annual rate, but their amounts count, since they're still cash.
+- One employee's amounts and their annual rates can't add up to more than 10 trillion, which keeps the arithmetic in range. Cancelled rows have no annual rate, but their amounts count, since they're still cash. The limit holds both before and after deductions are shared.
 
 ### Reversals
 - A reversal is a `regular` or `thirteenth` row with a period and a negative amount. It cancels one row of the same employee and kind, with the same period as listed and the opposite amount, that was paid on the same day or earlier. Reversals are taken in the order that they were paid, and each cancels the earliest paid that's left. Ties go by the order in the file.

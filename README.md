@@ -111,7 +111,7 @@ Rows of back pay that list the same period, apart from corrections of hours, cou
 
 Whatever goes against a paycheck with no work is unmatched pay, like that paycheck, so the two cancel out if they were paid in one year. `show` lists a deduction in its parts.
 
-**Sharing a deduction is a guess,** since the files don't say how much of it was for each paycheck. One row for each paycheck avoids that.
+**Sharing a deduction is a guess,** since the files don't say how much of it was for each paycheck. One row for each paycheck avoids that. The guess matters most around New Year: a deduction that lists all of December and January has work, so it's shared by each month's work, whichever month the days off were in.
 
 ## Comparing on agreed pay
 Rates that come from paychecks show payroll's habits as differences in pay: a salary that's split over 27 paydays gives a "raise" the next year. With `--agreed`, rates come from the salary history, and no payment changes them.
@@ -144,10 +144,36 @@ A matched paycheck's *agreed amount* is its work at each day's agreed pay, round
 
 **A limit:** a 1 January raise that's paid late can leave opposite amounts above and below agreed in the two years, unless each year has its own paycheck row. The paycheck that crosses New Year shares its shortfall between both years, while the back pay is all for the later one.
 
-## What's proved and what's tested
-The proofs start once the program has read the files and settled each employee's working time, the period that each payment counts for, and which rows are cancelled. They end before anything is printed.
+## Limits
+These follow the rules above, but can mislead. None comes with a warning.
 
-**Each rule below takes those three things as given, and working them out is mostly only tested.** So a row that changes one of them can still change a rate. For example, a pay date can decide what's cancelled, and a second thirteenth, even one with no work, stops the first from counting for its whole year. A weekend's back pay, a deduction for days off and a year's only thirteenth can count for a wider period than they list, as this page and NOTES.md describe.
+**A rate from paychecks rests on guesses about payroll.**
+- A leaver's or joiner's paycheck that wasn't cut is a raise until some is taken back, and one that's cut by calendar days, not working days, gives a rate that's a little off.
+- A lone paycheck for part of a month can be measured by the wrong months, sometimes even if it lists the whole period. That can move the rate by 15% or more.
+- Monthly pay for periods of four or five weeks gives rates that differ by a few percent from year to year.
+- Hours are ignored in the paycheck in which someone goes from hourly to salaried.
+- Leave after a raise lowers that year's rate, and a salary that's split over 27 paydays makes the next year look like a raise. `--agreed` avoids both.
+
+**A thirteenth has to list the time that earned it.**
+- One that's listed as `back_pay` raises the rate, and the thirteenth is still missing. With `--agreed`, it's both missing and over agreed.
+- A second row in the year, even an unmatched one, stops the first from counting for the whole year. So two halves that are listed for June and December look like a raise.
+- One that's paid ahead counts for the wrong work. A leaver who returns part of it for the months after they left keeps a rate that's too high, and so does a joiner whose first one is listed for one month but pays for two. If only June's half is on record, the rate is too low, and nothing is missing.
+
+**Back pay is taken at its word.**
+- A row that's listed twice counts twice.
+- Back pay that corrects hours isn't checked, even with `--agreed`. Any amount goes on the line for hours, and so does a backdated raise that lists `hours`, which leaves the employee looking underpaid.
+- A correction of hours is a raise or a cut if its period has work with no paycheck, as zero-hours staff often do. List just the weeks that were paid.
+
+**Others.**
+- A bridge doesn't mention reversals. A wrong paycheck that's reversed in the next year can put a large amount on "Pay that crosses New Year", and the one that replaces it can be an "Extra payday". `show` lists the rows.
+- With `--agreed`, a salary row that starts even one weekday after the contract leaves that year with no rate, which hides whatever was paid over agreed.
+- A paycheck whose period ends on 9999-12-31 is spread over all of those years, which gives a rate near zero.
+- One employee's rows can have the whole bank refused: too many hours for a paycheck that's mostly leave, even if back pay takes them back, or paychecks that overlap after a change of basis. End the last old period at the change, even though the message suggests `back_pay`.
+
+## What's proved and what's tested
+The proofs start once the program has read the files and settled each employee's working time, the period that each payment or part of a deduction counts for, and which rows are cancelled. They end before anything is printed.
+
+**Each rule below takes those three things as given, and working them out is mostly only tested.** So a row that changes one of them can still change a rate. For example, a pay date can decide what's cancelled, and a second thirteenth, even one with no work, stops the first from counting for its whole year. A weekend's back pay, a deduction and a year's only thirteenth can count for other days than they list, as this page and NOTES.md describe, and one row of back pay can change how another is shared.
 
 *Base pay* is regular pay, a thirteenth installment or back pay, and the first two are *paychecks*. Cancelled rows count as neither, and a reversal is no paycheck. The rules about rates are in src/proofs/records.stet, and those about pay above or below agreed in src/proofs/agreed.stet.
 
@@ -158,7 +184,7 @@ The proofs start once the program has read the files and settled each employee's
 - Back pay that corrects hours changes no year's rate. Deciding which back pay does is only tested.
 - A payment with no period or no work in it changes no rate, and nor does overtime or a bonus.
 
-**A partial year, part-time hours and leave** are never meant to show as a pay cut. That's proved when no pay is taken back and payroll counts work as the program does. Days off that are paid and then docked are only tested, and REVIEWS.md has cases where they give a wrong rate. It's proved that:
+**A partial year, part-time hours and leave** are never meant to show as a pay cut. That's proved when no pay is taken back and payroll counts work as the program does. Days off that are paid and then docked are only tested. It's proved that:
 - If each paycheck pays at least a salary's worth of its work, and no pay is taken back, the rate is at least that salary.
 - If each pays one salary's worth to the nearest cent, and there's no back pay, the rate is that salary. It's off by at most one cent, plus payroll's own rounding scaled up to a full-time year. If the paychecks all have one annual rate, the year has exactly that rate.
 - Adding a contract gives its period the work that its hours call for, adding leave leaves its days with no work, and neither changes another day. No day is under two contracts.
@@ -167,6 +193,8 @@ The proofs start once the program has read the files and settled each employee's
 **Cancelled rows** are proved to add up to exactly nothing for each employee, and each to have a cancelled opposite: a paycheck and a reversal of one kind and period, with the reversal paid no earlier. So a file with no such pair has nothing cancelled. They're also proved to change no rate, no missing or unmatched pay and nothing over agreed, with or without `--agreed`.
 
 **A reversal that cancels nothing** is proved to change no rate, no missing pay and nothing over agreed, with or without `--agreed`. No rate from paychecks is below zero unless some back pay is.
+
+**A deduction's parts** are proved to add up to exactly each of its rows, with that row's pay date. No row is split unless it's back pay that doesn't correct hours. Given what each paycheck paid for the days off, the shares of a sum are in proportion to that, to within a cent. Given what's left of each paycheck with no work, a sum takes back no more than that, and keeps nothing for the work until they're all taken. Finding those paychecks and amounts is only tested.
 
 **The check on a paycheck's hours** is proved never to refuse 72 or fewer. The limit above that is only tested.
 
@@ -192,10 +220,11 @@ The proofs start once the program has read the files and settled each employee's
 **Only tested:**
 - Reading the files and printing, which calendar each basis has, and which kinds of payment are base pay or paychecks.
 - That every reversal that can cancel a row does, and which row. So is the fact that cancelled rows and reversals don't change working time or how the other rows are read.
+- Which paychecks a deduction goes against, and that splitting back pay into rows for one period changes no rate beyond rounding.
 - Widening the periods of back pay and thirteenths, finding the back pay that corrects hours, and sharing a weekend's overtime across New Year.
 - Finding a payroll's own months and a thirteenth's, and spreading the hours paid over their days. So is the fact that working time doesn't depend on back pay, or on pay dates once the cancelled rows are known.
 - How the rest of the cash is divided among Partial year, Contracted hours, Unpaid leave, Hours paid above or below contract, Extra payday, Pay that crosses New Year, and the lines for overtime and bonuses.
 - Paydays, pay per hour, and what a full-time week accounts for.
 - With `--agreed`, refusing a record with no rate, and that an agreed amount of exactly half a cent rounds to even when the hours are a fraction such as 20/35 of the week.
 
-Besides examples, src/model.tests checks every bridge line and the pay per hour against a day-by-day model of generated careers, with and without `--agreed`. src/rules.tests pays one salary through joining, a change of hours, leave and leaving, on every basis and with months and half months that start on any day. It then moves the pay dates, adds back pay, corrects hours, lists a thirteenth for one month, docks days off late and loses a paycheck. It also pays an agreed raise exactly, and then gets one payment wrong, or adds paychecks that are reversed. src/reversals.tests checks which rows are cancelled against a plain search. A script runs 20,000 employees, with and without reversals. By hand, 200,000 employees with 10.6 million biweekly payments took about 15 seconds and 3 GB, or 21 seconds with `--agreed`.
+Besides examples, src/model.tests checks every bridge line and the pay per hour against a day-by-day model of generated careers, with and without `--agreed`. src/rules.tests pays one salary through joining, a change of hours, leave and leaving, on every basis and with months and half months that start on any day. It then moves the pay dates, adds back pay, corrects hours, lists a thirteenth for one month, docks days off late and loses a paycheck. It also pays an agreed raise exactly, and then gets one payment wrong, or adds paychecks that are reversed, or a reversal alone. It docks each run of days off in one row, splits back pay into rows, and pays one wage with any of its paychecks missing. src/reversals.tests checks which rows are cancelled against a plain search. A script runs 20,000 employees, with and without reversals and deductions. By hand, 200,000 employees with 10.6 million biweekly payments took about 15 seconds and 3 GB, or 21 seconds with `--agreed`.
