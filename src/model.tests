@@ -1,6 +1,5 @@
 // Checks the whole calculation, from CSV to bridge, against a slow model that goes a day at a time
 // in floating point. The model calls none of the program's code.
-import arrays
 import time { Date }
 import ./adjustments { Reason }
 import ./bridges
@@ -720,7 +719,8 @@ test "the model agrees on deductions in and around leave" (
   agreements: [Agreement; 2],
 ) {
   job = Job { ..drawn.jobs.0, gap: 0, days: 150, pay: drawn.jobs.0.pay.abs() }
-  var extras = arrays.map(dockings, docking => docking.extra(from, (255 - days) / 4))
+  var extras = drawn.extras
+  for at, docking in dockings { extras[at] = docking.extra(from, (255 - days) / 4) }
   if has_refund {
     extras[1] = Extra { ..extras[0], cents: extras[1].cents / -2, lag: extras[1].lag }
   }

@@ -875,7 +875,7 @@ test "splitting back pay into rows for the same period changes no rate, beyond r
 
   (ann, as_one) = (career.employee(rows), career.employee(slips))
   var unmatched: Money = 0
-  for year in 2025..=2032 {
+  for year in 2025..=2033 {
     (record, right) = (Record.of("ann", ann, year), Record.of("ann", as_one, year))
     unmatched += line(record, :unmatched_pay) - line(right, :unmatched_pay)
     expect record.cash().units == rows.filter(row => row.paid_on.year == year).sum(row => row.cents)
