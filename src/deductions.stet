@@ -39,7 +39,7 @@ pub fn split(rows: [Payment], timeline: Timeline) -> List<List<Payment>> {
   parts
 }
 
-// Rule 13. Every cent counts once, as the same kind of pay and on the same day.
+// Rule 6. Every cent counts once, as the same kind of pay and on the same day.
 spec fn are_parts_of(parts: [Payment], row: Payment) -> Bool {
   parts.sum(part => part.amount.units) == row.amount.units and every part in parts {
     part == Payment { ..row, amount: part.amount, period: part.period }

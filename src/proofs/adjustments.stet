@@ -26,7 +26,7 @@ pub proof fn cancelled_rows_change_nothing_unexplained(
   records.cancelled_rows_change_no_rate(before, after)
 }
 
-// Rule 12. Reversals change no missing pay and nothing over agreed, even if they cancel nothing.
+// Rule 11. Reversals change no missing pay and nothing over agreed, even if they cancel nothing.
 pub proof fn reversals_change_nothing_missing_or_over_agreed(
   before: Record,
   after: Record,

@@ -58,7 +58,7 @@ pub spec fn Record.adds_reversals_to(self, other: Record) -> Bool {
       == other.employee.payments
 }
 
-// Rule 12. A reversal earns nothing and changes no rate, even if it cancels nothing.
+// Rule 11. A reversal earns nothing and changes no rate, even if it cancels nothing.
 pub proof fn reversals_change_no_rate(before: Record, after: Record) {
   require after.adds_reversals_to(before)
   claim after.earnings == before.earnings and after.rate == before.rate
