@@ -57,3 +57,21 @@ pub fn every_month(start: Str, count: Int, amount: Money) -> List<Payment> {
     Payment { paid_on: period.last, kind: :regular, amount, period }
   })
 }
+
+// The payments as rows of payments.csv, with no hours.
+pub fn rows_for(employee: Str, paid: [Payment]) -> Text {
+  rows = paid.map(row => {
+    period = row.period else panic("each of these has a period")
+    "{employee},{row.paid_on},{row.kind.name},{row.amount},{period.first},{period.last},\n"
+  })
+
+  rows.join("")
+}
+
+pub fn monthly(employee: Str, start: Str, count: Int, amount: Money) -> Text {
+  rows_for(employee, every_month(start, count, amount))
+}
+
+pub fn biweekly(employee: Str, start: Str, count: Int, amount: Money) -> Text {
+  rows_for(employee, every_few_days(14, date(start), count, amount, 4))
+}

@@ -1,35 +1,49 @@
-// These tests run the real main on a simulated machine that has the sample's files.
+// Runs the real main on a simulated machine, which has the sample's files or a test's own.
 import csv
 import server/scenarios { CommandResult, run_command, start_command, write_file }
-import ./fixtures { date, every_few_days, every_month }
-import ./payments as pay { Money, Payment }
+import ./fixtures { biweekly, every_month, monthly, rows_for }
+import ./payments { Money }
 
-const offices: [u8] = embed "../sample/offices.csv"
-const contracts: [u8] = embed "../sample/contracts.csv"
-const leave: [u8] = embed "../sample/leave.csv"
-const payments: [u8] = embed "../sample/payments.csv"
-const salaries: [u8] = embed "../sample/salaries.csv"
+const sample_offices: [u8] = embed "../sample/offices.csv"
+const sample_contracts: [u8] = embed "../sample/contracts.csv"
+const sample_leave: [u8] = embed "../sample/leave.csv"
+const sample_payments: [u8] = embed "../sample/payments.csv"
+const sample_salaries: [u8] = embed "../sample/salaries.csv"
 
+// Runs the scene with the sample in sample/, apart from its salaries.csv.
 fn with_sample(scene: fn()) {
   files: [(Str, [u8])] = [
-    ("sample/offices.csv", offices),
-    ("sample/contracts.csv", contracts),
-    ("sample/leave.csv", leave),
-    ("sample/payments.csv", payments),
+    ("sample/offices.csv", sample_offices),
+    ("sample/contracts.csv", sample_contracts),
+    ("sample/leave.csv", sample_leave),
+    ("sample/payments.csv", sample_payments),
   ]
   scenarios.run(main, autostart: false, files: files, scene)
 }
 
-// A bank with one office, Midtown, whose week has 40 hours. Each text has the rows of a file.
-fn with_bank(contract_rows: Str, leave_rows: Str, payment_rows: Str, scene: fn()) {
+// The rows of each file, with no header.
+data Bank {
+  offices: Text = "Midtown,40.00\nRiverside,35.00",
+  contracts: Text,
+  leave: Text = "",
+  payments: Text = "",
+  salaries: Text? = none,
+}
+
+// Runs the scene with the bank's files in bank/.
+fn with_bank(bank: Bank, scene: fn()) {
   scenarios.run(main, autostart: false, () => {
-    write_file("bank/offices.csv", "office,full_time_hours\nMidtown,40.00\n")
-    write_file("bank/contracts.csv", "employee,office,from,to,basis,weekly_hours\n{contract_rows}")
-    write_file("bank/leave.csv", "employee,from,to\n{leave_rows}")
+    write_file("bank/offices.csv", "office,full_time_hours\n{bank.offices}")
+    write_file("bank/contracts.csv", "employee,office,from,to,basis,weekly_hours\n{bank.contracts}")
+    write_file("bank/leave.csv", "employee,from,to\n{bank.leave}")
     write_file(
       "bank/payments.csv",
-      "employee,paid_on,kind,amount,earned_from,earned_to,hours\n{payment_rows}",
+      "employee,paid_on,kind,amount,earned_from,earned_to,hours\n{bank.payments}",
     )
+    if bank.salaries is some(rows) {
+      write_file("bank/salaries.csv", "employee,from,amount,per\n{rows}")
+    }
+
     scene()
   })
 }
@@ -74,7 +88,7 @@ test "rates prints CSV, with an empty cell where there's no rate" with scenarios
 test "CSV keeps an id as it is, unless a spreadsheet would run it" with scenarios {
   with_sample(() => {
     write_file("sample/contracts.csv", concat([
-      contracts,
+      sample_contracts,
       """
         e1042,Harbor,2010-01-01,,monthly,30
         =1+1,Harbor,2010-01-01,,monthly,30
@@ -83,7 +97,7 @@ test "CSV keeps an id as it is, unless a spreadsheet would run it" with scenario
     rows = csv.rows(run_command("rates sample 2010 --csv").stdout, ',')
     expect rows.map(row => row[0]) == ["employee", "e1042", "'=1+1"]
 
-    write_file("sample/salaries.csv", salaries)
+    write_file("sample/salaries.csv", sample_salaries)
     agreed = csv.rows(run_command("rates sample 2010 --csv --agreed").stdout, ',')
     expect agreed.map(row => row[0]) == ["employee", "e1042", "'=1+1"]
   })
@@ -272,7 +286,7 @@ test "a reader that goes away ends the tool with 141" with scenarios {
 test "back pay for a weekend counts toward the weekend's year" with scenarios {
   with_sample(() => {
     row = "ann,2026-02-13,back_pay,261.00,2025-12-27,2025-12-28,\n"
-    write_file("sample/payments.csv", concat([payments, row]))
+    write_file("sample/payments.csv", concat([sample_payments, row]))
     expect run_command("rates sample 2025 2026 --csv").stdout.lines()[1..3] == [
       "ann,2025,52000.00,26,52260.00,25.12,0.00,0.00",
       "ann,2026,54261.00,27,52000.00,25.00,0.00,0.00",
@@ -282,9 +296,9 @@ test "back pay for a weekend counts toward the weekend's year" with scenarios {
 
 test "leave that's paid in full and docked a month later isn't a raise" with scenarios {
   with_sample(() => {
-    write_file("sample/leave.csv", concat([leave, "eli,2026-02-23,2026-02-27\n"]))
+    write_file("sample/leave.csv", concat([sample_leave, "eli,2026-02-23,2026-02-27\n"]))
     row = "eli,2026-03-31,back_pay,-1125.00,2026-02-23,2026-02-27,\n"
-    write_file("sample/payments.csv", concat([payments, row]))
+    write_file("sample/payments.csv", concat([sample_payments, row]))
     expect run_command("rates sample 2026 --csv").stdout.lines().last()
       == "eli,2026,49125.00,11,54000.00,25.96,750.00,4500.00"
   })
@@ -293,20 +307,21 @@ test "leave that's paid in full and docked a month later isn't a raise" with sce
 test "moving to an office with a longer week doesn't change pay per hour" with scenarios {
   with_sample(() => {
     moved = "ann,Riverside,2021-03-01,2026-05-17,biweekly,40\nann,Midtown,2026-05-18,,"
-    write_file("sample/contracts.csv", contracts.replace("ann,Midtown,2021-03-01,,", moved))
+    write_file("sample/contracts.csv", sample_contracts.replace("ann,Midtown,2021-03-01,,", moved))
     expect run_command("bridge sample ann:2025 ann:2026").stdout.lines().last()
       == "A full-time week of 37.98 hours against 35 accounts for +3,878.38, and pay per hour for 0.00."
   })
 }
 
 test "back pay for a year's last weekend doesn't raise the next year's rate" with scenarios {
-  paid = """
+  contracts = "hal,Midtown,2023-12-25,2024-01-07,weekly,40.00"
+  leave = "hal,2023-12-29,2023-12-29"
+  payments = """
     hal,2024-01-05,regular,800.00,2023-12-25,2023-12-31,
     hal,2024-01-12,regular,1000.00,2024-01-01,2024-01-07,
     hal,2024-01-19,back_pay,100.00,2023-12-30,2023-12-31,
     """
-  contract = "hal,Midtown,2023-12-25,2024-01-07,weekly,40.00"
-  with_bank(contract, "hal,2023-12-29,2023-12-29", paid, () => {
+  with_bank(Bank { contracts, leave, payments }, () => {
     expect run_command("rates bank 2023 2024 --csv") == printed_csv("""
       hal,2023,0.00,0,52000.00,25.00,0.00,0.00
       hal,2024,1900.00,2,52000.00,25.00,100.00,0.00
@@ -315,39 +330,41 @@ test "back pay for a year's last weekend doesn't raise the next year's rate" wit
 }
 
 test "back pay for the Saturday after someone left is unexplained" with scenarios {
-  paid = """
+  contracts = "ida,Midtown,2026-03-02,2026-03-06,weekly,40.00"
+  payments = """
     ida,2026-03-13,regular,1000.00,2026-03-02,2026-03-08,
     ida,2026-03-20,back_pay,100.00,2026-03-07,2026-03-07,
     """
-  with_bank("ida,Midtown,2026-03-02,2026-03-06,weekly,40.00", "", paid, () => {
+  with_bank(Bank { contracts, payments }, () => {
     expect run_command("rates bank 2026 --csv")
       == printed_csv("ida,2026,1100.00,1,52000.00,25.00,100.00,0.00")
   })
 }
 
 test "missing paychecks are measured by the payroll's own months" with scenarios {
-  paid = """
+  contracts = "jon,Midtown,2026-01-21,2026-07-20,monthly,40.00"
+  payments = """
     jon,2026-02-25,regular,5000.00,2026-01-21,2026-02-20,
     jon,2026-03-25,regular,5000.00,2026-02-21,2026-03-20,
     """
-  with_bank("jon,Midtown,2026-01-21,2026-07-20,monthly,40.00", "", paid, () => {
+  with_bank(Bank { contracts, payments }, () => {
     expect run_command("rates bank 2026 --csv")
       == printed_csv("jon,2026,10000.00,2,60000.00,28.85,0.00,20000.00")
   })
 }
 
 test "a joiner's paycheck for up to 72 hours from Friday to Sunday is accepted" with scenarios {
-  joiners = """
+  contracts = """
     fay,Midtown,2026-03-06,2026-03-15,hourly,36.00
     gus,Midtown,2026-03-06,2026-03-15,hourly,36.00
     """
-  paid = """
+  payments = """
     fay,2026-03-13,regular,900.00,2026-03-02,2026-03-08,36.00
     fay,2026-03-20,regular,900.00,2026-03-09,2026-03-15,36.00
     gus,2026-03-13,regular,1800.00,2026-03-02,2026-03-08,72.00
     gus,2026-03-20,regular,900.00,2026-03-09,2026-03-15,36.00
     """
-  with_bank(joiners, "", paid, () => {
+  with_bank(Bank { contracts, payments }, () => {
     expect run_command("rates bank 2026 --csv") == printed_csv("""
       fay,2026,1800.00,2,52000.00,25.00,0.00,0.00
       gus,2026,2700.00,2,52000.00,25.00,0.00,0.00
@@ -356,35 +373,29 @@ test "a joiner's paycheck for up to 72 hours from Friday to Sunday is accepted" 
 }
 
 test "more than 72 hours from Friday to Sunday are refused" with scenarios {
-  paid = """
+  contracts = "fay,Midtown,2026-03-06,2026-03-15,hourly,36.00"
+  payments = """
     fay,2026-03-13,regular,1800.25,2026-03-02,2026-03-08,72.01
     fay,2026-03-20,regular,900.00,2026-03-09,2026-03-15,36.00
     """
-  with_bank("fay,Midtown,2026-03-06,2026-03-15,hourly,36.00", "", paid, () => {
+  with_bank(Bank { contracts, payments }, () => {
     too_many = "the hours come to more than 168 for each week worked in the period"
     expect run_command("rates bank 2026") == refused(1, "payments.csv, line 2: {too_many}")
   })
 }
 
-// Regular paychecks of 4,000.00, for each month from `start` to December 2026.
-fn installments(employee: Str, start: Str) -> Text {
-  rows = every_month(start, 13 - date(start).month, 4000).map(paid => {
-    "{employee},{paid.paid_on},regular,{paid.amount},{paid.paid_on.with_day(1)},{paid.paid_on},\n"
-  })
-
-  rows.join("")
-}
-
 test "a year's only thirteenth counts for the year, if it's listed for a later month"
     with scenarios {
-  staff = """
+  contracts = """
     december,Midtown,2026-01-01,2026-12-31,thirteen_month,40.00
     november,Midtown,2026-10-01,2026-12-31,thirteen_month,40.00
     two_rows,Midtown,2026-10-01,2026-12-31,thirteen_month,40.00
     first_month,Midtown,2026-10-01,2026-12-31,thirteen_month,40.00
     """
-  regular = installments("december", "2026-01-01")
-    + ["november", "two_rows", "first_month"].map(name => installments(name, "2026-10-01")).join("")
+  regular = monthly("december", "2026-01-01", 12, 4000)
+    + monthly("november", "2026-10-01", 3, 4000)
+    + monthly("two_rows", "2026-10-01", 3, 4000)
+    + monthly("first_month", "2026-10-01", 3, 4000)
   thirteenths = """
     december,2026-12-31,thirteenth,4000.00,2026-12-01,2026-12-31,
     november,2026-11-30,thirteenth,1000.00,2026-11-01,2026-11-30,
@@ -392,7 +403,8 @@ test "a year's only thirteenth counts for the year, if it's listed for a later m
     two_rows,2026-12-31,thirteenth,300.00,2026-12-01,2026-12-31,
     first_month,2026-10-31,thirteenth,333.33,2026-10-01,2026-10-31,
     """
-  with_bank(staff, "", regular + thirteenths, () => {
+  payments = regular + thirteenths
+  with_bank(Bank { contracts, payments }, () => {
     expect run_command("rates bank 2026 --csv") == printed_csv("""
       december,2026,52000.00,12,52000.00,25.00,0.00,0.00
       november,2026,13000.00,3,52000.00,25.00,0.00,0.00
@@ -405,11 +417,12 @@ test "a year's only thirteenth counts for the year, if it's listed for a later m
 }
 
 test "pay for missed hours is on the line for hours, and isn't a raise" with scenarios {
-  paid = """
+  contracts = "ann,Midtown,2025-12-01,2025-12-14,hourly,40.00"
+  payments = """
     ann,2025-12-19,regular,2000.00,2025-12-01,2025-12-14,80.00
     ann,2026-01-09,back_pay,200.00,2025-12-06,2025-12-06,8.00
     """
-  with_bank("ann,Midtown,2025-12-01,2025-12-14,hourly,40.00", "", paid, () => {
+  with_bank(Bank { contracts, payments }, () => {
     expect run_command("show bank ann:2025").stdout.lines() == [
       "                                      ann:2025",
       "Annual rate                          52,000.00",
@@ -426,14 +439,14 @@ test "pay for missed hours is on the line for hours, and isn't a raise" with sce
 }
 
 test "back pay corrects hours only if both it and the paychecks have them" with scenarios {
-  staff = """
+  contracts = """
     missed,Midtown,2025-12-01,2025-12-14,hourly,40.00
     overpaid,Midtown,2025-12-01,2025-12-14,hourly,40.00
     raise,Midtown,2025-12-01,2025-12-14,hourly,40.00
     no_hours,Midtown,2025-12-01,2025-12-14,hourly,40.00
     no_paycheck,Midtown,2025-12-01,2025-12-28,hourly,40.00
     """
-  paid = """
+  payments = """
     missed,2025-12-19,regular,1800.00,2025-12-01,2025-12-14,72.00
     missed,2025-12-31,back_pay,200.00,2025-12-10,2025-12-10,8.00
     overpaid,2025-12-19,regular,2200.00,2025-12-01,2025-12-14,88.00
@@ -445,7 +458,7 @@ test "back pay corrects hours only if both it and the paychecks have them" with 
     no_paycheck,2025-12-19,regular,2000.00,2025-12-01,2025-12-14,80.00
     no_paycheck,2025-12-31,back_pay,2000.00,2025-12-15,2025-12-28,80.00
     """
-  with_bank(staff, "", paid, () => {
+  with_bank(Bank { contracts, payments }, () => {
     expect run_command("rates bank 2025 --csv") == printed_csv("""
       missed,2025,2000.00,1,52000.00,25.00,0.00,0.00
       overpaid,2025,2000.00,1,52000.00,25.00,0.00,0.00
@@ -456,44 +469,12 @@ test "back pay corrects hours only if both it and the paychecks have them" with 
   })
 }
 
-// The same bank with a salary history, and two offices: A has a 40-hour week, and B a 35-hour one.
-fn with_salaries(
-  salary_rows: Str,
-  contract_rows: Str,
-  leave_rows: Str,
-  payment_rows: Str,
-  scene: fn(),
-) {
-  with_bank(contract_rows, leave_rows, payment_rows, () => {
-    write_file("bank/offices.csv", "office,full_time_hours\nA,40.00\nB,35.00\n")
-    write_file("bank/salaries.csv", "employee,from,amount,per\n{salary_rows}")
-    scene()
-  })
-}
-
-fn rows_for(employee: Str, paid: [Payment]) -> Text {
-  rows = paid.map(payment => {
-    period = payment.period else panic("each of these has a period")
-    "{employee},{payment.paid_on},{payment.kind.name},{payment.amount},{period.first},{period.last},\n"
-  })
-
-  rows.join("")
-}
-
-fn monthly(employee: Str, start: Str, count: Int, amount: Money) -> Text {
-  rows_for(employee, every_month(start, count, amount))
-}
-
-fn biweekly(employee: Str, start: Str, count: Int, amount: Money) -> Text {
-  rows_for(employee, every_few_days(14, date(start), count, amount, 4))
-}
-
 test "a salary that's split over 27 paydays is underpaid, and isn't a raise the next year"
     with scenarios {
-  agreed = "ann,2020-01-01,70200.00,year"
-  staff = "ann,A,2020-01-01,,biweekly,40.00"
-  paid = biweekly("ann", "2025-12-15", 27, 2600) + biweekly("ann", "2026-12-28", 27, 2700)
-  with_salaries(agreed, staff, "", paid, () => {
+  salaries = "ann,2020-01-01,70200.00,year"
+  contracts = "ann,Midtown,2020-01-01,,biweekly,40.00"
+  payments = biweekly("ann", "2025-12-15", 27, 2600) + biweekly("ann", "2026-12-28", 27, 2700)
+  with_bank(Bank { contracts, payments, salaries }, () => {
     expect run_command("bridge bank ann:2026 ann:2027 --agreed") == printed("""
                                                 ann:2026   ann:2027  Difference
       Annual rate                              70,200.00  70,200.00        0.00
@@ -510,15 +491,15 @@ test "a salary that's split over 27 paydays is underpaid, and isn't a raise the 
 }
 
 test "an agreed raise on 1 January doesn't leak into December" with scenarios {
-  agreed = """
+  salaries = """
     ben,2026-01-01,57200.00,year
     ben,2020-01-01,52000.00,year
     """
-  staff = "ben,A,2020-01-01,,biweekly,40.00"
-  paid = biweekly("ben", "2024-12-16", 27, 2000)
+  contracts = "ben,Midtown,2020-01-01,,biweekly,40.00"
+  payments = biweekly("ben", "2024-12-16", 27, 2000)
     + biweekly("ben", "2025-12-29", 1, 2140)
     + biweekly("ben", "2026-01-12", 26, 2200)
-  with_salaries(agreed, staff, "", paid, () => {
+  with_bank(Bank { contracts, payments, salaries }, () => {
     expect run_command("bridge bank ben:2025 ben:2026 --agreed") == printed("""
                                                 ben:2025   ben:2026  Difference
       Annual rate                              52,000.00  57,200.00   +5,200.00
@@ -535,23 +516,24 @@ test "an agreed raise on 1 January doesn't leak into December" with scenarios {
 }
 
 test "one agreed raise gives one rate, whatever the hours, office and leave" with scenarios {
-  agreed = """
+  salaries = """
     cara,2020-01-01,60000.00,year
     cara,2026-07-01,66000.00,year
     dev,2020-01-01,60000.00,year
     dev,2026-07-01,66000.00,year
     """
-  staff = """
-    cara,A,2020-01-01,,monthly,40.00
-    dev,A,2020-01-01,2026-02-28,monthly,20.00
-    dev,B,2026-03-01,,monthly,35.00
+  contracts = """
+    cara,Midtown,2020-01-01,,monthly,40.00
+    dev,Midtown,2020-01-01,2026-02-28,monthly,20.00
+    dev,Riverside,2026-03-01,,monthly,35.00
     """
-  paid = monthly("cara", "2026-01-01", 6, 5000)
+  leave = "dev,2026-10-01,2026-12-31"
+  payments = monthly("cara", "2026-01-01", 6, 5000)
     + monthly("cara", "2026-07-01", 6, 5500)
     + monthly("dev", "2026-01-01", 2, 2500)
     + monthly("dev", "2026-03-01", 4, 5000)
     + monthly("dev", "2026-07-01", 3, 5500)
-  with_salaries(agreed, staff, "dev,2026-10-01,2026-12-31", paid, () => {
+  with_bank(Bank { contracts, leave, payments, salaries }, () => {
     expect run_command("bridge bank cara:2026 dev:2026 --agreed") == printed("""
                                                cara:2026    dev:2026  Difference
       Annual rate                              66,000.00   66,000.00        0.00
@@ -570,13 +552,13 @@ test "one agreed raise gives one rate, whatever the hours, office and leave" wit
 }
 
 test "show lists each paycheck's agreed amount" with scenarios {
-  agreed = "eli,2020-01-01,48000.00,year"
-  staff = "eli,A,2020-01-01,2026-03-03,monthly,40.00"
-  paid = monthly("eli", "2026-01-01", 3, 4000) + """
+  salaries = "eli,2020-01-01,48000.00,year"
+  contracts = "eli,Midtown,2020-01-01,2026-03-03,monthly,40.00"
+  payments = monthly("eli", "2026-01-01", 3, 4000) + """
     eli,2026-02-13,bonus,500.00,,,
     eli,2026-04-30,back_pay,-1000.00,2026-03-04,2026-03-31,
     """
-  with_salaries(agreed, staff, "", paid, () => {
+  with_bank(Bank { contracts, payments, salaries }, () => {
     expect run_command("show bank eli:2026 --agreed") == printed("""
                                                 eli:2026
       Annual rate                              48,000.00
@@ -596,7 +578,7 @@ test "show lists each paycheck's agreed amount" with scenarios {
 }
 
 test "a backdated raise is underpaid until its back pay arrives" with scenarios {
-  agreed = """
+  salaries = """
     fay,2020-01-01,60000.00,year
     fay,2025-10-01,66000.00,year
     gus,2020-01-01,60000.00,year
@@ -604,13 +586,14 @@ test "a backdated raise is underpaid until its back pay arrives" with scenarios 
     hal,2020-01-01,69000.00,year
     ida,2025-06-01,50000.00,year
     """
-  staff = """
-    fay,A,2020-01-01,,monthly,40.00
-    gus,A,2020-01-01,,monthly,40.00
-    hal,A,2020-01-01,,monthly,40.00
-    ida,A,2020-01-01,,monthly,40.00
+  contracts = """
+    fay,Midtown,2020-01-01,,monthly,40.00
+    gus,Midtown,2020-01-01,,monthly,40.00
+    hal,Midtown,2020-01-01,,monthly,40.00
+    ida,Midtown,2020-01-01,,monthly,40.00
     """
-  paid = monthly("fay", "2025-01-01", 14, 5000)
+  leave = "hal,2025-12-15,2025-12-26"
+  payments = monthly("fay", "2025-01-01", 14, 5000)
     + monthly("fay", "2026-03-01", 10, 5500)
     + "fay,2026-03-31,back_pay,2500.00,2025-10-01,2026-02-28,\n"
     + monthly("gus", "2025-01-01", 14, 5000)
@@ -619,7 +602,7 @@ test "a backdated raise is underpaid until its back pay arrives" with scenarios 
     + monthly("hal", "2026-01-01", 1, 3250)
     + monthly("hal", "2026-02-01", 11, 5750)
     + monthly("ida", "2025-01-01", 24, 4166.67)
-  with_salaries(agreed, staff, "hal,2025-12-15,2025-12-26", paid, () => {
+  with_bank(Bank { contracts, leave, payments, salaries }, () => {
     expect run_command("rates bank 2025 2026 --csv --agreed") == printed("""
       employee,year,cash_paid,paydays,annual_rate,hourly_rate,unmatched_pay,missing_pay,over_agreed
       fay,2025,60000.00,12,66000.00,31.73,0.00,0.00,0.00
@@ -635,7 +618,7 @@ test "a backdated raise is underpaid until its back pay arrives" with scenarios 
 }
 
 test "rates lists what's over agreed for wages, thirteenths and missing paychecks" with scenarios {
-  agreed = """
+  salaries = """
     jo,2026-03-02,25.00,hour
     kim,2020-01-01,52000.00,year
     kim,2026-07-01,57200.00,year
@@ -643,15 +626,15 @@ test "rates lists what's over agreed for wages, thirteenths and missing paycheck
     lou,2026-07-01,66000.00,year
     ned,2026-01-01,52000.00,year
     """
-  staff = """
-    jo,B,2026-03-02,2026-03-15,hourly,20.00
-    jo,A,2026-03-16,2026-03-29,hourly,20.00
-    kim,A,2020-01-01,,thirteen_month,40.00
-    lou,A,2020-01-01,,monthly,40.00
-    mia,A,2026-12-01,,monthly,40.00
-    ned,A,2020-01-01,2026-01-11,biweekly,40.00
+  contracts = """
+    jo,Riverside,2026-03-02,2026-03-15,hourly,20.00
+    jo,Midtown,2026-03-16,2026-03-29,hourly,20.00
+    kim,Midtown,2020-01-01,,thirteen_month,40.00
+    lou,Midtown,2020-01-01,,monthly,40.00
+    mia,Midtown,2026-12-01,,monthly,40.00
+    ned,Midtown,2020-01-01,2026-01-11,biweekly,40.00
     """
-  paid = monthly("kim", "2026-01-01", 6, 4000)
+  payments = monthly("kim", "2026-01-01", 6, 4000)
     + monthly("kim", "2026-07-01", 6, 4400)
     + monthly("lou", "2026-01-01", 1, 5000)
     + monthly("lou", "2026-03-01", 4, 5000)
@@ -665,7 +648,7 @@ test "rates lists what's over agreed for wages, thirteenths and missing paycheck
       mia,2026-12-31,regular,5000.00,2026-12-01,2026-12-31,
       ned,2026-01-15,regular,2100.00,2025-12-29,2026-01-11,
       """
-  with_salaries(agreed, staff, "", paid, () => {
+  with_bank(Bank { contracts, payments, salaries }, () => {
     expect run_command("rates bank 2026 --agreed") == printed("""
       Record    Cash paid  Paydays  Annual rate  Per hour  Unmatched pay  Missing pay  Over agreed
       jo:2026    2,280.00        2    52,000.00     25.00           0.00         0.00       -45.00
@@ -678,14 +661,14 @@ test "rates lists what's over agreed for wages, thirteenths and missing paycheck
 }
 
 test "a record that the salary history doesn't cover is refused" with scenarios {
-  agreed = "ida,2025-06-01,50000.00,year"
-  staff = "ida,A,2020-01-01,,monthly,40.00"
-  paid = monthly("ida", "2025-01-01", 24, 4166.67)
+  salaries = "ida,2025-06-01,50000.00,year"
+  contracts = "ida,Midtown,2020-01-01,,monthly,40.00"
+  payments = monthly("ida", "2025-01-01", 24, 4166.67)
   uncovered = refused(
     1,
     "ida:2025 has no rate: no row of salaries.csv covers its first weekday under contract",
   )
-  with_salaries(agreed, staff, "", paid, () => {
+  with_bank(Bank { contracts, payments, salaries }, () => {
     expect run_command("bridge bank ida:2025 ida:2026 --agreed") == uncovered
     expect run_command("bridge bank ida:2026 ida:2025 --agreed") == uncovered
     expect run_command("show bank ida:2025 --agreed") == uncovered
@@ -693,14 +676,14 @@ test "a record that the salary history doesn't cover is refused" with scenarios 
 }
 
 test "a bad or missing salary history is refused, but only with --agreed" with scenarios {
-  agreed = """
+  salaries = """
     ann,2020-01-01,60000.00,year
     ann,2026-07-01,66000.00,year
     ann,2020-01-01,30.00,hour
     """
-  staff = "ann,A,2020-01-01,,monthly,40.00"
-  paid = monthly("ann", "2026-01-01", 1, 5000)
-  with_salaries(agreed, staff, "", paid, () => {
+  contracts = "ann,Midtown,2020-01-01,,monthly,40.00"
+  payments = monthly("ann", "2026-01-01", 1, 5000)
+  with_bank(Bank { contracts, payments, salaries }, () => {
     expect run_command("rates bank 2026 --agreed")
       == refused(1, "salaries.csv, line 4: ann already has a row from 2020-01-01")
     expect run_command("rates bank 2026 --csv")
@@ -714,8 +697,9 @@ test "a bad or missing salary history is refused, but only with --agreed" with s
 }
 
 test "a year with no weekday under contract has no agreed rate" with scenarios {
-  staff = "ned,A,2020-01-01,2028-01-02,monthly,40.00"
-  with_salaries("ned,2020-01-01,52000.00,year", staff, "", "", () => {
+  contracts = "ned,Midtown,2020-01-01,2028-01-02,monthly,40.00"
+  salaries = "ned,2020-01-01,52000.00,year"
+  with_bank(Bank { contracts, salaries }, () => {
     expect run_command("show bank ned:2028 --agreed")
       == refused(1, "ned:2028 has no rate: its year has no weekday under contract")
     expect run_command("show bank ned:2029 --agreed")
@@ -724,11 +708,13 @@ test "a year with no weekday under contract has no agreed rate" with scenarios {
 }
 
 test "a year of leave has an agreed rate, and an office's week" with scenarios {
-  staff = """
-    pat,A,2020-01-01,2026-12-30,hourly,35.00
-    pat,B,2026-12-31,,hourly,35.00
+  contracts = """
+    pat,Midtown,2020-01-01,2026-12-30,hourly,35.00
+    pat,Riverside,2026-12-31,,hourly,35.00
     """
-  with_salaries("pat,2020-01-01,25.00,hour", staff, "pat,2026-01-01,2026-12-31", "", () => {
+  leave = "pat,2026-01-01,2026-12-31"
+  salaries = "pat,2020-01-01,25.00,hour"
+  with_bank(Bank { contracts, leave, salaries }, () => {
     expect run_command("bridge bank pat:2025 pat:2026 --agreed").stdout.lines().last_items(2) == [
       "The annual rate is 6,500.00 (12.50%) lower.",
       "A full-time week of 35 hours against 40 accounts for -6,500.00, and pay per hour for 0.00.",
@@ -738,24 +724,23 @@ test "a year of leave has an agreed rate, and an office's week" with scenarios {
 
 test "the largest agreed pay doesn't overflow, with the most extreme hours and dates"
     with scenarios {
-  staff = """
+  contracts = """
     max,short,0000-01-01,,hourly,168
     min,long,0000-01-01,,thirteen_month,0.01
     """
-  agreed = """
+  salaries = """
     max,0000-01-01,100000000,year
     max,9999-12-31,{each("0.01,hour", "99999999.99,year")}
     min,0000-01-01,0.01,year
     min,5000-01-01,10000,hour
     """
-  paid = """
+  payments = """
     max,9999-12-31,{each("regular,", "regular,-", "back_pay,-")}9000000000000,0000-01-04,9999-12-31,
     max,0000-01-01,regular,1000000000,0000-01-03,0000-01-03,72
     max,0000-01-01,back_pay,1000,0000-01-01,9999-12-31,
     min,0000-01-01,thirteenth,{each("", "-")}160000,0000-01-03,9999-12-31,
     """
-  with_salaries(agreed, staff, "", paid, () => {
-    write_file("bank/offices.csv", "office,full_time_hours\nshort,1\nlong,168\n")
+  with_bank(Bank { offices: "short,1\nlong,168", contracts, payments, salaries }, () => {
     records = ["max:0", "max:9999", "min:0", "min:9999"]
     for from in records {
       expect run_command("show bank {from} --agreed").exit_code == 0
@@ -768,7 +753,7 @@ test "the largest agreed pay doesn't overflow, with the most extreme hours and d
 
 test "the sample's salary history shows a raise that wasn't paid" with scenarios {
   with_sample(() => {
-    write_file("sample/salaries.csv", salaries)
+    write_file("sample/salaries.csv", sample_salaries)
     expect run_command("rates sample 2026 --agreed") == printed("""
       Record     Cash paid  Paydays  Annual rate  Per hour  Unmatched pay  Missing pay  Over agreed
       ann:2026   54,000.00       27    52,000.00     25.00           0.00         0.00         0.00
@@ -781,9 +766,10 @@ test "the sample's salary history shows a raise that wasn't paid" with scenarios
 }
 
 test "a CSV row with a negative amount is only quoted without --agreed" with scenarios {
-  paid = monthly("ann", "2026-01-01", 1, 4000) + "ann,2026-01-31,regular,-10.00,,,"
-  staff = "ann,A,2026-01-01,2026-01-31,monthly,40.00"
-  with_salaries("ann,2026-01-01,48000.00,year", staff, "", paid, () => {
+  contracts = "ann,Midtown,2026-01-01,2026-01-31,monthly,40.00"
+  payments = monthly("ann", "2026-01-01", 1, 4000) + "ann,2026-01-31,regular,-10.00,,,"
+  salaries = "ann,2026-01-01,48000.00,year"
+  with_bank(Bank { contracts, payments, salaries }, () => {
     expect run_command("rates bank 2026 --csv")
       == printed_csv(`"ann","2026","3990.00","1","48000.00","23.08","-10.00","0.00"`)
     expect run_command("rates bank 2026 --csv --agreed").stdout.lines().last()
@@ -791,37 +777,38 @@ test "a CSV row with a negative amount is only quoted without --agreed" with sce
   })
 }
 
-const reversed_staff = """
-  amy,Midtown,2026-01-01,2026-03-31,monthly,40.00
-  bo,Midtown,2026-01-01,2026-03-31,monthly,40.00
-  di,Midtown,2026-03-02,2026-03-27,hourly,40.00
-  """
-
-const reversed_pay = """
-  amy,2026-04-03,regular,5000.00,2026-03-01,2026-03-31,
-  amy,2026-04-02,regular,-5500.00,2026-03-01,2026-03-31,
-  amy,2026-01-31,regular,5000.00,2026-01-01,2026-01-31,
-  amy,2026-02-28,regular,5000.00,2026-02-01,2026-02-28,
-  amy,2026-03-31,regular,5500.00,2026-03-01,2026-03-31,
-  bo,2026-01-31,regular,5000.00,2026-01-01,2026-01-31,
-  bo,2026-02-28,regular,5000.00,2026-02-01,2026-02-28,
-  bo,2026-03-04,regular,-5000.00,2026-02-01,2026-02-28,
-  bo,2026-03-31,regular,5000.00,2026-03-01,2026-03-31,
-  di,2026-03-20,regular,2000.00,2026-03-02,2026-03-13,80.00
-  di,2026-04-03,regular,20000.00,2026-03-16,2026-03-27,800.00
-  di,2026-04-03,regular,-20000.00,2026-03-16,2026-03-27,800.00
-  di,2026-04-06,regular,2000.00,2026-03-16,2026-03-27,80.00
-  di,2026-04-07,regular,-2000.00,2026-03-16,2026-03-27,
-  di,2026-04-08,regular,1800.00,2026-03-16,2026-03-27,72.00
-  """
-
-test "rates leaves out reversed paychecks, whether or not they're issued again" with scenarios {
-  agreed = """
+const reversing_bank = Bank {
+  contracts: """
+    amy,Midtown,2026-01-01,2026-03-31,monthly,40.00
+    bo,Midtown,2026-01-01,2026-03-31,monthly,40.00
+    di,Midtown,2026-03-02,2026-03-27,hourly,40.00
+    """,
+  payments: """
+    amy,2026-04-03,regular,5000.00,2026-03-01,2026-03-31,
+    amy,2026-04-02,regular,-5500.00,2026-03-01,2026-03-31,
+    amy,2026-01-31,regular,5000.00,2026-01-01,2026-01-31,
+    amy,2026-02-28,regular,5000.00,2026-02-01,2026-02-28,
+    amy,2026-03-31,regular,5500.00,2026-03-01,2026-03-31,
+    bo,2026-01-31,regular,5000.00,2026-01-01,2026-01-31,
+    bo,2026-02-28,regular,5000.00,2026-02-01,2026-02-28,
+    bo,2026-03-04,regular,-5000.00,2026-02-01,2026-02-28,
+    bo,2026-03-31,regular,5000.00,2026-03-01,2026-03-31,
+    di,2026-03-20,regular,2000.00,2026-03-02,2026-03-13,80.00
+    di,2026-04-03,regular,20000.00,2026-03-16,2026-03-27,800.00
+    di,2026-04-03,regular,-20000.00,2026-03-16,2026-03-27,800.00
+    di,2026-04-06,regular,2000.00,2026-03-16,2026-03-27,80.00
+    di,2026-04-07,regular,-2000.00,2026-03-16,2026-03-27,
+    di,2026-04-08,regular,1800.00,2026-03-16,2026-03-27,72.00
+    """,
+  salaries: """
     amy,2026-01-01,60000.00,year
     bo,2026-01-01,60000.00,year
     di,2026-03-02,25.00,hour
-    """
-  with_bank(reversed_staff, "", reversed_pay, () => {
+    """,
+}
+
+test "rates leaves out reversed paychecks, whether or not they're issued again" with scenarios {
+  with_bank(reversing_bank, () => {
     expect run_command("rates bank 2026") == printed("""
       Record    Cash paid  Paydays  Annual rate  Per hour  Unmatched pay  Missing pay
       amy:2026  15,000.00        3    60,000.00     28.85           0.00         0.00
@@ -829,7 +816,6 @@ test "rates leaves out reversed paychecks, whether or not they're issued again" 
       di:2026    3,800.00        2    52,000.00     25.00           0.00         0.00
       """)
 
-    write_file("bank/salaries.csv", "employee,from,amount,per\n{agreed}")
     expect run_command("rates bank 2026 --csv --agreed") == printed("""
       employee,year,cash_paid,paydays,annual_rate,hourly_rate,unmatched_pay,missing_pay,over_agreed
       amy,2026,15000.00,3,60000.00,28.85,0.00,0.00,0.00
@@ -840,7 +826,7 @@ test "rates leaves out reversed paychecks, whether or not they're issued again" 
 }
 
 test "show lists a paycheck and its reversal, and a bridge has no line for them" with scenarios {
-  with_bank(reversed_staff, "", reversed_pay, () => {
+  with_bank(reversing_bank, () => {
     expect run_command("show bank amy:2026") == printed("""
                       amy:2026
       Annual rate    60,000.00
@@ -869,13 +855,14 @@ test "show lists a paycheck and its reversal, and a bridge has no line for them"
 }
 
 test "a thirteenth that's issued again is its year's only one" with scenarios {
-  paid = monthly("cy", "2026-01-01", 12, 4000) + """
+  contracts = "cy,Midtown,2026-01-01,2026-12-31,thirteen_month,40.00"
+  payments = monthly("cy", "2026-01-01", 12, 4000) + """
     cy,2026-12-10,thirteenth,4400.00,2026-12-01,2026-12-31,
     cy,2026-12-14,thirteenth,-4400.00,2026-12-01,2026-12-31,
     cy,2026-12-15,thirteenth,4000.00,2026-12-01,2026-12-31,
     """
-  with_bank("cy,Midtown,2026-01-01,2026-12-31,thirteen_month,40.00", "", paid, () => {
-    write_file("bank/salaries.csv", "employee,from,amount,per\ncy,2026-01-01,52000.00,year")
+  salaries = "cy,2026-01-01,52000.00,year"
+  with_bank(Bank { contracts, payments, salaries }, () => {
     expect run_command("show bank cy:2026 --agreed") == printed("""
                      cy:2026
       Annual rate  52,000.00
@@ -902,14 +889,15 @@ test "a thirteenth that's issued again is its year's only one" with scenarios {
 }
 
 test "of two equal paychecks, the one that was paid first is reversed" with scenarios {
-  paid = """
+  contracts = "ed,Midtown,2026-01-01,2026-03-31,monthly,40.00"
+  payments = """
     ed,2026-01-31,regular,5000.00,2026-01-01,2026-01-31,
     ed,2026-03-05,regular,5000.00,2026-02-01,2026-02-28,
     ed,2026-02-28,regular,5000.00,2026-02-01,2026-02-28,
     ed,2026-03-09,regular,-5000.00,2026-02-01,2026-02-28,
     ed,2026-03-31,regular,5000.00,2026-03-01,2026-03-31,
     """
-  with_bank("ed,Midtown,2026-01-01,2026-03-31,monthly,40.00", "", paid, () => {
+  with_bank(Bank { contracts, payments }, () => {
     expect run_command("show bank ed:2026") == printed("""
                        ed:2026
       Annual rate    60,000.00
@@ -937,7 +925,8 @@ test "a negative paycheck that cancels nothing is still refused" with scenarios 
       amy,2026-03-31,regular,5500.00,2026-03-01,2026-03-31,
       """,
   )
-  with_bank(reversed_staff, "", monthly("amy", "2026-01-01", 2, 5000) + march, () => {
+  payments = monthly("amy", "2026-01-01", 2, 5000) + march
+  with_bank(Bank { contracts: reversing_bank.contracts, payments }, () => {
     expect run_command("rates bank 2026") == refused(
       1,
       "payments.csv, line 5: line 4 already pays for some of these days; list a correction as back_pay",
@@ -946,13 +935,14 @@ test "a negative paycheck that cancels nothing is still refused" with scenarios 
 }
 
 test "a reversal in the next year is in that year's cash, and the bridge adds up" with scenarios {
-  paid = """
+  contracts = "flo,Midtown,2026-12-01,2027-01-31,monthly,40.00"
+  payments = """
     flo,2026-12-31,regular,5500.00,2026-12-01,2026-12-31,
     flo,2027-01-04,regular,5000.00,2026-12-01,2026-12-31,
     flo,2027-01-04,regular,-5500.00,2026-12-01,2026-12-31,
     flo,2027-01-31,regular,5000.00,2027-01-01,2027-01-31,
     """
-  with_bank("flo,Midtown,2026-12-01,2027-01-31,monthly,40.00", "", paid, () => {
+  with_bank(Bank { contracts, payments }, () => {
     expect run_command("bridge bank flo:2026 flo:2027") == printed("""
                                                  flo:2026    flo:2027  Difference
       Annual rate                               60,000.00   60,000.00        0.00
@@ -975,10 +965,11 @@ test "a reversal in the next year is in that year's cash, and the bridge adds up
 }
 
 test "a reversal whose paycheck isn't in the export is unmatched, and is no payday" with scenarios {
-  staff = "kim,A,2025-01-01,2026-12-31,monthly,40.00"
-  paid = monthly("kim", "2026-01-01", 12, 4000)
+  contracts = "kim,Midtown,2025-01-01,2026-12-31,monthly,40.00"
+  payments = monthly("kim", "2026-01-01", 12, 4000)
     + "kim,2026-01-05,regular,-4000.00,2025-12-01,2025-12-31,"
-  with_salaries("kim,2024-01-01,48000.00,year", staff, "", paid, () => {
+  salaries = "kim,2024-01-01,48000.00,year"
+  with_bank(Bank { contracts, payments, salaries }, () => {
     expect run_command("rates bank 2025 2026") == printed("""
       Record    Cash paid  Paydays  Annual rate  Per hour  Unmatched pay  Missing pay
       kim:2025       0.00        0          n/a       n/a           0.00          n/a
@@ -1005,22 +996,22 @@ test "a reversal whose paycheck isn't in the export is unmatched, and is no payd
 }
 
 test "after a move of office, missing paychecks don't change pay per hour" with scenarios {
-  staff = """
-    lou,B,2025-01-01,2025-11-30,hourly,35.00
-    lou,A,2025-12-01,,hourly,40.00
-    max,B,2026-01-01,2026-06-30,hourly,35.00
-    max,A,2026-07-01,,hourly,40.00
-    ned,B,2026-01-01,2026-06-30,hourly,35.00
-    ned,A,2026-07-01,,hourly,40.00
+  contracts = """
+    lou,Riverside,2025-01-01,2025-11-30,hourly,35.00
+    lou,Midtown,2025-12-01,,hourly,40.00
+    max,Riverside,2026-01-01,2026-06-30,hourly,35.00
+    max,Midtown,2026-07-01,,hourly,40.00
+    ned,Riverside,2026-01-01,2026-06-30,hourly,35.00
+    ned,Midtown,2026-07-01,,hourly,40.00
     """
   amounts: [Money; 9] = [3850, 3500, 3850, 3850, 3675, 3850, 4600, 4200, 4400]
   var months = every_month("2026-01-01", 9, 0)
   for at, amount in amounts { months[at].amount = amount }
-  paid = rows_for("max", months[..6]) + rows_for("ned", months) + """
+  payments = rows_for("max", months[..6]) + rows_for("ned", months) + """
     lou,2026-01-02,regular,2000.00,2025-12-15,2025-12-28,80.00
     lou,2026-01-30,regular,2000.00,2026-01-12,2026-01-25,80.00
     """
-  with_salaries("", staff, "", paid, () => {
+  with_bank(Bank { contracts, payments }, () => {
     expect run_command("rates bank 2025 2026") == printed("""
       Record    Cash paid  Paydays  Annual rate  Per hour  Unmatched pay  Missing pay
       lou:2025       0.00        0    52,000.00     25.00           0.00    50,200.00
@@ -1037,23 +1028,23 @@ test "after a move of office, missing paychecks don't change pay per hour" with 
 }
 
 test "one deduction for several paychecks takes back each of them" with scenarios {
-  agreed = ["al", "bea", "cal", "dot"].map(name => "{name},2024-01-01,52800.00,year\n").join("")
-  staff = """
-    al,A,2026-01-01,2026-06-12,monthly,40.00
-    bea,A,2026-01-01,2026-06-12,monthly,40.00
-    cal,A,2026-01-01,2026-12-31,monthly,40.00
-    dot,A,2026-01-01,2026-12-31,monthly,40.00
+  salaries = ["al", "bea", "cal", "dot"].map(name => "{name},2024-01-01,52800.00,year\n").join("")
+  contracts = """
+    al,Midtown,2026-01-01,2026-06-12,monthly,40.00
+    bea,Midtown,2026-01-01,2026-06-12,monthly,40.00
+    cal,Midtown,2026-01-01,2026-12-31,monthly,40.00
+    dot,Midtown,2026-01-01,2026-12-31,monthly,40.00
     """
-  days_off = "cal,2026-06-15,2026-07-31\ndot,2026-07-01,2026-07-31"
+  leave = "cal,2026-06-15,2026-07-31\ndot,2026-07-01,2026-07-31"
   months = [("al", 7), ("bea", 7), ("cal", 12), ("dot", 12)]
-  paid = months.map(((name, count)) => monthly(name, "2026-01-01", count, 4400)).join("") + """
+  payments = months.map(((name, count)) => monthly(name, "2026-01-01", count, 4400)).join("") + """
     al,2026-08-25,back_pay,-6800.00,2026-06-01,2026-07-31,
     bea,2026-08-25,back_pay,-6800.00,2026-06-13,2026-07-31,
     cal,2026-08-25,back_pay,-6800.00,2026-06-01,2026-07-31,
     dot,2026-12-30,back_pay,-1100.00,2026-01-01,2026-12-31,
     dot,2026-08-25,back_pay,-4400.00,2026-07-01,2026-07-31,
     """
-  with_salaries(agreed, staff, days_off, paid, () => {
+  with_bank(Bank { contracts, leave, payments, salaries }, () => {
     expect run_command("rates bank 2026") == printed("""
       Record    Cash paid  Paydays  Annual rate  Per hour  Unmatched pay  Missing pay
       al:2026   24,000.00        7    52,800.00     25.38           0.00         0.00
@@ -1078,11 +1069,12 @@ test "one deduction for several paychecks takes back each of them" with scenario
 }
 
 test "one deduction for Christmas leave raises neither year's rate" with scenarios {
-  paid = monthly("eve", "2025-01-01", 12, 4600)
+  contracts = "eve,Midtown,2025-01-01,2026-12-31,monthly,40.00"
+  leave = "eve,2025-12-22,2026-01-02"
+  payments = monthly("eve", "2025-01-01", 12, 4600)
     + monthly("eve", "2026-01-01", 12, 5500)
     + "eve,2026-02-25,back_pay,-2100.00,2025-12-22,2026-01-02,"
-  staff = "eve,Midtown,2025-01-01,2026-12-31,monthly,40.00"
-  with_bank(staff, "eve,2025-12-22,2026-01-02", paid, () => {
+  with_bank(Bank { contracts, leave, payments }, () => {
     expect run_command("bridge bank eve:2025 eve:2026") == printed("""
                                                 eve:2025   eve:2026  Difference
       Annual rate                              55,200.00  66,000.00  +10,800.00
@@ -1099,17 +1091,17 @@ test "one deduction for Christmas leave raises neither year's rate" with scenari
 
 test "a salary's deduction is shared even if it lists hours, but a correction of hours isn't"
     with scenarios {
-  staff = """
+  contracts = """
     sal,Midtown,2025-12-22,2026-01-09,weekly,40.00
     hal,Midtown,2025-12-22,2026-01-09,hourly,40.00
     """
-  days_off = "sal,2025-12-26,2026-01-02\nhal,2025-12-26,2026-01-02"
-  paid = ["sal", "hal"].map(name => """
+  leave = "sal,2025-12-26,2026-01-02\nhal,2025-12-26,2026-01-02"
+  rows = ["sal", "hal"].map(name => """
     {name},2025-12-31,regular,1600.00,2025-12-22,2025-12-31,64
     {name},2026-01-09,regular,1400.00,2026-01-01,2026-01-09,56
     {name},2026-01-23,back_pay,-1200.00,2025-12-26,2026-01-02,48
     """)
-  with_bank(staff, days_off, paid.join("\n"), () => {
+  with_bank(Bank { contracts, leave, payments: rows.join("\n") }, () => {
     expect run_command("rates bank 2025 2026") == printed("""
       Record    Cash paid  Paydays  Annual rate  Per hour  Unmatched pay  Missing pay
       sal:2025   1,600.00        1    52,000.00     25.00           0.00         0.00
@@ -1121,12 +1113,13 @@ test "a salary's deduction is shared even if it lists hours, but a correction of
 }
 
 test "a deduction needs no paycheck for a weekend at either end" with scenarios {
-  agreed = "ivy,2024-01-01,52000.00,year\njo,2024-01-01,52000.00,year"
-  staff = """
-    ivy,A,2026-01-03,2026-03-06,biweekly,40.00
-    jo,A,2026-01-05,2026-03-27,biweekly,40.00
+  salaries = "ivy,2024-01-01,52000.00,year\njo,2024-01-01,52000.00,year"
+  contracts = """
+    ivy,Midtown,2026-01-03,2026-03-06,biweekly,40.00
+    jo,Midtown,2026-01-05,2026-03-27,biweekly,40.00
     """
-  paid = biweekly("ivy", "2026-01-03", 5, 2000) + """
+  leave = "jo,2026-03-02,2026-03-06"
+  payments = biweekly("ivy", "2026-01-03", 5, 2000) + """
     ivy,2026-04-10,back_pay,-1000.00,2026-03-09,2026-03-15,
     jo,2026-01-22,regular,2000.00,2026-01-05,2026-01-16,
     jo,2026-02-05,regular,2000.00,2026-01-19,2026-01-30,
@@ -1136,7 +1129,7 @@ test "a deduction needs no paycheck for a weekend at either end" with scenarios 
     jo,2026-04-02,regular,2000.00,2026-03-16,2026-03-27,
     jo,2026-04-10,back_pay,-1000.00,2026-02-28,2026-03-08,
     """
-  with_salaries(agreed, staff, "jo,2026-03-02,2026-03-06", paid, () => {
+  with_bank(Bank { contracts, leave, payments, salaries }, () => {
     expect run_command("rates bank 2026") == printed("""
       Record    Cash paid  Paydays  Annual rate  Per hour  Unmatched pay  Missing pay
       ivy:2026   9,000.00        5    52,000.00     25.00           0.00         0.00
@@ -1151,16 +1144,16 @@ test "a deduction needs no paycheck for a weekend at either end" with scenarios 
 }
 
 test "a deduction and its refund count as one row for their sum" with scenarios {
-  agreed = ["fay", "gus", "hal"].map(name => "{name},2024-01-01,52800.00,year\n").join("")
-  staff = """
-    fay,A,2026-01-01,2026-01-09,monthly,40.00
-    gus,A,2026-01-01,2026-12-31,monthly,40.00
-    hal,A,2026-01-01,2026-12-31,monthly,40.00
+  salaries = ["fay", "gus", "hal"].map(name => "{name},2024-01-01,52800.00,year\n").join("")
+  contracts = """
+    fay,Midtown,2026-01-01,2026-01-09,monthly,40.00
+    gus,Midtown,2026-01-01,2026-12-31,monthly,40.00
+    hal,Midtown,2026-01-01,2026-12-31,monthly,40.00
     """
-  days_off = "gus,2026-06-08,2026-06-12\nhal,2026-06-08,2026-06-12"
+  leave = "gus,2026-06-08,2026-06-12\nhal,2026-06-08,2026-06-12"
   var with_june_cut = every_month("2026-01-01", 12, 4400)
   with_june_cut[5].amount = 3400
-  paid = monthly("fay", "2026-01-01", 1, 4400)
+  payments = monthly("fay", "2026-01-01", 1, 4400)
     + monthly("gus", "2026-01-01", 12, 4400)
     + rows_for("hal", with_june_cut)
     + """
@@ -1172,7 +1165,7 @@ test "a deduction and its refund count as one row for their sum" with scenarios 
       hal,2026-08-25,back_pay,500.00,2026-06-08,2026-06-12,
       hal,2026-09-25,back_pay,-200.00,2026-06-08,2026-06-12,
       """
-  with_salaries(agreed, staff, days_off, paid, () => {
+  with_bank(Bank { contracts, leave, payments, salaries }, () => {
     expect run_command("rates bank 2026") == printed("""
       Record    Cash paid  Paydays  Annual rate  Per hour  Unmatched pay  Missing pay
       fay:2026   1,400.00        1    52,800.00     25.38           0.00         0.00
