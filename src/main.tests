@@ -1,17 +1,16 @@
-// Runs the real main on a simulated machine, which has the sample's files or a test's own.
-import csv
+// Runs the real main on a simulated machine, which has the sample's files or a test's own. The
+// tests here are about the command line, and those in commands/ each take one subject.
 import server/scenarios { CommandResult, run_command, start_command, write_file }
 import ./fixtures { biweekly, every_month, monthly, rows_for }
-import ./payments { Money }
 
 const sample_offices: [u8] = embed "../sample/offices.csv"
-const sample_contracts: [u8] = embed "../sample/contracts.csv"
-const sample_leave: [u8] = embed "../sample/leave.csv"
-const sample_payments: [u8] = embed "../sample/payments.csv"
-const sample_salaries: [u8] = embed "../sample/salaries.csv"
+pub const sample_contracts: [u8] = embed "../sample/contracts.csv"
+pub const sample_leave: [u8] = embed "../sample/leave.csv"
+pub const sample_payments: [u8] = embed "../sample/payments.csv"
+pub const sample_salaries: [u8] = embed "../sample/salaries.csv"
 
 // Runs the scene with the sample in sample/, apart from its salaries.csv.
-fn with_sample(scene: fn()) {
+pub fn with_sample(scene: fn()) {
   files: [(Str, [u8])] = [
     ("sample/offices.csv", sample_offices),
     ("sample/contracts.csv", sample_contracts),
@@ -22,7 +21,7 @@ fn with_sample(scene: fn()) {
 }
 
 // The rows of each file, with no header.
-data Bank {
+pub data Bank {
   offices: Text = "Midtown,40.00\nRiverside,35.00",
   contracts: Text,
   leave: Text = "",
@@ -31,7 +30,7 @@ data Bank {
 }
 
 // Runs the scene with the bank's files in bank/.
-fn with_bank(bank: Bank, scene: fn()) {
+pub fn with_bank(bank: Bank, scene: fn()) {
   scenarios.run(main, autostart: false, () => {
     write_file("bank/offices.csv", "office,full_time_hours\n{bank.offices}")
     write_file("bank/contracts.csv", "employee,office,from,to,basis,weekly_hours\n{bank.contracts}")
@@ -48,106 +47,46 @@ fn with_bank(bank: Bank, scene: fn()) {
   })
 }
 
-fn printed(lines: Str) -> CommandResult { CommandResult { stdout: "{lines}\n" } }
+pub fn printed(lines: Str) -> CommandResult { CommandResult { stdout: "{lines}\n" } }
 
-fn printed_csv(rows: Str) -> CommandResult {
+pub fn printed_csv(rows: Str) -> CommandResult {
   printed(
     "employee,year,cash_paid,paydays,annual_rate,hourly_rate,unmatched_pay,missing_pay\n{rows}"
   )
 }
 
-fn refused(exit_code: u8, message: Str) -> CommandResult {
+pub fn refused(exit_code: u8, message: Str) -> CommandResult {
   CommandResult { exit_code, stderr: "annual-pay: {message}\n" }
 }
 
-test "rates lists everyone who had a contract or a payment in each year" with scenarios {
-  with_sample(() => {
-    expect run_command("rates sample 2025 2026") == printed("""
-      Record     Cash paid  Paydays  Annual rate  Per hour  Unmatched pay  Missing pay
-      ann:2025   52,000.00       26    52,000.00     25.00           0.00         0.00
-      ann:2026   54,000.00       27    52,000.00     25.00           0.00         0.00
-      ben:2025   60,000.00       24    60,600.00     29.13           0.00         0.00
-      ben:2026   66,000.00       24    62,400.00     30.00           0.00         0.00
-      cara:2026  50,050.00       11    54,600.00     30.00           0.00         0.00
-      dev:2026   14,882.00       12    54,600.00     28.00           0.00         0.00
-      eli:2026   50,250.00       11    54,000.00     25.96         750.00     4,500.00
-      """)
-  })
-}
-
-test "rates prints CSV, with an empty cell where there's no rate" with scenarios {
-  with_sample(() => {
-    expect run_command("rates sample 2024 --csv") == printed("""
-      employee,year,cash_paid,paydays,annual_rate,hourly_rate,unmatched_pay,missing_pay
-      ann,2024,0.00,0,52000.00,25.00,0.00,50000.00
-      ben,2024,0.00,0,,,0.00,
-      """)
-  })
-}
-
-test "CSV keeps an id as it is, unless a spreadsheet would run it" with scenarios {
-  with_sample(() => {
-    write_file("sample/contracts.csv", concat([
-      sample_contracts,
-      """
-        e1042,Harbor,2010-01-01,,monthly,30
-        =1+1,Harbor,2010-01-01,,monthly,30
-        """,
-    ]))
-    rows = csv.rows(run_command("rates sample 2010 --csv").stdout, ',')
-    expect rows.map(row => row[0]) == ["employee", "e1042", "'=1+1"]
-
-    write_file("sample/salaries.csv", sample_salaries)
-    agreed = csv.rows(run_command("rates sample 2010 --csv --agreed").stdout, ',')
-    expect agreed.map(row => row[0]) == ["employee", "e1042", "'=1+1"]
-  })
-}
-
-test "show gives a record's steps, and the payments behind them" with scenarios {
-  with_sample(() => {
-    write_file(
-      "sample/payments.csv",
-      """
-        employee,paid_on,kind,amount,earned_from,earned_to,hours
-        dev,2026-07-24,regular,1400.00,2026-07-06,2026-07-19,50
-        dev,2026-09-18,back_pay,75.00,,,
-        dev,2027-01-08,regular,1260.00,2026-12-21,2027-01-03,45
-        dev,2027-01-22,regular,1260.00,2027-01-04,2027-01-17,45
-        """,
-    )
-    expect run_command("show sample dev:2026").stdout.lines() == [
-      "                                           dev:2026",
-      "Annual rate                               54,600.00",
-      "Partial year                             -27,510.00",
-      "Contracted hours                         -10,836.00",
-      "Unpaid leave                                -630.00",
-      "Hours paid above or below contract          +140.00",
-      "Pay that crosses New Year                 -1,134.00",
-      "Unexplained: pay with no matching work       +75.00",
-      "Unexplained: work with no pay on record  -13,230.00",
-      "Cash paid                                  1,475.00",
-      "",
-      "Paid on     Kind      Period                      Amount  Paid in 2026  Earned in 2026",
-      "2026-07-24  regular   2026-07-06 to 2026-07-19  1,400.00      1,400.00        1,400.00",
-      "2026-09-18  back_pay  not given                    75.00         75.00       unmatched",
-      "2027-01-08  regular   2026-12-21 to 2027-01-03  1,260.00          0.00        1,134.00",
-    ]
-  })
-}
-
-test "an extra payday is a line of the bridge, and not a raise" with scenarios {
-  with_sample(() => {
-    expect run_command("bridge sample ann:2025 ann:2026") == printed("""
-                                                ann:2025   ann:2026  Difference
-      Annual rate                              52,000.00  52,000.00        0.00
-      Extra payday                                  0.00  +2,000.00   +2,000.00
-      Unexplained: pay with no matching work        0.00       0.00        0.00
-      Unexplained: work with no pay on record       0.00       0.00        0.00
-      Cash paid                                52,000.00  54,000.00   +2,000.00
-
-      The annual rate is the same.
-      """)
-  })
+const reversing_bank = Bank {
+  contracts: """
+    amy,Midtown,2026-01-01,2026-03-31,monthly,40.00
+    bo,Midtown,2026-01-01,2026-03-31,monthly,40.00
+    di,Midtown,2026-03-02,2026-03-27,hourly,40.00
+    """,
+  payments: """
+    amy,2026-04-03,regular,5000.00,2026-03-01,2026-03-31,
+    amy,2026-04-02,regular,-5500.00,2026-03-01,2026-03-31,
+    amy,2026-01-31,regular,5000.00,2026-01-01,2026-01-31,
+    amy,2026-02-28,regular,5000.00,2026-02-01,2026-02-28,
+    amy,2026-03-31,regular,5500.00,2026-03-01,2026-03-31,
+    bo,2026-01-31,regular,5000.00,2026-01-01,2026-01-31,
+    bo,2026-02-28,regular,5000.00,2026-02-01,2026-02-28,
+    bo,2026-03-04,regular,-5000.00,2026-02-01,2026-02-28,
+    bo,2026-03-31,regular,5000.00,2026-03-01,2026-03-31,
+    di,2026-03-20,regular,2000.00,2026-03-02,2026-03-13,80.00
+    di,2026-04-03,regular,20000.00,2026-03-16,2026-03-27,800.00
+    di,2026-04-03,regular,-20000.00,2026-03-16,2026-03-27,800.00
+    di,2026-04-06,regular,2000.00,2026-03-16,2026-03-27,80.00
+    di,2026-04-07,regular,-2000.00,2026-03-16,2026-03-27,
+    di,2026-04-08,regular,1800.00,2026-03-16,2026-03-27,72.00
+    """,
+  salaries: """
+    amy,2026-01-01,60000.00,year
+    bo,2026-01-01,60000.00,year
+    di,2026-03-02,25.00,hour
+    """,
 }
 
 test "back pay raises the year that earned it" with scenarios {
@@ -167,58 +106,6 @@ test "back pay raises the year that earned it" with scenarios {
   })
 }
 
-test "a bridge compares thirteen installments with hourly pay at another office" with scenarios {
-  with_sample(() => {
-    expect run_command("bridge sample cara:2026 dev:2026") == printed("""
-                                               cara:2026    dev:2026  Difference
-      Annual rate                              54,600.00   54,600.00        0.00
-      Partial year                                  0.00  -27,510.00  -27,510.00
-      Contracted hours                              0.00  -10,836.00  -10,836.00
-      Unpaid leave                             -4,550.00     -630.00   +3,920.00
-      Hours paid above or below contract            0.00     +224.00     +224.00
-      Pay that crosses New Year                     0.00   -1,134.00   -1,134.00
-      Overtime                                      0.00     +168.00     +168.00
-      Unexplained: pay with no matching work        0.00        0.00        0.00
-      Unexplained: work with no pay on record       0.00        0.00        0.00
-      Cash paid                                50,050.00   14,882.00  -35,168.00
-
-      The annual rate is the same.
-      A full-time week of 37.5 hours against 35 accounts for +3,900.00, and pay per hour for -3,900.00.
-      """)
-  })
-}
-
-test "a bridge shows what's unexplained" with scenarios {
-  with_sample(() => {
-    expect run_command("bridge sample ben:2026 eli:2026") == printed("""
-                                                ben:2026   eli:2026  Difference
-      Annual rate                              62,400.00  54,000.00   -8,400.00
-      Back pay paid in another year              +600.00       0.00     -600.00
-      Overtime or bonus paid in another year   +3,000.00       0.00   -3,000.00
-      Unexplained: pay with no matching work        0.00    +750.00     +750.00
-      Unexplained: work with no pay on record       0.00  -4,500.00   -4,500.00
-      Cash paid                                66,000.00  50,250.00  -15,750.00
-
-      The annual rate is 8,400.00 (13.46%) lower.
-      """)
-  })
-}
-
-test "a record with no rate isn't a pay cut" with scenarios {
-  with_sample(() => {
-    expect run_command("bridge sample ben:2026 ben:2027").stdout.ends_with("""
-      Unexplained: work with no pay on record       0.00  -62,400.00  -62,400.00
-      Cash paid                                66,000.00        0.00  -66,000.00
-
-      The second record has no paycheck to give it a rate, so the other's is used.
-      The rates can't be compared.
-
-      """)
-    expect run_command("bridge sample ben:2027 ben:2026").stdout.contains("The first record has no")
-    expect run_command("bridge sample ben:2027 ben:2028").stdout.contains("Neither record has")
-  })
-}
-
 test "a record that doesn't exist is refused" with scenarios {
   with_sample(() => {
     expect run_command("show sample zoe:2026") == refused(1, "zoe isn't in contracts.csv")
@@ -226,40 +113,6 @@ test "a record that doesn't exist is refused" with scenarios {
       == refused(1, "dev has no contract or payment in 2025")
     expect run_command("show sample {each("dev", "dev:", "dev:10000")}")
       == refused(2, "RECORD must be an employee and a year, such as ann:2026 (see --help)")
-  })
-}
-
-test "the most extreme hours, dates and amounts that are accepted don't overflow" with scenarios {
-  with_sample(() => {
-    write_file("sample/offices.csv", "office,full_time_hours\nshort,1\nlong,168\n")
-    write_file("sample/leave.csv", "employee,from,to\nmax,9999-12-31,9999-12-31\n")
-    write_file(
-      "sample/contracts.csv",
-      """
-        employee,office,from,to,basis,weekly_hours
-        max,short,0000-01-01,,hourly,168
-        min,long,0000-01-01,,thirteen_month,0.01
-        """,
-    )
-    (paid, docked) = each((1_900_000_000, 0), (-1_900_000_000, 0), (0, -1_900_000_000))
-    write_file(
-      "sample/payments.csv",
-      """
-        employee,paid_on,kind,amount,earned_from,earned_to,hours
-        max,9999-12-31,regular,{paid},9999-12-30,9999-12-30,0.01
-        max,9999-12-31,back_pay,{docked},9999-12-30,9999-12-30,
-        max,0000-01-01,regular,1000000000,0000-01-03,0000-01-03,72
-        max,0000-01-01,back_pay,1000,0000-01-01,9999-12-31,
-        min,0000-01-01,thirteenth,{each("", "-")}160000,0000-01-03,0000-01-03,
-        """,
-    )
-    records = ["max:0", "max:9999", "min:0", "min:9999"]
-    for from in records {
-      expect run_command("show sample {from}").exit_code == 0
-      for to in records {
-        expect run_command("bridge sample {from} {to}").exit_code == 0
-      }
-    }
   })
 }
 
@@ -304,15 +157,6 @@ test "leave that's paid in full and docked a month later isn't a raise" with sce
   })
 }
 
-test "moving to an office with a longer week doesn't change pay per hour" with scenarios {
-  with_sample(() => {
-    moved = "ann,Riverside,2021-03-01,2026-05-17,biweekly,40\nann,Midtown,2026-05-18,,"
-    write_file("sample/contracts.csv", sample_contracts.replace("ann,Midtown,2021-03-01,,", moved))
-    expect run_command("bridge sample ann:2025 ann:2026").stdout.lines().last()
-      == "A full-time week of 37.98 hours against 35 accounts for +3,878.38, and pay per hour for 0.00."
-  })
-}
-
 test "back pay for a year's last weekend doesn't raise the next year's rate" with scenarios {
   contracts = "hal,Midtown,2023-12-25,2024-01-07,weekly,40.00"
   leave = "hal,2023-12-29,2023-12-29"
@@ -338,49 +182,6 @@ test "back pay for the Saturday after someone left is unexplained" with scenario
   with_bank(Bank { contracts, payments }, () => {
     expect run_command("rates bank 2026 --csv")
       == printed_csv("ida,2026,1100.00,1,52000.00,25.00,100.00,0.00")
-  })
-}
-
-test "missing paychecks are measured by the payroll's own months" with scenarios {
-  contracts = "jon,Midtown,2026-01-21,2026-07-20,monthly,40.00"
-  payments = """
-    jon,2026-02-25,regular,5000.00,2026-01-21,2026-02-20,
-    jon,2026-03-25,regular,5000.00,2026-02-21,2026-03-20,
-    """
-  with_bank(Bank { contracts, payments }, () => {
-    expect run_command("rates bank 2026 --csv")
-      == printed_csv("jon,2026,10000.00,2,60000.00,28.85,0.00,20000.00")
-  })
-}
-
-test "a joiner's paycheck for up to 72 hours from Friday to Sunday is accepted" with scenarios {
-  contracts = """
-    fay,Midtown,2026-03-06,2026-03-15,hourly,36.00
-    gus,Midtown,2026-03-06,2026-03-15,hourly,36.00
-    """
-  payments = """
-    fay,2026-03-13,regular,900.00,2026-03-02,2026-03-08,36.00
-    fay,2026-03-20,regular,900.00,2026-03-09,2026-03-15,36.00
-    gus,2026-03-13,regular,1800.00,2026-03-02,2026-03-08,72.00
-    gus,2026-03-20,regular,900.00,2026-03-09,2026-03-15,36.00
-    """
-  with_bank(Bank { contracts, payments }, () => {
-    expect run_command("rates bank 2026 --csv") == printed_csv("""
-      fay,2026,1800.00,2,52000.00,25.00,0.00,0.00
-      gus,2026,2700.00,2,52000.00,25.00,0.00,0.00
-      """)
-  })
-}
-
-test "more than 72 hours from Friday to Sunday are refused" with scenarios {
-  contracts = "fay,Midtown,2026-03-06,2026-03-15,hourly,36.00"
-  payments = """
-    fay,2026-03-13,regular,1800.25,2026-03-02,2026-03-08,72.01
-    fay,2026-03-20,regular,900.00,2026-03-09,2026-03-15,36.00
-    """
-  with_bank(Bank { contracts, payments }, () => {
-    too_many = "the hours come to more than 168 for each week worked in the period"
-    expect run_command("rates bank 2026") == refused(1, "payments.csv, line 2: {too_many}")
   })
 }
 
@@ -617,49 +418,6 @@ test "a backdated raise is underpaid until its back pay arrives" with scenarios 
   })
 }
 
-test "rates lists what's over agreed for wages, thirteenths and missing paychecks" with scenarios {
-  salaries = """
-    jo,2026-03-02,25.00,hour
-    kim,2020-01-01,52000.00,year
-    kim,2026-07-01,57200.00,year
-    lou,2020-01-01,60000.00,year
-    lou,2026-07-01,66000.00,year
-    ned,2026-01-01,52000.00,year
-    """
-  contracts = """
-    jo,Riverside,2026-03-02,2026-03-15,hourly,20.00
-    jo,Midtown,2026-03-16,2026-03-29,hourly,20.00
-    kim,Midtown,2020-01-01,,thirteen_month,40.00
-    lou,Midtown,2020-01-01,,monthly,40.00
-    mia,Midtown,2026-12-01,,monthly,40.00
-    ned,Midtown,2020-01-01,2026-01-11,biweekly,40.00
-    """
-  payments = monthly("kim", "2026-01-01", 6, 4000)
-    + monthly("kim", "2026-07-01", 6, 4400)
-    + monthly("lou", "2026-01-01", 1, 5000)
-    + monthly("lou", "2026-03-01", 4, 5000)
-    + monthly("lou", "2026-07-01", 6, 5500)
-    + """
-      jo,2026-03-19,regular,1000.00,2026-03-02,2026-03-15,40.00
-      jo,2026-04-02,regular,1080.00,2026-03-16,2026-03-29,45.00
-      jo,2026-04-16,back_pay,200.00,2026-03-02,2026-03-15,8.00
-      kim,2026-12-15,thirteenth,4400.00,2026-12-01,2026-12-31,
-      lou,2026-05-05,regular,750.00,,,
-      mia,2026-12-31,regular,5000.00,2026-12-01,2026-12-31,
-      ned,2026-01-15,regular,2100.00,2025-12-29,2026-01-11,
-      """
-  with_bank(Bank { contracts, payments, salaries }, () => {
-    expect run_command("rates bank 2026 --agreed") == printed("""
-      Record    Cash paid  Paydays  Annual rate  Per hour  Unmatched pay  Missing pay  Over agreed
-      jo:2026    2,280.00        2    52,000.00     25.00           0.00         0.00       -45.00
-      kim:2026  54,800.00       12    57,200.00     27.50           0.00         0.00       200.00
-      lou:2026  58,750.00       12    66,000.00     31.73         750.00     5,000.00         0.00
-      mia:2026   5,000.00        1          n/a       n/a           0.00          n/a          n/a
-      ned:2026   2,100.00        1    52,000.00     25.00           0.00         0.00        70.00
-      """)
-  })
-}
-
 test "a record that the salary history doesn't cover is refused" with scenarios {
   salaries = "ida,2025-06-01,50000.00,year"
   contracts = "ida,Midtown,2020-01-01,,monthly,40.00"
@@ -720,91 +478,6 @@ test "a year of leave has an agreed rate, and an office's week" with scenarios {
       "A full-time week of 35 hours against 40 accounts for -6,500.00, and pay per hour for 0.00.",
     ]
   })
-}
-
-test "the largest agreed pay doesn't overflow, with the most extreme hours and dates"
-    with scenarios {
-  contracts = """
-    max,short,0000-01-01,,hourly,168
-    min,long,0000-01-01,,thirteen_month,0.01
-    """
-  salaries = """
-    max,0000-01-01,100000000,year
-    max,9999-12-31,{each("0.01,hour", "99999999.99,year")}
-    min,0000-01-01,0.01,year
-    min,5000-01-01,10000,hour
-    """
-  payments = """
-    max,9999-12-31,{each("regular,", "regular,-", "back_pay,-")}9000000000000,0000-01-04,9999-12-31,
-    max,0000-01-01,regular,1000000000,0000-01-03,0000-01-03,72
-    max,0000-01-01,back_pay,1000,0000-01-01,9999-12-31,
-    min,0000-01-01,thirteenth,{each("", "-")}160000,0000-01-03,9999-12-31,
-    """
-  with_bank(Bank { offices: "short,1\nlong,168", contracts, payments, salaries }, () => {
-    records = ["max:0", "max:9999", "min:0", "min:9999"]
-    for from in records {
-      expect run_command("show bank {from} --agreed").exit_code == 0
-      for to in records {
-        expect run_command("bridge bank {from} {to} --agreed").exit_code == 0
-      }
-    }
-  })
-}
-
-test "the sample's salary history shows a raise that wasn't paid" with scenarios {
-  with_sample(() => {
-    write_file("sample/salaries.csv", sample_salaries)
-    expect run_command("rates sample 2026 --agreed") == printed("""
-      Record     Cash paid  Paydays  Annual rate  Per hour  Unmatched pay  Missing pay  Over agreed
-      ann:2026   54,000.00       27    52,000.00     25.00           0.00         0.00         0.00
-      ben:2026   66,000.00       24    62,400.00     30.00           0.00         0.00         0.00
-      cara:2026  50,050.00       11    54,600.00     30.00           0.00         0.00         0.00
-      dev:2026   14,882.00       12    54,600.00     28.00           0.00         0.00         0.00
-      eli:2026   50,250.00       11    55,200.00     26.54         750.00     4,500.00      -300.00
-      """)
-  })
-}
-
-test "a CSV row with a negative amount is only quoted without --agreed" with scenarios {
-  contracts = "ann,Midtown,2026-01-01,2026-01-31,monthly,40.00"
-  payments = monthly("ann", "2026-01-01", 1, 4000) + "ann,2026-01-31,regular,-10.00,,,"
-  salaries = "ann,2026-01-01,48000.00,year"
-  with_bank(Bank { contracts, payments, salaries }, () => {
-    expect run_command("rates bank 2026 --csv")
-      == printed_csv(`"ann","2026","3990.00","1","48000.00","23.08","-10.00","0.00"`)
-    expect run_command("rates bank 2026 --csv --agreed").stdout.lines().last()
-      == "ann,2026,3990.00,1,48000.00,23.08,-10.00,0.00,0.00"
-  })
-}
-
-const reversing_bank = Bank {
-  contracts: """
-    amy,Midtown,2026-01-01,2026-03-31,monthly,40.00
-    bo,Midtown,2026-01-01,2026-03-31,monthly,40.00
-    di,Midtown,2026-03-02,2026-03-27,hourly,40.00
-    """,
-  payments: """
-    amy,2026-04-03,regular,5000.00,2026-03-01,2026-03-31,
-    amy,2026-04-02,regular,-5500.00,2026-03-01,2026-03-31,
-    amy,2026-01-31,regular,5000.00,2026-01-01,2026-01-31,
-    amy,2026-02-28,regular,5000.00,2026-02-01,2026-02-28,
-    amy,2026-03-31,regular,5500.00,2026-03-01,2026-03-31,
-    bo,2026-01-31,regular,5000.00,2026-01-01,2026-01-31,
-    bo,2026-02-28,regular,5000.00,2026-02-01,2026-02-28,
-    bo,2026-03-04,regular,-5000.00,2026-02-01,2026-02-28,
-    bo,2026-03-31,regular,5000.00,2026-03-01,2026-03-31,
-    di,2026-03-20,regular,2000.00,2026-03-02,2026-03-13,80.00
-    di,2026-04-03,regular,20000.00,2026-03-16,2026-03-27,800.00
-    di,2026-04-03,regular,-20000.00,2026-03-16,2026-03-27,800.00
-    di,2026-04-06,regular,2000.00,2026-03-16,2026-03-27,80.00
-    di,2026-04-07,regular,-2000.00,2026-03-16,2026-03-27,
-    di,2026-04-08,regular,1800.00,2026-03-16,2026-03-27,72.00
-    """,
-  salaries: """
-    amy,2026-01-01,60000.00,year
-    bo,2026-01-01,60000.00,year
-    di,2026-03-02,25.00,hour
-    """,
 }
 
 test "rates leaves out reversed paychecks, whether or not they're issued again" with scenarios {
@@ -914,7 +587,7 @@ test "of two equal paychecks, the one that was paid first is reversed" with scen
   })
 }
 
-test "a negative paycheck that cancels nothing is still refused" with scenarios {
+test "a reversal that cancels nothing is refused if a paycheck shares its days" with scenarios {
   march = each(
     """
       amy,2026-03-31,regular,5500.00,2026-03-01,2026-03-31,
@@ -992,38 +665,6 @@ test "a reversal whose paycheck isn't in the export is unmatched, and is no payd
       kim:2025       0.00        0    48,000.00     23.08           0.00    48,000.00         0.00
       kim:2026  44,000.00       12    48,000.00     23.08      -4,000.00         0.00         0.00
       """)
-  })
-}
-
-test "after a move of office, missing paychecks don't change pay per hour" with scenarios {
-  contracts = """
-    lou,Riverside,2025-01-01,2025-11-30,hourly,35.00
-    lou,Midtown,2025-12-01,,hourly,40.00
-    max,Riverside,2026-01-01,2026-06-30,hourly,35.00
-    max,Midtown,2026-07-01,,hourly,40.00
-    ned,Riverside,2026-01-01,2026-06-30,hourly,35.00
-    ned,Midtown,2026-07-01,,hourly,40.00
-    """
-  amounts: [Money; 9] = [3850, 3500, 3850, 3850, 3675, 3850, 4600, 4200, 4400]
-  var months = every_month("2026-01-01", 9, 0)
-  for at, amount in amounts { months[at].amount = amount }
-  payments = rows_for("max", months[..6]) + rows_for("ned", months) + """
-    lou,2026-01-02,regular,2000.00,2025-12-15,2025-12-28,80.00
-    lou,2026-01-30,regular,2000.00,2026-01-12,2026-01-25,80.00
-    """
-  with_bank(Bank { contracts, payments }, () => {
-    expect run_command("rates bank 2025 2026") == printed("""
-      Record    Cash paid  Paydays  Annual rate  Per hour  Unmatched pay  Missing pay
-      lou:2025       0.00        0    52,000.00     25.00           0.00    50,200.00
-      lou:2026   4,000.00        2    52,000.00     25.00           0.00    50,200.00
-      max:2026  22,575.00        6    45,500.00     25.00           0.00    23,100.00
-      ned:2026  35,775.00        9    47,700.00     25.00           0.00    12,108.46
-      """)
-
-    expect run_command("bridge bank lou:2025 lou:2026").stdout.lines().last()
-      == "The annual rate is the same."
-    expect run_command("bridge bank max:2026 lou:2026").stdout.lines().last()
-      == "A full-time week of 40 hours against 35 accounts for +6,500.00, and pay per hour for 0.00."
   })
 }
 
