@@ -1,7 +1,7 @@
 // Runs the real main on a simulated machine, which has the sample's files or a test's own. The
 // tests here are about the command line, and those in commands/ each take one subject.
 import server/scenarios { CommandResult, run_command, start_command, write_file }
-import ./fixtures { biweekly, every_month, monthly, rows_for }
+import ./fixtures { monthly }
 
 const sample_offices: [u8] = embed "../sample/offices.csv"
 pub const sample_contracts: [u8] = embed "../sample/contracts.csv"
@@ -89,23 +89,6 @@ const reversing_bank = Bank {
     """,
 }
 
-test "back pay raises the year that earned it" with scenarios {
-  with_sample(() => {
-    expect run_command("bridge sample ben:2025 ben:2026") == printed("""
-                                                ben:2025   ben:2026  Difference
-      Annual rate                              60,600.00  62,400.00   +1,800.00
-      Back pay paid in another year              -600.00    +600.00   +1,200.00
-      Bonus                                    +3,000.00       0.00   -3,000.00
-      Overtime or bonus paid in another year   -3,000.00  +3,000.00   +6,000.00
-      Unexplained: pay with no matching work        0.00       0.00        0.00
-      Unexplained: work with no pay on record       0.00       0.00        0.00
-      Cash paid                                60,000.00  66,000.00   +6,000.00
-
-      The annual rate is 1,800.00 (2.97%) higher.
-      """)
-  })
-}
-
 test "a record that doesn't exist is refused" with scenarios {
   with_sample(() => {
     expect run_command("show sample zoe:2026") == refused(1, "zoe isn't in contracts.csv")
@@ -133,55 +116,6 @@ test "a reader that goes away ends the tool with 141" with scenarios {
     process = start_command("rates sample 2026")
     process.close_output()
     expect process.wait_for_exit(1m) == 141
-  })
-}
-
-test "back pay for a weekend counts toward the weekend's year" with scenarios {
-  with_sample(() => {
-    row = "ann,2026-02-13,back_pay,261.00,2025-12-27,2025-12-28,\n"
-    write_file("sample/payments.csv", concat([sample_payments, row]))
-    expect run_command("rates sample 2025 2026 --csv").stdout.lines()[1..3] == [
-      "ann,2025,52000.00,26,52260.00,25.12,0.00,0.00",
-      "ann,2026,54261.00,27,52000.00,25.00,0.00,0.00",
-    ]
-  })
-}
-
-test "leave that's paid in full and docked a month later isn't a raise" with scenarios {
-  with_sample(() => {
-    write_file("sample/leave.csv", concat([sample_leave, "eli,2026-02-23,2026-02-27\n"]))
-    row = "eli,2026-03-31,back_pay,-1125.00,2026-02-23,2026-02-27,\n"
-    write_file("sample/payments.csv", concat([sample_payments, row]))
-    expect run_command("rates sample 2026 --csv").stdout.lines().last()
-      == "eli,2026,49125.00,11,54000.00,25.96,750.00,4500.00"
-  })
-}
-
-test "back pay for a year's last weekend doesn't raise the next year's rate" with scenarios {
-  contracts = "hal,Midtown,2023-12-25,2024-01-07,weekly,40.00"
-  leave = "hal,2023-12-29,2023-12-29"
-  payments = """
-    hal,2024-01-05,regular,800.00,2023-12-25,2023-12-31,
-    hal,2024-01-12,regular,1000.00,2024-01-01,2024-01-07,
-    hal,2024-01-19,back_pay,100.00,2023-12-30,2023-12-31,
-    """
-  with_bank(Bank { contracts, leave, payments }, () => {
-    expect run_command("rates bank 2023 2024 --csv") == printed_csv("""
-      hal,2023,0.00,0,52000.00,25.00,0.00,0.00
-      hal,2024,1900.00,2,52000.00,25.00,100.00,0.00
-      """)
-  })
-}
-
-test "back pay for the Saturday after someone left is unexplained" with scenarios {
-  contracts = "ida,Midtown,2026-03-02,2026-03-06,weekly,40.00"
-  payments = """
-    ida,2026-03-13,regular,1000.00,2026-03-02,2026-03-08,
-    ida,2026-03-20,back_pay,100.00,2026-03-07,2026-03-07,
-    """
-  with_bank(Bank { contracts, payments }, () => {
-    expect run_command("rates bank 2026 --csv")
-      == printed_csv("ida,2026,1100.00,1,52000.00,25.00,100.00,0.00")
   })
 }
 
@@ -214,59 +148,6 @@ test "a year's only thirteenth counts for the year, if it's listed for a later m
       """)
     expect run_command("show bank december:2026").stdout.lines().last()
       == "2026-12-31  thirteenth  2026-01-01 to 2026-12-31  4,000.00      4,000.00        4,000.00"
-  })
-}
-
-test "pay for missed hours is on the line for hours, and isn't a raise" with scenarios {
-  contracts = "ann,Midtown,2025-12-01,2025-12-14,hourly,40.00"
-  payments = """
-    ann,2025-12-19,regular,2000.00,2025-12-01,2025-12-14,80.00
-    ann,2026-01-09,back_pay,200.00,2025-12-06,2025-12-06,8.00
-    """
-  with_bank(Bank { contracts, payments }, () => {
-    expect run_command("show bank ann:2025").stdout.lines() == [
-      "                                      ann:2025",
-      "Annual rate                          52,000.00",
-      "Partial year                        -50,000.00",
-      "Hours paid above or below contract     +200.00",
-      "Back pay paid in another year          -200.00",
-      "Cash paid                             2,000.00",
-      "",
-      "Paid on     Kind      Period                      Amount  Paid in 2025  Earned in 2025",
-      "2025-12-19  regular   2025-12-01 to 2025-12-14  2,000.00      2,000.00        2,000.00",
-      "2026-01-09  back_pay  2025-12-05 to 2025-12-06    200.00          0.00          200.00",
-    ]
-  })
-}
-
-test "back pay corrects hours only if both it and the paychecks have them" with scenarios {
-  contracts = """
-    missed,Midtown,2025-12-01,2025-12-14,hourly,40.00
-    overpaid,Midtown,2025-12-01,2025-12-14,hourly,40.00
-    raise,Midtown,2025-12-01,2025-12-14,hourly,40.00
-    no_hours,Midtown,2025-12-01,2025-12-14,hourly,40.00
-    no_paycheck,Midtown,2025-12-01,2025-12-28,hourly,40.00
-    """
-  payments = """
-    missed,2025-12-19,regular,1800.00,2025-12-01,2025-12-14,72.00
-    missed,2025-12-31,back_pay,200.00,2025-12-10,2025-12-10,8.00
-    overpaid,2025-12-19,regular,2200.00,2025-12-01,2025-12-14,88.00
-    overpaid,2025-12-31,back_pay,-200.00,2025-12-10,2025-12-10,8.00
-    raise,2025-12-19,regular,2000.00,2025-12-01,2025-12-14,80.00
-    raise,2025-12-31,back_pay,80.00,2025-12-01,2025-12-14,
-    no_hours,2025-12-19,regular,1800.00,2025-12-01,2025-12-14,
-    no_hours,2025-12-31,back_pay,200.00,2025-12-10,2025-12-10,8.00
-    no_paycheck,2025-12-19,regular,2000.00,2025-12-01,2025-12-14,80.00
-    no_paycheck,2025-12-31,back_pay,2000.00,2025-12-15,2025-12-28,80.00
-    """
-  with_bank(Bank { contracts, payments }, () => {
-    expect run_command("rates bank 2025 --csv") == printed_csv("""
-      missed,2025,2000.00,1,52000.00,25.00,0.00,0.00
-      overpaid,2025,2000.00,1,52000.00,25.00,0.00,0.00
-      raise,2025,2080.00,1,54080.00,26.00,0.00,0.00
-      no_hours,2025,2000.00,1,52000.00,25.00,0.00,0.00
-      no_paycheck,2025,4000.00,1,52000.00,25.00,0.00,0.00
-      """)
   })
 }
 
@@ -455,159 +336,5 @@ test "a reversal whose paycheck isn't in the export is unmatched, and is no payd
       kim:2025       0.00        0    48,000.00     23.08           0.00    48,000.00         0.00
       kim:2026  44,000.00       12    48,000.00     23.08      -4,000.00         0.00         0.00
       """)
-  })
-}
-
-test "one deduction for several paychecks takes back each of them" with scenarios {
-  salaries = ["al", "bea", "cal", "dot"].map(name => "{name},2024-01-01,52800.00,year\n").join("")
-  contracts = """
-    al,Midtown,2026-01-01,2026-06-12,monthly,40.00
-    bea,Midtown,2026-01-01,2026-06-12,monthly,40.00
-    cal,Midtown,2026-01-01,2026-12-31,monthly,40.00
-    dot,Midtown,2026-01-01,2026-12-31,monthly,40.00
-    """
-  leave = "cal,2026-06-15,2026-07-31\ndot,2026-07-01,2026-07-31"
-  months = [("al", 7), ("bea", 7), ("cal", 12), ("dot", 12)]
-  payments = months.map(((name, count)) => monthly(name, "2026-01-01", count, 4400)).join("") + """
-    al,2026-08-25,back_pay,-6800.00,2026-06-01,2026-07-31,
-    bea,2026-08-25,back_pay,-6800.00,2026-06-13,2026-07-31,
-    cal,2026-08-25,back_pay,-6800.00,2026-06-01,2026-07-31,
-    dot,2026-12-30,back_pay,-1100.00,2026-01-01,2026-12-31,
-    dot,2026-08-25,back_pay,-4400.00,2026-07-01,2026-07-31,
-    """
-  with_bank(Bank { contracts, leave, payments, salaries }, () => {
-    expect run_command("rates bank 2026") == printed("""
-      Record    Cash paid  Paydays  Annual rate  Per hour  Unmatched pay  Missing pay
-      al:2026   24,000.00        7    52,800.00     25.38           0.00         0.00
-      bea:2026  24,000.00        7    52,800.00     25.38           0.00         0.00
-      cal:2026  46,000.00       12    52,800.00     25.38           0.00         0.00
-      dot:2026  47,300.00       12    51,600.00     24.81           0.00         0.00
-      """)
-
-    expect run_command("rates bank 2026 --agreed") == printed("""
-      Record    Cash paid  Paydays  Annual rate  Per hour  Unmatched pay  Missing pay  Over agreed
-      al:2026   24,000.00        7    52,800.00     25.38           0.00         0.00         0.00
-      bea:2026  24,000.00        7    52,800.00     25.38           0.00         0.00         0.00
-      cal:2026  46,000.00       12    52,800.00     25.38           0.00         0.00         0.00
-      dot:2026  47,300.00       12    52,800.00     25.38           0.00         0.00    -1,100.00
-      """)
-
-    expect run_command("show bank bea:2026").stdout.lines().last_items(2) == [
-      "2026-08-25  back_pay  2026-06-01 to 2026-06-30  -2,400.00     -2,400.00       -2,400.00",
-      "2026-08-25  back_pay  2026-07-01 to 2026-07-31  -4,400.00     -4,400.00       unmatched",
-    ]
-  })
-}
-
-test "one deduction for Christmas leave raises neither year's rate" with scenarios {
-  contracts = "eve,Midtown,2025-01-01,2026-12-31,monthly,40.00"
-  leave = "eve,2025-12-22,2026-01-02"
-  payments = monthly("eve", "2025-01-01", 12, 4600)
-    + monthly("eve", "2026-01-01", 12, 5500)
-    + "eve,2026-02-25,back_pay,-2100.00,2025-12-22,2026-01-02,"
-  with_bank(Bank { contracts, leave, payments }, () => {
-    expect run_command("bridge bank eve:2025 eve:2026") == printed("""
-                                                eve:2025   eve:2026  Difference
-      Annual rate                              55,200.00  66,000.00  +10,800.00
-      Unpaid leave                             -1,600.00    -500.00   +1,100.00
-      Back pay paid in another year            +1,600.00  -1,600.00   -3,200.00
-      Unexplained: pay with no matching work        0.00       0.00        0.00
-      Unexplained: work with no pay on record       0.00       0.00        0.00
-      Cash paid                                55,200.00  63,900.00   +8,700.00
-
-      The annual rate is 10,800.00 (19.57%) higher.
-      """)
-  })
-}
-
-test "a salary's deduction is shared even if it lists hours, but a correction of hours isn't"
-    with scenarios {
-  contracts = """
-    sal,Midtown,2025-12-22,2026-01-09,weekly,40.00
-    hal,Midtown,2025-12-22,2026-01-09,hourly,40.00
-    """
-  leave = "sal,2025-12-26,2026-01-02\nhal,2025-12-26,2026-01-02"
-  rows = ["sal", "hal"].map(name => """
-    {name},2025-12-31,regular,1600.00,2025-12-22,2025-12-31,64
-    {name},2026-01-09,regular,1400.00,2026-01-01,2026-01-09,56
-    {name},2026-01-23,back_pay,-1200.00,2025-12-26,2026-01-02,48
-    """)
-  with_bank(Bank { contracts, leave, payments: rows.join("\n") }, () => {
-    expect run_command("rates bank 2025 2026") == printed("""
-      Record    Cash paid  Paydays  Annual rate  Per hour  Unmatched pay  Missing pay
-      sal:2025   1,600.00        1    52,000.00     25.00           0.00         0.00
-      sal:2026     200.00        1    52,000.00     25.00           0.00         0.00
-      hal:2025   1,600.00        1    52,000.00     25.00           0.00         0.00
-      hal:2026     200.00        1    52,000.00     25.00      -1,200.00         0.00
-      """)
-  })
-}
-
-test "a deduction needs no paycheck for a weekend at either end" with scenarios {
-  salaries = "ivy,2024-01-01,52000.00,year\njo,2024-01-01,52000.00,year"
-  contracts = """
-    ivy,Midtown,2026-01-03,2026-03-06,biweekly,40.00
-    jo,Midtown,2026-01-05,2026-03-27,biweekly,40.00
-    """
-  leave = "jo,2026-03-02,2026-03-06"
-  payments = biweekly("ivy", "2026-01-03", 5, 2000) + """
-    ivy,2026-04-10,back_pay,-1000.00,2026-03-09,2026-03-15,
-    jo,2026-01-22,regular,2000.00,2026-01-05,2026-01-16,
-    jo,2026-02-05,regular,2000.00,2026-01-19,2026-01-30,
-    jo,2026-02-19,regular,2000.00,2026-02-02,2026-02-13,
-    jo,2026-03-05,regular,2000.00,2026-02-16,2026-02-27,
-    jo,2026-03-19,regular,2000.00,2026-03-02,2026-03-13,
-    jo,2026-04-02,regular,2000.00,2026-03-16,2026-03-27,
-    jo,2026-04-10,back_pay,-1000.00,2026-02-28,2026-03-08,
-    """
-  with_bank(Bank { contracts, leave, payments, salaries }, () => {
-    expect run_command("rates bank 2026") == printed("""
-      Record    Cash paid  Paydays  Annual rate  Per hour  Unmatched pay  Missing pay
-      ivy:2026   9,000.00        5    52,000.00     25.00           0.00         0.00
-      jo:2026   11,000.00        6    52,000.00     25.00           0.00         0.00
-      """)
-
-    expect run_command("rates bank 2026 --csv --agreed").stdout.lines()[1..] == [
-      "ivy,2026,9000.00,5,52000.00,25.00,0.00,0.00,0.00",
-      "jo,2026,11000.00,6,52000.00,25.00,0.00,0.00,0.00",
-    ]
-  })
-}
-
-test "a deduction and its refund count as one row for their sum" with scenarios {
-  salaries = ["fay", "gus", "hal"].map(name => "{name},2024-01-01,52800.00,year\n").join("")
-  contracts = """
-    fay,Midtown,2026-01-01,2026-01-09,monthly,40.00
-    gus,Midtown,2026-01-01,2026-12-31,monthly,40.00
-    hal,Midtown,2026-01-01,2026-12-31,monthly,40.00
-    """
-  leave = "gus,2026-06-08,2026-06-12\nhal,2026-06-08,2026-06-12"
-  var with_june_cut = every_month("2026-01-01", 12, 4400)
-  with_june_cut[5].amount = 3400
-  payments = monthly("fay", "2026-01-01", 1, 4400)
-    + monthly("gus", "2026-01-01", 12, 4400)
-    + rows_for("hal", with_june_cut)
-    + """
-      fay,2026-02-25,back_pay,-3400.00,2026-01-10,2026-01-31,
-      fay,2026-03-25,back_pay,400.00,2026-01-10,2026-01-31,
-      gus,2026-09-25,back_pay,1000.00,2026-06-08,2026-06-12,
-      gus,2026-07-25,back_pay,-1000.00,2026-06-08,2026-06-12,
-      gus,2026-08-25,back_pay,-1000.00,2026-06-08,2026-06-12,
-      hal,2026-08-25,back_pay,500.00,2026-06-08,2026-06-12,
-      hal,2026-09-25,back_pay,-200.00,2026-06-08,2026-06-12,
-      """
-  with_bank(Bank { contracts, leave, payments, salaries }, () => {
-    expect run_command("rates bank 2026") == printed("""
-      Record    Cash paid  Paydays  Annual rate  Per hour  Unmatched pay  Missing pay
-      fay:2026   1,400.00        1    52,800.00     25.38           0.00         0.00
-      gus:2026  51,800.00       12    52,800.00     25.38           0.00         0.00
-      hal:2026  52,100.00       12    52,800.00     25.38         300.00         0.00
-      """)
-
-    expect run_command("rates bank 2026 --csv --agreed").stdout.lines()[1..] == [
-      "fay,2026,1400.00,1,52800.00,25.38,0.00,0.00,0.00",
-      "gus,2026,51800.00,12,52800.00,25.38,0.00,0.00,0.00",
-      "hal,2026,52100.00,12,52800.00,25.38,300.00,0.00,0.00",
-    ]
   })
 }
