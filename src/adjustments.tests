@@ -1,9 +1,11 @@
 import time { Year }
-import ./fixtures { date, employed, every_few_days, every_month, payment, span }
+import ./fixtures {
+  contract, date, employed, every_few_days, every_month, payment, span, timeline_of,
+}
 import ./pay_periods
 import ./payments { Payment }
 import ./payroll { Employee }
-import ./timeline { Basis, Contract, Timeline }
+import ./timeline { Basis, Timeline }
 
 // The adjustments that aren't zero.
 fn explained(timeline: Timeline, payments: [Payment], year: Year) -> Text {
@@ -117,14 +119,7 @@ test "months that don't start on the 1st give one rate, and need no adjustment" 
 }
 
 test "a partial year, part-time hours and leave each have a line" {
-  var timeline = Timeline.new()
-  timeline.add_contract(Contract {
-    span: span("2026-07-01", "2030-12-31"),
-    basis: :monthly,
-    weekly_hours: 30,
-    full_time_week: 40,
-  })
-
+  var timeline = timeline_of([contract(span("2026-07-01", "2030-12-31"), :monthly, 30)])
   timeline.add_leave(span("2026-12-01", "2026-12-31"))
   expect explained(timeline, every_month("2026-07-01", 5, 3000), 2026)
     == "partial_year -24000.00, contract_hours -6000.00, unpaid_leave -3000.00"
@@ -132,21 +127,10 @@ test "a partial year, part-time hours and leave each have a line" {
 
 test "changing from weekly to monthly pay isn't a partial year" {
   // These 129 working days and six months come to less than a standard year.
-  var timeline = Timeline.new()
-  weekly = Contract {
-    span: span("2026-01-01", "2026-06-30"),
-    basis: :weekly,
-    weekly_hours: 40,
-    full_time_week: 40,
-  }
-
-  timeline.add_contract(weekly)
-  timeline.add_contract(Contract {
-    ..weekly,
-    span: span("2026-07-01", "2026-12-31"),
-    basis: :monthly,
-  })
-
+  timeline = timeline_of([
+    contract(span("2026-01-01", "2026-06-30"), :weekly),
+    contract(span("2026-07-01", "2026-12-31"), :monthly),
+  ])
   paid = [payment("2026-06-30", :regular, 30_960, "2026-01-01", "2026-06-30")]
     + every_month("2026-07-01", 6, 5200)
   expect explained(timeline, paid, 2026) == "year_end -240.00"

@@ -1,7 +1,9 @@
-import ./fixtures { date, employed, every_few_days, every_month, payment, salary, span }
+import ./fixtures {
+  contract, date, employed, every_few_days, every_month, payment, salary, span, timeline_of,
+}
 import ./payments { Payment }
 import ./salaries { Salary }
-import ./timeline { Contract, Hours }
+import ./timeline { Hours }
 
 fn compared(salaries: [Salary], paid: [Payment], timeline: Timeline, year: Year) -> Comparison {
   earnings = paid.filter_map(listed => listed.earning(timeline))
@@ -29,15 +31,8 @@ type Wage = Int where 1 <= it <= 1_000_000
 type PaidHours = Int where 1 <= it <= 16_800
 
 fn for_hours(wage: Money, hours: Hours, office_week: Hours) -> Money {
-  var timeline = Timeline.new()
   period = span("2026-03-02", "2026-03-15")
-  timeline.add_contract(Contract {
-    span: period,
-    basis: :hourly,
-    weekly_hours: 20,
-    full_time_week: office_week,
-  })
-
+  var timeline = timeline_of([contract(period, :hourly, 20, office_week)])
   timeline.set_hours(period, hours)
   paycheck = Payment { paid_on: period.last, kind: :regular, amount: 1, period }
   agreed_amount([salary("2026-01-01", wage, :hour)], paycheck, timeline)

@@ -1,6 +1,5 @@
-import ./fixtures { employed, every_month, payment, span }
+import ./fixtures { contract, employed, every_month, payment, span }
 import ./payments { Money }
-import ./timeline { Contract }
 
 test "a weekend goes with a day at work beside it in the same year, if there is one" {
   var timeline = employed(:hourly)
@@ -19,13 +18,7 @@ test "a weekend isn't widened into another year, or if it has no contract" {
   var timeline = employed(:hourly)
   timeline.add_leave(span("2022-01-03", "2022-01-03"))
   timeline.add_leave(span("2023-12-29", "2023-12-29"))
-  timeline.add_contract(Contract {
-    span: span("2019-03-04", "2019-03-08"),
-    basis: :hourly,
-    weekly_hours: 40,
-    full_time_week: 40,
-  })
-
+  timeline.add_contract(contract(span("2019-03-04", "2019-03-08"), :hourly))
   (first, last) = each(
     ("2022-01-01", "2022-01-02"),  // The Friday is in 2021, and the Monday is leave.
     ("2023-12-30", "2023-12-31"),  // The Friday is leave, and the Monday is in 2024.

@@ -1,7 +1,7 @@
 import ./calendar { Span }
-import ./fixtures { after, date, every_few_days }
+import ./fixtures { after, contract, date, every_few_days, timeline_of }
 import ./payroll { Employee }
-import ./timeline { Contract, FullTimeWeek, Timeline }
+import ./timeline { FullTimeWeek }
 
 test "with one hourly wage, the full-time week accounts for the whole gap" (
   weeks: (FullTimeWeek, FullTimeWeek),
@@ -9,13 +9,10 @@ test "with one hourly wage, the full-time week accounts for the whole gap" (
   wage: u8,
 ) {
   eve = after(date("2026-01-01"), moves)
-  var timeline = Timeline.new()
-  for (span, full_time_week) in [
-    (Span { first: date("2020-01-01"), last: eve }, weeks.0),
-    (Span { first: after(eve, 1), last: date("2030-01-01") }, weeks.1),
-  ] {
-    timeline.add_contract(Contract { span, basis: :hourly, weekly_hours: 40, full_time_week })
-  }
+  timeline = timeline_of([
+    contract(Span { first: date("2020-01-01"), last: eve }, :hourly, 40, weeks.0),
+    contract(Span { first: after(eve, 1), last: date("2030-01-01") }, :hourly, 40, weeks.1),
+  ])
 
   // A pay period starts on 1 January 2026, so the rows say what each year earned.
   payments = every_few_days(14, date("2024-12-19"), 60, Money(Int(wage) * 80))

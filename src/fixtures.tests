@@ -3,7 +3,7 @@ import time { Date }
 import ./calendar { Span }
 import ./payments { Kind, Money, Payment }
 import ./salaries { Per, Salary }
-import ./timeline { Basis, Contract, Timeline, WeeklyHours }
+import ./timeline { Basis, Contract, FullTimeWeek, Timeline, WeeklyHours }
 
 pub fn date(text: Str) -> Date { Date.parse(text) else panic("a test's date is valid") }
 
@@ -13,17 +13,24 @@ pub fn after(start: Date, days: Int) -> Date {
   start.plus_days(days) else panic("a test's date is in range")
 }
 
+pub fn contract(
+  days: Span,
+  basis: Basis,
+  weekly_hours: WeeklyHours = 40,
+  full_time_week: FullTimeWeek = 40,
+) -> Contract {
+  Contract { span: days, basis, weekly_hours, full_time_week }
+}
+
+pub fn timeline_of(contracts: [Contract]) -> Timeline {
+  var timeline = Timeline.new()
+  for next in contracts { timeline.add_contract(next) }
+  timeline
+}
+
 // An employee with one contract, from 2020 on, at an office with a 40-hour week.
 pub fn employed(basis: Basis, weekly_hours: WeeklyHours = 40) -> Timeline {
-  var timeline = Timeline.new()
-  timeline.add_contract(Contract {
-    span: span("2020-01-01", "9999-12-31"),
-    basis,
-    weekly_hours,
-    full_time_week: 40,
-  })
-
-  timeline
+  timeline_of([contract(span("2020-01-01", "9999-12-31"), basis, weekly_hours)])
 }
 
 pub fn payment(paid_on: Str, kind: Kind, amount: Money, first: Str, last: Str) -> Payment {

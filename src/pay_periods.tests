@@ -1,5 +1,5 @@
-import ./fixtures { after, date, employed, span }
-import ./timeline { Basis, Contract, Work, full_time_year }
+import ./fixtures { after, contract, date, employed, span, timeline_of }
+import ./timeline { Work, full_time_year }
 
 const month: Work = full_time_year / 12
 
@@ -99,13 +99,7 @@ test "a joiner's first month is a whole pay period, if it's listed as one" {
 test "a payroll's months don't change the days of a weekly contract" {
   weekly = span("2019-01-01", "2019-12-31")
   var timeline = employed(:monthly)
-  timeline.add_contract(Contract {
-    span: weekly,
-    basis: :weekly,
-    weekly_hours: 40,
-    full_time_week: 40,
-  })
-
+  timeline.add_contract(contract(weekly, :weekly))
   paid = [span("2019-12-21", "2020-01-20"), span("2020-01-21", "2020-02-20")]
   expect measured(timeline, paid).worked(weekly) == timeline.worked(weekly)
 
@@ -115,12 +109,7 @@ test "a payroll's months don't change the days of a weekly contract" {
 
 test "a paycheck under another calendar, or under two, doesn't set the payroll's months" {
   var timeline = employed(:semimonthly)
-  timeline.add_contract(Contract {
-    span: span("2019-01-01", "2019-12-31"),
-    basis: :monthly,
-    weekly_hours: 40,
-    full_time_week: 40,
-  })
+  timeline.add_contract(contract(span("2019-01-01", "2019-12-31"), :monthly))
 
   // These are 10 of the 22 working days from 17 October.
   (far, part) = (span("2019-01-17", "2019-02-16"), span("2019-11-04", "2019-11-15"))
@@ -129,15 +118,7 @@ test "a paycheck under another calendar, or under two, doesn't set the payroll's
 }
 
 test "paychecks at the ends of the calendar are measured" {
-  var timeline = Timeline.new()
-  always = span("0000-01-01", "9999-12-31")
-  timeline.add_contract(Contract {
-    span: always,
-    basis: :monthly,
-    weekly_hours: 40,
-    full_time_week: 40,
-  })
-
+  timeline = timeline_of([contract(span("0000-01-01", "9999-12-31"), :monthly)])
   whole = each(span("0000-01-21", "0000-02-20"), span("9999-11-21", "9999-12-20"))
   expect measured(timeline, [whole]).worked(whole) == month
 }

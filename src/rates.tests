@@ -1,6 +1,8 @@
-import ./fixtures { after, date, employed, every_few_days, every_month, payment, span }
+import ./fixtures {
+  after, contract, date, employed, every_few_days, every_month, payment, span, timeline_of,
+}
 import ./payments { Payment }
-import ./timeline { Basis, Contract, WeeklyHours }
+import ./timeline { Basis, WeeklyHours }
 
 fn earnings_of(payments: [Payment], timeline: Timeline) -> List<Earning> {
   payments.filter_map(paid => paid.earning(timeline))
@@ -66,14 +68,7 @@ test "a raise by back pay gives one rate before and after the thirteenth install
 }
 
 test "a partial year, part-time hours and leave don't lower the rate" {
-  var timeline = Timeline.new()
-  timeline.add_contract(Contract {
-    span: span("2026-02-01", "2026-03-31"),
-    basis: :monthly,
-    weekly_hours: 21,
-    full_time_week: 35,
-  })
-
+  var timeline = timeline_of([contract(span("2026-02-01", "2026-03-31"), :monthly, 21, 35)])
   timeline.add_leave(span("2026-02-02", "2026-02-06"))  // A quarter of February.
   paid = every_month("2026-02-01", 1, 2250) + every_month("2026-03-01", 1, 3000)
   expect rate_of(paid, timeline, 2026) == 60_000

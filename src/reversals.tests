@@ -45,7 +45,8 @@ test "the earliest paid go first, and then the first in the file" {
   expect cancelled([second, first, first, early]) == [false, true, false, true]
 }
 
-// The ticket's rule, word for word.
+// A slow model of `cancel`. In the order that they were paid, each reversal cancels the earliest
+// paid row that fits it and is left.
 fn cancelled_by_search(rows: [Payment]) -> List<Bool> {
   by_pay_date = List.filled_by(rows.size, at => at).sorted_by(at => (rows[at].paid_on, at))
   var gone = List.filled(rows.size, false)

@@ -1,5 +1,5 @@
-import ./fixtures { employed, payment, span }
-import ./timeline { Basis, Contract }
+import ./fixtures { contract, employed, payment, span, timeline_of }
+import ./timeline { Basis }
 
 // The period that a thirteenth counts for, among the employee's others.
 fn counted(period: Span, timeline: Timeline, others: [Span] = []) -> Span? {
@@ -36,21 +36,13 @@ test "another thirteenth stops that just if it's listed for a day of the same ye
 
 test "leave and other ways of being paid aren't earlier work under thirteen installments" {
   december = span("2019-12-01", "2019-12-31")
-  var timeline = Timeline.new()
   (basis, is_on_leave, is_widened) = each(
     (Basis.thirteen_month, false, true),
     (Basis.thirteen_month, true, false),
     (Basis.monthly, false, false),
   )
-  earlier = Contract {
-    span: span("2018-01-01", "2019-11-30"),
-    basis,
-    weekly_hours: 40,
-    full_time_week: 40,
-  }
-
-  timeline.add_contract(earlier)
-  timeline.add_contract(Contract { ..earlier, span: december, basis: :thirteen_month })
+  earlier = contract(span("2018-01-01", "2019-11-30"), basis)
+  var timeline = timeline_of([earlier, contract(december, :thirteen_month)])
   if is_on_leave { timeline.add_leave(span("2019-01-01", "2019-11-30")) }
   expect counted(december, timeline) == if is_widened { Span.of_year(2019) } else { december }
 }

@@ -1,15 +1,12 @@
-import ./fixtures { after, date, employed, span }
+import ./fixtures { after, contract, date, employed, span, timeline_of }
 
 const week: Work = full_time_year / 52
 
-fn contract(span: Span, weekly_hours: WeeklyHours, full_time_week: FullTimeWeek) -> Contract {
-  Contract { span, basis: :hourly, weekly_hours, full_time_week }
-}
-
 test "hours are measured against the office's own week" {
-  var timeline = Timeline.new()
-  timeline.add_contract(contract(span("2026-03-09", "2026-03-15"), 20, 40))
-  timeline.add_contract(contract(span("2026-03-02", "2026-03-08"), 35, 35))
+  timeline = timeline_of([
+    contract(span("2026-03-09", "2026-03-15"), :hourly, 20, 40),
+    contract(span("2026-03-02", "2026-03-08"), :hourly, 35, 35),
+  ])
   expect timeline.employed(Span.of_year(2026)) == week * 2
   expect timeline.worked(Span.of_year(2026)) == week + week / 2
   expect timeline.is_employed_throughout(span("2026-02-28", "2026-03-15"))
@@ -19,9 +16,9 @@ test "hours are measured against the office's own week" {
 test "contracts can't share a day" {
   var timeline = employed(:monthly)
   expect timeline.add_contract(
-    contract(span("2019-01-01", "2020-01-01"), 40, 40)
+    contract(span("2019-01-01", "2020-01-01"), :hourly)
   ) fails :two_contracts
-  timeline.add_contract(contract(span("2019-01-01", "2019-12-31"), 40, 40))
+  timeline.add_contract(contract(span("2019-01-01", "2019-12-31"), :hourly))
 }
 
 test "a day of leave counts once, however many entries cover it" (leaves: List<(u8, u8)>) {
@@ -61,9 +58,7 @@ test "hours don't change a salaried contract" {
 test "paid hours go by each contract's hours, and are ignored if one of them is salaried" {
   (first, second) = (span("2026-03-02", "2026-03-08"), span("2026-03-09", "2026-03-15"))
   basis = each(Basis.hourly, Basis.weekly)
-  var timeline = Timeline.new()
-  timeline.add_contract(contract(first, 10, 40))
-  timeline.add_contract(Contract { ..contract(second, 20, 40), basis })
+  var timeline = timeline_of([contract(first, :hourly, 10), contract(second, basis, 20)])
   timeline.set_hours(span("2026-03-02", "2026-03-15"), 60)
   scale = if basis is :hourly { 2 } else { 1 }
   expect timeline.worked(first) == week / 4 * scale
@@ -88,8 +83,7 @@ test "hours are too many just if they're above 72, and above 168 for five days a
   last = after(first, days % 14)
   leave = Span { first: after(first, 1), last: after(first, 1 + days_off % 14) }
   has_leave = each(false, true)
-  var timeline = Timeline.new()
-  timeline.add_contract(contract(Span { first, last }, weekly_hours, 40))
+  var timeline = timeline_of([contract(Span { first, last }, :hourly, weekly_hours)])
   if has_leave { timeline.add_leave(leave) }
 
   at_work = first.through(last).count(day => {
