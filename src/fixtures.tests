@@ -79,6 +79,19 @@ pub fn monthly(employee: Str, start: Str, count: Int, amount: Money) -> Text {
   rows_for(employee, every_month(start, count, amount))
 }
 
+// Rows for months that start on the same day as `start`. Each is paid on the 25th of the calendar
+// month that it ends in.
+pub fn monthly_on_the_25th(employee: Str, start: Str, count: Int, amount: Money) -> Text {
+  starts = List.filled_by(count + 1, index => {
+    date(start).plus_months(index) else panic("a test's date is in range")
+  })
+
+  rows_for(employee, List.filled_by(count, index => {
+    period = Span { first: starts[index], last: after(starts[index + 1], -1) }
+    Payment { paid_on: period.last.with_day(25), kind: :regular, amount, period }
+  }))
+}
+
 pub fn biweekly(employee: Str, start: Str, count: Int, amount: Money) -> Text {
   rows_for(employee, every_few_days(14, date(start), count, amount, 4))
 }

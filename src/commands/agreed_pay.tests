@@ -85,6 +85,20 @@ test "one agreed raise gives one rate, whatever the hours, office and leave" wit
   })
 }
 
+test "an agreed wage gives an annual rate to the nearest cent" with scenarios {
+  // 25.01 for 52 weeks of 36.4 hours is 47,338.928.
+  offices = "Quay,36.40"
+  contracts = "eve,Quay,2026-03-02,2026-03-15,hourly,20.00"
+  payments = "eve,2026-03-19,regular,1000.40,2026-03-02,2026-03-15,40.00"
+  salaries = "eve,2024-01-01,25.01,hour"
+  with_bank(Bank { offices, contracts, payments, salaries }, () => {
+    expect run_command("rates bank 2026 --agreed") == printed("""
+      Record    Cash paid  Paydays  Annual rate  Per hour  Unmatched pay  Missing pay  Over agreed
+      eve:2026   1,000.40        1    47,338.93     25.01           0.00         0.00         0.00
+      """)
+  })
+}
+
 test "a backdated raise is underpaid until its back pay arrives" with scenarios {
   salaries = """
     fay,2020-01-01,60000.00,year

@@ -1,6 +1,6 @@
 // Back pay that takes paychecks back.
 import server/scenarios { run_command, write_file }
-import ../fixtures { biweekly, every_month, monthly, rows_for }
+import ../fixtures { biweekly, every_month, monthly, monthly_on_the_25th, rows_for }
 import ../main { Bank, printed, sample_leave, sample_payments, with_bank, with_sample }
 
 test "leave that's paid in full and docked a month later isn't a raise" with scenarios {
@@ -51,6 +51,23 @@ test "one deduction for several paychecks takes back each of them" with scenario
       "2026-08-25  back_pay  2026-06-01 to 2026-06-30  -2,400.00     -2,400.00       -2,400.00",
       "2026-08-25  back_pay  2026-07-01 to 2026-07-31  -4,400.00     -4,400.00       unmatched",
     ]
+  })
+}
+
+test "of two deductions for equally long periods, the one with work goes first" with scenarios {
+  contracts = "al,Midtown,2026-01-01,2026-12-31,monthly,40.00"
+  leave = "al,2026-06-01,2026-06-30"
+
+  // 31 May is a Sunday, so only the second has work.
+  payments = monthly_on_the_25th("al", "2026-01-01", 12, 4400) + """
+    al,2026-08-25,back_pay,-1100.00,2026-05-31,2026-06-30,
+    al,2026-08-25,back_pay,-4400.00,2026-06-01,2026-07-01,
+    """
+  with_bank(Bank { contracts, leave, payments }, () => {
+    expect run_command("rates bank 2026") == printed("""
+      Record   Cash paid  Paydays  Annual rate  Per hour  Unmatched pay  Missing pay
+      al:2026  47,300.00       12    52,800.00     25.38      -1,100.00         0.00
+      """)
   })
 }
 

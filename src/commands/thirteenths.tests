@@ -1,6 +1,6 @@
 // Thirteenth installments.
 import server/scenarios { run_command }
-import ../fixtures { monthly }
+import ../fixtures { monthly, monthly_on_the_25th }
 import ../main { Bank, printed, printed_csv, with_bank }
 
 test "a year's only thirteenth counts for the year, if it's listed for a later month"
@@ -32,6 +32,29 @@ test "a year's only thirteenth counts for the year, if it's listed for a later m
       """)
     expect run_command("show bank december:2026").stdout.lines().last()
       == "2026-12-31  thirteenth  2026-01-01 to 2026-12-31  4,000.00      4,000.00        4,000.00"
+  })
+}
+
+test "a thirteenth goes by the payroll's months only if both of its ends are partway through a month"
+    with scenarios {
+  contracts = """
+    bea,Midtown,2026-02-21,2026-11-20,thirteen_month,40.00
+    cal,Midtown,2026-02-21,2026-11-20,thirteen_month,40.00
+    dot,Midtown,2026-02-21,2026-11-20,thirteen_month,40.00
+    """
+  regular = ["bea", "cal", "dot"].map(name => monthly_on_the_25th(name, "2026-02-21", 9, 4000))
+  payments = regular.join("") + """
+    bea,2026-12-31,thirteenth,2988.10,2026-02-21,2026-12-31,
+    cal,2026-11-20,thirteenth,2988.10,2026-01-01,2026-11-20,
+    dot,2026-11-20,thirteenth,3000.00,2026-02-21,2026-11-20,
+    """
+  with_bank(Bank { contracts, payments }, () => {
+    expect run_command("rates bank 2026") == printed("""
+      Record    Cash paid  Paydays  Annual rate  Per hour  Unmatched pay  Missing pay
+      bea:2026  38,988.10        9    52,000.01     25.00           0.00         0.00
+      cal:2026  38,988.10        9    52,000.01     25.00           0.00         0.00
+      dot:2026  39,000.00        9    52,000.00     25.00           0.00         0.00
+      """)
   })
 }
 
