@@ -58,6 +58,21 @@ pub fn refused(exit_code: u8, message: Str) -> CommandResult {
   CommandResult { exit_code, stderr: "annual-pay: {message}\n" }
 }
 
+test "each command's help lists its own options" with scenarios {
+  with_sample(() => {
+    expect run_command("rates --help") == printed("""
+      usage: annual-pay rates [options] FOLDER [YEARS...]
+      list everyone's annual rate
+        --csv     print CSV for a spreadsheet
+        --agreed  compare on the agreed pay in salaries.csv
+        -h, --help
+      """)
+
+    expect run_command("{each("show", "bridge")} --help").stdout.lines()[2..]
+      == ["  --agreed  compare on the agreed pay in salaries.csv", "  -h, --help"]
+  })
+}
+
 test "a record that doesn't exist is refused" with scenarios {
   with_sample(() => {
     expect run_command("show sample zoe:2026") == refused(1, "zoe isn't in contracts.csv")

@@ -183,3 +183,52 @@ test "a deduction and its refund count as one row for their sum" with scenarios 
     ]
   })
 }
+
+test "a refund comes off the part of a deduction that's for work first" with scenarios {
+  contracts = "hal,Midtown,2026-06-01,2026-06-12,monthly,40.00"
+  payments = monthly_on_the_25th("hal", "2026-06-01", 2, 4400) + """
+    hal,2026-08-25,back_pay,-7000.00,2026-06-01,2026-07-31,
+    hal,2026-09-25,back_pay,200.00,2026-06-01,2026-07-31,
+    """
+  with_bank(Bank { contracts, payments }, () => {
+    expect run_command("show bank hal:2026") == printed("""
+                      hal:2026
+      Annual rate    52,800.00
+      Partial year  -50,800.00
+      Cash paid       2,000.00
+
+      Paid on     Kind      Period                       Amount  Paid in 2026  Earned in 2026
+      2026-06-25  regular   2026-06-01 to 2026-06-30   4,400.00      4,400.00        4,400.00
+      2026-07-25  regular   2026-07-01 to 2026-07-31   4,400.00      4,400.00       unmatched
+      2026-08-25  back_pay  2026-07-01 to 2026-07-31  -4,400.00     -4,400.00       unmatched
+      2026-08-25  back_pay  2026-06-01 to 2026-07-31  -2,600.00     -2,600.00       -2,600.00
+      2026-09-25  back_pay  2026-06-01 to 2026-07-31     200.00        200.00          200.00
+      """)
+  })
+}
+
+test "docked leave is unmatched if it's refunded in full, but not for listing hours"
+    with scenarios {
+  contracts = """
+    fay,Midtown,2026-01-01,2026-12-31,monthly,40.00
+    gus,Midtown,2026-01-01,2026-12-31,monthly,40.00
+    """
+  leave = "fay,2026-06-08,2026-06-12\ngus,2026-06-08,2026-06-12"
+  payments = monthly_on_the_25th("fay", "2026-01-01", 5, 4400)
+    + monthly_on_the_25th("fay", "2026-06-01", 1, 3400)
+    + monthly_on_the_25th("fay", "2026-07-01", 6, 4400)
+    + monthly_on_the_25th("gus", "2026-01-01", 12, 4400)
+    + """
+      fay,2026-08-25,back_pay,-1000.00,2026-06-08,2026-06-12,
+      fay,2027-01-25,back_pay,1000.00,2026-06-08,2026-06-12,
+      gus,2026-08-25,back_pay,-1000.00,2026-06-08,2026-06-12,40.00
+      """
+  with_bank(Bank { contracts, leave, payments }, () => {
+    expect run_command("rates bank 2026 2027") == printed("""
+      Record    Cash paid  Paydays  Annual rate  Per hour  Unmatched pay  Missing pay
+      fay:2026  50,800.00       12    52,800.00     25.38      -1,000.00         0.00
+      fay:2027   1,000.00        0          n/a       n/a       1,000.00          n/a
+      gus:2026  51,800.00       12    52,800.00     25.38           0.00         0.00
+      """)
+  })
+}

@@ -1,7 +1,7 @@
 // What `rates` prints, as a table and as CSV.
 import csv
 import server/scenarios { run_command, write_file }
-import ../fixtures { monthly }
+import ../fixtures { monthly, monthly_on_the_25th }
 import ../main {
   Bank, printed, printed_csv, sample_contracts, sample_salaries, with_bank, with_sample,
 }
@@ -115,5 +115,29 @@ test "a CSV row with a negative amount is only quoted without --agreed" with sce
       == printed_csv(`"ann","2026","3990.00","1","48000.00","23.08","-10.00","0.00"`)
     expect run_command("rates bank 2026 --csv --agreed").stdout.lines().last()
       == "ann,2026,3990.00,1,48000.00,23.08,-10.00,0.00,0.00"
+  })
+}
+
+test "a negative amount quotes no other row, and pay below agreed quotes none" with scenarios {
+  contracts = """
+    e1042,Midtown,2026-01-01,2026-01-31,monthly,40.00
+    e1043,Midtown,2026-01-01,2026-01-31,monthly,40.00
+    """
+  payments = monthly_on_the_25th("e1042", "2026-01-01", 1, 4000)
+    + monthly_on_the_25th("e1043", "2026-01-01", 1, 3900)
+    + "e1043,2026-08-25,back_pay,-10.00,,,"
+  salaries = "e1042,2024-01-01,48000.00,year\ne1043,2024-01-01,48000.00,year"
+  with_bank(Bank { contracts, payments, salaries }, () => {
+    expect run_command("rates bank 2026 --csv") == printed("""
+      employee,year,cash_paid,paydays,annual_rate,hourly_rate,unmatched_pay,missing_pay
+      e1042,2026,4000.00,1,48000.00,23.08,0.00,0.00
+      "e1043","2026","3890.00","1","46800.00","22.50","-10.00","0.00"
+      """)
+
+    expect run_command("rates bank 2026 --csv --agreed") == printed("""
+      employee,year,cash_paid,paydays,annual_rate,hourly_rate,unmatched_pay,missing_pay,over_agreed
+      e1042,2026,4000.00,1,48000.00,23.08,0.00,0.00,0.00
+      e1043,2026,3890.00,1,48000.00,23.08,-10.00,0.00,-100.00
+      """)
   })
 }

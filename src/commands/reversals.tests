@@ -1,6 +1,6 @@
 // Paychecks that payroll reversed.
 import server/scenarios { run_command }
-import ../fixtures { monthly }
+import ../fixtures { monthly, monthly_on_the_25th }
 import ../main { Bank, printed, refused, with_bank }
 
 const reversing_bank = Bank {
@@ -133,6 +133,29 @@ test "a reversal in the next year is in that year's cash, and the bridge adds up
       "2027-01-04  regular  2026-12-01 to 2026-12-31  -5,500.00     -5,500.00        reversed",
       "2027-01-31  regular  2027-01-01 to 2027-01-31   5,000.00      5,000.00        5,000.00",
     ]
+  })
+}
+
+test "a paycheck that's reversed in the next year is over agreed in neither" with scenarios {
+  contracts = "ivy,Midtown,2026-11-01,2027-02-28,monthly,40.00"
+  payments = monthly_on_the_25th("ivy", "2026-11-01", 4, 4000) + """
+    ivy,2026-12-18,regular,4300.00,2026-12-01,2026-12-31,
+    ivy,2027-01-05,regular,-4300.00,2026-12-01,2026-12-31,
+    """
+  salaries = "ivy,2024-01-01,48000.00,year"
+  with_bank(Bank { contracts, payments, salaries }, () => {
+    expect run_command("bridge bank ivy:2026 ivy:2027 --agreed") == printed("""
+                                                 ivy:2026    ivy:2027  Difference
+      Annual rate                               48,000.00   48,000.00        0.00
+      Partial year                             -40,000.00  -40,000.00        0.00
+      Pay that crosses New Year                 +4,300.00   -4,300.00   -8,600.00
+      Unexplained: pay above or below agreed         0.00        0.00        0.00
+      Unexplained: pay with no matching work         0.00        0.00        0.00
+      Unexplained: work with no pay on record        0.00        0.00        0.00
+      Cash paid                                 12,300.00    3,700.00   -8,600.00
+
+      The annual rate is the same.
+      """)
   })
 }
 
