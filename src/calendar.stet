@@ -6,6 +6,8 @@ import time { Date, Year, epoch_day }
 
 part proofs/calendar
 
+pub const last_date = Date { year: 9999, month: 12, day: 31 }
+
 // A run of days that includes both of its ends.
 pub data Span { first: Date, last: Date } where first <= last
 

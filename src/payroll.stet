@@ -1,15 +1,11 @@
 // Reads the CSV files, and refuses data that would make a comparison wrong.
 import csv
 import time { Date }
-import ./back_pay
-import ./calendar { Span }
-import ./deductions
-import ./pay_periods
+import ./calendar { Span, last_date }
 import ./payments { Kind, Money, Payment }
-import ./reversals
 import ./salaries { History, Per, Salary }
-import ./thirteenths
-import ./timeline { Basis, Contract, FullTimeWeek, Hours, Timeline, WeeklyHours }
+import ./settlement { PaidHours }
+import ./timeline { Basis, Contract, FullTimeWeek, Timeline, WeeklyHours }
 
 // The text of each file. The salaries are only given to compare on agreed pay.
 pub data Files {
@@ -29,7 +25,6 @@ pub data Employee {
 pub data Invalid { file: Text, line: Int, message: Text }
 
 type Name = Text where not it.is_blank(), "can't be blank"
-type PaidHours = Hours where it >= 0, "can't be negative"
 
 data OfficeRow { office: Name, full_time_hours: FullTimeWeek }
 
@@ -65,35 +60,12 @@ SalaryRow is csv.Csv
 // What's wrong with the row that's being read.
 data BadRow { message: Text }
 
-// A payment that still has to be checked against the employee's others.
-data Entry { line: Int, payment: Payment, hours: PaidHours? }
-
-const last_date = Date { year: 9999, month: 12, day: 31 }
-
-// With an employee's amounts under this, every later sum and product fits its type.
-const max_total: Money = 10_000_000_000_000
-
 // Returns the employees by name, in the order that contracts.csv first lists them.
 pub fn read_employees(files: Files) -> Map<Text, Employee> {
   var employees = read_contracts(files.contracts, read_offices(files.offices))
   if files.salaries is some(text) { read_salaries(text, edit employees) }
-
-  for_each_row<LeaveRow>("leave.csv", files.leave, (row, _) => {
-    edit employee = employees.get(row.employee) else fail no_contract(row.employee)
-    employee.timeline.add_leave(span_of(row.from, row.to))
-  })
-
-  var entries = Map<Text, List<Entry>>()
-  for_each_row<PaymentRow>("payments.csv", files.payments, (row, line) => {
-    if not employees.has(row.employee) { fail no_contract(row.employee) }
-    entries.get_or_insert(row.employee, [])
-      .push(Entry { line, payment: row.payment(), hours: row.hours })
-  })
-
-  for name, edit employee in employees {
-    if entries.swap_remove(name) is some(own) { employee.set_payments(own) }
-  }
-
+  read_leave(files.leave, edit employees)
+  read_payments(files.payments, edit employees)
   employees
 }
 
@@ -146,6 +118,30 @@ fn read_salaries(text: Str, edit employees: Map<Text, Employee>) {
   }
 }
 
+fn read_leave(text: Str, edit employees: Map<Text, Employee>) {
+  for_each_row<LeaveRow>("leave.csv", text, (row, _) => {
+    edit employee = employees.get(row.employee) else fail no_contract(row.employee)
+    employee.timeline.add_leave(span_of(row.from, row.to))
+  })
+}
+
+// This needs the leave to have been read.
+fn read_payments(text: Str, edit employees: Map<Text, Employee>) {
+  var rows = Map<Text, List<settlement.Row>>()
+  for_each_row<PaymentRow>("payments.csv", text, (row, line) => {
+    if not employees.has(row.employee) { fail no_contract(row.employee) }
+    rows.get_or_insert(row.employee, [])
+      .push(settlement.Row { line, listed: row.payment(), hours: row.hours })
+  })
+
+  for name, edit employee in employees {
+    own = rows.swap_remove(name) else continue
+    employee.payments = settlement.settle(own, edit employee.timeline) catch refusal {
+      fail Invalid { file: "payments.csv", line: refusal.line, message: refusal.message }
+    }
+  }
+}
+
 fn SalaryRow.salary(self) -> Salary {
   if not (0 < @amount <= @per.limit) {
     limit = @per.limit.text().with_commas()
@@ -163,113 +159,6 @@ fn PaymentRow.payment(self) -> Payment {
   }
 
   Payment { paid_on: @paid_on, kind: @kind, amount: @amount, period }
-}
-
-fn Employee.set_payments(edit self, take entries: List<Entry>) {
-  // This needs the file's order, and the periods as they're listed.
-  if entries.any(entry => entry.payment.is_reversal()) {
-    for at, payment in reversals.cancel(entries.map(entry => entry.payment)) {
-      entries[at].payment = payment
-    }
-  }
-
-  entries.sort_by(entry => entry.payment.period?.first else last_date)
-  for kind in Kind.all {
-    if kind.is_paycheck { check_periods(entries, kind) }
-  }
-
-  // This comes first, so that a thirteenth for 21 November to 20 December isn't taken to show that
-  // thirteenths go by the payroll's months.
-  listed = periods_of(entries, :thirteenth)
-  for edit entry in entries {
-    if not entry.payment.counts_as(:thirteenth) { continue }
-    entry.payment = thirteenths.matched(entry.payment, @timeline, listed)
-  }
-
-  periods = periods_of(entries, :regular)
-  pay_periods.measure_by_payroll(edit @timeline, periods)
-  if entries.any(entry => pay_periods.is_thirteenth_for_payrolls_year(entry.payment, @timeline)) {
-    @timeline.measure_thirteenths_by_payroll()
-  }
-
-  var with_hours = List<Span>()
-  for entry in entries {
-    if not entry.payment.counts_as(:regular) { continue }
-    period = entry.payment.period else continue
-    hours = entry.hours else continue
-    @timeline.set_hours(period, hours) catch conflict { fail entry.invalid(conflict.message) }
-    with_hours.push(period)
-  }
-
-  for edit entry in entries {
-    if entry.payment.kind is not :back_pay { continue }
-    entry.payment.corrects_hours = entry.hours is some(hours)
-      and back_pay.corrects_hours(entry.payment, hours, @timeline, periods, with_hours)
-    entry.payment = back_pay.matched(entry.payment, @timeline, periods)
-  }
-
-  check_total(entries, @timeline)
-  entries.sort_by(entry => entry.payment.paid_on)
-  if entries.any(entry => entry.payment.kind is :back_pay and entry.payment.amount < 0) {
-    // Splitting needs the amounts to be in range, and gives its parts new annual rates.
-    entries = split_deductions(entries, @timeline)
-    check_total(entries, @timeline)
-  }
-
-  @payments = entries.map(entry => entry.payment)
-}
-
-fn split_deductions(entries: [Entry], timeline: Timeline) -> List<Entry> {
-  var split = List<Entry>()
-  for at, parts in deductions.split(entries.map(entry => entry.payment), timeline) {
-    for payment in parts { split.push(Entry { ..entries[at], payment }) }
-  }
-
-  split
-}
-
-fn periods_of(entries: [Entry], kind: Kind) -> List<Span> {
-  entries.filter_map(entry => if entry.payment.counts_as(kind) {
-    entry.payment.period
-  } else {
-    none
-  })
-}
-
-// A second paycheck for a day might be a duplicate or a top-up, which give different rates, and a
-// reversal that cancels nothing might be for part of one. The entries are in the order that their
-// periods start.
-fn check_periods(entries: [Entry], kind: Kind) {
-  var previous: (Int, Span)? = none
-  for entry in entries {
-    if entry.payment.kind != kind or entry.payment.is_cancelled { continue }
-    period = entry.payment.period else continue
-    if previous is some((line, earlier)) and period.first <= earlier.last {
-      fail entry.invalid(
-        "line {line} already pays for some of these days; list a correction as back_pay"
-      )
-    }
-
-    previous = (entry.line, period)
-  }
-}
-
-fn check_total(entries: [Entry], timeline: Timeline) {
-  var total: i128 = 0
-  for entry in entries {
-    total += i128(entry.payment.amount.units).abs()
-    if total <= max_total.units and entry.payment.earning(timeline) is some(earning) {
-      total += earning.annual_cents().abs()
-    }
-
-    if total > max_total.units {
-      fail entry.invalid("the employee's amounts and their annual rates add up to over 10 trillion")
-    }
-  }
-}
-
-fn Entry.invalid(self, message: Str) -> Invalid {
-  Invalid { file: "payments.csv", line: @line, message }
 }
 
 fn no_contract(employee: Str) -> BadRow { BadRow { message: "{employee} isn't in contracts.csv" } }

@@ -5,7 +5,7 @@ import ./timeline { Timeline }
 
 // Widens such a thirteenth's period to its calendar year. Any other payment is returned as it is.
 // `listed` has the periods of all the employee's thirteenths, in order and with no overlap.
-pub fn matched(payment: Payment, timeline: Timeline, listed: [Span]) -> Payment {
+pub fn widened(payment: Payment, timeline: Timeline, listed: [Span]) -> Payment {
   period = payment.period else return payment
   if payment.kind is not :thirteenth or period.days() > 31 { return payment }
   year = period.first.year

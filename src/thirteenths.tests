@@ -4,7 +4,7 @@ import ./timeline { Basis }
 // The period that a thirteenth counts for, among the employee's others.
 fn counted(period: Span, timeline: Timeline, others: [Span] = []) -> Span? {
   listed = Payment { paid_on: period.last, kind: :thirteenth, amount: 4000, period }
-  matched(listed, timeline, (others + [period]).sorted_by(other => other.first)).period
+  widened(listed, timeline, (others + [period]).sorted_by(other => other.first)).period
 }
 
 test "only a period of up to 31 days, within one year and after its first day at work, is widened" {
@@ -50,5 +50,5 @@ test "leave and other ways of being paid aren't earlier work under thirteen inst
 test "no other kind of payment is widened" {
   kind = each(payments.Kind.regular, :back_pay, :overtime, :bonus)
   listed = payment("2026-12-31", kind, 4000, "2026-12-01", "2026-12-31")
-  expect matched(listed, employed(:thirteen_month), [span("2026-12-01", "2026-12-31")]) == listed
+  expect widened(listed, employed(:thirteen_month), [span("2026-12-01", "2026-12-31")]) == listed
 }
