@@ -3,22 +3,43 @@ import ./calendar { Span }
 import ./payments { Payment }
 import ./timeline { Hours, Timeline }
 
-// Widens the period of back pay for a weekend, or of hours that are taken back for days off, to
-// take in that work. Any other payment is returned as it is. `paychecks` has the regular paychecks'
-// periods, in order.
-pub fn matched(payment: Payment, timeline: Timeline, paychecks: [Span]) -> Payment {
-  period = payment.period else return payment
-  if payment.kind is not :back_pay or timeline.worked(period) > 0 { return payment }
+// The periods of an employee's regular paychecks, and of those among them that list hours. Both are
+// in order.
+pub data Paychecks { periods: List<Span>, with_hours: List<Span> }
 
-  wider = if period.working_days() == 0 {
-    with_a_weekday(period, timeline)
-  } else if payment.corrects_hours and payment.amount < 0 {
-    overpaid_period(period, timeline, paychecks)
+// Returns a row of back pay with the period that it counts for, and with whether it corrects hours.
+pub fn counted(
+  listed: Payment,
+  hours: Hours?,
+  timeline: Timeline,
+  paychecks: Paychecks,
+) -> Payment {
+  require listed.kind is :back_pay
+
+  period = listed.period else return listed
+  lists_hours = hours is some(given) and given > 0
+  if timeline.worked(period) > 0 {
+    Payment { ..listed, corrects_hours: lists_hours and paychecks.give_hours_for(period, timeline) }
+  } else if period.working_days() == 0 {
+    wider = with_a_weekday(period, timeline) else return listed
+    corrects_hours = lists_hours and paychecks.give_hours_for(wider, timeline)
+    Payment { ..listed, period: wider, corrects_hours }
+  } else if lists_hours {
+    hours_for_days_off(listed, period, timeline, paychecks)
   } else {
-    none
+    listed
   }
+}
 
-  Payment { ..payment, period: wider else period }
+// Whether the period has work, all of which has paychecks whose own hours count.
+fn Paychecks.give_hours_for(self, period: Span, timeline: Timeline) -> Bool {
+  covered = @with_hours.filter_map(paycheck => {
+    inside = try paycheck.overlap(period)
+    if timeline.hours_count_in(paycheck) { inside } else { none }
+  })
+
+  worked = timeline.worked(period)
+  worked > 0 and covered.sum(span => timeline.worked(span)) == worked
 }
 
 // A week's work is measured on its weekdays, so a weekend goes with its Friday, or else its Monday.
@@ -34,48 +55,28 @@ fn with_a_weekday(weekend: Span, timeline: Timeline) -> Span? {
   })
 }
 
-// A paycheck that paid for days off is spread over its days at work, so taking back their hours
-// has to be too. Returns none if that could put any of it in the wrong year.
-fn overpaid_period(days_off: Span, timeline: Timeline, paychecks: [Span]) -> Span? {
-  overpaid = paychecks.filter(period => period.overlap(days_off) is not none)
-  whole = try joined(overpaid)
-  if whole.overlap(days_off) != days_off { return none }
+// Days off have no work to go by, so their paychecks decide whether this corrects hours. Those are
+// spread over their days at work, so hours that are taken back have to be too.
+fn hours_for_days_off(
+  listed: Payment,
+  days_off: Span,
+  timeline: Timeline,
+  paychecks: Paychecks,
+) -> Payment {
+  paying = paychecks.periods.filter(period => period.overlap(days_off) is not none)
+  whole = joined(paying) else return listed
+  if not paychecks.give_hours_for(whole, timeline) { return listed }
 
-  // A paycheck with no work is unexplained, and so is taking it back.
-  if overpaid.any(period => timeline.worked(period) == 0) { return none }
-  if overpaid.size == 1 or whole.first.year == whole.last.year { whole } else { none }
+  // Deductions follow a different rule on purpose. They change rates, so deductions.stet shares
+  // each among its paychecks, even across New Year. A correction of hours changes none, so it's
+  // never split, and stays unexplained if widening it could put any in the wrong place.
+  can_widen = whole.overlap(days_off) == days_off
+    and paying.all(period => timeline.worked(period) > 0)
+    and (paying.size == 1 or whole.first.year == whole.last.year)
+  period = if listed.amount < 0 and can_widen { whole } else { days_off }
+  Payment { ..listed, period, corrects_hours: true }
 }
 
 fn joined(periods: [Span]) -> Span? {
   Span { first: (try periods.first()).first, last: (try periods.last()).last }
-}
-
-// Whether it's back pay for some hours, and has work that all has paychecks whose own hours count.
-// Days off go by the work of their paychecks. `with_hours` has those of `paychecks` that list
-// hours.
-pub fn corrects_hours(
-  payment: Payment,
-  hours: Hours,
-  timeline: Timeline,
-  paychecks: [Span],
-  with_hours: [Span],
-) -> Bool {
-  if payment.kind is not :back_pay or hours <= 0 { return false }
-  listed = payment.period else return false
-  wider = if timeline.worked(listed) > 0 {
-    none
-  } else if listed.working_days() == 0 {
-    with_a_weekday(listed, timeline)
-  } else {
-    joined(paychecks.filter(paycheck => paycheck.overlap(listed) is not none))
-  }
-
-  period = wider else listed
-  covered = with_hours.filter_map(paycheck => {
-    inside = try paycheck.overlap(period)
-    if timeline.hours_count_in(paycheck) { inside } else { none }
-  })
-
-  worked = timeline.worked(period)
-  worked > 0 and covered.sum(span => timeline.worked(span)) == worked
 }

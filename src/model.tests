@@ -322,7 +322,7 @@ data Pay {
 }
 
 fn World.paychecks(self, days: [Day]) -> List<Slip> {
-  @slips.filter(slip => slip.kind is :regular | :thirteenth).map(slip => @matched(slip, days))
+  @slips.filter(slip => slip.kind is :regular | :thirteenth).map(slip => @widened(slip, days))
 }
 
 // A year's only thirteenth is for the whole year, if it's listed for at most 31 days of that year,
@@ -341,7 +341,7 @@ fn World.for_its_year(self, slip: Slip, days: [Day]) -> Slip? {
 }
 
 // Back pay for a weekend under contract goes with the Friday, or else the Monday, of its own year.
-fn World.matched(self, slip: Slip, days: [Day]) -> Slip {
+fn World.widened(self, slip: Slip, days: [Day]) -> Slip {
   if slip.kind is :thirteenth { return @for_its_year(slip, days) else slip }
   (first, last) = slip.period else return slip
   if slip.kind is not :back_pay or total(days, day => slip.pays_for(day)) > 0.0 { return slip }
@@ -392,7 +392,7 @@ fn World.hours_taken_back(self, slip: Slip, days: [Day]) -> Slip? {
 fn World.corrects_hours(self, slip: Slip, days: [Day]) -> Bool {
   if slip.kind is not :back_pay or (slip.hours else 0) <= 0 { return false }
   is_for_days_off = not slip.has_work(days) and not slip.weekdays().is_empty()
-  paying = if is_for_days_off { @regular_for(slip) } else { [@matched(slip, days)] }
+  paying = if is_for_days_off { @regular_for(slip) } else { [@widened(slip, days)] }
   at_work = days.filter(day => paid_part(day, paying) > 0.0)
   not at_work.is_empty()
     and at_work.all(day => @slips.any(other => other.covers(day.date) and @hours_count(other)))
@@ -402,7 +402,7 @@ fn World.corrects_hours(self, slip: Slip, days: [Day]) -> Bool {
 fn World.counted(self, days: [Day]) -> List<Slip> {
   var others = List<Slip>(), summed = Map<(Date, Date), List<Slip>>()
   for listed in @slips.sorted_by(slip => slip.paid_on) {
-    slip = @matched(Slip { ..listed, is_correction: @corrects_hours(listed, days) }, days)
+    slip = @widened(Slip { ..listed, is_correction: @corrects_hours(listed, days) }, days)
     if slip.kind is :back_pay and not slip.is_correction and listed.period is some(period) {
       summed.get_or_insert(period, []).push(slip)
     } else {

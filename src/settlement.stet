@@ -1,7 +1,7 @@
 // Settles one employee's working time, and the period that each of their payments counts for.
 //
 // A `Listing` has the periods as payroll listed them, and a `Ledger` has those that they count for.
-import ./back_pay
+import ./back_pay { Paychecks }
 import ./calendar { Span, last_date }
 import ./deductions
 import ./pay_periods
@@ -28,13 +28,13 @@ pub fn settle(take rows: List<Row>, edit timeline: Timeline) -> List<Payment> {
   listing.spread_hours(edit timeline)
 
   // The working time then decides what each payment counts for.
-  ledger = Ledger.of(listing.widened(timeline), timeline)
+  ledger = Ledger.of(listing.entries(timeline), timeline)
   ledger.with_deductions_split(timeline).payments()
 }
 
 // The rows with their reversals cancelled, and no day that's paid twice. Each list is in the order
 // that its periods start, and the last two leave out cancelled rows and reversals.
-data Listing { rows: List<Row>, regular_periods: List<Span>, thirteenth_periods: List<Span> }
+data Listing { rows: List<Row>, regular: Paychecks, thirteenth_periods: List<Span> }
 
 fn Listing.of(take rows: List<Row>) -> Listing {
   // This comes before the sort, since its ties go by the file's order.
@@ -45,9 +45,13 @@ fn Listing.of(take rows: List<Row>) -> Listing {
     if kind.is_paycheck { refuse_overlaps(rows, kind) }
   }
 
-  regular_periods = rows.filter_map(row => row.period_as(:regular))
+  with_hours = rows.filter_map(row => {
+    if row.hours is none { none } else { row.period_as(:regular) }
+  })
+
+  regular = Paychecks { periods: rows.filter_map(row => row.period_as(:regular)), with_hours }
   thirteenth_periods = rows.filter_map(row => row.period_as(:thirteenth))
-  Listing { rows, regular_periods, thirteenth_periods }
+  Listing { rows, regular, thirteenth_periods }
 }
 
 fn Row.period_as(self, kind: Kind) -> Span? {
@@ -77,7 +81,7 @@ fn refuse_overlaps(rows: [Row], kind: Kind) {
 }
 
 fn Listing.measure_months(self, edit timeline: Timeline) {
-  pay_periods.measure_by_payroll(edit timeline, @regular_periods)
+  pay_periods.measure_by_payroll(edit timeline, @regular.periods)
 
   // A thirteenth that's listed for 21 November to 20 December, but counts for the calendar year,
   // doesn't show that thirteenths go by the payroll's months.
@@ -100,17 +104,13 @@ fn Listing.spread_hours(self, edit timeline: Timeline) {
   }
 }
 
-// Thirteenths and back pay can count for more days than they list.
-fn Listing.widened(self, timeline: Timeline) -> List<Entry> {
-  with_hours =
-    @rows.filter_map(row => if row.hours is none { none } else { row.period_as(:regular) })
+// Thirteenths and back pay can count for more days than they list, and back pay can correct hours.
+fn Listing.entries(self, timeline: Timeline) -> List<Entry> {
   @rows.map(row => {
     counted = if row.listed.counts_as(:thirteenth) {
       thirteenths.widened(row.listed, timeline, @thirteenth_periods)
     } else if row.listed.kind is :back_pay {
-      corrects_hours = row.hours is some(hours)
-        and back_pay.corrects_hours(row.listed, hours, timeline, @regular_periods, with_hours)
-      back_pay.matched(Payment { ..row.listed, corrects_hours }, timeline, @regular_periods)
+      back_pay.counted(row.listed, row.hours, timeline, @regular)
     } else {
       row.listed
     }
