@@ -10,23 +10,8 @@ pub spec fn holds_its_amount(reason: Reason, amount: Money, record: Record, rate
   }
 }
 
-// Rule 11. Cancelled rows change none of the three unexplained lines.
-pub proof fn cancelled_rows_change_nothing_unexplained(
-  before: Record,
-  after: Record,
-  rate: Money,
-  reason: Reason,
-  was: Money,
-  now: Money,
-) {
-  require after.adds_cancelled_rows_to(before) and reason.is_unexplained
-  require holds_its_amount(reason, was, before, rate) and holds_its_amount(reason, now, after, rate)
-  claim now == was
-
-  records.cancelled_rows_change_no_rate(before, after)
-}
-
-// Rule 11. Reversals change no missing pay and nothing over agreed, even if they cancel nothing.
+// Rule 11. Reversals, and any paychecks that they cancel, change no missing pay and nothing over
+// agreed.
 pub proof fn reversals_change_nothing_missing_or_over_agreed(
   before: Record,
   after: Record,
@@ -35,9 +20,13 @@ pub proof fn reversals_change_nothing_missing_or_over_agreed(
   was: Money,
   now: Money,
 ) {
-  require after.adds_reversals_to(before) and reason is :missing_pay | :over_agreed
+  require after.is_same_but_for_reversals(before)
   require holds_its_amount(reason, was, before, rate) and holds_its_amount(reason, now, after, rate)
-  claim now == was
+  claim if reason is :missing_pay | :over_agreed { now == was }
+
+  // If the added rows are all cancelled, they change no unmatched pay either.
+  spec uncancelled = after.employee.payments.filter(payment => not payment.is_cancelled)
+  claim if reason.is_unexplained and uncancelled == before.employee.payments { now == was }
 
   records.reversals_change_no_rate(before, after)
 }

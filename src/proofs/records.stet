@@ -23,56 +23,34 @@ pub proof fn no_payment_changes_an_agreed_rate(a: Record, b: Record) {
   claim a.rate == b.rate
 }
 
-// Whether it's `other` with any number of cancelled rows added, with or without agreed pay.
-pub spec fn Record.adds_cancelled_rows_to(self, other: Record) -> Bool {
+// The payments that are neither cancelled nor reversals.
+spec fn standing(payments: [Payment]) -> [Payment] {
+  payments.filter(payment => not payment.is_cancelled and not payment.is_negative_paycheck())
+}
+
+// Whether they're the same but for any reversals and cancelled rows, with or without agreed pay.
+pub spec fn Record.is_same_but_for_reversals(self, other: Record) -> Bool {
   @year == other.year
     and identical(@employee.timeline, other.employee.timeline)
     and identical(@employee.agreed_pay, other.employee.agreed_pay)
-    and @employee.payments.filter(payment => not payment.is_cancelled) == other.employee.payments
+    and standing(@employee.payments) == standing(other.employee.payments)
 }
 
-// Rule 11. Cancelled rows earn nothing, and change no rate.
-pub proof fn cancelled_rows_change_no_rate(before: Record, after: Record) {
-  require after.adds_cancelled_rows_to(before)
-  claim after.earnings == before.earnings and after.rate == before.rate
-
-  cancelled_rows_earn_nothing(after.employee.payments, after.employee.timeline, after.year)
-}
-
-proof fn cancelled_rows_earn_nothing(payments: [Payment], timeline: Timeline, year: Year) {
-  spec left = payments.filter(payment => not payment.is_cancelled)
-  claim left.filter_map(payment => earning_in(payment, timeline, year))
-    == payments.filter_map(payment => earning_in(payment, timeline, year))
-
-  if payments.size > 0 {
-    cancelled_rows_earn_nothing(payments[..payments.size - 1], timeline, year)
-  }
-}
-
-// Whether it's `other` with any number of reversals added, with or without agreed pay.
-pub spec fn Record.adds_reversals_to(self, other: Record) -> Bool {
-  @year == other.year
-    and identical(@employee.timeline, other.employee.timeline)
-    and identical(@employee.agreed_pay, other.employee.agreed_pay)
-    and @employee.payments.filter(payment => not payment.is_negative_paycheck())
-      == other.employee.payments
-}
-
-// Rule 11. A reversal earns nothing and changes no rate, even if it cancels nothing.
+// Rule 11. Reversals, and any paychecks that they cancel, earn nothing and change no rate.
 pub proof fn reversals_change_no_rate(before: Record, after: Record) {
-  require after.adds_reversals_to(before)
+  require after.is_same_but_for_reversals(before)
   claim after.earnings == before.earnings and after.rate == before.rate
 
-  reversals_earn_nothing(after.employee.payments, after.employee.timeline, after.year)
+  only_standing_payments_earn(before.employee.payments, after.employee.timeline, after.year)
+  only_standing_payments_earn(after.employee.payments, after.employee.timeline, after.year)
 }
 
-proof fn reversals_earn_nothing(payments: [Payment], timeline: Timeline, year: Year) {
-  spec left = payments.filter(payment => not payment.is_negative_paycheck())
-  claim left.filter_map(payment => earning_in(payment, timeline, year))
+proof fn only_standing_payments_earn(payments: [Payment], timeline: Timeline, year: Year) {
+  claim standing(payments).filter_map(payment => earning_in(payment, timeline, year))
     == payments.filter_map(payment => earning_in(payment, timeline, year))
 
   if payments.size > 0 {
-    reversals_earn_nothing(payments[..payments.size - 1], timeline, year)
+    only_standing_payments_earn(payments[..payments.size - 1], timeline, year)
   }
 }
 
