@@ -63,11 +63,6 @@ pub fn Payment.earning(self, timeline: Timeline) -> Earning? {
   Earning { kind: @kind, amount: @amount, period, work, corrects_hours: @corrects_hours }
 }
 
-// Moving a payday doesn't change what a payment earned, or when.
-pub proof fn pay_date_is_ignored(payment: Payment, paid_on: Date, timeline: Timeline) {
-  claim payment.earning(timeline) == Payment { ..payment, paid_on }.earning(timeline)
-}
-
 // The work in the span that this kind of payment is for.
 pub fn Kind.work_in(self, span: Span, timeline: Timeline) -> Work {
   claim result == timeline.work_in(span, @portion())
@@ -102,7 +97,7 @@ pub fn Earning.share_in(self, year: Year, timeline: Timeline) -> Money {
 
 // Rounding this running total, and not each year's share, keeps every cent.
 fn Earning.earned_through(self, year: Int, timeline: Timeline) -> Money {
-  claim result.units == @cents_through(year, timeline)
+  claim result.units == @part_through(@amount.units, year, timeline)
 
   if year < @period.first.year { return 0 }
   if year >= @period.last.year { return @amount }
@@ -114,20 +109,6 @@ fn Earning.earned_through(self, year: Int, timeline: Timeline) -> Money {
   // Without this step, the proof needs a long search.
   prove cents == nearest(@amount.units * timeline.work_in(so_far, @kind.portion()), @work)
   Money.units(Int(cents))
-}
-
-// No cent is lost or counted twice. This is here to be proved, and the program doesn't call it.
-pub fn total_of_shares(earning: Earning, timeline: Timeline) -> Money {
-  claim result == earning.amount
-
-  var total: Money = 0
-  for year in 0..10_000 {
-    invariant total == earning.earned_through(year - 1, timeline)
-
-    total += earning.share_in(year, timeline)
-  }
-
-  total
 }
 
 // The year's part of an amount for a period with no work in it, such as a weekend.

@@ -67,6 +67,11 @@ pub spec fn Payment.exact_earning(self, timeline: Timeline) -> Earning? {
   }
 }
 
+// Moving a payday doesn't change what a payment earned, or when.
+pub proof fn pay_date_is_ignored(payment: Payment, paid_on: Date, timeline: Timeline) {
+  claim payment.earning(timeline) == Payment { ..payment, paid_on }.earning(timeline)
+}
+
 pub spec fn Earning.annual(self) -> Int { nearest(@amount.units * full_time_year, @work) }
 
 // The part of its work that's in the span.
@@ -74,15 +79,8 @@ pub spec fn Earning.work_within(self, span: Span, timeline: Timeline) -> Int {
   if @period.overlap(span) is some(inside) { timeline.work_in(inside, @kind.portion()) } else { 0 }
 }
 
-spec fn Earning.cents_through(self, year: Int, timeline: Timeline) -> Int {
-  if year < @period.first.year { return 0 }
-  if year >= @period.last.year { return @amount.units }
-  so_far = Span { first: @period.first, last: Date { year, month: 12, day: 31 } }
-  nearest(@amount.units * timeline.work_in(so_far, @kind.portion()), @work)
-}
-
 pub spec fn Earning.share(self, year: Int, timeline: Timeline) -> Int {
-  @cents_through(year, timeline) - @cents_through(year - 1, timeline)
+  @share_of(@amount.units, year, timeline)
 }
 
 // The year's share of any number of cents, if they're shared as this earning is.
@@ -90,6 +88,7 @@ pub spec fn Earning.share_of(self, cents: Int, year: Int, timeline: Timeline) ->
   @part_through(cents, year, timeline) - @part_through(cents, year - 1, timeline)
 }
 
+// The part of those cents that was earned by the end of the year.
 spec fn Earning.part_through(self, cents: Int, year: Int, timeline: Timeline) -> Int {
   if year < @period.first.year { return 0 }
   if year >= @period.last.year { return cents }
@@ -102,6 +101,20 @@ pub proof fn shares_add_up(earning: Earning, cents: Int, timeline: Timeline, yea
     == earning.part_through(cents, years - 1, timeline)
 
   if years > 0 { shares_add_up(earning, cents, timeline, years - 1) }
+}
+
+// Rule 6. The shares that `share_in` gives add up to the amount. The program doesn't call this.
+pub fn total_of_shares(earning: Earning, timeline: Timeline) -> Money {
+  claim result == earning.amount
+
+  var total: Money = 0
+  for year in 0..10_000 {
+    invariant total == earning.earned_through(year - 1, timeline)
+
+    total += earning.share_in(year, timeline)
+  }
+
+  total
 }
 
 pub proof fn shares_of_go_by_work(earning: Earning, cents: Int, timeline: Timeline, year: Year) {
