@@ -96,11 +96,11 @@ fn compare_pay(record: Record, rate: Money) -> Comparison {
   (timeline, year) = (record.employee.timeline, record.year)
   if record.employee.agreed_pay is some(history) {
     proof base_pay_is_shared(record)
-    proof agreed.rounding_is_small(record.earnings, history, timeline, year)
+    proof agreed.comparison_leaves_only_rounding(record.earnings, history, timeline, year)
     return agreed.compare(record.earnings, history, timeline, year)
   }
 
-  proof rounding_is_small(record, rate)
+  proof rate_leaves_only_rounding(record, rate)
   Comparison {
     worked: rates.value_of(timeline.worked(Span.of_year(year)), rate.units),
     over_agreed: 0,

@@ -42,7 +42,7 @@ pub fn compare(
   claim result.worked.units == nearest(year_value(history, timeline, year), full_time_year)
   claim result.over_agreed.units == over_cents(earnings, history, timeline, year)
   claim result.shifted.units == shifted_cents(earnings, history, timeline, year)
-  claim result.missing_pay.units == -missing_cents(earnings, history, timeline, year)
+  claim result.missing_pay.units == -missing_at_agreed_pay(earnings, history, timeline, year)
 
   whole_year = Span.of_year(year)
   regular = rates.regular_paychecks_in(whole_year, earnings)

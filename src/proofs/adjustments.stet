@@ -6,7 +6,7 @@ pub spec fn holds_its_amount(reason: Reason, amount: Money, record: Record, rate
   match reason {
     :unmatched_pay => amount.units == unmatched_cents(record)
     :late_back_pay => amount.units == late_back_pay_cents(record)
-    else => holds(reason, amount.units, record, rate.units)
+    else => is_right_for_rate(reason, amount.units, record, rate.units)
   }
 }
 
@@ -31,22 +31,25 @@ pub proof fn reversals_change_nothing_missing_or_over_agreed(
   records.reversals_change_no_rate(before, after)
 }
 
-// The lines that depend on where the rate comes from.
-spec fn holds(reason: Reason, cents: Int, record: Record, rate: Int) -> Bool {
-  history = record.employee.agreed_pay else return holds_on_paychecks(reason, cents, record, rate)
-  holds_on_agreed_pay(reason, cents, record, history, rate)
+// Whether a line whose amount depends on where the rate comes from has the right one.
+spec fn is_right_for_rate(reason: Reason, cents: Int, record: Record, rate: Int) -> Bool {
+  if record.employee.agreed_pay is some(history) {
+    is_right_on_agreed_pay(reason, cents, record, history, rate)
+  } else {
+    is_right_on_paychecks(reason, cents, record, rate)
+  }
 }
 
-spec fn holds_on_paychecks(reason: Reason, cents: Int, record: Record, rate: Int) -> Bool {
+spec fn is_right_on_paychecks(reason: Reason, cents: Int, record: Record, rate: Int) -> Bool {
   match reason {
     :pay_changes | :over_agreed => cents == 0
-    :missing_pay => cents == -missing_cents(record, rate)
+    :missing_pay => cents == -missing_at_rate(record, rate)
     :rounding => is_small_rounding(cents, record)
     else => true
   }
 }
 
-spec fn holds_on_agreed_pay(
+spec fn is_right_on_agreed_pay(
   reason: Reason,
   cents: Int,
   record: Record,
@@ -59,8 +62,8 @@ spec fn holds_on_agreed_pay(
       == payments.nearest(agreed.year_value(history, timeline, year), full_time_year)
         - rates.worth(timeline.work_in(Span.of_year(year), :all), rate)
     :over_agreed => cents == agreed.over_cents(record.earnings, history, timeline, year)
-    :missing_pay => cents == -agreed.missing_cents(record.earnings, history, timeline, year)
-    :rounding => is_within(cents, 0, 1 + record.earnings.sum(agreed.allowance))
+    :missing_pay => cents == -agreed.missing_at_agreed_pay(record.earnings, history, timeline, year)
+    :rounding => is_within(cents, 0, 1 + record.earnings.sum(agreed.rounding_cents))
     else => true
   }
 }
@@ -77,7 +80,7 @@ spec fn unmatched_part(payment: Payment, record: Record) -> Int {
 }
 
 // What the year's work with no paycheck is worth at the rate, less any back pay for that work.
-pub spec fn missing_cents(record: Record, rate: Int) -> Int {
+pub spec fn missing_at_rate(record: Record, rate: Int) -> Int {
   timeline = record.employee.timeline
   unpaid = rates.work_with_no_paycheck(record.earnings, timeline, Span.of_year(record.year))
   rates.worth(unpaid, rate) - record.earnings.sum(
@@ -146,22 +149,14 @@ spec fn base_part(payment: Payment, record: Record) -> Int {
     payment,
     record.employee.timeline,
     record.year,
-    earning => base_share(earning, record),
+    earning => earning.base_share(record.year, record.employee.timeline),
   )
-}
-
-spec fn base_share(earning: Earning, record: Record) -> Int {
-  if earning.counts_toward_rate() {
-    earning.share(record.year, record.employee.timeline)
-  } else {
-    0
-  }
 }
 
 proof fn base_part_is_a_share(payment: Payment, record: Record) {
   claim base_part(payment, record)
     == if payment.exact_earning(record.employee.timeline) is some(earning) {
-      base_share(earning, record)
+      earning.base_share(record.year, record.employee.timeline)
     } else {
       0
     }
@@ -169,7 +164,7 @@ proof fn base_part_is_a_share(payment: Payment, record: Record) {
 
 // What an earning adds to the year's base pay, apart from back pay for work with no paycheck.
 spec fn rated_share(earning: Earning, record: Record) -> Int {
-  base_share(earning, record)
+  earning.base_share(record.year, record.employee.timeline)
     - rates.back_pay_in_gaps(earning, record.earnings, record.employee.timeline, record.year)
 }
 
@@ -182,35 +177,33 @@ spec fn accounts_for_base_pay(pay: Comparison, record: Record, rate: Money) -> B
     - pay.over_agreed.units
     - pay.shifted.units
     - pay.missing_pay.units
-  holds(:pay_changes, pay.worked.units - worked, record, rate.units)
-    and holds(:over_agreed, pay.over_agreed.units, record, rate.units)
-    and holds(:missing_pay, pay.missing_pay.units, record, rate.units)
-    and holds(:rounding, left, record, rate.units)
-    and holds(:rounding, 0, record, rate.units)
+  is_right_for_rate(:pay_changes, pay.worked.units - worked, record, rate.units)
+    and is_right_for_rate(:over_agreed, pay.over_agreed.units, record, rate.units)
+    and is_right_for_rate(:missing_pay, pay.missing_pay.units, record, rate.units)
+    and is_right_for_rate(:rounding, left, record, rate.units)
+    and is_right_for_rate(:rounding, 0, record, rate.units)
 }
 
 proof fn base_pay_is_shared(record: Record) {
   spec (timeline, year) = (record.employee.timeline, record.year)
-  claim base_cents(record)
-    == record.earnings.sum(earning => agreed.base_share(earning, timeline, year))
+  claim base_cents(record) == record.earnings.sum(earning => earning.base_share(year, timeline))
 
   records.sum_of_earnings(
     record.employee.payments,
     timeline,
     year,
-    earning => base_share(earning, record),
+    earning => earning.base_share(year, timeline),
   )
-  prove base_cents(record) == record.earnings.sum(earning => base_share(earning, record))
 }
 
 // The year's base pay is its work at its rate, less what's missing, to within that limit.
-proof fn rounding_is_small(record: Record, rate: Money) {
+proof fn rate_leaves_only_rounding(record: Record, rate: Money) {
   require not record.is_on_agreed_pay() and (record.rate is none or record.rate == rate)
 
   spec timeline = record.employee.timeline
   spec worked = timeline.work_in(Span.of_year(record.year), :all)
   claim is_small_rounding(
-    base_cents(record) - rates.worth(worked, rate.units) + missing_cents(record, rate.units),
+    base_cents(record) - rates.worth(worked, rate.units) + missing_at_rate(record, rate.units),
     record,
   )
 
@@ -218,13 +211,7 @@ proof fn rounding_is_small(record: Record, rate: Money) {
   spec gaps = record.earnings.sum(
     earning => rates.back_pay_in_gaps(earning, record.earnings, timeline, record.year)
   )
-  records.sum_of_earnings(
-    record.employee.payments,
-    timeline,
-    record.year,
-    earning => base_share(earning, record),
-  )
-  prove base_cents(record) == record.earnings.sum(earning => base_share(earning, record))
+  base_pay_is_shared(record)
   prove base_cents(record) - gaps == shares
 
   shares_are_near_weighted_pay(record)

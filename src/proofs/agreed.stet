@@ -110,7 +110,7 @@ spec fn gap_part(earning: Earning, earnings: [Earning], timeline: Timeline, year
 }
 
 // The year's work with no paycheck at each day's agreed pay, less any back pay for that work.
-pub spec fn missing_cents(
+pub spec fn missing_at_agreed_pay(
   earnings: [Earning],
   history: History,
   timeline: Timeline,
@@ -182,14 +182,9 @@ pub proof fn agreed_amounts_leave_nothing_over(
   prove every earning in earnings { over_part(earning, earnings, history, timeline, year) == 0 }
 }
 
-// The base pay that the year earned, apart from corrections of hours.
-pub spec fn base_share(earning: Earning, timeline: Timeline, year: Year) -> Int {
-  if earning.counts_toward_rate() { earning.share(year, timeline) } else { 0 }
-}
-
 // The cents of rounding that an earning can leave: one for a paycheck, or four if its period
 // crosses New Year.
-pub spec fn allowance(earning: Earning) -> Int {
+pub spec fn rounding_cents(earning: Earning) -> Int {
   if not earning.kind.is_paycheck { return 0 }
   if earning.period.first.year < earning.period.last.year { 4 } else { 1 }
 }
@@ -202,14 +197,14 @@ spec fn rest(
   timeline: Timeline,
   year: Year,
 ) -> Int {
-  base_share(earning, timeline, year)
+  earning.base_share(year, timeline)
     - over_part(earning, earnings, history, timeline, year)
     - shift_part(earning, history, timeline, year)
     - gap_part(earning, earnings, timeline, year)
 }
 
-// The year's base pay is what the comparison accounts for, but for a cent and those allowances.
-pub proof fn rounding_is_small(
+// The year's base pay is what the comparison accounts for, but for a cent and that rounding.
+pub proof fn comparison_leaves_only_rounding(
   earnings: [Earning],
   history: History,
   timeline: Timeline,
@@ -217,19 +212,19 @@ pub proof fn rounding_is_small(
 ) {
   require every earning in earnings { earning.is_on(timeline) }
   claim is_within(
-    earnings.sum(earning => base_share(earning, timeline, year)),
+    earnings.sum(earning => earning.base_share(year, timeline)),
     nearest(year_value(history, timeline, year), full_time_year)
       + over_cents(earnings, history, timeline, year)
       + shifted_cents(earnings, history, timeline, year)
-      - missing_cents(earnings, history, timeline, year),
-    1 + earnings.sum(allowance),
+      - missing_at_agreed_pay(earnings, history, timeline, year),
+    1 + earnings.sum(rounding_cents),
   )
 
   prove every earning in earnings {
     is_within(
       full_time_year * rest(earning, earnings, history, timeline, year),
       paid_value(earning, history, timeline, year),
-      full_time_year * allowance(earning),
+      full_time_year * rounding_cents(earning),
     )
   } by {
     rest_is_near_its_value(earning, earnings, history, timeline, year)
@@ -239,7 +234,7 @@ pub proof fn rounding_is_small(
     earnings,
     earning => full_time_year * rest(earning, earnings, history, timeline, year),
     earning => paid_value(earning, history, timeline, year),
-    earning => full_time_year * allowance(earning),
+    earning => full_time_year * rounding_cents(earning),
   )
   sum_scaled(
     earnings,
@@ -247,9 +242,14 @@ pub proof fn rounding_is_small(
     earning => rest(earning, earnings, history, timeline, year),
     earning => full_time_year * rest(earning, earnings, history, timeline, year),
   )
-  sum_scaled(earnings, full_time_year, allowance, earning => full_time_year * allowance(earning))
+  sum_scaled(
+    earnings,
+    full_time_year,
+    rounding_cents,
+    earning => full_time_year * rounding_cents(earning),
+  )
   prove earnings.sum(earning => rest(earning, earnings, history, timeline, year))
-    == earnings.sum(earning => base_share(earning, timeline, year))
+    == earnings.sum(earning => earning.base_share(year, timeline))
       - over_cents(earnings, history, timeline, year)
       - shifted_cents(earnings, history, timeline, year)
       - earnings.sum(earning => gap_part(earning, earnings, timeline, year))
@@ -275,7 +275,7 @@ proof fn rest_is_near_its_value(
   claim is_within(
     full_time_year * rest(earning, earnings, history, timeline, year),
     paid_value(earning, history, timeline, year),
-    full_time_year * allowance(earning),
+    full_time_year * rounding_cents(earning),
   )
 
   if earning.kind.is_paycheck and earning.period.overlap(Span.of_year(year)) is some(part) {

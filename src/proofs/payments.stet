@@ -83,6 +83,11 @@ pub spec fn Earning.share(self, year: Int, timeline: Timeline) -> Int {
   @share_of(@amount.units, year, timeline)
 }
 
+// The same, but 0 unless it's base pay that doesn't correct hours.
+pub spec fn Earning.base_share(self, year: Int, timeline: Timeline) -> Int {
+  if @counts_toward_rate() { @share(year, timeline) } else { 0 }
+}
+
 // The year's share of any number of cents, if they're shared as this earning is.
 pub spec fn Earning.share_of(self, cents: Int, year: Int, timeline: Timeline) -> Int {
   @part_through(cents, year, timeline) - @part_through(cents, year - 1, timeline)
