@@ -1,6 +1,5 @@
 // Lays out the results as text.
 import csv
-import time { Year }
 import unicode
 import ./adjustments { Adjustment, Reason }
 import ./bridges { Line }
@@ -8,91 +7,114 @@ import ./payments { Money, Payment }
 import ./records { AverageHours, Record, RecordId }
 
 // A table of records, with a row for each.
-pub type RateList { on_agreed_pay: Bool, rows: List<Summary> = [] }
+pub type RateList { columns: List<Column>, guarding: Guarding, rows: List<Summary> = [] }
 
-data Summary {
-  employee: Text,
-  year: Year,
-  cash_paid: Money,
-  paydays: Int,
-  annual_rate: Money?,
-  hourly_rate: Money?,
-  unmatched_pay: Money,
-  missing_pay: Money?,
-  over_agreed: Money?,  // This column is only listed on agreed pay.
+// The columns that can follow a record's id. In CSV, each is headed by its name.
+table Column    | heading: Str {
+  cash_paid     | "Cash paid"
+  paydays       | "Paydays"
+  annual_rate   | "Annual rate"
+  hourly_rate   | "Per hour"
+  unmatched_pay | "Unmatched pay"
+  missing_pay   | "Missing pay"
+  over_agreed   | "Over agreed"
 }
 
-Summary is csv.Csv
+// Which rows of CSV are guarded against running as a formula in a spreadsheet. Guarding quotes all
+// of a row that has a negative amount, and on agreed pay those are common.
+type Guarding = every_row | unsafe_ids
 
-pub fn RateList.new(on_agreed_pay: Bool) -> RateList { RateList { on_agreed_pay } }
+// It has a figure for each of its list's columns.
+data Summary { id: RecordId, figures: List<Figure> }
+
+type Figure = count(Int) | amount(Money?)
+
+pub fn RateList.new(on_agreed_pay: Bool) -> RateList {
+  if on_agreed_pay {
+    RateList { columns: Column.all, guarding: :unsafe_ids }
+  } else {
+    columns = Column.all.filter(column => column is not :over_agreed)
+    RateList { columns, guarding: :every_row }
+  }
+}
 
 pub fn RateList.add(edit self, record: Record) {
   steps = adjustments.from_rate_to_cash(record, record.rate else 0)
-  @rows.push(Summary {
-    employee: record.name,
-    year: record.year,
-    cash_paid: record.cash(),
-    paydays: record.paydays(),
-    annual_rate: record.rate,
-    hourly_rate: record.hourly_rate(),
-    unmatched_pay: amount_for(:unmatched_pay, steps),
-    missing_pay: record.rate.map(_ => -amount_for(:missing_pay, steps)),
-    over_agreed: if @on_agreed_pay and record.rate is not none {
-      amount_for(:over_agreed, steps)
-    } else {
-      none
-    },
-  })
+  figures = @columns.map(column => column.figure(record, steps))
+  @rows.push(Summary { id: record.id(), figures })
+}
+
+fn Column.figure(self, record: Record, steps: [Adjustment]) -> Figure {
+  match self {
+    :cash_paid => :amount(record.cash())
+    :paydays => :count(record.paydays())
+    :annual_rate => :amount(record.rate)
+    :hourly_rate => :amount(record.hourly_rate())
+    :unmatched_pay => :amount(amount_for(:unmatched_pay, steps))
+    :missing_pay => :amount(record.rate.map(_ => -amount_for(:missing_pay, steps)))
+    :over_agreed => :amount(record.rate.map(_ => amount_for(:over_agreed, steps)))
+  }
 }
 
 pub fn RateList.as_table(self) -> Text {
-  var rows: List<List<Text>> = [
-    ["Record", "Cash paid", "Paydays", "Annual rate", "Per hour", "Unmatched pay", "Missing pay"],
-  ]
-  if @on_agreed_pay { rows[0].push("Over agreed") }
+  var rows: List<List<Text>> = [["Record"]]
+  for column in @columns { rows[0].push(column.heading) }
   for row in @rows {
-    var cells: List<Text> = [
-      "{RecordId { employee: row.employee, year: row.year }}",
-      money(row.cash_paid),
-      "{row.paydays}",
-      money(row.annual_rate),
-      money(row.hourly_rate),
-      money(row.unmatched_pay),
-      money(row.missing_pay),
-    ]
-    if @on_agreed_pay { cells.push(money(row.over_agreed)) }
-    rows.push(cells)
+    rows.push([row.id.text()] + row.figures.map(figure => figure.for_table()))
   }
 
   unicode.format_table(rows, [:left, :right, :right, :right, :right, :right, :right, :right])
 }
 
-pub fn RateList.as_csv(self) -> Text {
-  columns = csv.column_names<Summary>().filter(name => @on_agreed_pay or name != "over_agreed")
-  var guarded = spreadsheet_writer(), plain = csv.Writer.for_programs(',', line_ending: :lf)
-  guarded.use_header(columns)
-  plain.use_header(columns)
+fn Figure.for_table(self) -> Text {
+  match self {
+    :count(count) => "{count}"
+    :amount(amount) => money(amount)
+  }
+}
 
-  var text = "{columns.join(",")}\n"
+pub fn RateList.as_csv(self) -> Text {
+  var text = "employee,year,{@columns.map(column => column.name).join(",")}\n"
+  var guard = csv.Writer.for_people(',', line_ending: :lf)
+  var cells = List<Text>()
   for row in @rows {
-    // The guarded writer quotes all of a row that has a negative amount. On agreed pay those are
-    // common, and are written as they are.
-    edit writer = if @on_agreed_pay and needs_no_guard(row.employee) { plain } else { guarded }
-    writer.write_record(row) catch _ { panic("a Summary fits its own header") }
-    text.add(writer.take_text())
+    cells.clear()
+    cells.push(row.id.employee)
+    cells.push("{row.id.year}")
+    for figure in row.figures { cells.push(figure.for_csv()) }
+    if @guarding is :unsafe_ids and is_safe(row.id.employee, edit guard) {
+      csv.add_exact_row(edit text, cells, ',', :lf)
+    } else {
+      text.add(guarded_row(cells, edit guard))
+    }
   }
 
   text
 }
 
-// The default for text would put a ' before an id such as e1042, and spoil lookups by it.
-fn spreadsheet_writer() -> csv.Writer { csv.Writer.for_people(',', [:general], line_ending: :lf) }
+fn Figure.for_csv(self) -> Text {
+  match self {
+    :count(count) => "{count}"
+    :amount(some(amount)) => amount.text()
+    :amount(none) => ""
+  }
+}
 
-// Whether a spreadsheet can safely be given the cell as it is.
-fn needs_no_guard(cell: Str) -> Bool {
-  var writer = spreadsheet_writer()
-  writer.write_cell(cell)
-  writer.take_text() == "{cell}\n"
+// Whether a spreadsheet can be given the cell as it is.
+fn is_safe(cell: Str, edit guard: csv.Writer) -> Bool {
+  guard.write_cell(cell)
+  guard.take_text() == "{cell}\n"
+}
+
+// The cells are an id and then numbers. A ' goes before a number that a spreadsheet would round,
+// but not before an id such as e1042, since that would spoil lookups by it.
+fn guarded_row(cells: [Text], edit guard: csv.Writer) -> Text {
+  formats = List.filled_by(cells.size, at => {
+    if at == 0 { csv.ColumnFormat.general } else { csv.ColumnFormat.of_exact_number(cells[at]) }
+  })
+
+  guard.write_row_with_nulls(cells, nulls: [], kinds: formats)
+  guard.take_text()
 }
 
 fn amount_for(reason: Reason, steps: [Adjustment]) -> Money { steps[Int(reason)].amount }

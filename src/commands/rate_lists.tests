@@ -106,6 +106,16 @@ test "CSV keeps an id as it is, unless a spreadsheet would run it" with scenario
   })
 }
 
+test "CSV marks an amount that a spreadsheet would round" with scenarios {
+  // One month's pay leaves eleven months missing, which has 16 digits.
+  contracts = "max,short,2026-01-01,2026-12-31,monthly,168"
+  payments = monthly("max", "2026-01-01", 1, 1_400_000_000_000.14)
+  with_bank(Bank { offices: "short,1", contracts, payments }, () => {
+    expect csv.rows(run_command("rates bank 2026 --csv").stdout, ',')[1].last()
+      == "'15400000000001.54"
+  })
+}
+
 test "a CSV row with a negative amount is only quoted without --agreed" with scenarios {
   contracts = "ann,Midtown,2026-01-01,2026-01-31,monthly,40.00"
   payments = monthly("ann", "2026-01-01", 1, 4000) + "ann,2026-01-31,regular,-10.00,,,"
