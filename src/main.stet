@@ -13,7 +13,7 @@ import ./reports
 // salaries.csv.
 type Command =
   // list everyone's annual rate
-  | rates(folder: cli.File, years: Years, RatesOptions)
+  | rates(folder: cli.File, years: Years, OutputOptions, Options)
   // explain one record, such as ann:2026
   | show(folder: cli.File, record: RecordId, Options)
   // explain the gap between two records
@@ -21,9 +21,8 @@ type Command =
 
 type Years = List<Year> where it.size > 0, "give at least one year"
 
-data RatesOptions {
-  csv: Bool,     // print CSV for a spreadsheet
-  agreed: Bool,  // compare on the agreed pay in salaries.csv
+data OutputOptions {
+  csv: Bool,  // print CSV for a spreadsheet
 }
 
 data Options {
@@ -44,7 +43,12 @@ fn load(folder: Path, on_agreed_pay: Bool) -> Map<Text, Employee> {
   })
 }
 
-fn list_rates(employees: Map<Text, Employee>, years: [Year], options: RatesOptions) -> Text {
+fn list_rates(
+  employees: Map<Text, Employee>,
+  years: [Year],
+  output: OutputOptions,
+  options: Options,
+) -> Text {
   var list = reports.RateList.new(options.agreed)
   for name, employee in employees {
     for year in years {
@@ -53,7 +57,7 @@ fn list_rates(employees: Map<Text, Employee>, years: [Year], options: RatesOptio
     }
   }
 
-  if options.csv { list.as_csv() } else { list.as_table() }
+  if output.csv { list.as_csv() } else { list.as_table() }
 }
 
 fn find(employees: Map<Text, Employee>, id: RecordId) -> Record {
@@ -81,8 +85,8 @@ fn why_no_agreed_rate(record: Record) -> Text {
 
 fn run(command: Command) -> Text {
   match command {
-    :rates(folder, years, options) =>
-      list_rates(load(folder.path(), options.agreed), years, options)
+    :rates(folder, years, output, options) =>
+      list_rates(load(folder.path(), options.agreed), years, output, options)
     :show(folder, id, options) => {
       employees = load(folder.path(), options.agreed)
       reports.statement(find(employees, id))
