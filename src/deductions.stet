@@ -1,5 +1,6 @@
 // Finds the paychecks that each deduction takes back. A deduction is a period's back pay, apart
 // from corrections of hours, if it adds up to less than 0.
+import time { Date }
 import ./calendar { Span }
 import ./payments { Money, Payment, is_within }
 import ./timeline { Timeline }
@@ -61,12 +62,11 @@ fn find_targets(rows: [Payment], timeline: Timeline) -> Map<Span, Targets> {
   }
 
   paychecks.sort_by(paycheck => paycheck.period.first)
-  shortest_first = sums.keys()
-    .filter(period => sums[period] < 0)
-    .sorted_by(period => (period.days(), timeline.worked(period) == 0, period.first))
+  in_order =
+    sums.keys().filter(period => sums[period] < 0).sorted_by(period => turn_of(period, timeline))
 
   var found = Map<Span, Targets>(), taken = Map<Span, Money>()
-  for period in shortest_first {
+  for period in in_order {
     docked = with_a_weekday_in(period, paychecks)
     targets = if timeline.worked(period) > 0 {
       paychecks_with_no_work(period, docked, taken, timeline)
@@ -82,6 +82,14 @@ fn find_targets(rows: [Payment], timeline: Timeline) -> Map<Span, Targets> {
   }
 
   found
+}
+
+// A deduction with work only takes back what earlier ones left of a paycheck, so the order matters.
+// The shortest period goes first. Of two that are equally long, one with work goes first, and then
+// the one that starts first.
+fn turn_of(period: Span, timeline: Timeline) -> (Int, Bool, Date) {
+  has_no_work = timeline.worked(period) == 0
+  (period.days(), has_no_work, period.first)
 }
 
 // The paychecks are in order, and don't overlap.

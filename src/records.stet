@@ -139,6 +139,8 @@ pub fn Record.full_time_week(self) -> AverageHours? {
     if not earning.kind.is_paycheck { continue }
     span = earning.period.overlap(Span.of_year(@year)) else continue
     portion: Portion = if earning.kind is :thirteenth { :thirteenth } else { :regular }
+
+    // Most paychecks are within the year, and measuring their work again would only be slower.
     work += if span == earning.period {
       earning.work
     } else {

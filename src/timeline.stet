@@ -159,6 +159,11 @@ pub fn Timeline.hours_count_in(self, period: Span) -> Bool {
   @within(period).all(stretch => stretch.contract.basis is :hourly)
 }
 
+// Work is measured on weekdays, so someone who joins on a Friday can have three days' hours for one
+// day at work. Only a paycheck for more than that is held to the hours in a week.
+const long_weekend_hours: Hours = 72
+const hours_in_a_week: Hours = 168
+
 // Spreads the hours that a period's pay was for over its days, in proportion to their contracted
 // hours, so add any leave first. This does nothing unless they count.
 pub fn Timeline.set_hours(edit self, period: Span, hours: Hours) {
@@ -183,7 +188,10 @@ pub fn Timeline.set_hours(edit self, period: Span, hours: Hours) {
   for edit stretch in @stretches[from..to] {
     if stretch.is_leave or stretch.span.working_days() == 0 { continue }
     week = paid * stretch.contract.weekly_hours.units
-    if hours > 72 and week > i128(Hours(168).units) * contracted { fail Conflict.too_many_hours }
+    if hours > long_weekend_hours and week > i128(hours_in_a_week.units) * contracted {
+      fail Conflict.too_many_hours
+    }
+
     stretch.worked_load =
       Int(week * full_time_load / (i128(contracted) * stretch.contract.full_time_week.units))
   }
