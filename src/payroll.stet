@@ -129,9 +129,9 @@ fn read_leave(text: Str, edit employees: Map<Text, Employee>) {
 fn read_payments(text: Str, edit employees: Map<Text, Employee>) {
   var rows = Map<Text, List<settlement.Row>>()
   for_each_row<PaymentRow>("payments.csv", text, (row, line) => {
-    if not employees.has(row.employee) { fail no_contract(row.employee) }
-    rows.get_or_insert(row.employee, [])
-      .push(settlement.Row { line, listed: row.payment(), hours: row.hours })
+    edit own = rows.get_or_insert(row.employee, [])
+    if own.is_empty() and not employees.has(row.employee) { fail no_contract(row.employee) }
+    own.push(settlement.Row { line, listed: row.payment(), hours: row.hours })
   })
 
   for name, edit employee in employees {
