@@ -25,10 +25,10 @@ These are the rules that neither SPEC.md nor README.md gives.
 - All amounts are in one currency, and have at most two decimal places. Halves round to even.
 - All the data is refused if it has an unknown employee or office, an office listed twice or two contracts for one day.
 - Contracted hours are above 0 and at most 168 a week, and a full-time week is 1 to 168 hours. For a zero-hours contract, give nominal hours and each payment's `hours`.
-- A paycheck for 72 hours or fewer is never refused for having too many. Above that, its hours can't average more than 168 for each five working days.
+- A paycheck's hours are refused if they're above 72, and also average more than 168 for each five working days.
 - One employee's amounts and their annual rates can't add up to more than 10 trillion, either before or after deductions are shared. Reversals and cancelled paychecks have no annual rate, but their amounts count.
 - A record exists if the employee had a contract or a payment in that year, even a cancelled one.
-- `rates --csv` marks an id that a spreadsheet would run as a formula with a `'`. Without `--agreed`, it also quotes every cell of a row that has a negative amount.
+- `rates --csv` puts a `'` before an id that a spreadsheet would run as a formula, or an amount that it would round. Without `--agreed`, it also quotes every cell of a row that has a negative amount.
 
 ### Working time
 - Contracted hours are spread evenly over Monday to Friday, and public holidays count as working days.
@@ -69,5 +69,6 @@ These are the rules that neither SPEC.md nor README.md gives.
 ### With `--agreed`
 - A record with a rate needs no paycheck, and no work.
 - If neither record of a bridge has a rate, the refusal names the first.
+- For a paycheck's agreed amount, an employee's first salary also covers earlier days.
 - A year with no rate doesn't show its share of what a paycheck paid above or below agreed.
 - `per` needn't match the contract's `basis`, and a row may start on a day with no contract.
