@@ -216,8 +216,11 @@ proof fn rate_leaves_only_rounding(record: Record, rate: Money) {
 
   shares_are_near_weighted_pay(record)
   rate_is_near_weighted_pay(record, rate)
+
   spec paid = record.paid_work()
   spec valued = rates.worth(worked, rate.units) - rates.worth(worked - paid, rate.units)
+
+  // All of the work and the unpaid work are each valued to within half a cent.
   prove is_within(valued * full_time_year, rate.units * paid, full_time_year)
 }
 

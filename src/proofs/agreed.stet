@@ -285,12 +285,12 @@ proof fn rest_is_near_its_value(
     spec in_year = timeline.work_in(part, portion)
     spec by_work = nearest(value * in_year, earning.work)
     if earning.period.first.year < earning.period.last.year {
+      // The amount and its difference from what's due are each shared by work.
       payments.shares_of_go_by_work(earning, earning.amount.units, timeline, year)
       payments.shares_of_go_by_work(earning, earning.amount.units - due, timeline, year)
       payments.less_time_has_less_work(earning, timeline, part, earning.period)
       share_is_near_its_value(left, due, value, in_year, earning.work)
     } else {
-      prove part == earning.period and left == due
       prove by_work == value
     }
   }
