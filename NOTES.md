@@ -14,7 +14,7 @@ Comments in src/ cite these by number.
 8. Putting right someone's hours, at any later date, changes no year's rate.
 9. With `--agreed`, no payment changes any rate.
 10. With `--agreed`, every cent by which a paycheck that isn't cancelled differs from its agreed amount is shown once, and only in the years of its period. Someone who's always paid the agreed amount has exactly 0.00 over agreed.
-11. A reversal changes no rate, no missing pay and nothing over agreed, whether it comes with the paycheck that it cancels or cancels nothing.
+11. A cancelled paycheck and its reversal change no rate, no missing pay and nothing over agreed, and nor does a reversal that cancels nothing.
 12. Splitting back pay into several rows for the same period changes no rate, beyond rounding.
 
 ## Other rules
